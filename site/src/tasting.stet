@@ -1,0 +1,58 @@
+// Grandfather's verdict on a pair of batches, and what follows from it.
+import ./recipe { Ingredient, Recipe }
+
+pub type Bowl = blue | red
+pub type Verdict = blue | tie | red
+
+pub data Pair { blue: Recipe, red: Recipe }
+pub data Tasting { pair: Pair, verdict: Verdict }
+
+pub fn Pair.batch(self, bowl: Bowl) -> Recipe {
+  match bowl {
+    :blue => @blue
+    :red => @red
+  }
+}
+
+pub fn Pair.filled(self, bowl: Bowl, batch: Recipe) -> Pair {
+  match bowl {
+    :blue => Pair { ..self, blue: batch }
+    :red => Pair { ..self, red: batch }
+  }
+}
+
+// The handfuls of one ingredient that the two batches take from the pantry.
+pub fn Pair.needs(self, ingredient: Ingredient) -> Int {
+  @blue.amount(ingredient) + @red.amount(ingredient)
+}
+
+// This says what "closer" means, apart from the code that works it out.
+spec fn gap(one: Recipe, other: Recipe) -> Int {
+  (one.base - other.base) * (one.base - other.base)
+    + (one.rich - other.rich) * (one.rich - other.rich)
+    + (one.sweet - other.sweet) * (one.sweet - other.sweet)
+    + (one.fruit - other.fruit) * (one.fruit - other.fruit)
+}
+
+// What Grandfather says of this pair, if the recipe that he remembers is `hers`.
+pub fn Pair.verdict(self, hers: Recipe) -> Verdict {
+  claim (result == :blue) == (gap(@blue, hers) < gap(@red, hers))
+  claim (result == :red) == (gap(@red, hers) < gap(@blue, hers))
+  claim (result == :tie) == (gap(@blue, hers) == gap(@red, hers))
+
+  // He never passes over her own recipe for another.
+  claim if @blue == hers and @red != hers { result == :blue }
+  claim if @red == hers and @blue != hers { result == :red }
+
+  (to_blue, to_red) = (hers.squared_distance(@blue), hers.squared_distance(@red))
+  if to_blue < to_red { :blue } else if to_red < to_blue { :red } else { :tie }
+}
+
+// He has no favorite bowl: swapping the batches swaps his answer.
+pub proof fn has_no_favorite_bowl(one: Recipe, other: Recipe, hers: Recipe) {
+  claim (Pair { blue: one, red: other }.verdict(hers) == :blue)
+    == (Pair { blue: other, red: one }.verdict(hers) == :red)
+}
+
+// Whether he would have said the same if this recipe were hers.
+pub fn Tasting.allows(self, recipe: Recipe) -> Bool { @pair.verdict(recipe) == @verdict }

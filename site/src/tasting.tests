@@ -1,0 +1,16 @@
+const two_or_four = Pair { blue: Recipe(2, 1, 1, 1), red: Recipe(4, 1, 1, 1) }
+
+test "batches that differ in one ingredient ask about that one alone" {
+  expect two_or_four.verdict(Recipe(2, 6, 3, 5)) == :blue
+  expect two_or_four.verdict(Recipe(3, 6, 3, 5)) == :tie
+  expect two_or_four.verdict(Recipe(6, 1, 1, 1)) == :red
+}
+
+test "one large mistake is worse than three small ones" {
+  pair = Pair { blue: Recipe(3, 1, 1, 1), red: Recipe(1, 2, 2, 2) }
+  expect pair.verdict(Recipe(1, 1, 1, 1)) == :red
+}
+
+test "two batches that are the same are a tie" (batch: Recipe, hers: Recipe) {
+  expect Pair { blue: batch, red: batch }.verdict(hers) == :tie
+}
