@@ -56,3 +56,13 @@ pub proof fn has_no_favorite_bowl(one: Recipe, other: Recipe, hers: Recipe) {
 
 // Whether he would have said the same if this recipe were hers.
 pub fn Tasting.allows(self, recipe: Recipe) -> Bool { @pair.verdict(recipe) == @verdict }
+
+// Whether his answer depends on which of these recipes is hers.
+pub fn Pair.divides(self, recipes: [Recipe]) -> Bool {
+  claim result == any one in recipes {
+    any other in recipes { @verdict(one) != @verdict(other) }
+  }
+
+  first = recipes.first() else return false
+  recipes.any(recipe => @verdict(recipe) != @verdict(first))
+}

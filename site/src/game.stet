@@ -1,0 +1,108 @@
+// One search for one recipe, from a full pantry to the written card.
+import ./dish { Dish }
+import ./recipe { Ingredient, Recipe, all_within }
+import ./tasting { Pair, Tasting }
+
+pub type Refusal = card_is_written | too_large | short_of(Ingredient) | nothing_to_learn
+
+// The pantry and the chart aren't stored. Both follow from the tastings, so they can't drift.
+pub type Game {
+  pub readonly dish: Dish,
+  hers: Recipe,
+  pub readonly tastings: List<Tasting> = [],
+  pub readonly card: Recipe? = none,
+}
+  claim @hers.is_within(@dish.most)
+  // Every verdict was given by comparing the batches with the same recipe.
+  claim every tasting in @tastings { tasting.verdict == tasting.pair.verdict(@hers) }
+  // The batches never took more than the pantry had.
+  claim every ingredient: Ingredient { used(@tastings, ingredient) <= @dish.stock }
+
+fn used(tastings: [Tasting], ingredient: Ingredient) -> Int {
+  tastings.sum(tasting => tasting.pair.needs(ingredient))
+}
+
+pub fn Game.new(dish: Dish, hers: Recipe) -> Game {
+  require hers.is_within(dish.most)
+  claim result.dish == dish and result.hers == hers
+  claim result.tastings.is_empty() and result.card is none
+
+  Game { dish, hers }
+}
+
+// The handfuls of an ingredient that are still in the pantry.
+pub fn Game.pantry(self, ingredient: Ingredient) -> Int {
+  claim result >= 0
+
+  @dish.stock - used(@tastings, ingredient)
+}
+
+// The recipes that were still possible after the first `count` tastings.
+pub fn Game.chart_after(self, count: Int) -> List<Recipe> {
+  require 0 <= count <= @tastings.size
+  claim result.has(@hers)
+  claim every recipe: Recipe {
+    result.has(recipe)
+      == (recipe.is_within(@dish.most)
+        and every i in 0..count { @tastings[i].pair.verdict(recipe) == @tastings[i].verdict })
+  }
+
+  all_within(@dish.most).filter(recipe => @tastings[..count].all(it => it.allows(recipe)))
+}
+
+// The recipes that are still possible.
+pub fn Game.chart(self) -> List<Recipe> {
+  claim result.has(@hers)
+
+  @chart_after(@tastings.size)
+}
+
+// Says why this pair can't be baked, or gives none if it can.
+pub fn Game.refusal(self, pair: Pair) -> Refusal? {
+  if @card is not none { return :card_is_written }
+  if not (pair.blue.is_within(@dish.most) and pair.red.is_within(@dish.most)) { return :too_large }
+  if Ingredient.all.first_where(it => pair.needs(it) > @pantry(it)) is some(ingredient) {
+    return :short_of(ingredient)
+  }
+
+  if not pair.divides(@chart()) { return :nothing_to_learn }
+  none
+}
+
+// Bakes the pair and takes down his verdict. Returns false if the pair is refused.
+pub fn Game.taste(edit self, pair: Pair) -> Bool {
+  spec most = (old @dish).most
+  spec is_allowed = (old @card) is none and pair.blue.is_within(most) and pair.red.is_within(most)
+  spec is_affordable = every it: Ingredient { pair.needs(it) <= (old self).pantry(it) }
+  claim result == (is_allowed and is_affordable and pair.divides((old self).chart()))
+  claim @hers == old @hers and @dish == old @dish and @card == old @card
+  claim if not result { identical(self, old self) }
+  claim if result {
+    @tastings == old @tastings + [Tasting { pair, verdict: pair.verdict(@hers) }]
+  }
+
+  claim if result {
+    every it: Ingredient {
+      @pantry(it) == (old self).pantry(it) - pair.blue.amount(it) - pair.red.amount(it)
+    }
+  }
+
+  if @refusal(pair) is not none { return false }
+  @tastings.push(Tasting { pair, verdict: pair.verdict(@hers) })
+  true
+}
+
+// Commits to a recipe, which ends the game. A card that's been written stays as it is.
+pub fn Game.write_card(edit self, guess: Recipe) {
+  claim @card == some(old @card else guess)
+  claim identical(self, Game { ..old self, card: @card })
+
+  if @card is none { @card = guess }
+}
+
+// Her recipe, which other files can only see once the card has been written.
+pub fn Game.revealed(self) -> Recipe? {
+  claim result == if @card is none { none } else { some(@hers) }
+
+  @card.map(_ => @hers)
+}

@@ -1,0 +1,55 @@
+fn pair_of(blue: Recipe, red: Recipe) -> Pair { Pair { blue, red } }
+
+const about_flour = pair_of(Recipe(1, 1, 1, 1), Recipe(3, 1, 1, 1))
+
+test "a tasting cuts the chart and draws on the pantry" {
+  var game = Game(:crumble, Recipe(4, 2, 1, 3))
+  expect game.chart().size == 256
+  expect game.taste(about_flour)
+  expect game.tastings.map(it => it.verdict) == [:red]
+  expect game.chart().size == 128 and game.chart().all(recipe => recipe.base >= 3)
+  expect game.chart_after(0).size == 256
+  expect Ingredient.all.map(it => Dish.crumble.stock - game.pantry(it)) == [4, 2, 2, 2]
+}
+
+test "a tie leaves only the recipes that are as far from both" {
+  var game = Game(:crumble, Recipe(2, 2, 1, 3))
+  expect game.taste(about_flour)
+  expect game.chart().size == 64 and game.chart().all(recipe => recipe.base == 2)
+}
+
+test "a pair whose verdict is already known isn't baked" {
+  var game = Game(:crumble, Recipe(4, 2, 1, 3))
+  expect game.refusal(pair_of(Recipe(2, 2, 2, 2), Recipe(2, 2, 2, 2))) == :nothing_to_learn
+  expect game.taste(about_flour)
+  expect game.refusal(about_flour) == :nothing_to_learn
+  expect game.refusal(pair_of(Recipe(5, 1, 1, 1), Recipe(1, 1, 1, 1))) == :too_large
+}
+
+test "the last handful can be used, but no more" {
+  var game = Game(:crumble, Recipe(4, 2, 1, 3))
+  expect game.taste(pair_of(Recipe(1, 1, 4, 1), Recipe(3, 1, 4, 1)))
+  expect game.taste(pair_of(Recipe(3, 1, 4, 1), Recipe(4, 1, 4, 1)))
+  expect game.pantry(:sweet) == 4
+  expect game.refusal(pair_of(Recipe(1, 1, 2, 1), Recipe(1, 3, 3, 1))) == :short_of(:sweet)
+  expect game.taste(pair_of(Recipe(1, 1, 2, 1), Recipe(1, 3, 2, 1)))
+  expect game.pantry(:sweet) == 0
+}
+
+test "the card reveals her recipe, and is final" {
+  var game = Game(:crumble, Recipe(4, 2, 1, 3))
+  expect game.revealed() is none
+  game.write_card(Recipe(1, 1, 1, 1))
+  game.write_card(Recipe(4, 2, 1, 3))
+  expect game.card == Recipe(1, 1, 1, 1) and game.revealed() == Recipe(4, 2, 1, 3)
+  expect game.refusal(about_flour) == :card_is_written
+}
+
+test "every tasting shrinks the chart, and leaves her recipe on it" (hers: Recipe, pairs: [Pair]) {
+  var game = Game(:pudding, hers)
+  for pair in pairs {
+    before = game.chart().size
+    if game.taste(pair) { expect game.chart().size < before }
+    expect game.chart().has(hers) and Ingredient.all.all(it => game.pantry(it) >= 0)
+  }
+}
