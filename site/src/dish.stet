@@ -5,8 +5,8 @@ import ./recipe { Handfuls, Ingredient }
 // of each ingredient the pantry starts with.
 pub table Dish | title: Str          | most: Handfuls | stock: Size {
   crumble      | "Apple Crumble"     | 4              | 20
-  cobbler      | "Plum Cobbler"      | 5              | 24
-  pudding      | "Midwinter Pudding" | 6              | 28
+  cobbler      | "Plum Cobbler"      | 5              | 22
+  pudding      | "Midwinter Pudding" | 6              | 24
 }
 
 pub table Dish.word_for(self, ingredient: Ingredient) -> Str {

@@ -66,3 +66,23 @@ pub fn Pair.divides(self, recipes: [Recipe]) -> Bool {
   first = recipes.first() else return false
   recipes.any(recipe => @verdict(recipe) != @verdict(first))
 }
+
+// How many recipes would be left on the chart after each verdict.
+pub data Forecast { blue: Int, tie: Int, red: Int }
+
+pub fn Pair.forecast(self, chart: [Recipe]) -> Forecast {
+  claim result.blue == chart.count(recipe => @verdict(recipe) == :blue)
+  claim result.tie == chart.count(recipe => @verdict(recipe) == :tie)
+  claim result.red == chart.count(recipe => @verdict(recipe) == :red)
+
+  var forecast = Forecast { blue: 0, tie: 0, red: 0 }
+  for recipe in chart {
+    match @verdict(recipe) {
+      :blue => forecast.blue += 1
+      :tie => forecast.tie += 1
+      :red => forecast.red += 1
+    }
+  }
+
+  forecast
+}

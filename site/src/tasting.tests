@@ -1,3 +1,5 @@
+import ./recipe { all_within }
+
 const two_or_four = Pair { blue: Recipe(2, 1, 1, 1), red: Recipe(4, 1, 1, 1) }
 
 test "batches that differ in one ingredient ask about that one alone" {
@@ -13,4 +15,9 @@ test "one large mistake is worse than three small ones" {
 
 test "two batches that are the same are a tie" (batch: Recipe, hers: Recipe) {
   expect Pair { blue: batch, red: batch }.verdict(hers) == :tie
+}
+
+test "a forecast counts the recipes that each verdict would leave" {
+  expect two_or_four.forecast(all_within(6)) == Forecast { blue: 432, tie: 216, red: 648 }
+  expect two_or_four.forecast([]) == Forecast { blue: 0, tie: 0, red: 0 }
 }

@@ -1,0 +1,79 @@
+// Aunt Ida's advice on what to bake next. She goes by the chart and the pantry, as the player does.
+import ./game { Game }
+import ./recipe { Handfuls, Ingredient, Recipe }
+import ./tasting { Pair }
+
+// Suggests a pair that teaches a lot for what it takes from the pantry. There are over a million
+// pairs to choose from, so she only improves on a few first thoughts, and may miss the best.
+pub fn suggest(game: Game) -> Pair? {
+  claim if result is some(pair) { game.refusal(pair) is none }
+
+  kitchen = Kitchen {
+    chart: game.chart(),
+    pantry: Ingredient.all.map(it => game.pantry(it)),
+    most: game.dish.most,
+  }
+
+  best = try first_thoughts().map(pair => kitchen.improve(pair)).max_by(pair => kitchen.worth(pair))
+  if game.refusal(best) is none { best } else { none }
+}
+
+type Kitchen { chart: List<Recipe>, pantry: List<Int>, most: Handfuls }
+
+// Each of these weighs one ingredient against another, or against nothing, as cheaply as it can.
+fn first_thoughts() -> List<Pair> {
+  least = Recipe(1, 1, 1, 1)
+  var pairs = [Pair { blue: least, red: least }].list()
+  for i, one in Ingredient.all {
+    for other in Ingredient.all[..i] {
+      pairs.push(Pair { blue: least.changed(one, 2), red: least.changed(other, 2) })
+    }
+  }
+
+  pairs
+}
+
+// Changes one ingredient at a time, for as long as that helps.
+fn Kitchen.improve(self, start: Pair) -> Pair {
+  var best = start
+  loop {
+    next = @variations(best).max_by(pair => @worth(pair)) else return best
+    if @worth(next) <= @worth(best) { return best }
+    best = next
+  }
+}
+
+fn Kitchen.variations(self, pair: Pair) -> List<Pair> {
+  var pairs = List<Pair>()
+  for ingredient in Ingredient.all {
+    for blue in 1..=@most {
+      for red in 1..=@most {
+        pairs.push(Pair {
+          blue: pair.blue.changed(ingredient, blue),
+          red: pair.red.changed(ingredient, red),
+        })
+      }
+    }
+  }
+
+  pairs
+}
+
+// What the pair can be expected to teach, for the share of the pantry that it takes.
+fn Kitchen.worth(self, pair: Pair) -> F64 {
+  var strain = 0.0
+  for ingredient in Ingredient.all {
+    (needs, stock) = (pair.needs(ingredient), @pantry[Int(ingredient)])
+    if needs > stock { return 0.0 }
+    strain += F64(needs) / F64(stock)
+  }
+
+  // The 1 stands for the bother of any tasting, so that she doesn't ask for many tiny ones.
+  @expected_halvings(pair) / (1.0 + strain)
+}
+
+fn Kitchen.expected_halvings(self, pair: Pair) -> F64 {
+  forecast = pair.forecast(@chart)
+  shares = [forecast.blue, forecast.tie, forecast.red].map(left => F64(left) / F64(@chart.size))
+  shares.filter(share => share > 0.0).sum(share => -share * share.log2())
+}
