@@ -1,0 +1,42 @@
+test "every recipe has a spot of its own, on the right tray" {
+  grid = Grid { most: each(4, 5, 6) }
+  trays = grid.trays([], Pair { blue: Recipe(1, 1, 1, 1), red: Recipe(2, 1, 1, 1) })
+  var places = Set<Text>()
+  for tray in trays {
+    for spot in tray.spots {
+      expect 0.0 < spot.at.x - tray.corner.x < grid.tray_size()
+      expect 0.0 < spot.at.y - tray.corner.y < grid.tray_size()
+      places.add("{spot.at.x} {spot.at.y}")
+    }
+  }
+
+  expect places.size == all_within(grid.most).size
+}
+
+// This is positive on one side of the line, and negative on the other.
+fn side_of(line: Line, at: Point) -> F64 {
+  (line.to.x - line.from.x) * (at.y - line.from.y)
+    - (line.to.y - line.from.y) * (at.x - line.from.x)
+}
+
+test "a tray's cut runs between blue and red, and through the ties" (pair: Pair) {
+  set_time_limit(120s)
+  for tray in Grid { most: 6 }.trays(all_within(6), pair) {
+    cut = tray.cut else {
+      expect tray.spots.all(spot => spot.verdict == tray.spots[0].verdict)
+      continue
+    }
+
+    var blue_sides = Set<Bool>()
+    for spot in tray.spots {
+      offset = side_of(cut, spot.at)
+      if spot.verdict == some(:tie) {
+        expect offset.abs() < 0.001
+      } else {
+        blue_sides.add((offset > 0.0) == (spot.verdict == some(:blue)))
+      }
+    }
+
+    expect blue_sides.size == 1
+  }
+}
