@@ -23,8 +23,7 @@
   --radius: 10px;
 }
 
-body {
-  color: var(--ink);
+html {
   background:
     repeating-linear-gradient(0deg, #b98a4a0f 0 28px, transparent 28px 56px),
     repeating-linear-gradient(90deg, #b98a4a0f 0 28px, transparent 28px 56px),
@@ -35,7 +34,11 @@ h1, h2, h3 { margin: 0; font-family: var(--font-heading); letter-spacing: 0; }
 h2 { font-size: 1.3rem; }
 p { margin: 0; }
 
+body { background: none; }
+
 .page {
+  color: var(--ink);
+  background: none;
   display: grid;
   gap: 0.9rem;
   max-width: 78rem;

@@ -1,9 +1,37 @@
 import test_tabs { css, open_tab }
+import ./helpers { dots, open_game, open_saved }
+import ./recipe { Recipe }
 
-test "at first every recipe is on the chart, colored by what he'd say" with test_tabs {
+with test_tabs
+
+test "at first every recipe is on the chart, colored by what he'd say" {
   tab = open_tab("/")
   expect tab.texts(css(".chart h2")) == ["256 recipes could be hers"]
   expect tab.texts(css(".axes .name")) == ["flour", "butter", "sugar", "apples"]
-  expect ["blue", "tie", "red", "gone"].map(it => tab.count(css(".chart .spot.{it}")))
-    == [96, 64, 96, 0]
+  expect dots(tab) == [96, 64, 96, 0]
+}
+
+test "a saved game is taken up again" {
+  tab = open_game(:pudding, Recipe(6, 5, 4, 3))
+  expect tab.texts(css(".chart h2")) == ["1,296 recipes could be hers"]
+  expect tab.texts(css(".axes .name")) == ["crumbs", "almonds", "sugar", "currants"]
+}
+
+// A saved cobbler whose recipe has five of everything, with this tasting baked `times` times.
+fn saved_cobbler(verdict: Str, times: Size) -> Text {
+  fives = `{"base": 5, "rich": 5, "sweet": 5, "fruit": 5}`
+  ones = `{"base": 1, "rich": 1, "sweet": 1, "fruit": 1}`
+  tasting = "\{\"pair\": \{\"blue\": {fives}, \"red\": {ones}}, \"verdict\": \"{verdict}\"}"
+  tastings = List.filled(times, tasting).join(", ")
+  "\{\"game\": \{\"dish\": \"cobbler\", \"hers\": {fives}, \"tastings\": [{tastings}]}}"
+}
+
+test "a saved game is dropped if he lied in it, or if it overdrew the pantry" {
+  (text, expected) = each(
+    (saved_cobbler("blue", 3), "270"),
+    (saved_cobbler("red", 3), "256"),
+    (saved_cobbler("blue", 4), "256"),
+    ("not a game", "256"),
+  )
+  expect open_saved(text).texts(css(".chart h2 strong")) == [expected]
 }

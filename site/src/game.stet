@@ -1,4 +1,5 @@
 // One search for one recipe, from a full pantry to the written card.
+import json { Json }
 import ./dish { Dish }
 import ./recipe { Ingredient, Recipe, all_within }
 import ./tasting { Pair, Tasting }
@@ -15,8 +16,12 @@ pub type Game {
   claim @hers.is_within(@dish.most)
   // Every verdict was given by comparing the batches with the same recipe.
   claim every tasting in @tastings { tasting.verdict == tasting.pair.verdict(@hers) }
-  // The batches never took more than the pantry had.
-  claim every ingredient: Ingredient { used(@tastings, ingredient) <= @dish.stock }
+  // The batches never took more than the pantry had. This goes over a list, and not over the type,
+  // so that it can also be tested when a saved game is read.
+  claim every ingredient in Ingredient.all { used(@tastings, ingredient) <= @dish.stock }
+
+// A saved game that breaks any of those claims is refused when it's read.
+pub Game is Json
 
 fn used(tastings: [Tasting], ingredient: Ingredient) -> Int {
   tastings.sum(tasting => tasting.pair.needs(ingredient))

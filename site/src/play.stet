@@ -1,4 +1,6 @@
 // The game in hand, and what's in the two bowls.
+import json { Json }
+import storage
 import ./dish { Dish }
 import ./game { Game }
 import ./recipe { Recipe, all_within }
@@ -8,9 +10,16 @@ import ./tasting { Pair }
 // question, and shows that a cut can run at a slant.
 const opening = Pair { blue: Recipe(1, 1, 2, 1), red: Recipe(1, 1, 1, 2) }
 
-pub var game = deal(:crumble)
+data Saved { game: Game? = none }
+Saved is Json
+
+live saved = storage.slot("more-like-hers", Saved {})
+
+// This is the game until there's a saved one.
+var first_game = deal(:crumble)
 pub var pair = opening
 
+pub live game = @saved.value.game else @first_game
 pub live dish = @game.dish
 pub live chart = @game.chart()
 
