@@ -30,6 +30,20 @@ html {
     var(--cloth);
 }
 
+/* Whatever has one of these classes can use that verdict's or that ingredient's color. */
+.blue { --tone: var(--blue); --light-tone: var(--light-blue); }
+.red { --tone: var(--red); --light-tone: var(--light-red); }
+.tie { --tone: var(--tie); --light-tone: var(--light-tie); }
+
+.food-base { --food: #eadbb8; }
+.food-rich { --food: #f6cf57; }
+.food-sweet { --food: #cf9560; }
+.food-fruit { --food: var(--fruit); }
+
+.dish-crumble { --fruit: #a9c75a; }
+.dish-cobbler { --fruit: #c07fb8; }
+.dish-pudding { --fruit: #c9788a; }
+
 h1, h2, h3 { margin: 0; font-family: var(--font-heading); letter-spacing: 0; }
 h2 { font-size: 1.3rem; }
 p { margin: 0; }

@@ -1,7 +1,9 @@
 import ./chart { Chart }
+import ./kitchen { Kitchen }
+import ./play
 
 view Page() {
-  <div class="page light">
+  <div class="page light dish-{play.dish.name}">
     <header class="masthead">
       <hgroup>
         <h1>"Which Is More Like Hers"</h1>
@@ -9,6 +11,7 @@ view Page() {
       </hgroup>
     </header>
     <main>
+      <Kitchen/>
       <Chart/>
     </main>
   </div>

@@ -49,12 +49,10 @@ svg {
 }
 
 .spot {
+  fill: var(--light-tone);
   transform-box: fill-box;
   transform-origin: center;
   transition: scale 0.7s;
 }
 
-.spot.blue { fill: var(--light-blue); }
-.spot.red { fill: var(--light-red); }
-.spot.tie { fill: var(--light-tie); }
 .spot.gone { fill: #a8977f; opacity: 0.55; scale: 0.22; }

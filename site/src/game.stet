@@ -42,6 +42,15 @@ pub fn Game.pantry(self, ingredient: Ingredient) -> Int {
   @dish.stock - used(@tastings, ingredient)
 }
 
+// Whether the pantry can't fill even the two smallest bowls.
+pub fn Game.is_pantry_bare(self) -> Bool {
+  claim if result {
+    every pair: Pair { @refusal(pair) is not none }
+  }
+
+  Ingredient.all.any(ingredient => @pantry(ingredient) < 2)
+}
+
 // The recipes that were still possible after the first `count` tastings.
 pub fn Game.chart_after(self, count: Int) -> List<Recipe> {
   require 0 <= count <= @tastings.size

@@ -1,8 +1,8 @@
 import json
-import test_tabs { BrowserTab, css, open_blank_tab }
+import test_tabs { BrowserTab, css, open_blank_tab, wait }
 import ./dish { Dish }
 import ./game { Game }
-import ./recipe { Recipe }
+import ./recipe { Ingredient, Recipe }
 
 pub fn open_saved(text: Str) -> BrowserTab {
   tab = open_blank_tab()
@@ -21,3 +21,21 @@ pub fn open_game(dish: Dish, hers: Recipe) -> BrowserTab {
 pub fn dots(tab: BrowserTab) -> List<Int> {
   ["blue", "tie", "red", "gone"].map(kind => tab.count(css(".chart .spot.{kind}")))
 }
+
+// Sets a row of heaps for each ingredient of the crumble.
+pub fn measure(tab: BrowserTab, vessel: Str, recipe: Recipe) {
+  for it in Ingredient.all {
+    tab.click("{vessel}: {recipe.amount(it)} {Dish.crumble.word_for(it)}")
+  }
+}
+
+pub fn bake(tab: BrowserTab, blue: Recipe, red: Recipe) {
+  measure(tab, "Blue bowl", blue)
+  measure(tab, "Red bowl", red)
+  tab.click("Bake both")
+  wait(2s)
+}
+
+pub fn recipes_left(tab: BrowserTab) -> Text { tab.texts(css(".chart h2 strong")).join("") }
+
+pub fn pantry(tab: BrowserTab) -> Text { tab.texts(css(".jar .left")).join(", ") }

@@ -4,24 +4,56 @@ import storage
 import ./dish { Dish }
 import ./game { Game }
 import ./recipe { Recipe, all_within }
-import ./tasting { Pair }
+import ./tasting { Bowl, Pair }
 
 // This asks whether she used more of the sweet ingredient than of the fruit, which is a fair first
 // question, and shows that a cut can run at a slant.
 const opening = Pair { blue: Recipe(1, 1, 2, 1), red: Recipe(1, 1, 1, 2) }
 
+const tasting_time = 1800ms
+
 data Saved { game: Game? = none }
 Saved is Json
 
-live saved = storage.slot("more-like-hers", Saved {})
+live saved = storage.slot("more-like-hers", Saved {}, on.outside_change: start_afresh())
 
 // This is the game until there's a saved one.
 var first_game = deal(:crumble)
-pub var pair = opening
+
+// This is none until a bowl is changed, and again after each tasting.
+var mixed: Pair? = none
 
 pub live game = @saved.value.game else @first_game
 pub live dish = @game.dish
 pub live chart = @game.chart()
+pub live pair = @mixed else @game.tastings.last()?.pair else opening
+pub live refusal = @game.refusal(@pair)
+
+// His latest verdict, for as long as the bowls hold what he tasted.
+pub live verdict = if @mixed is none { @game.tastings.last()?.verdict } else { none }
+
+pub fn fill(bowl: Bowl, batch: Recipe) {
+  if not bake.running { @mixed = @pair.filled(bowl, batch) }
+}
+
+// Nothing is used up or learned until he has finished, so an interrupted tasting never happened.
+pub action bake() {
+  skip if running
+
+  if @refusal is not none { return }
+  await sleep(tasting_time)
+  var next = copy @game
+  if next.taste(@pair) { keep(next) }
+  @mixed = none
+}
+
+fn keep(changed: Game) { @saved.change(it => it.game = changed) }
+
+// Forgets whatever was under way, since it was meant for another game.
+fn start_afresh() {
+  bake.stop()
+  @mixed = none
+}
 
 fn deal(dish: Dish) -> Game {
   recipes = all_within(dish.most)

@@ -1,7 +1,11 @@
 // Grandfather's verdict on a pair of batches, and what follows from it.
 import ./recipe { Ingredient, Recipe }
 
-pub type Bowl = blue | red
+pub table Bowl | title: Str {
+  blue         | "Blue bowl"
+  red          | "Red bowl"
+}
+
 pub type Verdict = blue | tie | red
 
 pub data Pair { blue: Recipe, red: Recipe }
@@ -85,4 +89,12 @@ pub fn Pair.forecast(self, chart: [Recipe]) -> Forecast {
   }
 
   forecast
+}
+
+pub fn Forecast.after(self, verdict: Verdict) -> Int {
+  match verdict {
+    :blue => @blue
+    :tie => @tie
+    :red => @red
+  }
 }

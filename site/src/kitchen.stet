@@ -1,0 +1,77 @@
+// The side of the page where the player mixes and bakes.
+import icons { Icon }
+import ./game { Refusal }
+import ./mixer { Mixer }
+import ./play
+import ./tasting { Verdict }
+
+pub view Kitchen() {
+  <section class="kitchen panel" aria-label="The kitchen">
+    <Mixer/>
+    <div class="outlook">
+      if play.refusal is some(refusal) {
+        <p class="notice">{explain(refusal)}</p>
+      } else {
+        <Forecast/>
+      }
+    </div>
+    <footer>
+      <button
+        class="primary"
+        disabled={play.refusal is not none or play.bake.running}
+        on.click={play.bake()}
+      >
+        <Icon name={icons.flame}/>
+        "Bake both"
+      </button>
+    </footer>
+  </section>
+}
+
+// This is also the key to the chart's colors.
+view Forecast() {
+  live forecast = play.pair.forecast(play.chart)
+
+  <div class="shares" aria-hidden="true">
+    for verdict in Verdict.all {
+      <span class={verdict.name} style.flex-grow={@forecast.after(verdict)}></span>
+    }
+  </div>
+  <ul class="forecast" aria-label="How many recipes each verdict would leave">
+    for verdict in Verdict.all {
+      left = @forecast.after(verdict)
+      <li class={verdict.name}>
+        if left == 0 {
+          "{outcome(verdict)} can’t happen"
+        } else {
+          "{outcome(verdict)} leaves " <b>{left.with_commas()}</b>
+        }
+      </li>
+    }
+  </ul>
+}
+
+table outcome(verdict: Verdict) -> Str {
+  :blue => "Blue"
+  :tie  => "A tie"
+  :red  => "Red"
+}
+
+fn explain(refusal: Refusal) -> Text {
+  if play.chart.size == 1 {
+    return "Only one recipe is left. It’s time to write the card."
+  }
+
+  if play.game.is_pantry_bare() {
+    return "The pantry can’t fill two more bowls. Write the card with your best guess."
+  }
+
+  if play.verdict is not none { return "Change a bowl to ask him something new." }
+
+  match refusal {
+    :short_of(ingredient) => "That takes more {play.dish.word_for(ingredient)} than the pantry has."
+    :nothing_to_learn => "You already know what he’d say to these two. Change a bowl."
+    :too_large => "She never used that much."
+    :card_is_written => "The card is written."
+  }
+}
