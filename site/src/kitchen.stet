@@ -3,10 +3,12 @@ import icons { Icon }
 import ./game { Refusal }
 import ./mixer { Mixer }
 import ./play
+import ./scene { Scene }
 import ./tasting { Verdict }
 
 pub view Kitchen() {
   <section class="kitchen panel" aria-label="The kitchen">
+    <Scene/>
     <Mixer/>
     <div class="outlook">
       if play.refusal is some(refusal) {

@@ -1,0 +1,29 @@
+import test_tabs { BrowserTab, css, wait }
+import ./helpers { bake, open_game }
+
+with test_tabs
+
+fn says(tab: BrowserTab) -> Text { tab.texts(css(".scene [role=status]")).join("") }
+
+test "he points to the closer batch, and admits a tie" {
+  (flour, gesture, words) = each(
+    (1, "left", "“The blue one. That’s more like hers.”"),
+    (2, "shrugging", "“I can’t choose. One’s as near as the other.”"),
+    (4, "right", "“The red one. That’s more like hers.”"),
+  )
+  tab = open_game(:crumble, Recipe(flour, 3, 3, 3))
+  bake(tab, Recipe(1, 1, 1, 1), Recipe(3, 1, 1, 1))
+  expect says(tab) == words and tab.count(css(".grandfather.{gesture}")) == 1
+}
+
+test "he gives nothing away while he tastes, and stops pointing once a bowl is changed" {
+  tab = open_game(:crumble, Recipe(1, 1, 4, 2))
+  tab.click("Bake both")
+  wait(1s)
+  expect says(tab) == "He tries one, and then the other…"
+  wait(1s)
+  expect tab.count(css(".grandfather.left")) == 1
+  expect (tab.count(css(".bowl.blue .morsel")), tab.count(css(".bowl.red .morsel"))) == (1, 2)
+  tab.click("Blue bowl: 4 butter")
+  expect tab.count(css(".grandfather.waiting")) == 1 and tab.count(css(".heap")) == 8
+}
