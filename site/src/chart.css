@@ -17,42 +17,45 @@ svg {
   user-select: none;
 }
 
-.axes text {
-  fill: var(--faded-ink);
-  text-anchor: middle;
-  dominant-baseline: central;
+.board { position: relative; }
+
+.pin, .probe {
+  position: absolute;
+  aspect-ratio: 1;
+  border-radius: 50%;
+  translate: -50% -50%;
 }
 
-.axes .name {
-  fill: var(--ink);
-  font-size: 14px;
-  font-weight: 700;
-  letter-spacing: 0.16em;
-  text-transform: uppercase;
+.probe {
+  border: 2px solid #fff;
+  box-shadow: 0 0 0 1px var(--tin);
+  pointer-events: none;
 }
 
-.axes .major { font-size: 17px; font-weight: 700; }
-.axes .minor { font-size: 12px; }
-
-.tray rect {
-  fill: var(--tin);
-  transition: fill 0.7s 0.3s;
+.pin {
+  border: 3.5px solid var(--tone);
+  box-shadow: 0 0 0 2px #fff, 0 2px 6px 2px #0007;
+  cursor: grab;
+  touch-action: none;
+  transition: left 0.15s, top 0.15s;
 }
 
-.tray.bare rect { fill: #efe4cf; }
-
-.cut {
-  stroke: #fff;
-  stroke-width: 1.5;
-  stroke-dasharray: 4 3;
-  opacity: 0.6;
+/* This makes a small ring easier to take hold of. */
+.pin::before {
+  content: "";
+  position: absolute;
+  inset: -8px;
+  border-radius: 50%;
 }
 
-.spot {
-  fill: var(--light-tone);
-  transform-box: fill-box;
-  transform-origin: center;
-  transition: scale 0.7s;
-}
+.pin.held { cursor: grabbing; scale: 1.2; }
 
-.spot.gone { fill: #a8977f; opacity: 0.55; scale: 0.22; }
+/* When both bowls hold the same batch, the blue ring shows around the red. */
+.pin.blue.under { scale: 1.45; }
+
+.reading {
+  min-height: 2.6rem;
+  color: var(--faded-ink);
+  text-align: center;
+  text-wrap: balance;
+}

@@ -1,13 +1,25 @@
-// The chart of possible recipes.
-import ./dish { Dish }
-import ./layout { Grid, margin, side }
+// The chart of possible recipes, with a ring for each bowl that can be dragged about on it.
+import ./layout { Grid, Point, side }
 import ./play
 import ./recipe { Recipe }
-import ./tasting { Pair }
+import ./tasting { Bowl }
+import ./trays { Axes, Trays }
+import ./words { capitalized, describe, standing }
+
+live grid = Grid { most: play.dish.most }
 
 pub view Chart() {
-  live grid = Grid { most: play.dish.most }
+  // This is a point and not a recipe, so that it still means something if the dish changes.
+  var pointer: Point? = none
+  var held: Bowl? = none
+  live pointed_at = @pointer.map(point => @grid.nearest(point))
   live left = play.chart.size
+
+  fn follow(event: PointerEvent) {
+    point = Point { x: event.x * side / event.width, y: event.y * side / event.height }
+    @pointer = point
+    if @held is some(bowl) { play.fill(bowl, @grid.nearest(point)) }
+  }
 
   <section class="chart panel" aria-label="The chart">
     <header>
@@ -16,56 +28,51 @@ pub view Chart() {
         if @left == 1 { " recipe could be hers" } else { " recipes could be hers" }
       </h2>
     </header>
-    <svg viewBox="0 0 {side} {side}" role="img" aria-label="A dot for each possible recipe">
-      <Axes dish={play.dish}/>
-      <Trays grid={@grid} chart={play.chart} pair={play.pair}/>
-    </svg>
+    <div
+      class="board"
+      on.pointermove={follow(event)}
+      on.click={follow(event)}
+      on.pointerup={@held = none}
+      on.pointercancel={@held = none}
+      on.pointerleave={if not event.touch { @pointer = none }}
+    >
+      <svg viewBox="0 0 {side} {side}" role="img" aria-label="A dot for each possible recipe">
+        <Axes dish={play.dish}/>
+        <Trays grid={@grid} chart={play.chart} pair={play.pair}/>
+      </svg>
+      if @pointed_at is some(recipe) { <Ring class="probe" recipe={recipe}/> }
+      for bowl in Bowl.all {
+        <Ring
+          class="pin {bowl.name}"
+          class.held={@held == some(bowl)}
+          class.under={play.pair.blue == play.pair.red}
+          recipe={play.pair.batch(bowl)}
+          on.pointerdown={if event.button == 0 { @held = bowl }}
+          on.pointermove={}
+        />
+      }
+    </div>
+    <p class="reading">
+      if @pointed_at is some(recipe) {
+        <b>"{capitalized(describe(play.dish, recipe))}. "</b>
+        {standing(play.game, recipe)}
+      } else {
+        "Each dot is a recipe, colored by the bowl that he’d pick if it were hers. "
+        "The rings are your bowls, and you can drag them."
+      }
+    </p>
   </section>
 }
 
-view Trays(grid: Grid, chart: List<Recipe>, pair: Pair) {
-  live trays = grid.trays(chart, pair)
-  live size = grid.tray_size()
-  live radius = grid.spot_size() * 0.36
+view Ring(recipe: Recipe, ...div) {
+  live at = @grid.place(recipe)
 
-  for i, tray in @trays key i {
-    <g class="tray" class.bare={tray.is_bare}>
-      <rect x={tray.corner.x} y={tray.corner.y} width={@size} height={@size} rx="8"/>
-      if tray.cut is some(cut) {
-        <line class="cut" x1={cut.from.x} y1={cut.from.y} x2={cut.to.x} y2={cut.to.y}/>
-      }
-      for j, spot in tray.spots key j {
-        <circle
-          class="spot {spot.verdict?.name else "gone"}"
-          cx={spot.at.x}
-          cy={spot.at.y}
-          r={@radius}
-        />
-      }
-    </g>
-  }
+  <div
+    style.left="{percent(@at.x)}%"
+    style.top="{percent(@at.y)}%"
+    style.width="{percent(@grid.spot_size() * 0.72 + 11.0)}%"
+    ...
+  ></div>
 }
 
-// Each of the four sides measures one ingredient.
-view Axes(dish: Dish) {
-  live grid = Grid { most: dish.most }
-  middle = side / 2.0
-
-  <g class="axes">
-    <text class="name" x={middle} y="9">{dish.word_for(:base)}</text>
-    <text class="name" transform="translate(9 {middle}) rotate(-90)">{dish.word_for(:rich)}</text>
-    <text class="name" x={middle} y={side - 9.0}>{dish.word_for(:sweet)}</text>
-    <text class="name" transform="translate({side - 9.0} {middle}) rotate(90)">
-      {dish.word_for(:fruit)}
-    </text>
-    for tray in 1..=dish.most {
-      <text class="major" x={@grid.tray_middle(tray)} y={margin - 13.0}>{tray}</text>
-      <text class="major" x={margin - 13.0} y={@grid.tray_middle(tray)}>{tray}</text>
-      for spot in 1..=dish.most {
-        offset = @grid.offset(tray, F64(spot))
-        <text class="minor" x={offset} y={side - margin + 12.0}>{spot}</text>
-        <text class="minor" x={side - margin + 12.0} y={offset}>{spot}</text>
-      }
-    }
-  </g>
-}
+fn percent(length: F64) -> F64 { 100.0 * length / side }

@@ -71,6 +71,14 @@ pub fn Game.chart(self) -> List<Recipe> {
   @chart_after(@tastings.size)
 }
 
+// The index of the first tasting that doesn't fit this recipe.
+pub fn Game.ruled_out_by(self, recipe: Recipe) -> Int? {
+  claim if recipe == @hers { result is none }
+  claim if recipe.is_within(@dish.most) { (result is none) == @chart().has(recipe) }
+
+  @tastings.find_where(tasting => not tasting.allows(recipe))
+}
+
 // Says why this pair can't be baked, or gives none if it can.
 pub fn Game.refusal(self, pair: Pair) -> Refusal? {
   if @card is not none { return :card_is_written }

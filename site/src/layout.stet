@@ -34,6 +34,19 @@ pub fn Grid.place(self, recipe: Recipe) -> Point {
   Point { x: @offset(recipe.base, F64(recipe.sweet)), y: @offset(recipe.rich, F64(recipe.fruit)) }
 }
 
+// The recipe whose spot is nearest to a point, which may be off the chart.
+pub fn Grid.nearest(self, point: Point) -> Recipe {
+  (base, sweet) = @nearest_along(point.x)
+  (rich, fruit) = @nearest_along(point.y)
+  Recipe { base, rich, sweet, fruit }
+}
+
+fn Grid.nearest_along(self, offset: F64) -> (Handfuls, Handfuls) {
+  tray = ((offset - margin + gap / 2.0) / @pitch()).ceil().to_int_clamped(1, @most)
+  spot = ((offset - @tray_edge(tray) - rim) / @spot_size()).ceil().to_int_clamped(1, @most)
+  (tray, spot)
+}
+
 // Lays out every recipe, and shows how `pair` divides the ones that are on `chart`.
 pub fn Grid.trays(self, chart: [Recipe], pair: Pair) -> List<Tray> {
   possible = Set.of(chart)

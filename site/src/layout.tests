@@ -40,3 +40,14 @@ test "a tray's cut runs between blue and red, and through the ties" (pair: Pair)
     expect blue_sides.size == 1
   }
 }
+
+test "a point on or near a spot finds that spot's recipe" {
+  grid = Grid { most: each(4, 5, 6) }
+  nudge = each(-0.45, 0.0, 0.45) * grid.spot_size()
+  for recipe in all_within(grid.most) {
+    at = grid.place(recipe)
+    expect grid.nearest(Point { x: at.x + nudge, y: at.y - nudge }) == recipe
+  }
+}
+
+expect Grid { most: 4 }.nearest(Point { x: -500.0, y: 9000.0 }) == Recipe(1, 4, 1, 4)

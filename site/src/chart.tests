@@ -1,0 +1,63 @@
+import test_tabs { BrowserTab, css, wait }
+import ./helpers { bake, dots, open_game }
+
+with test_tabs
+
+const hers = Recipe(4, 2, 1, 3)
+
+// The crumble's chart has 16 trays of 16 dots, in the order of the recipe's four amounts.
+fn dot(recipe: Recipe) -> Text {
+  (tray, spot) = ((recipe.base - 1) * 4 + recipe.rich, (recipe.sweet - 1) * 4 + recipe.fruit)
+  css(".chart .trays > :nth-child({tray}) circle:nth-of-type({spot})")
+}
+
+fn reading(tab: BrowserTab) -> Text { tab.texts(css(".reading")).join("") }
+
+fn label_has(tab: BrowserTab, class: Str, axis: Str, at: Text?) -> List<Text> {
+  tab.texts(css(".axes .{class}[{axis}=\"{at else ""}\"]"))
+}
+
+test "a dot lines up with the labels for its amounts, and says whether it's still possible" {
+  tab = open_game(:crumble, hers)
+  bake(tab, Recipe(1, 1, 2, 1), Recipe(1, 1, 1, 2))
+  bake(tab, Recipe(1, 1, 1, 1), Recipe(3, 1, 1, 1))
+  expect label_has(tab, "minor", "x", tab.attribute(dot(hers), "cx")) == ["1"]
+  expect label_has(tab, "minor", "y", tab.attribute(dot(hers), "cy")) == ["3"]
+  expect tab.attribute(dot(hers), "class") == "spot red"
+
+  tab.hover(dot(hers))
+  expect reading(tab) == "Flour 4, butter 2, sugar 1, apples 3. It could be hers."
+  tab.hover(dot(Recipe(2, 4, 1, 3)))
+  expect reading(tab) == "Flour 2, butter 4, sugar 1, apples 3. Tasting 2 ruled it out."
+  tab.hover(dot(Recipe(2, 4, 3, 1)))
+  expect reading(tab) == "Flour 2, butter 4, sugar 3, apples 1. Tasting 1 ruled it out."
+}
+
+test "dragging a ring fills its bowl, until it's let go" {
+  tab = open_game(:crumble, hers)
+  tab.drag(css(".pin.red"), dot(Recipe(3, 1, 2, 1)))
+  tab.hover(dot(hers))
+  for amount in ["3 flour", "1 butter", "2 sugar", "1 apples"] {
+    expect tab.is_checked("Red bowl: {amount}")
+  }
+
+  expect dots(tab) == [64, 64, 128, 0]
+}
+
+test "a ring can't be moved while he's tasting" {
+  tab = open_game(:crumble, hers)
+  tab.click("Bake both")
+  tab.drag(css(".pin.red"), dot(hers))
+  wait(2s)
+  expect tab.is_checked("Red bowl: 1 flour") and dots(tab) == [0, 0, 96, 160]
+}
+
+test "a finger drags a ring, and an interrupted drag lets go of it" {
+  tab = open_game(:crumble, hers)
+  tab.finger_down(css(".pin.blue"), 12.0, 12.0)
+  tab.finger_move(dot(Recipe(2, 2, 2, 2)), 5.0, 5.0)
+  tab.finger_move(dot(Recipe(2, 3, 2, 2)), 5.0, 5.0)
+  tab.cancel_touch()
+  tab.hover(dot(hers))
+  expect tab.is_checked("Blue bowl: 2 flour") and tab.is_checked("Blue bowl: 3 butter")
+}
