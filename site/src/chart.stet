@@ -30,6 +30,7 @@ pub view Chart() {
     </header>
     <div
       class="board"
+      role="presentation"
       on.pointermove={follow(event)}
       on.click={follow(event)}
       on.pointerup={@held = none}
