@@ -1,5 +1,6 @@
 import ./chart { Chart }
 import ./kitchen { Kitchen }
+import ./notebook { Notebook }
 import ./play
 
 view Page() {
@@ -13,6 +14,7 @@ view Page() {
     <main>
       <Kitchen/>
       <Chart/>
+      <Notebook/>
     </main>
   </div>
 }

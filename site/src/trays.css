@@ -36,4 +36,5 @@
   transition: scale 0.7s;
 }
 
+.spot.lost { opacity: 0.28; scale: 0.75; }
 .spot.gone { fill: #a8977f; opacity: 0.55; scale: 0.22; }

@@ -2,9 +2,10 @@
 import ./dish { Dish }
 import ./layout { Grid, margin, side }
 import ./recipe { Recipe }
-import ./tasting { Pair }
+import ./tasting { Pair, Verdict }
 
-pub view Trays(grid: Grid, chart: List<Recipe>, pair: Pair) {
+// With an `outcome`, the dots that it cut away are faint.
+pub view Trays(grid: Grid, chart: List<Recipe>, pair: Pair, outcome: Verdict? = none) {
   live trays = grid.trays(chart, pair)
   live size = grid.tray_size()
   live radius = grid.spot_size() * 0.36
@@ -17,8 +18,11 @@ pub view Trays(grid: Grid, chart: List<Recipe>, pair: Pair) {
           <line class="cut" x1={cut.from.x} y1={cut.from.y} x2={cut.to.x} y2={cut.to.y}/>
         }
         for j, spot in tray.spots key j {
+          // Past tastings leave out the crumbs, of which a full notebook would have thousands.
+          if outcome is not none and spot.verdict is none { continue }
           <circle
             class="spot {spot.verdict?.name else "gone"}"
+            class.lost={outcome is not none and spot.verdict != outcome}
             cx={spot.at.x}
             cy={spot.at.y}
             r={@radius}

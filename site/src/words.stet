@@ -2,6 +2,7 @@
 import ./dish { Dish }
 import ./game { Game }
 import ./recipe { Ingredient, Recipe }
+import ./tasting { Verdict }
 
 // As in "flour 2, butter 1, sugar 3, apples 4".
 pub fn describe(dish: Dish, recipe: Recipe) -> Text {
@@ -15,4 +16,10 @@ pub fn standing(game: Game, recipe: Recipe) -> Text {
     some(index) => "Tasting {index + 1} ruled it out."
     none => "It could be hers."
   }
+}
+
+pub table report(verdict: Verdict) -> Str {
+  :blue => "He picked blue"
+  :tie  => "He called a tie"
+  :red  => "He picked red"
 }
