@@ -89,6 +89,9 @@ main {
   box-shadow: 0 6px 18px -10px #5b3a1659;
 }
 
+dialog { border-radius: 16px; background: var(--paper); color: var(--ink); }
+dialog h2 { font-size: 1.5rem; }
+
 @media (max-width: 56rem) {
   .page { max-width: 40rem; padding-inline: 0.5rem; }
   .masthead h1 { font-size: 1.6rem; }

@@ -1,4 +1,6 @@
+import ./card { RecipeCard }
 import ./chart { Chart }
+import ./draft { Draft }
 import ./kitchen { Kitchen }
 import ./notebook { Notebook }
 import ./play
@@ -12,9 +14,14 @@ view Page() {
       </hgroup>
     </header>
     <main>
-      <Kitchen/>
+      if play.game.card is some(written) and play.game.revealed() is some(hers) {
+        <RecipeCard written={written} hers={hers}/>
+      } else {
+        <Kitchen/>
+      }
       <Chart/>
       <Notebook/>
     </main>
+    if play.draft is some(draft) { <Draft recipe={draft}/> }
   </div>
 }

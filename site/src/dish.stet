@@ -20,3 +20,9 @@ pub table Dish.word_for(self, ingredient: Ingredient) -> Str {
   :cobbler | :fruit => "plums"
   :pudding | :fruit => "currants"
 }
+
+pub table Dish.method(self) -> Str {
+  :crumble => "Rub it together with cold fingers, heap it over the apples, and bake until the kitchen smells right."
+  :cobbler => "Stone the plums, drop the rest on top in rough spoonfuls, and bake until the juice comes through."
+  :pudding => "Everyone stirs once and makes a wish. Bake it slowly, for about as long as a good walk."
+}

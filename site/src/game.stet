@@ -128,3 +128,10 @@ pub fn Game.revealed(self) -> Recipe? {
 
   @card.map(_ => @hers)
 }
+
+// Whether the card has been written, and has her recipe on it.
+pub fn Game.is_won(self) -> Bool {
+  claim result == (@card == some(@hers))
+
+  @card is some(card) and card == @hers
+}

@@ -20,8 +20,9 @@
 .lid { stroke: #4a2f22; stroke-width: 2; }
 .frame { stroke: #6b4a2b; stroke-width: 1.8; }
 .spoon { fill: #aab0b4; stroke: #aab0b4; stroke-width: 3; }
+.tear { fill: #8ec9f0; }
 
-.finger, .spoon, .lid { opacity: 0; transition: opacity 0.25s; }
+.finger, .spoon, .lid, .tear { opacity: 0; transition: opacity 0.25s; }
 .forearm, .head, .eyes, .brow { transition: rotate 0.5s, translate 0.5s; }
 .head { transform-origin: 0 -70px; }
 .forearm { rotate: 4deg; }
@@ -36,6 +37,16 @@
 .shrugging .forearm { rotate: -128deg; }
 .shrugging .head { translate: 0 5px; }
 .shrugging .brow { translate: 0 -5px; }
+
+.moved .eyes { opacity: 0; }
+.moved .lid, .moved .tear { opacity: 1; }
+.moved .head { rotate: 6deg; }
+.moved .on-left .forearm { rotate: -26deg; }
+.moved .on-right .forearm { rotate: -38deg; }
+
+.wistful .head { rotate: 8deg; }
+.wistful .eyes { translate: 5px -3px; }
+.wistful .mouth { opacity: 0; }
 
 .tasting .eyes { opacity: 0; }
 .tasting .lid, .tasting .spoon { opacity: 1; }

@@ -1,6 +1,6 @@
 // Grandfather, drawn about the middle of the table's far edge. His style sheet poses him.
 
-pub type Pose = waiting | tasting | left | right | shrugging
+pub type Pose = waiting | tasting | left | right | shrugging | moved | wistful
 
 pub view Grandfather(pose: Pose) {
   <g class="grandfather {pose.name}">
@@ -43,6 +43,7 @@ view Head() {
       class="hair moustache"
       d="M0 -97 C-10 -101 -22 -94 -25 -83 C-15 -81 -5 -84 0 -88 C5 -84 15 -81 25 -83 C22 -94 10 -101 0 -97 Z"
     />
+    <path class="tear" d="M25 -104 q5 8 0 9 q-5 -1 0 -9 Z"/>
     <ellipse class="nose" cy="-101" rx="7.5" ry="6.5"/>
   </g>
 }

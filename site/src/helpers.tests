@@ -39,3 +39,18 @@ pub fn bake(tab: BrowserTab, blue: Recipe, red: Recipe) {
 pub fn recipes_left(tab: BrowserTab) -> Text { tab.texts(css(".chart h2 strong")).join("") }
 
 pub fn pantry(tab: BrowserTab) -> Text { tab.texts(css(".jar .left")).join(", ") }
+
+pub fn write_card(tab: BrowserTab, recipe: Recipe) {
+  tab.click("Write the card")
+  measure(tab, "Card", recipe)
+  tab.click("Write it in ink")
+}
+
+// With this recipe for hers, `narrow_to_two` leaves it and the one with four handfuls of apples.
+pub const narrowed = Recipe(2, 2, 2, 3)
+
+pub fn narrow_to_two(tab: BrowserTab) {
+  for it in Ingredient.all {
+    bake(tab, Recipe(1, 1, 1, 1), Recipe(1, 1, 1, 1).changed(it, 3))
+  }
+}

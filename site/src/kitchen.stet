@@ -7,6 +7,8 @@ import ./scene { Scene }
 import ./tasting { Verdict }
 
 pub view Kitchen() {
+  live is_time_to_write = play.chart.size == 1 or play.game.is_pantry_bare()
+
   <section class="kitchen panel" aria-label="The kitchen">
     <Scene/>
     <Mixer/>
@@ -19,12 +21,20 @@ pub view Kitchen() {
     </div>
     <footer>
       <button
-        class="primary"
+        class.primary={not @is_time_to_write}
         disabled={play.refusal is not none or play.bake.running}
         on.click={play.bake()}
       >
         <Icon name={icons.flame}/>
         "Bake both"
+      </button>
+      <button
+        class.primary={@is_time_to_write}
+        disabled={play.bake.running}
+        on.click={play.pencil_in(play.chart.first())}
+      >
+        <Icon name={icons.pen_line}/>
+        "Write the card"
       </button>
     </footer>
   </section>

@@ -23,6 +23,9 @@ var first_game = deal(:crumble)
 // This is none until a bowl is changed, and again after each tasting.
 var mixed: Pair? = none
 
+// This is what's penciled in while the player decides whether to commit.
+pub var draft: Recipe? = none
+
 pub live game = @saved.value.game else @first_game
 pub live dish = @game.dish
 pub live chart = @game.chart()
@@ -47,11 +50,22 @@ pub action bake() {
   @mixed = none
 }
 
+pub fn pencil_in(recipe: Recipe?) { @draft = recipe }
+
+pub fn write_card() {
+  guess = @draft else return
+  var next = copy @game
+  next.write_card(guess)
+  keep(next)
+  start_afresh()
+}
+
 fn keep(changed: Game) { @saved.change(it => it.game = changed) }
 
 // Forgets whatever was under way, since it was meant for another game.
 fn start_afresh() {
   bake.stop()
+  @draft = none
   @mixed = none
 }
 

@@ -4,7 +4,13 @@ import ./play
 import ./recipe { Ingredient, Recipe }
 import ./tasting { Bowl, Verdict }
 
-live pose: Pose = if play.bake.running { :tasting } else { pose_for(play.verdict) }
+live pose = current_pose()
+
+fn current_pose() -> Pose {
+  if play.game.is_won() { return :moved }
+  if play.game.card is not none { return :wistful }
+  if play.bake.running { :tasting } else { pose_for(play.verdict) }
+}
 
 table pose_for(verdict: Verdict?) -> Pose {
   none        => :waiting
@@ -19,6 +25,8 @@ fn caption() -> Text {
     :left => "“The blue one. That’s more like hers.”"
     :right => "“The red one. That’s more like hers.”"
     :shrugging => "“I can’t choose. One’s as near as the other.”"
+    :moved => "“Oh. That’s hers. That’s just how she made it.”"
+    :wistful => "“It’s very good, my dear. But it isn’t quite hers.”"
     :waiting if play.game.tastings.is_empty() =>
       "“Bake me two, and I’ll tell you which is more like hers.”"
     :waiting => "“Take your time. She always did.”"
@@ -68,12 +76,14 @@ view Portrait() {
 }
 
 view MixingBowl(bowl: Bowl, is_baked: Bool) {
+  live batch = play.game.card else play.pair.batch(bowl)
+
   <g class="bowl {bowl.name}">
     <ellipse class="shadow" rx="46" ry="5"/>
     if is_baked {
-      <Crust batch={play.pair.batch(bowl)}/>
+      <Crust batch={@batch}/>
     } else {
-      <Heaps batch={play.pair.batch(bowl)}/>
+      <Heaps batch={@batch}/>
     }
     <path class="glaze" d="M-60 -46 H60 C58 -18 42 -6 26 -4 V0 H-26 V-4 C-42 -6 -58 -18 -60 -46 Z"/>
     <path class="band" d="M-58.5 -37 H58.5 L56.2 -30 H-56.2 Z M-52.5 -23 H52.5 L47 -16 H-47 Z"/>

@@ -1,0 +1,66 @@
+import test_tabs { css, open_tab }
+import ./helpers { bake, measure, narrow_to_two, narrowed, open_game, write_card }
+
+with test_tabs
+
+test "a recipe that's worked out is written on the card, and stays there" {
+  tab = open_game(:crumble, narrowed)
+  narrow_to_two(tab)
+  bake(tab, Recipe(1, 1, 1, 3), Recipe(1, 1, 1, 4))
+  expect tab.is_visible("Only one recipe is left. It’s time to write the card.")
+  tab.click("Write the card")
+  expect tab.texts(css(".odds")) == ["This is the only recipe left, so it must be hers."]
+  tab.click("Write it in ink")
+  for _ in 0..2 {
+    expect tab.texts(css(".index-card li")) == [
+      "2 handfuls of flour",
+      "2 handfuls of butter",
+      "2 handfuls of sugar",
+      "3 handfuls of apples",
+    ]
+    expect tab.texts(css(".postscript")) == ["Worked out in 5 tastings."]
+    expect tab.count(css(".grandfather.moved")) == 1 and tab.count(css(".mixer")) == 0
+    tab.reload()
+  }
+}
+
+test "a wrong guess from the shortlist is corrected" {
+  tab = open_game(:crumble, narrowed)
+  narrow_to_two(tab)
+  tab.click("Write the card")
+  expect tab.count(css(".shortlist button")) == 2
+  tab.click("flour 2, butter 2, sugar 2, apples 4")
+  expect tab.texts(css(".odds")) == ["This could be hers. Your chance is 1 in 2."]
+  tab.click("Write it in ink")
+  expect tab.texts(css("del")) == ["4"] and tab.texts(css("ins")) == ["3"]
+  expect tab.texts(css(".postscript"))
+    == ["A guess, at 1 in 2, after 4 tastings. Corrected by Grandfather."]
+  expect tab.count(css(".grandfather.wistful")) == 1
+}
+
+test "a right guess with no tastings is called luck" {
+  tab = open_game(:crumble, Recipe(1, 2, 3, 4))
+  write_card(tab, Recipe(1, 2, 3, 4))
+  expect tab.texts(css(".index-card li"))
+    == ["1 handful of flour", "2 handfuls of butter", "3 handfuls of sugar", "4 handfuls of apples"]
+  expect tab.texts(css(".postscript")) == ["A lucky guess, at 1 in 256, after 0 tastings."]
+}
+
+test "a recipe that's ruled out can't be inked, and backing out commits to nothing" {
+  tab = open_game(:crumble, narrowed)
+  narrow_to_two(tab)
+  tab.click("Write the card")
+  measure(tab, "Card", Recipe(2, 2, 4, 3))
+  expect tab.texts(css(".odds")) == ["Tasting 3 ruled it out."]
+    and tab.is_disabled("Write it in ink")
+  if each(true, false) { tab.press("escape") } else { tab.click("Not yet") }
+  expect tab.count(css("dialog")) == 0 and tab.count(css(".mixer")) == 1
+}
+
+test "a draft is dropped when another tab writes the card" {
+  first = open_game(:crumble, narrowed)
+  second = open_tab("/")
+  second.click("Write the card")
+  write_card(first, narrowed)
+  expect second.count(css("dialog")) == 0 and second.count(css(".grandfather.moved")) == 1
+}

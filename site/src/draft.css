@@ -1,0 +1,19 @@
+.amounts {
+  display: grid;
+  grid-template-columns: auto minmax(0, 18rem);
+  align-items: center;
+  justify-content: center;
+  gap: 0.5rem 1rem;
+}
+
+.shortlist { display: grid; gap: 0.3rem; }
+.shortlist [aria-pressed="true"] { border-color: var(--ink); font-weight: 700; }
+
+.odds {
+  padding: 0.55rem 0.75rem;
+  border-radius: var(--radius);
+  background: #f7ecd4;
+  text-align: center;
+}
+
+.odds.impossible { background: #fbe1d9; color: var(--red); }
