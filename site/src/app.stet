@@ -4,6 +4,7 @@ import ./draft { Draft }
 import ./kitchen { Kitchen }
 import ./notebook { Notebook }
 import ./play
+import ./review { Review }
 
 view Page() {
   <div class="page light dish-{play.dish.name}">
@@ -16,11 +17,12 @@ view Page() {
     <main>
       if play.game.card is some(written) and play.game.revealed() is some(hers) {
         <RecipeCard written={written} hers={hers}/>
+        <Review hers={hers}/>
       } else {
         <Kitchen/>
+        <Chart/>
+        <Notebook/>
       }
-      <Chart/>
-      <Notebook/>
     </main>
     if play.draft is some(draft) { <Draft recipe={draft}/> }
   </div>
