@@ -1,3 +1,4 @@
+import widgets/toasts
 import ./card { RecipeCard }
 import ./chart { Chart }
 import ./draft { Draft }
@@ -25,5 +26,6 @@ view Page() {
       }
     </main>
     if play.draft is some(draft) { <Draft recipe={draft}/> }
+    <toasts.ToastList/>
   </div>
 }

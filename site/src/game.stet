@@ -12,6 +12,7 @@ pub type Game {
   hers: Recipe,
   pub readonly tastings: List<Tasting> = [],
   pub readonly card: Recipe? = none,
+  pub had_advice: Bool = false,
 }
   claim @hers.is_within(@dish.most)
   // Every verdict was given by comparing the batches with the same recipe.

@@ -1,8 +1,10 @@
 // The side of the page where the player mixes and bakes.
 import icons { Icon }
+import widgets/toasts
 import ./game { Refusal }
 import ./mixer { Mixer }
 import ./play
+import ./recipe { Ingredient }
 import ./scene { Scene }
 import ./tasting { Verdict }
 
@@ -28,6 +30,10 @@ pub view Kitchen() {
         <Icon name={icons.flame}/>
         "Bake both"
       </button>
+      <button disabled={@is_time_to_write or play.bake.running} on.click={phone_aunt()}>
+        <Icon name={icons.phone}/>
+        "Phone Aunt Ida"
+      </button>
       <button
         class.primary={@is_time_to_write}
         disabled={play.bake.running}
@@ -38,6 +44,20 @@ pub view Kitchen() {
       </button>
     </footer>
   </section>
+}
+
+fn phone_aunt() {
+  if play.take_advice() {
+    toasts.show("Aunt Ida: “I’d try these two, love. Go easy on the {scarcest()}.”")
+  } else {
+    toasts.show("Aunt Ida: “With that pantry? I can’t think of a thing. Go with your heart.”")
+  }
+}
+
+fn scarcest() -> Str {
+  play.dish.word_for(
+    Ingredient.all.min_by(it => play.game.pantry(it) - play.pair.needs(it)) else :base
+  )
 }
 
 // This is also the key to the chart's colors.

@@ -84,3 +84,40 @@ test "the game goes on when nothing can be saved" {
   bake(tab, Recipe(3, 1, 1, 1), Recipe(4, 1, 1, 1))
   expect recipes_left(tab) == "64"
 }
+
+test "Aunt Ida can see a player through, and the card gives her credit" {
+  tab = open_game(:cobbler, Recipe(5, 1, 4, 2))
+  var tastings = 0
+  while recipes_left(tab) != "1" and tastings < 7 {
+    tab.click("Phone Aunt Ida")
+    tab.click("Bake both")
+    wait(6s)
+    tastings += 1
+  }
+
+  expect tab.is_disabled("Phone Aunt Ida")
+  tab.click("Write the card")
+  tab.click("Write it in ink")
+  expect tab.texts(css(".index-card li"))
+    == ["5 handfuls of oats", "1 handful of butter", "4 handfuls of sugar", "2 handfuls of plums"]
+  expect tab.texts(css(".postscript"))
+    == ["Worked out in {tastings} tastings, with Aunt Ida’s help."]
+}
+
+test "Aunt Ida warns of the jar that's lowest" {
+  tab = open_game(:crumble, hers)
+  bake(tab, Recipe(1, 1, 4, 1), Recipe(3, 1, 4, 1))
+  tab.click("Phone Aunt Ida")
+  expect tab.has_text(css(".toast"), "Go easy on the sugar.") and tab.is_enabled("Bake both")
+}
+
+test "Aunt Ida says so when the pantry can't tell the last recipes apart" {
+  tab = open_game(:crumble, Recipe(2, 2, 2, 3))
+  bake(tab, Recipe(1, 1, 1, 3), Recipe(3, 1, 1, 3))
+  bake(tab, Recipe(1, 1, 1, 3), Recipe(1, 3, 1, 3))
+  bake(tab, Recipe(1, 1, 1, 1), Recipe(1, 1, 3, 1))
+  bake(tab, Recipe(1, 1, 1, 1), Recipe(1, 1, 1, 3))
+  expect recipes_left(tab) == "2" and pantry(tab) == "10 left, 10 left, 10 left, 2 left"
+  tab.click("Phone Aunt Ida")
+  expect tab.has_text(css(".toast"), "I can’t think of a thing.")
+}

@@ -1,6 +1,7 @@
 // The game in hand, and what's in the two bowls.
 import json { Json }
 import storage
+import ./advice
 import ./dish { Dish }
 import ./game { Game }
 import ./recipe { Recipe, all_within }
@@ -48,6 +49,15 @@ pub action bake() {
   var next = copy @game
   if next.taste(@pair) { keep(next) }
   @mixed = none
+}
+
+// Fills the bowls as Aunt Ida suggests. Returns false if she can't think of anything.
+pub fn take_advice() -> Bool {
+  @mixed = advice.suggest(@game) else return false
+  var next = copy @game
+  next.had_advice = true
+  keep(next)
+  true
 }
 
 pub fn pencil_in(recipe: Recipe?) { @draft = recipe }
