@@ -1,19 +1,38 @@
+import icons { Icon }
 import widgets/toasts
 import ./card { RecipeCard }
 import ./chart { Chart }
 import ./draft { Draft }
+import ./help { Help }
 import ./kitchen { Kitchen }
+import ./menu { Menu }
 import ./notebook { Notebook }
 import ./play
 import ./review { Review }
 
 view Page() {
+  var is_choosing = false
+  var is_reading_help = false
+
   <div class="page light dish-{play.dish.name}">
     <header class="masthead">
       <hgroup>
         <h1>"Which Is More Like Hers"</h1>
-        <p>"Grandmother never wrote it down. Grandfather never forgot it."</p>
+        <p>
+          "Grandmother never wrote down her "
+          <b>{play.dish.title}</b>
+          ". Grandfather never forgot it."
+        </p>
       </hgroup>
+      <div class="row">
+        <button on.click={@is_reading_help = true}>
+          <Icon name={icons.book_open}/>"How to play"
+        </button>
+        <button class.primary={play.game.card is not none} on.click={@is_choosing = true}>
+          <Icon name={icons.cooking_pot}/>
+          "Another recipe"
+        </button>
+      </div>
     </header>
     <main>
       if play.game.card is some(written) and play.game.revealed() is some(hers) {
@@ -26,6 +45,8 @@ view Page() {
       }
     </main>
     if play.draft is some(draft) { <Draft recipe={draft}/> }
+    if @is_choosing { <Menu on.close={@is_choosing = false}/> }
+    if @is_reading_help { <Help on.close={@is_reading_help = false}/> }
     <toasts.ToastList/>
   </div>
 }

@@ -35,3 +35,11 @@ test "a saved game is dropped if he lied in it, or if it overdrew the pantry" {
   )
   expect open_saved(text).texts(css(".chart h2 strong")) == [expected]
 }
+
+test "the help opens and closes" {
+  tab = open_tab("/")
+  tab.click("How to play")
+  expect tab.has_text(css("dialog"), "Mind the pantry.")
+  tab.click("Back to the kitchen")
+  expect tab.count(css("dialog")) == 0
+}

@@ -30,7 +30,7 @@ fn postscript() -> Text {
   tastings = play.game.tastings.size.with_noun("tasting", "tastings")
   help = if play.game.had_advice { ", with Aunt Ida’s help" } else { "" }
   odds = "1 in {play.chart.size.with_commas()}"
-  if play.chart.size == 1 and play.game.is_won() { return "Worked out in {tastings}{help}." }
+  if play.game.is_worked_out() { return "Worked out in {tastings}{help}." }
   if play.game.is_won() { return "A lucky guess, at {odds}, after {tastings}{help}." }
   "A guess, at {odds}, after {tastings}{help}. Corrected by Grandfather."
 }

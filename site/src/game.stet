@@ -136,3 +136,6 @@ pub fn Game.is_won(self) -> Bool {
 
   @card is some(card) and card == @hers
 }
+
+// Whether the card was written with just one recipe left, and so wasn't a guess.
+pub fn Game.is_worked_out(self) -> Bool { @is_won() and @chart().size == 1 }

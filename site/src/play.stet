@@ -13,7 +13,8 @@ const opening = Pair { blue: Recipe(1, 1, 2, 1), red: Recipe(1, 1, 1, 2) }
 
 const tasting_time = 1800ms
 
-data Saved { game: Game? = none }
+// `records` has the fewest tastings in which each dish has been worked out without advice.
+data Saved { game: Game? = none, records: Map<Dish, Int> = Map() }
 Saved is Json
 
 live saved = storage.slot("more-like-hers", Saved {}, on.outside_change: start_afresh())
@@ -28,6 +29,7 @@ var mixed: Pair? = none
 pub var draft: Recipe? = none
 
 pub live game = @saved.value.game else @first_game
+pub live records = @saved.value.records
 pub live dish = @game.dish
 pub live chart = @game.chart()
 pub live pair = @mixed else @game.tastings.last()?.pair else opening
@@ -70,7 +72,20 @@ pub fn write_card() {
   start_afresh()
 }
 
-fn keep(changed: Game) { @saved.change(it => it.game = changed) }
+pub fn start(chosen: Dish) {
+  keep(deal(chosen))
+  start_afresh()
+}
+
+fn keep(changed: Game) {
+  @saved.change(it => {
+    it.game = changed
+    if changed.is_worked_out() and not changed.had_advice {
+      tastings = changed.tastings.size
+      it.records[changed.dish] = min(tastings, it.records.get(changed.dish) else tastings)
+    }
+  })
+}
 
 // Forgets whatever was under way, since it was meant for another game.
 fn start_afresh() {

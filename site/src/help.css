@@ -1,0 +1,3 @@
+ol { display: grid; gap: 0.5rem; margin: 0; padding-left: 1.3rem; }
+li { margin: 0; }
+h3 { font-size: 1.15rem; }

@@ -1,0 +1,44 @@
+// The choice of dish for a new game.
+import widgets/dialog
+import ./dish { Dish }
+import ./play
+import ./recipe { all_within }
+
+pub view Menu(on.close) {
+  live is_under_way = play.game.card is none and not play.game.tastings.is_empty()
+
+  <dialog.Dialog aria-label="Choose a dish" on.close={on.close()}>
+    <div class="stack">
+      <hgroup>
+        <h2>"What shall we look for next?"</h2>
+        <p>"Her recipe is different every time, and the pantry is filled again."</p>
+      </hgroup>
+      if @is_under_way {
+        <p class="alert warning">"Choosing a dish gives up the search that you’re on."</p>
+      }
+      for dish in Dish.all {
+        <button
+          class="plain choice dish-{dish.name}"
+          on.click={
+            play.start(dish)
+            on.close()
+          }
+        >
+          <b>{dish.title}</b>
+          <span class="terms">{terms(dish)}</span>
+          if play.records.get(dish) is some(tastings) {
+            <span class="record">
+              "Your best without help: {tastings.with_noun("tasting", "tastings")}"
+            </span>
+          }
+        </button>
+      }
+      <button class="ghost" on.click={on.close()}>"Not now"</button>
+    </div>
+  </dialog.Dialog>
+}
+
+fn terms(dish: Dish) -> Text {
+  recipes = all_within(dish.most).size.with_commas()
+  "1 to {dish.most} handfuls of each, {recipes} recipes, {dish.stock} handfuls to a jar"
+}

@@ -1,0 +1,54 @@
+import json
+import test_tabs { BrowserTab, css, wait }
+import ./game { Game }
+import ./helpers {
+  bake, narrow_to_two, narrowed, open_game, open_saved, pantry, recipes_left, write_card,
+}
+import ./recipe { Recipe }
+
+with test_tabs
+
+const warning = "Choosing a dish gives up the search that you’re on."
+
+test "another dish starts with a full chart and pantry, after a warning" {
+  tab = open_game(:crumble, narrowed)
+  tab.click("Another recipe")
+  expect not tab.is_visible(warning)
+  expect tab.texts(css(".dish-pudding .terms"))
+    == ["1 to 6 handfuls of each, 1,296 recipes, 24 handfuls to a jar"]
+  tab.click("Not now")
+
+  narrow_to_two(tab)
+  tab.click("Another recipe")
+  expect tab.is_visible(warning)
+  tab.click(css(".choice.dish-cobbler"))
+  expect recipes_left(tab) == "625" and pantry(tab) == "22 left, 22 left, 22 left, 22 left"
+  expect tab.count(css("dialog")) == 0 and tab.count(css(".notebook li")) == 0
+}
+
+test "a tasting that's under way doesn't carry over to a smaller dish" {
+  tab = open_game(:pudding, narrowed)
+  tab.click("Red bowl: 6 crumbs")
+  tab.click("Bake both")
+  tab.click("Another recipe")
+  tab.click(css(".choice.dish-crumble"))
+  wait(5s)
+  expect recipes_left(tab) == "256" and tab.is_checked("Red bowl: 1 flour")
+}
+
+// Opens a new crumble, for someone whose record for it is `best`.
+fn open_with_record(best: Int) -> BrowserTab {
+  game = json.encode(Game(:crumble, narrowed))
+  open_saved("\{\"game\": {game}, \"records\": [[\"crumble\", {best}]]}")
+}
+
+test "only a better search, finished without help or luck, sets a record" {
+  (best, how, expected) = each((6, "alone", 5), (4, "alone", 4), (6, "helped", 6), (6, "lucky", 6))
+  tab = open_with_record(best)
+  if how == "helped" { tab.click("Phone Aunt Ida") }
+  narrow_to_two(tab)
+  if how != "lucky" { bake(tab, Recipe(1, 1, 1, 3), Recipe(1, 1, 1, 4)) }
+  write_card(tab, narrowed)
+  tab.click("Another recipe")
+  expect tab.texts(css(".record")) == ["Your best without help: {expected} tastings"]
+}
