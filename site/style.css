@@ -51,13 +51,15 @@ p { margin: 0; }
 body { background: none; }
 
 .page {
-  color: var(--ink);
-  background: none;
   display: grid;
   gap: 0.9rem;
-  max-width: 78rem;
+
+  /* The chart is square, so a short window gets a narrower page. */
+  max-width: clamp(64rem, 156vh, 84rem);
   margin-inline: auto;
   padding: 0.9rem 1.25rem 3rem;
+  background: none;
+  color: var(--ink);
 }
 
 .masthead {
@@ -88,6 +90,13 @@ main {
   background: var(--paper);
   box-shadow: 0 6px 18px -10px #5b3a1659;
 }
+
+button:not(.primary, .plain) { background: #f4e7cb; color: var(--ink); }
+button:not(.primary, .plain):enabled:hover { background: #ecdab3; }
+.masthead button:not(.primary, .plain) { background: var(--paper); }
+
+/* At the bottom of a phone's screen, a toast would cover the buttons. */
+.toasts { --toasts-inset: 1rem 1rem auto auto; }
 
 dialog { border-radius: 16px; background: var(--paper); color: var(--ink); }
 dialog h2 { font-size: 1.5rem; }

@@ -19,9 +19,9 @@ view Page() {
       <hgroup>
         <h1>"Which Is More Like Hers"</h1>
         <p>
-          "Grandmother never wrote down her "
+          "Grandmother measured her "
           <b>{play.dish.title}</b>
-          ". Grandfather never forgot it."
+          " in handfuls, and wrote nothing down."
         </p>
       </hgroup>
       <div class="row">

@@ -1,4 +1,4 @@
-import test_tabs { css, open_tab }
+import test_tabs { css, open_tab, wait }
 import ./helpers { dots, open_game, open_saved }
 import ./recipe { Recipe }
 
@@ -42,4 +42,21 @@ test "the help opens and closes" {
   expect tab.has_text(css("dialog"), "Mind the pantry.")
   tab.click("Back to the kitchen")
   expect tab.count(css("dialog")) == 0
+}
+
+test "the largest dish fits a small phone, from the first tasting to the card" {
+  tab = open_game(:pudding, Recipe(6, 5, 4, 3))
+  tab.resize(340, 700)
+  tab.click("Bake both")
+  wait(2s)
+  expect not tab.overflows_horizontally(css("html"))
+  tab.click("Write the card")
+  expect not tab.overflows_horizontally(css("dialog"))
+  tab.click("Write it in ink")
+  expect not tab.overflows_horizontally(css("html"))
+}
+
+test "no run of clicks and reloads breaks the page" {
+  set_time_limit(120s)
+  open_tab("/").run_random_steps(150)
 }

@@ -1,7 +1,6 @@
 section:focus { outline: none; }
 
 .index-card {
-  --line: 2rem;
   display: flex;
   flex: 1;
   flex-direction: column;
@@ -11,7 +10,7 @@ section:focus { outline: none; }
   background: #fffefa;
   box-shadow: 0 0 0 1px #e6dcc6, 0 8px 16px -6px #4b2f1266;
   color: #27356b;
-  font: italic 1.3rem / var(--line) var(--font-hand);
+  font: italic 1.3rem / 2.25rem var(--font-hand);
   rotate: -0.8deg;
 }
 
@@ -24,13 +23,9 @@ h2 {
 }
 
 ul { margin: 0; padding: 0; list-style: none; }
-li { margin: 0; }
+li { margin: 0; border-bottom: 1px solid #c5dbea; }
 
-ul, .method {
-  background: repeating-linear-gradient(transparent 0 calc(var(--line) - 1px), #c5dbea 0 var(--line));
-}
-
-.method { font-size: 1.1rem; animation: appear 1s 3s backwards; }
+.method { padding-block: 0.6rem; font-size: 1.15rem; line-height: 1.5; animation: appear 1s 3s backwards; }
 
 .postscript {
   margin-top: auto;

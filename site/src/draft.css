@@ -7,7 +7,7 @@
 }
 
 .shortlist { display: grid; gap: 0.3rem; }
-.shortlist [aria-pressed="true"] { border-color: var(--ink); font-weight: 700; }
+.shortlist [aria-pressed="true"] { box-shadow: inset 0 0 0 2px var(--ink); font-weight: 700; }
 
 .odds {
   padding: 0.55rem 0.75rem;

@@ -3,7 +3,6 @@
   align-content: center;
   gap: 0.3rem;
   min-height: 2.9rem;
-  margin-top: auto;
 }
 
 .notice {
@@ -36,3 +35,8 @@
 footer { display: flex; flex-wrap: wrap; gap: 0.5rem; }
 footer button { min-height: 2.6rem; }
 footer .primary { flex: 1; font-size: 1rem; }
+
+@media (max-width: 34rem) {
+  footer button { flex: 1; }
+  footer button:first-child { flex-basis: 100%; }
+}

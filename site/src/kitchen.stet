@@ -98,7 +98,9 @@ fn explain(refusal: Refusal) -> Text {
     return "The pantry can’t fill two more bowls. Write the card with your best guess."
   }
 
-  if play.verdict is not none { return "Change a bowl to ask him something new." }
+  if play.verdict is not none {
+    return "That leaves {play.chart.size.with_commas()} recipes. Change a bowl to ask him something new."
+  }
 
   match refusal {
     :short_of(ingredient) => "That takes more {play.dish.word_for(ingredient)} than the pantry has."

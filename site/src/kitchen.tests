@@ -26,7 +26,7 @@ test "a tasting cuts the chart and lowers the pantry, and both outlast a reload"
     expect recipes_left(tab) == "128" and dots(tab) == [0, 0, 128, 128]
     expect pantry(tab) == "16 left, 16 left, 14 left, 12 left"
     expect tab.is_disabled("Bake both")
-      and tab.is_visible("Change a bowl to ask him something new.")
+      and tab.is_visible("That leaves 128 recipes. Change a bowl to ask him something new.")
     tab.reload()
   }
 }

@@ -11,7 +11,7 @@ pub view Menu(on.close) {
     <div class="stack">
       <hgroup>
         <h2>"What shall we look for next?"</h2>
-        <p>"Her recipe is different every time, and the pantry is filled again."</p>
+        <p>"You get a new secret to find, and a full pantry."</p>
       </hgroup>
       if @is_under_way {
         <p class="alert warning">"Choosing a dish gives up the search that you’re on."</p>
@@ -33,12 +33,12 @@ pub view Menu(on.close) {
           }
         </button>
       }
-      <button class="ghost" on.click={on.close()}>"Not now"</button>
+      <button on.click={on.close()}>"Not now"</button>
     </div>
   </dialog.Dialog>
 }
 
 fn terms(dish: Dish) -> Text {
   recipes = all_within(dish.most).size.with_commas()
-  "1 to {dish.most} handfuls of each, {recipes} recipes, {dish.stock} handfuls to a jar"
+  "{recipes} recipes · up to {dish.most} handfuls · jars of {dish.stock}"
 }

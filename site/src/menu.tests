@@ -14,8 +14,7 @@ test "another dish starts with a full chart and pantry, after a warning" {
   tab = open_game(:crumble, narrowed)
   tab.click("Another recipe")
   expect not tab.is_visible(warning)
-  expect tab.texts(css(".dish-pudding .terms"))
-    == ["1 to 6 handfuls of each, 1,296 recipes, 24 handfuls to a jar"]
+  expect tab.texts(css(".dish-pudding .terms")) == ["1,296 recipes · up to 6 handfuls · jars of 24"]
   tab.click("Not now")
 
   narrow_to_two(tab)

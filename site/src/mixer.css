@@ -1,12 +1,19 @@
 .mixer {
   display: grid;
-  grid-template-columns: minmax(0, 1fr) 9.2rem minmax(0, 1fr);
-  align-items: center;
-  gap: 0.45rem 0.9rem;
+  flex: 1;
+  align-content: space-evenly;
+  gap: 0.45rem;
   min-width: 0;
   margin: 0;
   padding: 0;
   border: 0;
+}
+
+.shelf {
+  display: grid;
+  grid-template-columns: minmax(0, 1fr) 8.6rem minmax(0, 1fr);
+  align-items: center;
+  gap: 0.2rem 0.9rem;
 }
 
 h2 {
@@ -49,10 +56,11 @@ small { color: var(--faded-ink); font-size: 0.78rem; white-space: nowrap; }
 .needs::before { content: " · "; }
 .short small, .short .left { color: var(--red); font-weight: 700; }
 
+/* On a phone each jar goes above its row, so that the heaps are wide enough for a finger. */
 @media (max-width: 34rem) {
-  .mixer { grid-template-columns: minmax(0, 1fr) 4.9rem minmax(0, 1fr); column-gap: 0.35rem; }
-  .jar { align-items: center; gap: 0.25rem; font-size: 0.8rem; }
-  .glass { width: 1rem; }
-  .needs { display: block; }
-  .needs::before { content: none; }
+  .shelf { grid-template-columns: repeat(2, minmax(0, 1fr)); }
+  .pantry { display: none; }
+  .jar { grid-area: 1 / 1 / 2 / -1; align-items: center; justify-content: center; }
+  .glass { width: 1.1rem; height: 1.4rem; border-top-width: 3px; border-radius: 3px 3px 5px 5px; }
+  b { display: inline; margin-right: 0.4rem; }
 }

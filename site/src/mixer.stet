@@ -7,13 +7,17 @@ import ./words { capitalized }
 
 pub view Mixer() {
   <fieldset class="mixer" aria-label="Handfuls in each bowl" disabled={play.bake.running}>
-    <h2 class="blue">{Bowl.blue.title}</h2>
-    <h2>"Pantry"</h2>
-    <h2 class="red">{Bowl.red.title}</h2>
+    <div class="shelf">
+      <h2 class="blue">{Bowl.blue.title}</h2>
+      <h2 class="pantry">"Pantry"</h2>
+      <h2 class="red">{Bowl.red.title}</h2>
+    </div>
     for ingredient in Ingredient.all {
-      <Amount bowl={:blue} ingredient={ingredient}/>
-      <Jar ingredient={ingredient}/>
-      <Amount bowl={:red} ingredient={ingredient}/>
+      <div class="shelf">
+        <Amount bowl={:blue} ingredient={ingredient}/>
+        <Jar ingredient={ingredient}/>
+        <Amount bowl={:red} ingredient={ingredient}/>
+      </div>
     }
   </fieldset>
 }

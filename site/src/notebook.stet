@@ -1,10 +1,11 @@
 // The tastings so far, each with a picture of the cut that it made.
+import ./batch { Batch }
 import ./layout { Grid, margin, side }
 import ./lesson { Lesson, lessons }
 import ./play
 import ./tasting { Bowl }
 import ./trays { Trays }
-import ./words { describe, report }
+import ./words { report }
 
 pub view Notebook() {
   live entries = lessons(play.game)
@@ -41,7 +42,7 @@ view Entry(lesson: Lesson) {
       for bowl in Bowl.all {
         <p class="batch {bowl.name}">
           <span class="sr-only">"{bowl.title}: "</span>
-          {describe(play.dish, pair.batch(bowl))}
+          <Batch dish={play.dish} pair={pair} bowl={bowl}/>
         </p>
       }
       <p class="change">

@@ -15,6 +15,8 @@ test "the notebook has each tasting, and a picture of what it kept and cut" with
     "Blue bowl: flour 1, butter 1, sugar 1, apples 2",
     "Red bowl: flour 1, butter 3, sugar 1, apples 2",
   ]
+  expect tab.texts(css(".notebook li:last-child .differs")) == ["butter 1", "butter 3"]
+  expect tab.count(css(".notebook .tray.lost")) == 4 + 9
   expect tab.count(css(".notebook li:last-child .spot")) == 192
   expect tab.count(css(".notebook li:last-child .spot.lost")) == 144
 }

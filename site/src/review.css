@@ -43,7 +43,8 @@ li button:hover, li [aria-pressed="true"] { background: #f4e7cb; }
 h3 { font-size: 1.2rem; }
 
 .batch { display: grid; padding-left: 0.5rem; border-left: 4px solid var(--tone); }
-.batch b, .distance { color: var(--tone); }
+.batch b { color: var(--tone); }
+.distance { color: var(--faded-ink); }
 
 @keyframes grow {
   from { scale: 0 1; }

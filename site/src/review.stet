@@ -1,11 +1,12 @@
 // After the card is written: the tastings in order of how much they taught.
+import ./batch { Batch }
 import ./layout { Grid, side }
 import ./lesson { Lesson, lessons, ranked }
 import ./play
 import ./recipe { Recipe }
 import ./tasting { Bowl }
 import ./trays { Axes, Trays }
-import ./words { describe, report }
+import ./words { report }
 
 pub view Review(hers: Recipe) {
   var chosen_number: Int? = none
@@ -39,7 +40,7 @@ pub view Review(hers: Recipe) {
 }
 
 view Bar(lesson: Lesson, ...button) {
-  <button class="plain {lesson.tasting.verdict.name}" ...>
+  <button class="plain" ...>
     <b>"Tasting {lesson.number}"</b>
     <span class="track">
       <span class="fill" style.width="{lesson.percent_ruled_out()}%"></span>
@@ -75,7 +76,7 @@ view CloseUp(lesson: Lesson, hers: Recipe) {
       for bowl in Bowl.all {
         <p class="batch {bowl.name}">
           <b>{bowl.title}</b>
-          <span>{describe(play.dish, pair.batch(bowl))}</span>
+          <Batch dish={play.dish} pair={pair} bowl={bowl}/>
           <span class="distance">"{distance(pair.batch(bowl), hers)} handfuls from hers"</span>
         </p>
       }

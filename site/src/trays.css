@@ -20,6 +20,7 @@
   transition: fill 0.7s 0.3s;
 }
 
+.tray.lost rect { fill: #cdbfa6; }
 .tray.bare rect { fill: #efe4cf; }
 
 .cut {
@@ -37,4 +38,5 @@
 }
 
 .spot.lost { opacity: 0.28; scale: 0.75; }
+.tray.lost .spot { fill: var(--tone); }
 .spot.gone { fill: #a8977f; opacity: 0.55; scale: 0.22; }

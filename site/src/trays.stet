@@ -12,7 +12,8 @@ pub view Trays(grid: Grid, chart: List<Recipe>, pair: Pair, outcome: Verdict? = 
 
   <g class="trays">
     for i, tray in @trays key i {
-      <g class="tray" class.bare={tray.is_bare}>
+      is_lost = outcome is not none and not tray.spots.any(spot => spot.verdict == outcome)
+      <g class="tray" class.bare={tray.is_bare} class.lost={is_lost and not tray.is_bare}>
         <rect x={tray.corner.x} y={tray.corner.y} width={@size} height={@size} rx="8"/>
         if tray.cut is some(cut) {
           <line class="cut" x1={cut.from.x} y1={cut.from.y} x2={cut.to.x} y2={cut.to.y}/>

@@ -1,0 +1,2 @@
+.amount { white-space: nowrap; }
+.differs { color: var(--tone); font-weight: 700; }
