@@ -6,6 +6,9 @@ import ./tasting { Bowl }
 import ./trays { Axes, Trays }
 import ./words { capitalized, describe, standing }
 
+// A press within this distance of a ring's middle picks it up.
+const reach = 28.0
+
 live grid = Grid { most: play.dish.most }
 
 pub view Chart() {
@@ -16,7 +19,7 @@ pub view Chart() {
   live left = play.chart.size
 
   fn follow(event: PointerEvent) {
-    point = Point { x: event.x * side / event.width, y: event.y * side / event.height }
+    point = point_of(event)
     @pointer = point
     if @held is some(bowl) { play.fill(bowl, @grid.nearest(point)) }
   }
@@ -31,6 +34,7 @@ pub view Chart() {
     <div
       class="board"
       role="presentation"
+      on.pointerdown={if event.button == 0 { @held = ring_near(point_of(event)) }}
       on.pointermove={follow(event)}
       on.click={follow(event)}
       on.pointerup={@held = none}
@@ -48,8 +52,6 @@ pub view Chart() {
           class.held={@held == some(bowl)}
           class.under={play.pair.blue == play.pair.red}
           recipe={play.pair.batch(bowl)}
-          on.pointerdown={if event.button == 0 { @held = bowl }}
-          on.pointermove={}
         />
       }
     </div>
@@ -63,6 +65,21 @@ pub view Chart() {
       }
     </p>
   </section>
+}
+
+fn point_of(event: PointerEvent) -> Point {
+  Point { x: event.x * side / event.width, y: event.y * side / event.height }
+}
+
+// The rings can overlap, so a press goes to the nearer one, and not to the one on top.
+fn ring_near(point: Point) -> Bowl? {
+  nearer = try Bowl.all.min_by(bowl => distance_to_ring(point, bowl))
+  if distance_to_ring(point, nearer) <= reach { nearer } else { none }
+}
+
+fn distance_to_ring(point: Point, bowl: Bowl) -> F64 {
+  ring = @grid.place(play.pair.batch(bowl))
+  (ring.x - point.x).hypot(ring.y - point.y)
 }
 
 view Ring(recipe: Recipe, ...div) {

@@ -61,3 +61,18 @@ test "a finger drags a ring, and an interrupted drag lets go of it" {
   tab.hover(dot(hers))
   expect tab.is_checked("Blue bowl: 2 flour") and tab.is_checked("Blue bowl: 3 butter")
 }
+
+test "either ring can be picked up when they overlap" {
+  bowl = each(Bowl.blue, Bowl.red)
+  tab = open_game(:pudding, hers)
+  tab.click("Red bowl: 1 currants")
+  tab.resize(390, 1400)
+  wait(1s)
+  (board, ring) = (tab.bounding_box(css(".board")), tab.bounding_box(css(".pin.{bowl.name}")))
+  (x, y) = (ring.x + ring.width / 2.0 - board.x, ring.y + ring.height / 2.0 - board.y)
+  tab.point_at(css(".board"), x, y)
+  tab.pointer_down()
+  tab.point_at(css(".chart .trays > :last-child circle:last-of-type"), 2.0, 2.0)
+  tab.pointer_up()
+  expect tab.is_checked("{bowl.title}: 6 crumbs")
+}
