@@ -95,8 +95,8 @@ button:not(.primary, .plain) { background: #f4e7cb; color: var(--ink); }
 button:not(.primary, .plain):enabled:hover { background: #ecdab3; }
 .masthead button:not(.primary, .plain) { background: var(--paper); }
 
-/* At the bottom of a phone's screen, a toast would cover the buttons. */
-.toasts { --toasts-inset: 1rem 1rem auto auto; }
+/* In any other corner, a toast would cover a button. */
+.toasts { --toasts-inset: 1rem auto auto 1rem; }
 
 dialog { border-radius: 16px; background: var(--paper); color: var(--ink); }
 dialog h2 { font-size: 1.5rem; }

@@ -60,8 +60,8 @@ pub view Chart() {
         <b>"{capitalized(describe(play.dish, recipe))}. "</b>
         {standing(play.game, recipe)}
       } else {
-        "Each dot is a recipe, colored by the bowl that he’d pick if it were hers. "
-        "The rings are your bowls, and you can drag them."
+        "Each dot is a recipe, colored by the bowl that he’d pick if it were hers, or cream for "
+        "a tie. The rings are your bowls, and you can drag them."
       }
     </p>
   </section>

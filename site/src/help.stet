@@ -26,8 +26,8 @@ pub view Help(on.close) {
       </ol>
       <h3>"Two things worth knowing"</h3>
       <p>
-        "Nearer means in a straight line. Being off by one handful in three things is nearer than "
-        "being off by two handfuls in one."
+        "He goes by the amounts, and not by how near two dots look. Big mistakes count extra: being "
+        "off by one handful in three things is nearer than being off by two handfuls in one."
       </p>
       <p>
         "A good tasting splits the chart three ways. Bowls that are the same, but for one having 1 "
