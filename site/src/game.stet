@@ -32,6 +32,7 @@ pub fn Game.new(dish: Dish, hers: Recipe) -> Game {
   require hers.is_within(dish.most)
   claim result.dish == dish and result.hers == hers
   claim result.tastings.is_empty() and result.card is none
+  claim every ingredient: Ingredient { result.pantry(ingredient) == dish.stock }
 
   Game { dish, hers }
 }
@@ -68,6 +69,9 @@ pub fn Game.chart_after(self, count: Int) -> List<Recipe> {
 // The recipes that are still possible.
 pub fn Game.chart(self) -> List<Recipe> {
   claim result.has(@hers)
+
+  // A player who narrows it down to one recipe is never told that it's wrong.
+  claim if result.size == 1 { result[0] == @hers }
 
   @chart_after(@tastings.size)
 }
