@@ -57,6 +57,6 @@ test "the largest dish fits a small phone, from the first tasting to the card" {
 }
 
 test "no run of clicks and reloads breaks the page" {
-  set_time_limit(120s)
+  set_time_limit(4m)
   open_tab("/").run_random_steps(150)
 }

@@ -33,6 +33,21 @@ test "a dot lines up with the labels for its amounts, and says whether it's stil
   expect reading(tab) == "Flour 2, butter 4, sugar 3, apples 1. Tasting 1 ruled it out."
 }
 
+test "a tray lines up with its labels, and its cut runs between the two bowls' amounts" {
+  tab = open_game(:crumble, hers)
+
+  // The tray for flour 4 and butter 2 spans 479 to 616 across, and 189 to 326 down.
+  expect label_has(tab, "major", "x", "547.5") == ["4"]
+  expect label_has(tab, "major", "y", "257.5") == ["2"]
+  tray = ".chart .trays > :nth-child(14)"
+  expect ["x", "y"].map(it => tab.attribute(css("{tray} rect"), it) else "") == ["479", "189"]
+
+  // Sugar 2 against sugar 1 cuts straight down, a quarter of the way in from the tray's rim.
+  tab.click("Red bowl: 1 apples")
+  ends = ["x1", "y1", "x2", "y2"].map(it => tab.attribute(css("{tray} .cut"), it) else "")
+  expect ends == ["515.25", "193", "515.25", "322"]
+}
+
 test "dragging a ring fills its bowl, until it's let go" {
   tab = open_game(:crumble, hers)
   tab.drag(css(".pin.red"), dot(Recipe(3, 1, 2, 1)))

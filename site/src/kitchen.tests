@@ -1,10 +1,14 @@
-import test_tabs { css, open_tab, wait }
+import test_tabs { BrowserTab, css, open_tab, wait }
 import ./helpers { bake, dots, measure, open_game, pantry, recipes_left }
 import ./recipe { Recipe }
 
 with test_tabs
 
 const hers = Recipe(4, 2, 1, 3)
+
+fn style_of(tab: BrowserTab, selector: Str) -> Text {
+  (tab.attribute(css(selector), "style") else "").replace(";", "")
+}
 
 test "the forecast, the jars and the chart follow the bowls" {
   tab = open_game(:crumble, hers)
@@ -13,6 +17,10 @@ test "the forecast, the jars and the chart follow the bowls" {
   expect tab.texts(css(".forecast li")) == ["Blue leaves 64", "A tie leaves 64", "Red leaves 128"]
   expect tab.texts(css(".jar .needs")) == ["uses 4", "uses 4", "uses 6", "uses 8"]
   expect dots(tab) == [64, 64, 128, 0]
+  expect Verdict.all.map(it => style_of(tab, ".shares .{it.name}"))
+    == ["flex-grow: 64", "flex-grow: 64", "flex-grow: 128"]
+  expect style_of(tab, ".food-fruit .taking") == "height: 100%"
+  expect style_of(tab, ".food-fruit .staying") == "height: 60%"
 
   tab.click("Red bowl: 2 flour")
   expect tab.texts(css(".forecast li"))
@@ -25,6 +33,7 @@ test "a tasting cuts the chart and lowers the pantry, and both outlast a reload"
   for _ in 0..2 {
     expect recipes_left(tab) == "128" and dots(tab) == [0, 0, 128, 128]
     expect pantry(tab) == "16 left, 16 left, 14 left, 12 left"
+    expect style_of(tab, ".food-sweet .taking") == "height: 70%"
     expect tab.is_disabled("Bake both")
       and tab.is_visible("That leaves 128 recipes. Change a bowl to ask him something new.")
     tab.reload()

@@ -42,6 +42,7 @@ fn open_with_record(best: Int) -> BrowserTab {
 }
 
 test "only a better search, finished without help or luck, sets a record" {
+  set_time_limit(120s)
   (best, how, expected) = each((6, "alone", 5), (4, "alone", 4), (6, "helped", 6), (6, "lucky", 6))
   tab = open_with_record(best)
   if how == "helped" { tab.click("Phone Aunt Ida") }

@@ -16,6 +16,12 @@ test "he points to the closer batch, and admits a tie" {
   expect says(tab) == words and tab.count(css(".grandfather.{gesture}")) == 1
 }
 
+test "the blue bowl is on the left, and the red on the right" {
+  tab = open_game(:crumble, Recipe(1, 1, 1, 1))
+  lefts = [".bowl.blue", ".head", ".bowl.red"].map(it => tab.bounding_box(css(it)).x)
+  expect lefts[0] < lefts[1] < lefts[2]
+}
+
 test "he gives nothing away while he tastes, and stops pointing once a bowl is changed" {
   tab = open_game(:crumble, Recipe(1, 1, 4, 2))
   tab.click("Bake both")
