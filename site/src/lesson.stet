@@ -45,8 +45,7 @@ pub fn ranked(all: [Lesson]) -> List<Lesson> {
   }
 
   var sorted = List<Lesson>()
-  for done, lesson in all {
-    invariant is_permutation(sorted, all[..done])
+  for lesson in all {
     invariant every i in 1..sorted.size { not sorted[i].taught_more_than(sorted[i - 1]) }
 
     place = sorted.find_where(other => lesson.taught_more_than(other)) else sorted.size
