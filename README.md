@@ -53,7 +53,7 @@ These hold for every game, by the claims in `recipe`, `tasting`, `game` and `les
   them, so if just one is left, it's hers.
 - A card that's written can't be changed, and a game is won just when the card has her recipe.
 - The forecast counts the chart's recipes that would get each verdict.
-- The review has each tasting once, with the chart's size before and after it. None of them comes
+- The ranking has each tasting once, with the chart's size before and after it. None of them comes
   straight after one that ruled out a smaller share.
 
 ## What's only tested

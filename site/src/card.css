@@ -31,6 +31,7 @@ li { margin: 0; border-bottom: 1px solid #c5dbea; }
   margin-top: auto;
   color: var(--faded-ink);
   font-size: 1rem;
+  line-height: 1.5;
   text-align: right;
   animation: appear 1s 3.4s backwards;
 }
