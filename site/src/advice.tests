@@ -31,6 +31,6 @@ test "her advice doesn't depend on the secret" {
 
 test "she has no advice once the card is written" {
   var game = Game(:crumble, Recipe(1, 2, 3, 4))
-  game.write_card(Recipe(1, 1, 1, 1))
+  expect game.write_card(Recipe(1, 1, 1, 1))
   expect suggest(game) is none
 }

@@ -1,6 +1,6 @@
 import test_tabs { css, open_tab, wait }
-import ./helpers { dots, open_game, open_saved }
-import ./recipe { Recipe }
+import ./helpers { dots, open_game, open_saved, recipes_left }
+import ./recipe { Handfuls, Recipe }
 
 with test_tabs
 
@@ -34,6 +34,28 @@ test "a saved game is dropped if he lied in it, or if it overdrew the pantry" {
     ("not a game", "256"),
   )
   expect open_saved(text).texts(css(".chart h2 strong")) == [expected]
+}
+
+// These write a saved game by hand, so that it can break rules that a Game can't.
+fn all_of(amount: Handfuls) -> Text {
+  "\{\"base\": {amount}, \"rich\": {amount}, \"sweet\": {amount}, \"fruit\": {amount}}"
+}
+
+fn tasted(blue: Handfuls, red: Handfuls, verdict: Str) -> Text {
+  "\{\"pair\": \{\"blue\": {all_of(blue)}, \"red\": {all_of(red)}}, \"verdict\": \"{verdict}\"}"
+}
+
+// Her recipe has three of everything.
+fn saved_crumble(tastings: Str, card: Str = "null") -> Text {
+  fields = "\"hers\": {all_of(3)}, \"tastings\": [{tastings}], \"card\": {card}"
+  "\{\"game\": \{\"dish\": \"crumble\", {fields}}}"
+}
+
+test "a saved game is dropped if its card was too large for the dish, or had been ruled out" {
+  (card, cards_shown) = each((3, 1), (4, 1), (6, 0), (5, 0), (1, 0))
+  tab = open_saved(saved_crumble(tasted(4, 1, "blue"), card: all_of(card)))
+  expect tab.count(css(".index-card")) == cards_shown
+  expect recipes_left(tab) == if cards_shown == 1 { "" } else { "256" }
 }
 
 test "the help opens and closes" {

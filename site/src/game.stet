@@ -20,6 +20,8 @@ pub type Game {
   // The batches never took more than the pantry had. This goes over a list, and not over the type,
   // so that it can also be tested when a saved game is read.
   claim every ingredient in Ingredient.all { used(@tastings, ingredient) <= @dish.stock }
+  // The card never has a recipe that's been ruled out.
+  claim if @card is some(card) { card.is_within(@dish.most) and fits(@tastings, card) }
 
 // A saved game that breaks any of those claims is refused when it's read.
 pub Game is Json
@@ -27,6 +29,9 @@ pub Game is Json
 fn used(tastings: [Tasting], ingredient: Ingredient) -> Int {
   tastings.sum(tasting => tasting.pair.needs(ingredient))
 }
+
+// Whether he would have given all of these verdicts if this recipe were hers.
+fn fits(tastings: [Tasting], recipe: Recipe) -> Bool { tastings.all(it => it.allows(recipe)) }
 
 pub fn Game.new(dish: Dish, hers: Recipe) -> Game {
   require hers.is_within(dish.most)
@@ -63,7 +68,7 @@ pub fn Game.chart_after(self, count: Int) -> List<Recipe> {
         and every i in 0..count { @tastings[i].pair.verdict(recipe) == @tastings[i].verdict })
   }
 
-  all_within(@dish.most).filter(recipe => @tastings[..count].all(it => it.allows(recipe)))
+  all_within(@dish.most).filter(recipe => fits(@tastings[..count], recipe))
 }
 
 // The recipes that are still possible.
@@ -119,12 +124,19 @@ pub fn Game.taste(edit self, pair: Pair) -> Bool {
   true
 }
 
-// Commits to a recipe, which ends the game. A card that's been written stays as it is.
-pub fn Game.write_card(edit self, guess: Recipe) {
-  claim @card == some(old @card else guess)
+// Commits to a recipe, which ends the game. Returns false if the card has already been written, or
+// if the recipe isn't on the chart.
+pub fn Game.write_card(edit self, guess: Recipe) -> Bool {
+  claim result == ((old @card) is none and (old self).chart().has(guess))
+  claim @card == if result { some(guess) } else { old @card }
   claim identical(self, Game { ..old self, card: @card })
 
-  if @card is none { @card = guess }
+  // A player who has guessed her recipe is never turned away.
+  claim if (old @card) is none and guess == @hers { result }
+
+  if @card is not none or not @chart().has(guess) { return false }
+  @card = guess
+  true
 }
 
 // Her recipe, which other files can only see once the card has been written.

@@ -39,10 +39,18 @@ test "the last handful can be used, but no more" {
 test "the card reveals her recipe, and is final" {
   var game = Game(:crumble, Recipe(4, 2, 1, 3))
   expect game.revealed() is none
-  game.write_card(Recipe(1, 1, 1, 1))
-  game.write_card(Recipe(4, 2, 1, 3))
+  expect game.write_card(Recipe(1, 1, 1, 1))
+  expect not game.write_card(Recipe(4, 2, 1, 3))
   expect game.card == Recipe(1, 1, 1, 1) and game.revealed() == Recipe(4, 2, 1, 3)
   expect game.refusal(about_flour) == :card_is_written
+}
+
+test "the card refuses a recipe that's ruled out or too large, and can still be written" {
+  var game = Game(:crumble, Recipe(4, 2, 1, 3))
+  expect game.taste(about_flour)
+  expect not game.write_card(each(Recipe(2, 2, 1, 3), Recipe(4, 2, 1, 5), Recipe(6, 6, 6, 6)))
+  expect game.card is none and game.revealed() is none
+  expect game.write_card(Recipe(3, 4, 4, 4))
 }
 
 test "every tasting shrinks the chart, and leaves her recipe on it" (hers: Recipe, pairs: [Pair]) {

@@ -67,7 +67,7 @@ pub fn pencil_in(recipe: Recipe?) { @draft = recipe }
 pub fn write_card() {
   guess = @draft else return
   var next = copy @game
-  next.write_card(guess)
+  if not next.write_card(guess) { return }
   keep(next)
   start_afresh()
 }
