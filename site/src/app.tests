@@ -58,6 +58,16 @@ test "a saved game is dropped if its card was too large for the dish, or had bee
   expect recipes_left(tab) == if cards_shown == 1 { "" } else { "256" }
 }
 
+test "a saved game is dropped if either batch was too large for the dish" {
+  (tasting, notes) = each(
+    (tasted(4, 1, "blue"), 1),
+    (tasted(1, 4, "red"), 1),
+    (tasted(6, 1, "red"), 0),
+    (tasted(2, 5, "blue"), 0),
+  )
+  expect open_saved(saved_crumble(tasting)).count(css(".notebook li")) == notes
+}
+
 test "the help opens and closes" {
   tab = open_tab("/")
   tab.click("How to play")

@@ -15,6 +15,10 @@ pub type Game {
   pub had_advice: Bool = false,
 }
   claim @hers.is_within(@dish.most)
+  // No batch had more than the dish allows.
+  claim every tasting in @tastings {
+    tasting.pair.blue.is_within(@dish.most) and tasting.pair.red.is_within(@dish.most)
+  }
   // Every verdict was given by comparing the batches with the same recipe.
   claim every tasting in @tastings { tasting.verdict == tasting.pair.verdict(@hers) }
   // The batches never took more than the pantry had. This goes over a list, and not over the type,
