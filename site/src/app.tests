@@ -17,25 +17,6 @@ test "a saved game is taken up again" {
   expect tab.texts(css(".axes .name")) == ["crumbs", "almonds", "sugar", "currants"]
 }
 
-// A saved cobbler whose recipe has five of everything, with this tasting baked `times` times.
-fn saved_cobbler(verdict: Str, times: Size) -> Text {
-  fives = `{"base": 5, "rich": 5, "sweet": 5, "fruit": 5}`
-  ones = `{"base": 1, "rich": 1, "sweet": 1, "fruit": 1}`
-  tasting = "\{\"pair\": \{\"blue\": {fives}, \"red\": {ones}}, \"verdict\": \"{verdict}\"}"
-  tastings = List.filled(times, tasting).join(", ")
-  "\{\"game\": \{\"dish\": \"cobbler\", \"hers\": {fives}, \"tastings\": [{tastings}]}}"
-}
-
-test "a saved game is dropped if he lied in it, or if it overdrew the pantry" {
-  (text, expected) = each(
-    (saved_cobbler("blue", 3), "270"),
-    (saved_cobbler("red", 3), "256"),
-    (saved_cobbler("blue", 4), "256"),
-    ("not a game", "256"),
-  )
-  expect open_saved(text).texts(css(".chart h2 strong")) == [expected]
-}
-
 // These write a saved game by hand, so that it can break rules that a Game can't.
 fn all_of(amount: Handfuls) -> Text {
   "\{\"base\": {amount}, \"rich\": {amount}, \"sweet\": {amount}, \"fruit\": {amount}}"
@@ -49,6 +30,24 @@ fn tasted(blue: Handfuls, red: Handfuls, verdict: Str) -> Text {
 fn saved_crumble(tastings: Str, card: Str = "null") -> Text {
   fields = "\"hers\": {all_of(3)}, \"tastings\": [{tastings}], \"card\": {card}"
   "\{\"game\": \{\"dish\": \"crumble\", {fields}}}"
+}
+
+// Her recipe has five of everything, and he gave the same verdict on each pair.
+fn saved_cobbler(verdict: Str, pairs: [(Handfuls, Handfuls)]) -> Text {
+  tastings = pairs.map(((blue, red)) => tasted(blue, red, verdict)).join(", ")
+  "\{\"game\": \{\"dish\": \"cobbler\", \"hers\": {all_of(5)}, \"tastings\": [{tastings}]}}"
+}
+
+test "a saved game is dropped if he lied in it, or if it overdrew the pantry" {
+  (text, expected) = each(
+    (saved_cobbler("blue", [(5, 1)]), "270"),
+    (saved_cobbler("red", [(5, 1)]), "256"),
+    // These take 22 and 23 handfuls from jars of 22.
+    (saved_cobbler("blue", [(3, 1), (4, 1), (5, 1), (5, 2)]), "122"),
+    (saved_cobbler("blue", [(2, 1), (4, 1), (5, 2), (5, 3)]), "256"),
+    ("not a game", "256"),
+  )
+  expect open_saved(text).texts(css(".chart h2 strong")) == [expected]
 }
 
 test "a saved game is dropped if its card was too large for the dish, or had been ruled out" {
@@ -66,6 +65,15 @@ test "a saved game is dropped if either batch was too large for the dish" {
     (tasted(2, 5, "blue"), 0),
   )
   expect open_saved(saved_crumble(tasting)).count(css(".notebook li")) == notes
+}
+
+test "a saved game is dropped if a verdict in it was already certain" {
+  (tastings, notes) = each(
+    ([tasted(4, 1, "blue"), tasted(4, 3, "red")].join(", "), 2),
+    ([tasted(4, 1, "blue"), tasted(1, 4, "red")].join(", "), 0),
+    (tasted(2, 2, "tie"), 0),
+  )
+  expect open_saved(saved_crumble(tastings)).count(css(".notebook li")) == notes
 }
 
 test "the help opens and closes" {

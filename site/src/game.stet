@@ -24,6 +24,9 @@ pub type Game {
   // The batches never took more than the pantry had. This goes over a list, and not over the type,
   // so that it can also be tested when a saved game is read.
   claim every ingredient in Ingredient.all { used(@tastings, ingredient) <= @dish.stock }
+  // No tasting was wasted: each one ruled out a recipe that had been possible until then.
+  // allow(slow-guard): the pantry's claim is tested first, and leaves at most 12 tastings.
+  claim every i in 0..@tastings.size { taught_something(@dish, @tastings[..i], @tastings[i]) }
   // The card never has a recipe that's been ruled out.
   claim if @card is some(card) { card.is_within(@dish.most) and fits(@tastings, card) }
 
@@ -36,6 +39,10 @@ fn used(tastings: [Tasting], ingredient: Ingredient) -> Int {
 
 // Whether he would have given all of these verdicts if this recipe were hers.
 fn fits(tastings: [Tasting], recipe: Recipe) -> Bool { tastings.all(it => it.allows(recipe)) }
+
+fn taught_something(dish: Dish, earlier: [Tasting], tasting: Tasting) -> Bool {
+  all_within(dish.most).any(recipe => fits(earlier, recipe) and not tasting.allows(recipe))
+}
 
 pub fn Game.new(dish: Dish, hers: Recipe) -> Game {
   require hers.is_within(dish.most)
