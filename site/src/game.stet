@@ -73,6 +73,7 @@ pub fn Game.is_pantry_bare(self) -> Bool {
 pub fn Game.chart_after(self, count: Int) -> List<Recipe> {
   require 0 <= count <= @tastings.size
   claim result.has(@hers)
+  claim result.all_distinct(recipe => recipe)
   claim every recipe: Recipe {
     result.has(recipe)
       == (recipe.is_within(@dish.most)
@@ -85,6 +86,12 @@ pub fn Game.chart_after(self, count: Int) -> List<Recipe> {
 // The recipes that are still possible.
 pub fn Game.chart(self) -> List<Recipe> {
   claim result.has(@hers)
+  claim result.all_distinct(recipe => recipe)
+  claim every recipe: Recipe {
+    result.has(recipe)
+      == (recipe.is_within(@dish.most)
+        and every tasting in @tastings { tasting.pair.verdict(recipe) == tasting.verdict })
+  }
 
   // A player who narrows it down to one recipe is never told that it's wrong.
   claim if result.size == 1 { result[0] == @hers }

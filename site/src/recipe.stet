@@ -56,18 +56,39 @@ pub fn Recipe.squared_distance(self, other: Recipe) -> Int {
 
 fn squared(n: Int) -> Int { n * n }
 
-fn every_recipe() -> List<Recipe> {
-  claim every recipe: Recipe { result.has(recipe) }
+// The recipes are numbered from 0, with their four amounts for digits.
+spec fn position(recipe: Recipe) -> Int {
+  by_base = recipe.base - 1
+  by_rich = by_base * most_handfuls + recipe.rich - 1
+  by_sweet = by_rich * most_handfuls + recipe.sweet - 1
+  by_sweet * most_handfuls + recipe.fruit - 1
+}
 
-  amounts: List<Handfuls> = [1, 2, 3, 4, 5, 6]
-  amounts.flat_map(base => amounts.flat_map(rich => amounts.flat_map(sweet => {
-    amounts.map(fruit => Recipe { base, rich, sweet, fruit })
-  })))
+const recipe_count = most_handfuls * most_handfuls * most_handfuls * most_handfuls
+
+fn recipe_at(index: Int) -> Recipe {
+  require 0 <= index < recipe_count
+  claim position(result) == index
+
+  Recipe {
+    base: index / most_handfuls / most_handfuls / most_handfuls + 1,
+    rich: index / most_handfuls / most_handfuls % most_handfuls + 1,
+    sweet: index / most_handfuls % most_handfuls + 1,
+    fruit: index % most_handfuls + 1,
+  }
+}
+
+fn every_recipe() -> List<Recipe> {
+  claim every recipe: Recipe { result.has(recipe) } by { prove result[position(recipe)] == recipe }
+  claim result.all_distinct(recipe => recipe)
+
+  List.filled_by(recipe_count, recipe_at)
 }
 
 // Lists the recipes that have up to `most` handfuls of each ingredient.
 pub fn all_within(most: Handfuls) -> List<Recipe> {
   claim every recipe: Recipe { result.has(recipe) == recipe.is_within(most) }
+  claim result.all_distinct(recipe => recipe)
 
   every_recipe().filter(recipe => recipe.is_within(most))
 }
