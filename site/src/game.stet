@@ -56,16 +56,27 @@ pub fn Game.new(dish: Dish, hers: Recipe) -> Game {
 // The handfuls of an ingredient that are still in the pantry.
 pub fn Game.pantry(self, ingredient: Ingredient) -> Int {
   claim result >= 0
+  claim result
+    == @dish.stock
+      - @tastings.sum(it => it.pair.blue.amount(ingredient) + it.pair.red.amount(ingredient))
 
   @dish.stock - used(@tastings, ingredient)
 }
 
+spec fn Game.can_afford(self, pair: Pair) -> Bool {
+  every it: Ingredient { pair.blue.amount(it) + pair.red.amount(it) <= @pantry(it) }
+}
+
 // Whether the pantry can't fill even the two smallest bowls.
 pub fn Game.is_pantry_bare(self) -> Bool {
+  claim result == every pair: Pair { not @can_afford(pair) }
   claim if result {
     every pair: Pair { @refusal(pair) is not none }
   }
 
+  // If any pair can be afforded, the smallest can.
+  spec least = Recipe(1, 1, 1, 1)
+  prove @can_afford(Pair { blue: least, red: least }) == every it: Ingredient { @pantry(it) >= 2 }
   Ingredient.all.any(ingredient => @pantry(ingredient) < 2)
 }
 
@@ -103,12 +114,30 @@ pub fn Game.chart(self) -> List<Recipe> {
 pub fn Game.ruled_out_by(self, recipe: Recipe) -> Int? {
   claim if recipe == @hers { result is none }
   claim if recipe.is_within(@dish.most) { (result is none) == @chart().has(recipe) }
+  claim if result is some(index) {
+    0 <= index < @tastings.size
+      and @tastings[index].pair.verdict(recipe) != @tastings[index].verdict
+      and every earlier in @tastings[..index] { earlier.pair.verdict(recipe) == earlier.verdict }
+  }
 
   @tastings.find_where(tasting => not tasting.allows(recipe))
 }
 
-// Says why this pair can't be baked, or gives none if it can.
+// Says why this pair can't be baked, or gives none if it can. Of several reasons, it gives the one
+// that comes first in Refusal.
 pub fn Game.refusal(self, pair: Pair) -> Refusal? {
+  spec is_open = @card is none
+  spec suits_dish = pair.blue.is_within(@dish.most) and pair.red.is_within(@dish.most)
+  spec is_in_doubt = any recipe in @chart() { pair.verdict(recipe) != pair.verdict(@hers) }
+  claim match result {
+    some(:card_is_written) => not is_open
+    some(:too_large) => is_open and not suits_dish
+    some(:short_of(it)) =>
+      is_open and suits_dish and pair.blue.amount(it) + pair.red.amount(it) > @pantry(it)
+    some(:nothing_to_learn) => is_open and suits_dish and @can_afford(pair) and not is_in_doubt
+    none => is_open and suits_dish and @can_afford(pair) and is_in_doubt
+  }
+
   if @card is not none { return :card_is_written }
   if not (pair.blue.is_within(@dish.most) and pair.red.is_within(@dish.most)) { return :too_large }
   if Ingredient.all.first_where(it => pair.needs(it) > @pantry(it)) is some(ingredient) {
@@ -172,4 +201,8 @@ pub fn Game.is_won(self) -> Bool {
 }
 
 // Whether the card was written with just one recipe left, and so wasn't a guess.
-pub fn Game.is_worked_out(self) -> Bool { @is_won() and @chart().size == 1 }
+pub fn Game.is_worked_out(self) -> Bool {
+  claim result == (@card is not none and every recipe in @chart() { recipe == @hers })
+
+  @is_won() and @chart().size == 1
+}

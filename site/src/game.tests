@@ -36,6 +36,15 @@ test "the last handful can be used, but no more" {
   expect game.pantry(:sweet) == 0
 }
 
+test "the pantry is bare once a jar is down to one handful, but not at two" {
+  (sugar, is_bare) = each((1, false), (2, true))
+  var game = Game(:crumble, Recipe(4, 2, 1, 3))
+  expect game.taste(pair_of(Recipe(1, 1, 4, 1), Recipe(3, 1, 4, 1)))
+  expect game.taste(pair_of(Recipe(3, 1, 4, 1), Recipe(4, 1, 4, 1)))
+  expect game.taste(pair_of(Recipe(1, 1, 1, 1), Recipe(1, 3, sugar, 1)))
+  expect game.is_pantry_bare() == is_bare
+}
+
 test "the card reveals her recipe, and is final" {
   var game = Game(:crumble, Recipe(4, 2, 1, 3))
   expect game.revealed() is none

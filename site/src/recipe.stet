@@ -15,6 +15,8 @@ pub fn Recipe.new(base: Handfuls, rich: Handfuls, sweet: Handfuls, fruit: Handfu
 }
 
 pub fn Recipe.amount(self, ingredient: Ingredient) -> Handfuls {
+  claim result == [@base, @rich, @sweet, @fruit][Int(ingredient)]
+
   match ingredient {
     :base => @base
     :rich => @rich

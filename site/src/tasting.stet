@@ -19,6 +19,10 @@ pub fn Pair.batch(self, bowl: Bowl) -> Recipe {
 }
 
 pub fn Pair.filled(self, bowl: Bowl, batch: Recipe) -> Pair {
+  claim every other: Bowl {
+    result.batch(other) == if other == bowl { batch } else { @batch(other) }
+  }
+
   match bowl {
     :blue => Pair { ..self, blue: batch }
     :red => Pair { ..self, red: batch }
@@ -89,6 +93,12 @@ pub fn Pair.forecast(self, chart: [Recipe]) -> Forecast {
   }
 
   forecast
+}
+
+// The figure that's shown for a verdict is the size of the chart that it would leave.
+pub proof fn forecast_comes_true(pair: Pair, chart: [Recipe], verdict: Verdict) {
+  claim pair.forecast(chart).after(verdict)
+    == chart.filter(recipe => pair.verdict(recipe) == verdict).size
 }
 
 pub fn Forecast.after(self, verdict: Verdict) -> Int {
