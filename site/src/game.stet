@@ -2,7 +2,7 @@
 import json { Json }
 import ./dish { Dish }
 import ./recipe { Ingredient, Recipe, all_within }
-import ./tasting { Pair, Tasting }
+import ./tasting { Pair, Tasting, forecast_comes_true }
 
 pub type Refusal = card_is_written | too_large | short_of(Ingredient) | nothing_to_learn
 
@@ -92,6 +92,31 @@ pub fn Game.chart_after(self, count: Int) -> List<Recipe> {
   }
 
   all_within(@dish.most).filter(recipe => fits(@tastings[..count], recipe))
+}
+
+// Each tasting made the chart smaller, and left just as many recipes as its forecast had said.
+pub proof fn cuts_as_forecast(game: Game, index: Int) {
+  require 0 <= index < game.tastings.size
+
+  tasting = game.tastings[index]
+  before = game.chart_after(index)
+  after = game.chart_after(index + 1)
+  claim after.size < before.size
+  claim after.size == tasting.pair.forecast(before).after(tasting.verdict)
+
+  cuts_again(all_within(game.dish.most), game.tastings, index)
+  prove after == before.filter(recipe => tasting.allows(recipe))
+  prove any recipe in before { not tasting.allows(recipe) }
+  forecast_comes_true(tasting.pair, before, tasting.verdict)
+}
+
+// A tasting cuts what the earlier ones left.
+proof fn cuts_again(recipes: [Recipe], tastings: [Tasting], index: Int) {
+  require 0 <= index < tastings.size
+  claim recipes.filter(recipe => fits(tastings[..index + 1], recipe))
+    == recipes.filter(recipe => fits(tastings[..index], recipe)).filter(recipe => tastings[index].allows(recipe))
+
+  if recipes.size > 0 { cuts_again(recipes[..recipes.size - 1], tastings, index) }
 }
 
 // The recipes that are still possible.
