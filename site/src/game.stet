@@ -12,7 +12,7 @@ pub type Game {
   hers: Recipe,
   pub readonly tastings: List<Tasting> = [],
   pub readonly card: Recipe? = none,
-  pub had_advice: Bool = false,
+  pub readonly had_advice: Bool = false,
 }
   claim @hers.is_within(@dish.most)
   // No batch had more than the dish allows.
@@ -29,8 +29,20 @@ pub type Game {
   claim every i in 0..@tastings.size { taught_something(@dish, @tastings[..i], @tastings[i]) }
   // The card never has a recipe that's been ruled out.
   claim if @card is some(card) { card.is_within(@dish.most) and fits(@tastings, card) }
+  // This covers any method that's added later, too.
+  claim every method { @follows(old self) }
 
-// A saved game that breaks any of those claims is refused when it's read.
+// Whether this is the `earlier` game, played on. Her recipe and the tastings so far are as they
+// were, advice hasn't been forgotten, and nothing has changed since the card was written.
+pub spec fn Game.follows(self, earlier: Game) -> Bool {
+  @dish == earlier.dish
+    and @hers == earlier.hers
+    and @tastings.starts_with(earlier.tastings)
+    and (if earlier.had_advice { @had_advice })
+    and (if earlier.card is not none { self == earlier })
+}
+
+// A saved game that breaks any of the type's claims is refused when it's read.
 pub Game is Json
 
 fn used(tastings: [Tasting], ingredient: Ingredient) -> Int {
@@ -47,7 +59,7 @@ fn taught_something(dish: Dish, earlier: [Tasting], tasting: Tasting) -> Bool {
 pub fn Game.new(dish: Dish, hers: Recipe) -> Game {
   require hers.is_within(dish.most)
   claim result.dish == dish and result.hers == hers
-  claim result.tastings.is_empty() and result.card is none
+  claim result.tastings.is_empty() and result.card is none and not result.had_advice
   claim every ingredient: Ingredient { result.pantry(ingredient) == dish.stock }
 
   Game { dish, hers }
@@ -114,7 +126,9 @@ pub proof fn cuts_as_forecast(game: Game, index: Int) {
 proof fn cuts_again(recipes: [Recipe], tastings: [Tasting], index: Int) {
   require 0 <= index < tastings.size
   claim recipes.filter(recipe => fits(tastings[..index + 1], recipe))
-    == recipes.filter(recipe => fits(tastings[..index], recipe)).filter(recipe => tastings[index].allows(recipe))
+    == recipes
+      .filter(recipe => fits(tastings[..index], recipe))
+      .filter(recipe => tastings[index].allows(recipe))
 
   if recipes.size > 0 { cuts_again(recipes[..recipes.size - 1], tastings, index) }
 }
@@ -180,6 +194,7 @@ pub fn Game.taste(edit self, pair: Pair) -> Bool {
   spec is_affordable = every it: Ingredient { pair.needs(it) <= (old self).pantry(it) }
   claim result == (is_allowed and is_affordable and pair.divides((old self).chart()))
   claim @hers == old @hers and @dish == old @dish and @card == old @card
+  claim @had_advice == old @had_advice
   claim if not result { identical(self, old self) }
   claim if result {
     @tastings == old @tastings + [Tasting { pair, verdict: pair.verdict(@hers) }]
@@ -193,6 +208,16 @@ pub fn Game.taste(edit self, pair: Pair) -> Bool {
 
   if @refusal(pair) is not none { return false }
   @tastings.push(Tasting { pair, verdict: pair.verdict(@hers) })
+  true
+}
+
+// Notes that the player has had Aunt Ida's advice. Returns false if the game is already over.
+pub fn Game.take_advice(edit self) -> Bool {
+  claim result == (old @card is none)
+  claim identical(self, Game { ..old self, had_advice: result or old @had_advice })
+
+  if @card is not none { return false }
+  @had_advice = true
   true
 }
 

@@ -62,6 +62,13 @@ test "the card refuses a recipe that's ruled out or too large, and can still be 
   expect game.write_card(Recipe(3, 4, 4, 4))
 }
 
+test "advice is remembered, but none is taken once the card is written" {
+  var helped = Game(:crumble, Recipe(4, 2, 1, 3)), alone = Game(:crumble, Recipe(4, 2, 1, 3))
+  expect helped.take_advice() and helped.taste(about_flour) and helped.had_advice
+  expect alone.write_card(Recipe(4, 2, 1, 3))
+  expect not alone.take_advice() and not alone.had_advice
+}
+
 test "every tasting shrinks the chart, and leaves her recipe on it" (hers: Recipe, pairs: [Pair]) {
   var game = Game(:pudding, hers)
   for pair in pairs {

@@ -57,7 +57,7 @@ pub action bake() {
 pub fn take_advice() -> Bool {
   @mixed = advice.suggest(@game) else return false
   var next = copy @game
-  next.had_advice = true
+  _ = next.take_advice()
   keep(next)
   true
 }
