@@ -86,6 +86,18 @@ test "two tabs that bake at once share one pantry" {
   }
 }
 
+test "two tabs whose tastings end at the same moment agree on the game" {
+  first = open_game(:crumble, hers)
+  second = open_tab("/")
+  second.click("Red bowl: 4 flour")
+  first.click("Bake both")
+  second.click("Bake both")
+  wait(5s)
+  for tab in [first, second] {
+    expect pantry(tab) == "18 left, 18 left, 17 left, 17 left" and recipes_left(tab) == "96"
+  }
+}
+
 test "the game goes on when nothing can be saved" {
   tab = open_game(:crumble, hers)
   tab.set_storage_full(true)

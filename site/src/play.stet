@@ -1,10 +1,10 @@
 // The game in hand, and what's in the two bowls.
-import json { Json }
 import storage
 import ./advice
 import ./dish { Dish }
-import ./game { Game }
-import ./recipe { Recipe, all_within }
+import ./progress { Move, Progress }
+import ./recipe { Recipe }
+import ./secret
 import ./tasting { Bowl, Pair }
 
 // This asks whether she used more of the sweet ingredient than of the fruit, which is a fair first
@@ -13,14 +13,7 @@ const opening = Pair { blue: Recipe(1, 1, 2, 1), red: Recipe(1, 1, 1, 2) }
 
 const tasting_time = 1800ms
 
-// `records` has the fewest tastings in which each dish has been worked out without advice.
-data Saved { game: Game? = none, records: Map<Dish, Int> = Map() }
-Saved is Json
-
-live saved = storage.slot("more-like-hers", Saved {}, on.outside_change: start_afresh())
-
-// This is the game until there's a saved one.
-var first_game = deal(:crumble)
+live saved = storage.slot("more-like-hers", Progress(), on.outside_change: start_afresh())
 
 // This is none until a bowl is changed, and again after each tasting.
 var mixed: Pair? = none
@@ -28,7 +21,7 @@ var mixed: Pair? = none
 // This is what's penciled in while the player decides whether to commit.
 pub var draft: Recipe? = none
 
-pub live game = @saved.value.game else @first_game
+pub live game = @saved.value.in_hand(secret.first_game)
 pub live records = @saved.value.records
 pub live dish = @game.dish
 pub live chart = @game.chart()
@@ -48,43 +41,33 @@ pub action bake() {
 
   if @refusal is not none { return }
   await sleep(tasting_time)
-  var next = copy @game
-  if next.taste(@pair) { keep(next) }
+  _ = make(:taste(@pair))
   @mixed = none
 }
 
 // Fills the bowls as Aunt Ida suggests. Returns false if she can't think of anything.
 pub fn take_advice() -> Bool {
   @mixed = advice.suggest(@game) else return false
-  var next = copy @game
-  _ = next.take_advice()
-  keep(next)
-  true
+  make(:take_advice)
 }
 
 pub fn pencil_in(recipe: Recipe?) { @draft = recipe }
 
 pub fn write_card() {
   guess = @draft else return
-  var next = copy @game
-  if not next.write_card(guess) { return }
-  keep(next)
-  start_afresh()
+  if make(:write_card(guess)) { start_afresh() }
 }
 
 pub fn start(chosen: Dish) {
-  keep(deal(chosen))
+  hers = secret.choose(chosen)
+  @saved.change(it => it.start(chosen, hers))
   start_afresh()
 }
 
-fn keep(changed: Game) {
-  @saved.change(it => {
-    it.game = changed
-    if changed.is_worked_out() and not changed.had_advice {
-      tastings = changed.tastings.size
-      it.records[changed.dish] = min(tastings, it.records.get(changed.dish) else tastings)
-    }
-  })
+// The move is made in the newest saved game, so it can't undo one that another tab has just made.
+fn make(move: Move) -> Bool {
+  first_game = copy secret.first_game
+  @saved.change(it => it.play(first_game, move))
 }
 
 // Forgets whatever was under way, since it was meant for another game.
@@ -92,9 +75,4 @@ fn start_afresh() {
   bake.stop()
   @draft = none
   @mixed = none
-}
-
-fn deal(dish: Dish) -> Game {
-  recipes = all_within(dish.most)
-  Game(dish, recipes[Random.below(recipes.size)])
 }

@@ -1,0 +1,94 @@
+// All that the page saves: the game in hand and the best scores, and the moves that change them.
+import json { Json }
+import ./dish { Dish }
+import ./game { Game }
+import ./recipe { Recipe }
+import ./tasting { Pair }
+
+pub type Move = taste(Pair) | take_advice | write_card(Recipe)
+
+// `records` has the fewest tastings in which each dish has been worked out without advice.
+pub type Progress { pub readonly game: Game? = none, pub readonly records: Map<Dish, Int> = Map() }
+  // A best score is never lost, and never gets worse.
+  claim every method {
+    every dish, best in old @records { @records.get(dish) is some(now) and now <= best }
+  }
+
+pub Progress is Json
+
+pub fn Progress.new() -> Progress {
+  claim result.game is none and result.records.is_empty()
+
+  Progress {}
+}
+
+// `first_game` is the game until there's a saved one.
+pub fn Progress.in_hand(self, first_game: Game) -> Game { @game else first_game }
+
+// Whether this move writes the card of a recipe that was narrowed down to one, without Aunt Ida.
+spec fn earns_a_score(game: Game, move: Move) -> Bool {
+  move is :write_card(guess)
+    and game.card is none
+    and not game.had_advice
+    and every recipe in game.chart() { recipe == guess }
+}
+
+// Whether these are the best scores that should follow from making this move in this game.
+pub spec fn Progress.is_scored_fairly(self, earlier: Progress, game: Game, move: Move) -> Bool {
+  tastings = game.tastings.size
+  every dish: Dish {
+    best = earlier.records.get(dish)
+    is_beaten = dish == game.dish
+      and earns_a_score(game, move)
+      and (if best is some(fewest) { tastings < fewest })
+    @records.get(dish) == if is_beaten { some(tastings) } else { best }
+  }
+}
+
+// Makes a move in the game in hand. Returns false if the game refuses it.
+pub fn Progress.play(edit self, first_game: Game, move: Move) -> Bool {
+  spec was = (old @game) else first_game
+  claim if not result { identical(self, old self) }
+  claim (@game else first_game).follows(was)
+  claim @is_scored_fairly(old self, was, move)
+
+  // Each move does its own job, and no other.
+  claim match move {
+    :taste(pair) => result == (was.refusal(pair) is none)
+    :take_advice => result == (was.card is none)
+    :write_card(guess) => result == (was.card is none and was.chart().has(guess))
+  }
+
+  claim if result {
+    @game is some(now)
+      and now.tastings.map(it => it.pair)
+        == was.tastings.map(it => it.pair) + (if move is :taste(pair) { [pair] } else { [] })
+      and now.had_advice == (was.had_advice or move is :take_advice)
+      and now.card == if move is :write_card(guess) { some(guess) } else { none }
+  }
+
+  var game = @in_hand(first_game)
+  is_made = match move {
+    :taste(pair) => game.taste(pair)
+    :take_advice => game.take_advice()
+    :write_card(guess) => game.write_card(guess)
+  }
+
+  if not is_made { return false }
+  if game.is_worked_out() and not game.had_advice {
+    tastings = game.tastings.size
+    @records[game.dish] = min(tastings, @records.get(game.dish) else tastings)
+  }
+
+  @game = game
+  true
+}
+
+// Gives up the game in hand for a new one.
+pub fn Progress.start(edit self, dish: Dish, hers: Recipe) {
+  require hers.is_within(dish.most)
+  claim @game == some(Game(dish, hers))
+  claim identical(@records, old @records)
+
+  @game = Game(dish, hers)
+}

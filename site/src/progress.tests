@@ -1,0 +1,58 @@
+import json
+import ./recipe { Ingredient }
+
+const least = Recipe(1, 1, 1, 1)
+
+// Four ties narrow a crumble down to this recipe.
+const twos = Recipe(2, 2, 2, 2)
+
+fn narrow_down(edit progress: Progress, first_game: Game) {
+  for it in Ingredient.all {
+    expect progress.play(first_game, :taste(Pair { blue: least, red: least.changed(it, 3) }))
+  }
+}
+
+test "a first best score is set by the card, for that dish alone, and outlasts the game" {
+  first_game = Game(:cobbler, twos)
+  var progress = Progress()
+  narrow_down(edit progress, first_game)
+  expect progress.records.is_empty()
+  expect progress.play(first_game, :write_card(twos))
+  progress.start(:pudding, least)
+  expect Dish.all.map(dish => progress.records.get(dish)) == [none, some(4), none]
+  expect progress.in_hand(first_game) == Game(:pudding, least)
+}
+
+test "advice costs the best score for one game, and not for the next" {
+  first_game = Game(:crumble, twos)
+  var progress = Progress()
+  for is_helped in [true, false] {
+    if is_helped { expect progress.play(first_game, :take_advice) }
+    narrow_down(edit progress, first_game)
+    expect progress.play(first_game, :write_card(twos))
+    expect progress.records.has(:crumble) != is_helped
+    progress.start(:crumble, twos)
+  }
+}
+
+// The reader tests a Game's claims, so a mistake there would throw away a fair game.
+test "whatever is played can be saved and read back" (hers: Recipe, pairs: [Pair], moves: [Move]) {
+  first_game = Game(:pudding, hers)
+  var progress = Progress()
+  for move in pairs.map(pair => Move.taste(pair)) + moves + [:write_card(hers)] {
+    if progress.play(first_game, move) {
+      expect json.try_decode<Progress>(json.encode(progress)) == some(progress)
+    }
+  }
+}
+
+test "a game and a best score that the first release saved are still read" {
+  text = `{"game":{"dish":"crumble","hers":{"base":4,"rich":2,"sweet":1,"fruit":3},"tastings":[`
+    + `{"pair":{"blue":{"base":1,"rich":1,"sweet":2,"fruit":1},`
+    + `"red":{"base":1,"rich":1,"sweet":1,"fruit":2}},"verdict":"red"}],`
+    + `"card":{"base":1,"rich":1,"sweet":1,"fruit":2},"had_advice":true},"records":[["pudding",7]]}`
+  progress = json.decode_saved<Progress>(text)
+  game = progress.in_hand(Game(:pudding, least))
+  expect game.revealed() == Recipe(4, 2, 1, 3) and game.card == Recipe(1, 1, 1, 2)
+  expect game.chart().size == 96 and game.had_advice and progress.records.get(:pudding) == 7
+}
