@@ -1,5 +1,6 @@
 import icons { Icon }
 import widgets/toasts
+import ./advice
 import ./card { RecipeCard }
 import ./chart { Chart }
 import ./draft { Draft }
@@ -8,7 +9,17 @@ import ./kitchen { Kitchen }
 import ./menu { Menu }
 import ./notebook { Notebook }
 import ./play
+import ./progress
 import ./review { Review }
+
+// These cover every handler, action and task, including any that's added later. What's saved is
+// only changed by a move, or by choosing a dish.
+claim never uses Storage.set except [play.make, play.start]
+claim never uses play.start except [menu.Choice]
+claim never uses progress.Progress.start except [play.start]
+
+// Aunt Ida is only heard through the function that notes her help.
+claim never uses advice.suggest except [play.take_advice]
 
 view Page() {
   var is_choosing = false

@@ -16,26 +16,29 @@ pub view Menu(on.close) {
       if @is_under_way {
         <p class="alert warning">"Choosing a dish gives up the search that you’re on."</p>
       }
-      for dish in Dish.all {
-        <button
-          class="plain choice dish-{dish.name}"
-          on.click={
-            play.start(dish)
-            on.close()
-          }
-        >
-          <b>{dish.title}</b>
-          <span class="terms">{terms(dish)}</span>
-          if play.records.get(dish) is some(tastings) {
-            <span class="record">
-              "Your best without help: {tastings.with_noun("tasting", "tastings")}"
-            </span>
-          }
-        </button>
-      }
+      for dish in Dish.all { <Choice dish={dish} on.start={on.close()}/> }
       <button on.click={on.close()}>"Not now"</button>
     </div>
   </dialog.Dialog>
+}
+
+// Only this button may start a new game, by a claim in app.stet.
+view Choice(dish: Dish, on.start) {
+  <button
+    class="plain choice dish-{dish.name}"
+    on.click={
+      play.start(dish)
+      on.start()
+    }
+  >
+    <b>{dish.title}</b>
+    <span class="terms">{terms(dish)}</span>
+    if play.records.get(dish) is some(tastings) {
+      <span class="record">
+        "Your best without help: {tastings.with_noun("tasting", "tastings")}"
+      </span>
+    }
+  </button>
 }
 
 fn terms(dish: Dish) -> Text {

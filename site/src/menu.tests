@@ -1,5 +1,5 @@
 import json
-import test_tabs { BrowserTab, css, wait }
+import test_tabs { BrowserTab, css, open_tab, wait }
 import ./game { Game }
 import ./helpers {
   bake, narrow_to_two, narrowed, open_game, open_saved, pantry, recipes_left, write_card,
@@ -33,6 +33,17 @@ test "a tasting that's under way doesn't carry over to a smaller dish" {
   tab.click(css(".choice.dish-crumble"))
   wait(5s)
   expect recipes_left(tab) == "256" and tab.is_checked("Red bowl: 1 flour")
+}
+
+test "the bowls and the draft don't carry over to a smaller dish that another tab chose" {
+  first = open_game(:pudding, narrowed)
+  second = open_tab("/")
+  second.click("Red bowl: 6 crumbs")
+  second.click("Write the card")
+  second.click("Card: 6 crumbs")
+  first.click("Another recipe")
+  first.click(css(".choice.dish-crumble"))
+  expect second.count(css("dialog")) == 0 and second.is_checked("Red bowl: 1 flour")
 }
 
 // Opens a new crumble, for someone whose record for it is `best`.

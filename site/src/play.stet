@@ -28,6 +28,10 @@ pub live chart = @game.chart()
 pub live pair = @mixed else @game.tastings.last()?.pair else opening
 pub live refusal = @game.refusal(@pair)
 
+// What's in the bowls and on the draft suits the dish, even when that has just changed.
+tested claim @pair.blue.is_within(@dish.most) and @pair.red.is_within(@dish.most)
+tested claim if @draft is some(recipe) { recipe.is_within(@dish.most) }
+
 // His latest verdict, for as long as the bowls hold what he tasted.
 pub live verdict = if @mixed is none { @game.tastings.last()?.verdict } else { none }
 
@@ -47,8 +51,12 @@ pub action bake() {
 
 // Fills the bowls as Aunt Ida suggests. Returns false if she can't think of anything.
 pub fn take_advice() -> Bool {
-  @mixed = advice.suggest(@game) else return false
-  make(:take_advice)
+  claim if result { make(:take_advice) returned true }
+
+  suggested = advice.suggest(@game) else return false
+  if not make(:take_advice) { return false }
+  @mixed = suggested
+  true
 }
 
 pub fn pencil_in(recipe: Recipe?) { @draft = recipe }
