@@ -77,3 +77,10 @@ fn Kitchen.expected_halvings(self, pair: Pair) -> F64 {
   shares = [forecast.blue, forecast.tie, forecast.red].map(left => F64(left) / F64(@chart.size))
   shares.filter(share => share > 0.0).sum(share => -share * share.log2())
 }
+
+// She doesn't know the secret either.
+pub proof fn goes_by_the_verdicts(one: Game, other: Game) {
+  require one.dish == other.dish and one.tastings == other.tastings
+  require one.card is none and other.card is none
+  claim suggest(one) == suggest(other)
+}

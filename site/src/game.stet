@@ -256,3 +256,21 @@ pub fn Game.is_worked_out(self) -> Bool {
 
   @is_won() and @chart().size == 1
 }
+
+// Until the card is written, only his verdicts give her recipe away. If he said the same in two
+// games, then all else that a player can ask is the same too, down to the chart's order.
+pub proof fn keeps_her_secret(
+  one: Game,
+  other: Game,
+  pair: Pair,
+  recipe: Recipe,
+  ingredient: Ingredient,
+) {
+  require one.dish == other.dish and one.tastings == other.tastings
+  require one.card is none and other.card is none
+  claim one.chart() == other.chart()
+  claim every count in 0..=one.tastings.size { one.chart_after(count) == other.chart_after(count) }
+  claim one.refusal(pair) == other.refusal(pair)
+  claim one.ruled_out_by(recipe) == other.ruled_out_by(recipe)
+  claim one.pantry(ingredient) == other.pantry(ingredient)
+}

@@ -49,11 +49,23 @@ fn Grid.nearest_along(self, offset: F64) -> (Handfuls, Handfuls) {
 
 // Lays out every recipe, and shows how `pair` divides the ones that are on `chart`.
 pub fn Grid.trays(self, chart: [Recipe], pair: Pair) -> List<Tray> {
+  // Each recipe has one spot, and a spot or a tray is only drawn as ruled out if it is.
+  claim result.flat_map(tray => tray.spots.map(spot => spot.recipe)) == all_within(@most)
+  claim every tray in result {
+    every spot in tray.spots {
+      spot.verdict == if chart.has(spot.recipe) { some(pair.verdict(spot.recipe)) } else { none }
+    }
+  }
+
+  claim every tray in result {
+    tray.is_bare == every spot in tray.spots { not chart.has(spot.recipe) }
+  }
+
   possible = Set.of(chart)
 
   // The list runs through one tray's recipes before it starts on the next.
   recipes = all_within(@most)
-  recipes.chunks(@most * @most).map(on_tray => {
+  trays = recipes.chunks(@most * @most).map(on_tray => {
     (base, rich) = (on_tray[0].base, on_tray[0].rich)
     is_bare = not on_tray.any(recipe => possible.has(recipe))
     Tray {
@@ -67,6 +79,13 @@ pub fn Grid.trays(self, chart: [Recipe], pair: Pair) -> List<Tray> {
       is_bare,
     }
   })
+
+  spec pieces = recipes.chunks(@most * @most).list()
+  prove pieces.flat_map(piece => piece) == recipes
+  prove trays.size == pieces.size
+  prove every i in 0..trays.size { trays[i].spots.map(spot => spot.recipe) == pieces[i] }
+  proof flat_map_same(trays, tray => tray.spots.map(spot => spot.recipe), pieces, piece => piece)
+  trays
 }
 
 // The line across one tray on which the two batches are equally close, if it crosses that tray.
