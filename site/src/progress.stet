@@ -1,4 +1,8 @@
 // All that the page saves: the game in hand and the best scores, and the moves that change them.
+
+// This covers the files that it imports too, so no move can escape its claims by panicking.
+must not panic
+
 import json { Json }
 import ./dish { Dish }
 import ./game { Game }

@@ -56,7 +56,11 @@ pub fn Recipe.squared_distance(self, other: Recipe) -> Int {
     + squared(@fruit - other.fruit)
 }
 
-fn squared(n: Int) -> Int { n * n }
+fn squared(difference: Int) -> Int {
+  require -most_handfuls < difference < most_handfuls
+
+  difference * difference
+}
 
 // The recipes are numbered from 0, with their four amounts for digits.
 spec fn position(recipe: Recipe) -> Int {

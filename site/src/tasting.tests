@@ -17,6 +17,8 @@ test "two batches that are the same are a tie" (batch: Recipe, hers: Recipe) {
   expect Pair { blue: batch, red: batch }.verdict(hers) == :tie
 }
 
+expect not two_or_four.divides([])
+
 test "a forecast counts the recipes that each verdict would leave" {
   expect two_or_four.forecast(all_within(6)) == Forecast { blue: 432, tie: 216, red: 648 }
   expect two_or_four.forecast([]) == Forecast { blue: 0, tie: 0, red: 0 }
