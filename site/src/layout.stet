@@ -81,9 +81,6 @@ pub fn Grid.trays(self, chart: [Recipe], pair: Pair) -> List<Tray> {
   })
 
   spec pieces = recipes.chunks(@most * @most).list()
-  prove pieces.flat_map(piece => piece) == recipes
-  prove trays.size == pieces.size
-  prove every i in 0..trays.size { trays[i].spots.map(spot => spot.recipe) == pieces[i] }
   proof flat_map_same(trays, tray => tray.spots.map(spot => spot.recipe), pieces, piece => piece)
   trays
 }

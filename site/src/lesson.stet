@@ -75,6 +75,7 @@ pub fn ranked(all: [Lesson]) -> List<Lesson> {
       every earlier in 0..later { not ruled_out_more(sorted[later], sorted[earlier]) }
     }
 
+    // The lessons of any one share are in the order that they came in.
     invariant every one: Lesson {
       sorted.filter(it => are_equal(it, one)) == all[..done].filter(it => are_equal(it, one))
     }

@@ -38,7 +38,7 @@ spec fn earns_a_score(game: Game, move: Move) -> Bool {
 }
 
 // Whether these are the best scores that should follow from making this move in this game.
-pub spec fn Progress.is_scored_fairly(self, earlier: Progress, game: Game, move: Move) -> Bool {
+spec fn Progress.is_scored_fairly(self, earlier: Progress, game: Game, move: Move) -> Bool {
   tastings = game.tastings.size
   every dish: Dish {
     best = earlier.records.get(dish)
