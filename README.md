@@ -40,48 +40,89 @@ Where the brief was silent, this page decided:
 
 ## What's proved
 
-These hold for every game, by the claims in `recipe`, `tasting`, `game` and `lesson` in site/src.
+These hold for every game, whether it was played or read from the browser's storage.
 
-- Every amount in a recipe is a whole number from 1 to 6.
-- The pantry starts full, falls by just what the two bowls hold, and never goes below zero.
+- Every amount in a recipe is a whole number from 1 to 6, and no batch that was baked has more than
+  the dish allows.
+- The pantry starts full, falls by just what the two bowls hold, and never goes below zero. It's
+  called bare just when it can't fill any two bowls.
 - A pair is baked exactly when the card is unwritten, both batches suit the dish, the pantry has
-  enough and the verdict is in doubt. A pair that's refused changes nothing.
+  enough and the verdict is in doubt. A pair that's refused changes nothing, and the reason given is
+  the first of those four that fails.
 - He picks the closer batch, calls a tie just when they're equally close, and favors neither bowl.
-- Every verdict in a game agrees with her recipe, and neither tasting nor writing the card changes
-  that recipe.
-- The chart has exactly the dish's recipes that fit every verdict so far. Hers is always one of
-  them, so if just one is left, it's hers.
-- A card that's written can't be changed, and a game is won just when the card has her recipe.
-- The forecast counts the chart's recipes that would get each verdict.
-- The ranking has each tasting once, with the chart's size before and after it. None of them comes
-  straight after one that ruled out a smaller share.
+  Every verdict in a game agrees with her recipe.
+- The chart has exactly the dish's recipes that fit every verdict so far, once each. Hers is always
+  one of them, so if just one is left, it's hers. The tasting that's named for ruling a recipe out
+  is the first that did.
+- The trays have one spot for each of the dish's recipes. It's marked as ruled out just when it's
+  off the chart, and otherwise with what he'd say if it were hers.
+- The forecast counts the chart's recipes that would get each verdict. Every tasting makes the chart
+  smaller, and leaves as many as were forecast.
+- The card takes any recipe that's on the chart, and no other. Once it's written, nothing in that
+  game changes, and the game is won just when the card has her recipe.
+- The ranking has each tasting once, with the chart's size before and after it. A larger share ruled
+  out always comes first, and equal shares keep their order. A percentage is that share, rounded
+  down.
+- Until the card is written, the chart and its order, the pantry, the refusals and Aunt Ida's advice
+  depend on her recipe only through his verdicts.
+
+These hold for every move, which is baking a pair, taking advice or writing the card.
+
+- A move leaves the dish, her recipe and the earlier tastings alone, and never forgets that advice
+  was taken.
+- A best score changes just when the card is written with one recipe left, without advice, and in
+  fewer tastings than that dish's best, if it has one. It's then that number of tastings. Choosing
+  a dish keeps the best scores.
+- Neither making a move nor checking a saved game can panic.
+
+The compiler checks these of every handler on the page, by the claims in `app`.
+
+- Nothing is saved except by `play.make`, which makes a move, and `play.start`, which starts a new
+  game. Only a dish's button in the menu calls `play.start`.
+- Aunt Ida is only asked by `play.take_advice`, which is proved to have noted her help whenever it
+  reports that she gave some.
+
+### Where the proofs stop
+
+- At the storage. That `play.make` and `play.start` each hand the saved value to the proved code,
+  and do nothing else to it, is only tested. Stet's storage and its model of a page are assumed.
+- At the screen. No claim says what a view draws, or which move a control asks for.
+- At the player's own browser. Her recipe is stored there, so anyone who wants to peek can. A best
+  score that's written there by hand is believed, and so is any game that keeps the rules. If the
+  saved game is erased or dropped, the page goes back to a new crumble, with no best scores.
+- The claims on the ranking, the trays and Aunt Ida are about calls that return. That they don't
+  panic or run forever is only tested.
+
+## What's checked on every call
+
+- That Aunt Ida's pair can be baked. If it can't, she says that she can't think of one.
 
 ## What's only tested
 
-- That the chart lists no recipe twice, which its counts rely on.
 - That the pantry is always enough. A test follows Aunt Ida's advice down every verdict, and she
   finds all 2,177 recipes, in at most 6, 7 or 8 tastings by the dish. A careless player can still
-  run out, and she may then miss a pair that would help. That her pair can be baked is checked on
-  every call.
-- All that the page draws and says, and all that its controls do: the dots, cuts, jars, notebook,
-  card, percentages and distances, dragging, best scores, and refusing a ruled-out card.
-- Saving. A saved game with a false verdict or an overdrawn pantry is dropped, and two tabs share
-  one game.
+  run out, and she may then miss a pair that would help.
+- That any recipe of a dish can be chosen as hers.
+- All that the page draws and says, and all that its controls do: where the dots and cuts go, the
+  jars, notebook, card, distances and dragging. The page tests also check after every event that
+  the bowls and the draft suit the dish.
+- Saving. A fair game is read back as it was, and one is dropped if it has a false verdict, a wasted
+  tasting, too large a batch, an overdrawn pantry or a ruled-out card. Two tabs share one game,
+  though a browser can lose one of two saves that are made within a few milliseconds.
 
-Her recipe is in the browser's storage, so anyone who wants to peek can. The animations have no
-tests.
+The animations have no tests.
 
 ## The code
 
 | In site/src | What it has |
 |-|-|
-| `recipe`, `tasting`, `dish`, `game`, `lesson` | The rules, with no vars or views |
+| `recipe`, `tasting`, `dish`, `game`, `lesson`, `progress` | The rules, with no vars or views |
 | `advice`, `layout`, `words` | Aunt Ida's search, the chart's geometry, and shared phrases |
-| `play` | The page's state, and saving it |
+| `play`, `secret` | The page's state, saving it, and choosing her recipe |
 | `kitchen`, `scene`, `grandfather`, `mixer`, `scoops` | Mixing and tasting |
 | `chart`, `trays`, `notebook`, `batch` | The chart, and the tastings so far |
 | `draft`, `card`, `review` | Committing, and the last screen |
-| `app`, `menu`, `help` | The frame and its dialogs |
+| `app`, `menu`, `help` | The frame, its dialogs, and the claims on every handler |
 
 It uses Stet's look, icons, dialogs and toasts, and leaves these parts:
 
