@@ -63,3 +63,16 @@ test "only a better search, finished without help or luck, sets a record" {
   tab.click("Another recipe")
   expect tab.texts(css(".record")) == ["Your best without help: {expected} tastings"]
 }
+
+test "a best score outlasts a move, a new dish and a reload" {
+  tab = open_with_record(6)
+  tab.click("Bake both")
+  wait(2s)
+  tab.click("Another recipe")
+  tab.click(css(".choice.dish-pudding"))
+  tab.reload()
+  expect recipes_left(tab) == "1,296"
+  tab.click("Another recipe")
+  expect tab.texts(css(".record")) == ["Your best without help: 6 tastings"]
+  expect tab.count(css(".dish-crumble .record")) == 1
+}
