@@ -34,3 +34,20 @@ test "she has no advice once the card is written" {
   expect game.write_card(Recipe(1, 1, 1, 1))
   expect suggest(game) is none
 }
+
+test "she finds the pair that helps, even if no change to one ingredient does" {
+  least = Recipe(1, 1, 1, 1)
+  var game = Game(:pudding, Recipe(3, 2, 2, 5))
+  for (blue, red) in [
+    (Recipe(6, 3, 1, 5), Recipe(6, 4, 3, 2)),
+    (Recipe(1, 2, 4, 3), Recipe(5, 6, 5, 4)),
+    (least, Recipe(1, 1, 3, 1)),
+    (least, Recipe(1, 3, 1, 1)),
+  ] {
+    expect game.taste(Pair { blue, red })
+  }
+
+  expect game.chart().size == 14
+  expect game.refusal(Pair { blue: Recipe(1, 1, 1, 2), red: Recipe(1, 1, 4, 3) }) is none
+  expect suggest(game) is some(pair) and game.taste(pair)
+}
