@@ -8,6 +8,11 @@ import ./tasting { Pair }
 pub fn suggest(game: Game) -> Pair? {
   claim if result is some(pair) { game.refusal(pair) is none }
 
+  // She never gives up while there's a pair that could be baked.
+  claim if result is none {
+    every pair: Pair { game.refusal(pair) is not none }
+  }
+
   kitchen = Kitchen {
     chart: game.chart(),
     pantry: Ingredient.all.map(it => game.pantry(it)),
