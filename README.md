@@ -63,6 +63,7 @@ These hold for every game, whether it was played or read from the browser's stor
 - The ranking has each tasting once, with the chart's size before and after it. A larger share ruled
   out always comes first, and equal shares keep their order. A percentage is that share, rounded
   down.
+- Aunt Ida's pair can be baked, and she has one whenever any pair can be. It may not be the best.
 - Until the card is written, the chart and its order, the pantry, the refusals and Aunt Ida's advice
   depend on her recipe only through his verdicts.
 
@@ -93,15 +94,11 @@ The compiler checks these of every handler on the page, by the claims in `app`.
 - The claims on the ranking, the trays and Aunt Ida are about calls that return. That they don't
   panic or run forever is only tested.
 
-## What's checked on every call
-
-- That Aunt Ida's pair can be baked. If it can't, she says that she can't think of one.
-
 ## What's only tested
 
 - That the pantry is always enough. A test follows Aunt Ida's advice down every verdict, and she
   finds all 2,177 recipes, in at most 6, 7 or 8 tastings by the dish. A careless player can still
-  run out, and she may then miss a pair that would help.
+  run out.
 - That any recipe of a dish can be chosen as hers.
 - All that the page draws and says, and all that its controls do: where the dots and cuts go, the
   jars, notebook, card, distances and dragging. The page tests also check after every event that

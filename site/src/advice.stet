@@ -1,6 +1,6 @@
 // Aunt Ida's advice on what to bake next. She goes by the chart and the pantry, as the player does.
 import ./game { Game }
-import ./recipe { Handfuls, Ingredient, Recipe }
+import ./recipe { Handfuls, Ingredient, Recipe, all_within }
 import ./tasting { Pair }
 
 // Suggests a pair that teaches a lot for what it takes from the pantry. There are over a million
@@ -19,8 +19,46 @@ pub fn suggest(game: Game) -> Pair? {
     most: game.dish.most,
   }
 
-  best = try first_thoughts().map(pair => kitchen.improve(pair)).max_by(pair => kitchen.worth(pair))
-  if game.refusal(best) is none { best } else { none }
+  best = first_thoughts().map(pair => kitchen.improve(pair)).max_by(pair => kitchen.worth(pair))
+  if best is some(pair) and game.refusal(pair) is none { return pair }
+
+  // When the jars are low, it can take two changes at once to learn anything.
+  first_bakeable(game)
+}
+
+// Tries every pair in turn.
+fn first_bakeable(game: Game) -> Pair? {
+  claim match result {
+    some(pair) => game.refusal(pair) is none
+    none => every pair: Pair { game.refusal(pair) is not none }
+  }
+
+  chart = game.chart()
+  if game.card is not none or chart.size == 1 { return none }
+
+  // A batch has to leave a handful of everything for the other bowl.
+  pantry = Ingredient.all.map(it => game.pantry(it))
+  batches = all_within(game.dish.most)
+    .filter(batch => Ingredient.all.all(it => batch.amount(it) < pantry[Int(it)]))
+  prove every pair: Pair {
+    if game.refusal(pair) is none { batches.has(pair.blue) and batches.has(pair.red) }
+  }
+
+  for i, blue in batches {
+    invariant every pair: Pair {
+      if batches[..i].has(pair.blue) { game.refusal(pair) is not none }
+    }
+
+    for j, red in batches {
+      invariant every tried in batches[..j] { game.refusal(Pair { blue, red: tried }) is not none }
+
+      pair = Pair { blue, red }
+      is_affordable = Ingredient.all.all(it => pair.needs(it) <= pantry[Int(it)])
+      if is_affordable and pair.divides(chart) { return pair }
+    }
+  }
+
+  none
 }
 
 type Kitchen { chart: List<Recipe>, pantry: List<Int>, most: Handfuls }
