@@ -139,6 +139,8 @@ test "Aunt Ida says so when the pantry can't tell the last recipes apart" {
   bake(tab, Recipe(1, 1, 1, 1), Recipe(1, 1, 3, 1))
   bake(tab, Recipe(1, 1, 1, 1), Recipe(1, 1, 1, 3))
   expect recipes_left(tab) == "2" and pantry(tab) == "10 left, 10 left, 10 left, 2 left"
+  expect tab.texts(css(".notice"))
+    == ["The pantry is too low to learn any more. Write the card with your best guess."]
   tab.click("Phone Aunt Ida")
   expect tab.has_text(css(".toast"), "I can’t think of a thing.")
 }
