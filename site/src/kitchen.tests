@@ -1,6 +1,9 @@
 import test_tabs { BrowserTab, css, open_tab, wait }
-import ./helpers { bake, dots, measure, open_game, pantry, recipes_left }
+import ./advice
+import ./game { Game }
+import ./helpers { bake, dots, measure, open_game, open_saved, pantry, recipes_left, saved_text }
 import ./recipe { Recipe }
+import ./tasting { Pair }
 
 with test_tabs
 
@@ -143,4 +146,35 @@ test "Aunt Ida says so when the pantry can't tell the last recipes apart" {
     == ["The pantry is too low to learn any more. Write the card with your best guess."]
   tab.click("Phone Aunt Ida")
   expect tab.has_text(css(".toast"), "I can’t think of a thing.")
+}
+
+// Two crumbles are left, which differ in `scarce` alone, and its jar is down to `left` handfuls.
+fn down_to(scarce: Ingredient, left: Int) -> Game {
+  least = Recipe(1, 1, 1, 1)
+  var game = Game(:crumble, Recipe(2, 2, 2, 2).changed(scarce, 3))
+  for i, other in Ingredient.all.filter(it => it != scarce) {
+    blue = least.changed(scarce, if i == 0 { (8 - left) / 2 } else { 2 })
+    expect game.taste(Pair { blue, red: blue.changed(other, 3) })
+  }
+
+  blue = least.changed(scarce, 1 + left % 2)
+  expect game.taste(Pair { blue, red: least.changed(scarce, 3) })
+  expect game.chart().size == 2 and game.pantry(scarce) == left
+  game
+}
+
+test "the kitchen sends the player to the card just when no pair can be baked" {
+  set_time_limit(120s)
+  game = down_to(each(Ingredient.base, :rich, :sweet, :fruit), each(0..=4))
+  is_over = advice.suggest(game) is none
+  tab = open_saved(saved_text(game))
+
+  // The first look is at the bowls that he tasted, and the second at two that are the same.
+  for _ in 0..2 {
+    expect tab.has_text(css(".notice"), "Write the card") == is_over
+    expect tab.texts(css(".kitchen .primary"))
+      == [if is_over { "Write the card" } else { "Bake both" }]
+    expect tab.is_disabled("Phone Aunt Ida") == is_over
+    for bowl in ["Blue bowl", "Red bowl"] { measure(tab, bowl, Recipe(1, 1, 1, 1)) }
+  }
 }
