@@ -64,6 +64,7 @@ These hold for every game, whether it was played or read from the browser's stor
   out always comes first, and equal shares keep their order. A percentage is that share, rounded
   down.
 - Aunt Ida's pair can be baked, and she has one whenever any pair can be. It may not be the best.
+  The tasting is called over just when no pair can be baked.
 - Until the card is written, the chart and its order, the pantry, the refusals and Aunt Ida's advice
   depend on her recipe only through his verdicts.
 

@@ -26,6 +26,13 @@ pub fn suggest(game: Game) -> Pair? {
   first_bakeable(game)
 }
 
+// Whether there's nothing left to do but write the card. This names no pair, so it isn't advice.
+pub fn is_tasting_over(game: Game) -> Bool {
+  claim result == every pair: Pair { game.refusal(pair) is not none }
+
+  first_bakeable(game) is none
+}
+
 // Tries every pair in turn.
 fn first_bakeable(game: Game) -> Pair? {
   claim match result {

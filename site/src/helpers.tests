@@ -15,7 +15,9 @@ pub fn open_saved(text: Str) -> BrowserTab {
 pub fn saved_text(game: Game) -> Text { "\{\"game\": {json.encode(game)}}" }
 
 // Opens the page on a new game whose secret the test knows.
-pub fn open_game(dish: Dish, hers: Recipe) -> BrowserTab { open_saved(saved_text(Game(dish, hers))) }
+pub fn open_game(dish: Dish, hers: Recipe) -> BrowserTab {
+  open_saved(saved_text(Game(dish, hers)))
+}
 
 // Counts the chart's dots: blue, tied, red and ruled out.
 pub fn dots(tab: BrowserTab) -> List<Int> {

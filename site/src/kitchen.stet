@@ -9,8 +9,6 @@ import ./scene { Scene }
 import ./tasting { Verdict }
 
 pub view Kitchen() {
-  live is_time_to_write = play.chart.size == 1 or play.game.is_pantry_bare()
-
   <section class="kitchen panel" aria-label="The kitchen">
     <Scene/>
     <Mixer/>
@@ -23,19 +21,19 @@ pub view Kitchen() {
     </div>
     <footer>
       <button
-        class.primary={not @is_time_to_write}
+        class.primary={not play.is_tasting_over}
         disabled={play.refusal is not none or play.bake.running}
         on.click={play.bake()}
       >
         <Icon name={icons.flame}/>
         "Bake both"
       </button>
-      <button disabled={@is_time_to_write or play.bake.running} on.click={phone_aunt()}>
+      <button disabled={play.is_tasting_over or play.bake.running} on.click={phone_aunt()}>
         <Icon name={icons.phone}/>
         "Phone Aunt Ida"
       </button>
       <button
-        class.primary={@is_time_to_write}
+        class.primary={play.is_tasting_over}
         disabled={play.bake.running}
         on.click={play.pencil_in(play.chart.first())}
       >
@@ -49,8 +47,6 @@ pub view Kitchen() {
 fn phone_aunt() {
   if play.take_advice() {
     toasts.show("Aunt Ida: “I’d try these two, love. Go easy on the {scarcest()}.”")
-  } else {
-    toasts.show("Aunt Ida: “With that pantry? I can’t think of a thing. Go with your heart.”")
   }
 }
 
@@ -96,6 +92,10 @@ fn explain(refusal: Refusal) -> Text {
 
   if play.game.is_pantry_bare() {
     return "The pantry can’t fill two more bowls. Write the card with your best guess."
+  }
+
+  if play.is_tasting_over {
+    return "The pantry is too low to learn any more. Write the card with your best guess."
   }
 
   if play.verdict is not none {

@@ -135,7 +135,7 @@ test "Aunt Ida warns of the jar that's lowest" {
   expect tab.has_text(css(".toast"), "Go easy on the sugar.") and tab.is_enabled("Bake both")
 }
 
-test "Aunt Ida says so when the pantry can't tell the last recipes apart" {
+test "the kitchen says so when the pantry can't tell the last recipes apart" {
   tab = open_game(:crumble, Recipe(2, 2, 2, 3))
   bake(tab, Recipe(1, 1, 1, 3), Recipe(3, 1, 1, 3))
   bake(tab, Recipe(1, 1, 1, 3), Recipe(1, 3, 1, 3))
@@ -144,8 +144,7 @@ test "Aunt Ida says so when the pantry can't tell the last recipes apart" {
   expect recipes_left(tab) == "2" and pantry(tab) == "10 left, 10 left, 10 left, 2 left"
   expect tab.texts(css(".notice"))
     == ["The pantry is too low to learn any more. Write the card with your best guess."]
-  tab.click("Phone Aunt Ida")
-  expect tab.has_text(css(".toast"), "I can’t think of a thing.")
+  expect tab.is_disabled("Phone Aunt Ida")
 }
 
 // Two crumbles are left, which differ in `scarce` alone, and its jar is down to `left` handfuls.

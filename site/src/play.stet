@@ -27,6 +27,7 @@ pub live dish = @game.dish
 pub live chart = @game.chart()
 pub live pair = @mixed else @game.tastings.last()?.pair else opening
 pub live refusal = @game.refusal(@pair)
+pub live is_tasting_over = advice.is_tasting_over(@game)
 
 // What's in the bowls and on the draft suits the dish, even when that has just changed.
 tested claim @pair.blue.is_within(@dish.most) and @pair.red.is_within(@dish.most)
@@ -49,7 +50,7 @@ pub action bake() {
   @mixed = none
 }
 
-// Fills the bowls as Aunt Ida suggests. Returns false if she can't think of anything.
+// Fills the bowls as Aunt Ida suggests. Returns false if she gave no advice.
 pub fn take_advice() -> Bool {
   claim if result { make(:take_advice) returned true }
 
