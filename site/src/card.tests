@@ -1,5 +1,6 @@
 import test_tabs { css, open_tab }
-import ./helpers { bake, measure, narrow_to_two, narrowed, open_game, write_card }
+import ./game { Game }
+import ./helpers { saved_text, bake, measure, narrow_to_two, narrowed, open_game, write_card }
 
 with test_tabs
 
@@ -63,4 +64,15 @@ test "a draft is dropped when another tab writes the card" {
   second.click("Write the card")
   write_card(first, narrowed)
   expect second.count(css("dialog")) == 0 and second.count(css(".grandfather.moved")) == 1
+}
+
+test "a card isn't written in a game that another tab started while this one was asleep" {
+  tab = open_game(:crumble, narrowed)
+  narrow_to_two(tab)
+  tab.click("Write the card")
+  pudding = saved_text(Game(:pudding, Recipe(6, 5, 4, 3)))
+  tab.store(:local, "more-like-hers", pudding, is_heard: false)
+  tab.click("Write it in ink")
+  expect tab.count(css(".index-card")) == 0
+  expect tab.texts(css(".chart h2")) == ["1,296 recipes could be hers"]
 }
