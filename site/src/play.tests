@@ -1,0 +1,53 @@
+import json
+import test_tabs { BrowserTab, css, wait }
+import ./game { Game }
+import ./helpers { open_game, recipes_left, saved_text }
+
+with test_tabs
+
+const key = "more-like-hers"
+const hers = Recipe(4, 2, 1, 3)
+
+// All that a player can do to what's saved. Each takes two clicks.
+type Deed = bake | phone | write | give_up
+
+fn clicks(deed: Deed) -> (Text, Text) {
+  match deed {
+    :bake => ("Red bowl: 5 crumbs", "Bake both")
+    :phone => ("Red bowl: 5 crumbs", "Phone Aunt Ida")
+    :write => ("Write the card", "Write it in ink")
+    :give_up => ("Another recipe", css(".choice.dish-cobbler"))
+  }
+}
+
+fn stored(tab: BrowserTab) -> Progress { json.decode<Progress>(tab.stored(:local, key) else "") }
+
+fn after_one_tasting(chosen: Dish, remembered: Recipe) -> Game {
+  var tasted = Game(chosen, remembered)
+  expect tasted.taste(Pair { blue: Recipe(1, 1, 1, 1), red: Recipe(1, 1, 3, 1) })
+  tasted
+}
+
+test "a tab changes only the game that it shows, and catches up if it has fallen behind" {
+  set_time_limit(120s)
+  shown = Game(:pudding, hers)
+  newest = each(
+    shown,
+    Game(:pudding, Recipe(6, 6, 6, 6)),
+    Game(:crumble, hers),
+    after_one_tasting(:pudding, hers),
+  )
+  (first_click, last_click) = clicks(each(Deed.bake, :phone, :write, :give_up))
+  tab = open_game(:pudding, hers)
+  tab.click(first_click)
+  tab.store(:local, key, saved_text(newest), is_heard: false)
+  tab.click(last_click)
+  wait(2s)
+
+  expect (stored(tab).game == some(newest)) == (newest != shown)
+  if newest != shown {
+    expect recipes_left(tab) == newest.chart().size.with_commas()
+    expect tab.count(css("dialog")) == 0
+      and tab.is_checked("Red bowl: 1 {newest.dish.word_for(:base)}")
+  }
+}
