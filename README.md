@@ -70,6 +70,7 @@ These hold for every game, whether it was played or read from the browser's stor
 
 These hold for every move, which is baking a pair, taking advice or writing the card.
 
+- A move, or a new dish, is refused if the saved game is no longer the one that it was meant for.
 - A move leaves the dish, her recipe and the earlier tastings alone, and never forgets that advice
   was taken.
 - A best score changes just when the card is written with one recipe left, without advice, and in
@@ -105,8 +106,9 @@ The compiler checks these of every handler on the page, by the claims in `app`.
   jars, notebook, card, distances and dragging. The page tests also check after every event that
   the bowls and the draft suit the dish.
 - Saving. A fair game is read back as it was, and one is dropped if it has a false verdict, a wasted
-  tasting, too large a batch, an overdrawn pantry or a ruled-out card. Two tabs share one game,
-  though a browser can lose one of two saves that are made within a few milliseconds.
+  tasting, too large a batch, an overdrawn pantry or a ruled-out card. Two tabs share one game, and
+  one that has fallen behind says so and catches up. But a browser can lose one of two saves that
+  are made within a few milliseconds.
 
 The animations have no tests.
 

@@ -1,5 +1,6 @@
 // The game in hand, and what's in the two bowls.
 import storage
+import widgets/toasts
 import ./advice
 import ./dish { Dish }
 import ./progress { Move, Progress }
@@ -68,15 +69,21 @@ pub fn write_card() {
 }
 
 pub fn start(chosen: Dish) {
-  hers = secret.choose(chosen)
-  @saved.change(it => it.start(chosen, hers))
+  (seen, hers) = (copy @game, secret.choose(chosen))
+  if not @saved.change(it => it.start(seen, chosen, hers)) { say_it_moved_on() }
   start_afresh()
 }
 
-// The move is made in the newest saved game, so it can't undo one that another tab has just made.
+// A tab that was asleep can be behind the saved game. Its move is then refused, and it catches up.
 fn make(move: Move) -> Bool {
-  first_game = copy secret.first_game
-  @saved.change(it => it.play(first_game, move))
+  seen = copy @game
+  is_made = @saved.change(it => it.play(seen, move))
+  if not is_made and @game != seen { say_it_moved_on() }
+  is_made
+}
+
+fn say_it_moved_on() {
+  toasts.show("Nothing was changed, since the game had moved on in another tab. Here it is now.")
 }
 
 // Forgets whatever was under way, since it was meant for another game.

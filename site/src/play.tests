@@ -45,6 +45,7 @@ test "a tab changes only the game that it shows, and catches up if it has fallen
   wait(2s)
 
   expect (stored(tab).game == some(newest)) == (newest != shown)
+  expect (tab.count(css(".toast"), showing: "moved on in another tab") == 1) == (newest != shown)
   if newest != shown {
     expect recipes_left(tab) == newest.chart().size.with_commas()
     expect tab.count(css("dialog")) == 0

@@ -49,18 +49,24 @@ spec fn Progress.is_scored_fairly(self, earlier: Progress, game: Game, move: Mov
   }
 }
 
-// Makes a move in the game in hand. Returns false if the game refuses it.
-pub fn Progress.play(edit self, first_game: Game, move: Move) -> Bool {
-  spec was = (old @game) else first_game
+// Makes a move in the game that the player has `seen`. Returns false if that game refuses it, or if
+// another has been saved since.
+pub fn Progress.play(edit self, seen: Game, move: Move) -> Bool {
+  spec was = (old @game) else seen
   claim if not result { identical(self, old self) }
-  claim (@game else first_game).follows(was)
-  claim @is_scored_fairly(old self, was, move)
+  claim (@game else seen).follows(was)
+  claim if was == seen { @is_scored_fairly(old self, was, move) }
+
+  // A move never lands in a game that the player wasn't looking at.
+  claim if was != seen { not result }
 
   // Each move does its own job, and no other.
-  claim match move {
-    :taste(pair) => result == (was.refusal(pair) is none)
-    :take_advice => result == (was.card is none)
-    :write_card(guess) => result == (was.card is none and was.chart().has(guess))
+  claim if was == seen {
+    match move {
+      :taste(pair) => result == (was.refusal(pair) is none)
+      :take_advice => result == (was.card is none)
+      :write_card(guess) => result == (was.card is none and was.chart().has(guess))
+    }
   }
 
   claim if result {
@@ -71,7 +77,8 @@ pub fn Progress.play(edit self, first_game: Game, move: Move) -> Bool {
       and now.card == if move is :write_card(guess) { some(guess) } else { none }
   }
 
-  var game = @in_hand(first_game)
+  var game = @in_hand(seen)
+  if game != seen { return false }
   is_made = match move {
     :taste(pair) => game.taste(pair)
     :take_advice => game.take_advice()
@@ -88,11 +95,15 @@ pub fn Progress.play(edit self, first_game: Game, move: Move) -> Bool {
   true
 }
 
-// Gives up the game in hand for a new one.
-pub fn Progress.start(edit self, dish: Dish, hers: Recipe) {
+// Gives up the game that the player has `seen` for a new one. Returns false if another has been
+// saved since.
+pub fn Progress.start(edit self, seen: Game, dish: Dish, hers: Recipe) -> Bool {
   require hers.is_within(dish.most)
-  claim @game == some(Game(dish, hers))
+  claim result == (((old @game) else seen) == seen)
+  claim @game == if result { some(Game(dish, hers)) } else { old @game }
   claim identical(@records, old @records)
 
+  if @in_hand(seen) != seen { return false }
   @game = Game(dish, hers)
+  true
 }

@@ -8,7 +8,10 @@ const twos = Recipe(2, 2, 2, 2)
 
 fn narrow_down(edit progress: Progress, first_game: Game) {
   for it in Ingredient.all {
-    expect progress.play(first_game, :taste(Pair { blue: least, red: least.changed(it, 3) }))
+    expect progress.play(
+      progress.in_hand(first_game),
+      :taste(Pair { blue: least, red: least.changed(it, 3) }),
+    )
   }
 }
 
@@ -17,8 +20,8 @@ test "a first best score is set by the card, for that dish alone, and outlasts t
   var progress = Progress()
   narrow_down(edit progress, first_game)
   expect progress.records.is_empty()
-  expect progress.play(first_game, :write_card(twos))
-  progress.start(:pudding, least)
+  expect progress.play(progress.in_hand(first_game), :write_card(twos))
+  expect progress.start(progress.in_hand(first_game), :pudding, least)
   expect Dish.all.map(dish => progress.records.get(dish)) == [none, some(4), none]
   expect progress.in_hand(first_game) == Game(:pudding, least)
 }
@@ -27,11 +30,14 @@ test "advice costs the best score for one game, and not for the next" {
   first_game = Game(:crumble, twos)
   var progress = Progress()
   for is_helped in [true, false] {
-    if is_helped { expect progress.play(first_game, :take_advice) }
+    if is_helped {
+      expect progress.play(progress.in_hand(first_game), :take_advice)
+    }
+
     narrow_down(edit progress, first_game)
-    expect progress.play(first_game, :write_card(twos))
+    expect progress.play(progress.in_hand(first_game), :write_card(twos))
     expect progress.records.has(:crumble) != is_helped
-    progress.start(:crumble, twos)
+    expect progress.start(progress.in_hand(first_game), :crumble, twos)
   }
 }
 
@@ -40,7 +46,7 @@ test "whatever is played can be saved and read back" (hers: Recipe, pairs: [Pair
   first_game = Game(:pudding, hers)
   var progress = Progress()
   for move in pairs.map(pair => Move.taste(pair)) + moves + [:write_card(hers)] {
-    if progress.play(first_game, move) {
+    if progress.play(progress.in_hand(first_game), move) {
       expect json.try_decode<Progress>(json.encode(progress)) == some(progress)
     }
   }
