@@ -1,5 +1,5 @@
 import json
-import test_tabs { BrowserTab, css, wait }
+import test_tabs { BrowserTab, css, open_tab, wait }
 import ./game { Game }
 import ./helpers { open_game, recipes_left, saved_text }
 
@@ -51,4 +51,18 @@ test "a tab changes only the game that it shows, and catches up if it has fallen
     expect tab.count(css("dialog")) == 0
       and tab.is_checked("Red bowl: 1 {newest.dish.word_for(:base)}")
   }
+}
+
+// Writes the card with the first recipe on the chart, and gives the one that was hers.
+fn give_away(tab: BrowserTab) -> Recipe {
+  tab.click("Write the card")
+  tab.click("Write it in ink")
+  stored(tab).game?.revealed() else panic("the card has been written")
+}
+
+test "the first game's secret isn't used again when the saved game is erased" {
+  tab = open_tab("/")
+  first = give_away(tab)
+  tab.store(:local, key, none)
+  expect give_away(tab) != first
 }
