@@ -66,3 +66,17 @@ test "the first game's secret isn't used again when the saved game is erased" {
   tab.store(:local, key, none)
   expect give_away(tab) != first
 }
+
+test "however the saved game is lost, and however often, the next has a secret of its own" {
+  set_time_limit(120s)
+  text: Str? = each(none, "", "not a game", `{}`, `{"game": {"dish": "trifle"}}`)
+  tab = open_tab("/")
+  var secrets = Set<Recipe>()
+  for _ in 0..4 {
+    secrets.add(give_away(tab))
+    tab.store(:local, key, text)
+  }
+
+  // Two of the four may be the same by chance.
+  expect secrets.size >= 3
+}
