@@ -101,7 +101,7 @@ The compiler checks these of every handler on the page, by the claims in `app`.
 - That the pantry is always enough. A test follows Aunt Ida's advice down every verdict, and she
   finds all 2,177 recipes, in at most 6, 7 or 8 tastings by the dish. A careless player can still
   run out.
-- That any recipe of a dish can be chosen as hers.
+- That any recipe of a dish can be chosen as hers, and that it's chosen afresh if the saved game goes.
 - All that the page draws and says, and all that its controls do: where the dots and cuts go, the
   jars, notebook, card, distances and dragging. The page tests also check after every event that
   the bowls and the draft suit the dish.

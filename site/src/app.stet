@@ -11,12 +11,16 @@ import ./notebook { Notebook }
 import ./play
 import ./progress
 import ./review { Review }
+import ./secret
 
 // These cover every handler, action and task, including any that's added later. What's saved is
 // only changed by a move, or by choosing a dish.
 claim never uses Storage.set except [play.make, play.start]
 claim never uses play.start except [menu.Choice]
 claim never uses progress.Progress.start except [play.start]
+
+// No control can change the secret of a game that hasn't been saved yet.
+claim never uses secret.renew_first_game except [play.catch_up]
 
 // Aunt Ida is only heard through the function that notes her help.
 claim never uses advice.suggest except [play.take_advice]

@@ -14,7 +14,7 @@ const opening = Pair { blue: Recipe(1, 1, 2, 1), red: Recipe(1, 1, 1, 2) }
 
 const tasting_time = 1800ms
 
-live saved = storage.slot("more-like-hers", Progress(), on.outside_change: start_afresh())
+live saved = storage.slot("more-like-hers", Progress(), on.outside_change: catch_up())
 
 // This is none until a bowl is changed, and again after each tasting.
 var mixed: Pair? = none
@@ -84,6 +84,12 @@ fn make(move: Move) -> Bool {
 
 fn say_it_moved_on() {
   toasts.show("Nothing was changed, since the game had moved on in another tab. Here it is now.")
+}
+
+// The saved game may have gone, and the first game's secret may have been given away by now.
+fn catch_up() {
+  secret.renew_first_game()
+  start_afresh()
 }
 
 // Forgets whatever was under way, since it was meant for another game.

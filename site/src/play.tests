@@ -1,7 +1,7 @@
 import json
 import test_tabs { BrowserTab, css, open_tab, wait }
 import ./game { Game }
-import ./helpers { open_game, recipes_left, saved_text }
+import ./helpers { open_game, open_saved, recipes_left, saved_text }
 
 with test_tabs
 
@@ -69,7 +69,7 @@ test "the first game's secret isn't used again when the saved game is erased" {
 
 test "however the saved game is lost, and however often, the next has a secret of its own" {
   set_time_limit(120s)
-  text: Str? = each(none, "", "not a game", `{}`, `{"game": {"dish": "trifle"}}`)
+  text: Str? = each(none, `{}`, `{"game": null, "records": [["pudding", 7]]}`)
   tab = open_tab("/")
   var secrets = Set<Recipe>()
   for _ in 0..4 {
@@ -79,4 +79,10 @@ test "however the saved game is lost, and however often, the next has a secret o
 
   // Two of the four may be the same by chance.
   expect secrets.size >= 3
+}
+
+test "an open page keeps its game if what's saved turns into something else" {
+  tab = open_saved(saved_text(after_one_tasting(:crumble, hers)))
+  tab.store(:local, key, each("", "not a game"))
+  expect recipes_left(tab) == "64"
 }
