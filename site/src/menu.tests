@@ -76,3 +76,13 @@ test "a best score outlasts a move, a new dish and a reload" {
   expect tab.texts(css(".record")) == ["Your best without help: 6 tastings"]
   expect tab.count(css(".dish-crumble .record")) == 1
 }
+
+test "the best scores are kept when the saved game has to be dropped" {
+  game = json.encode(Game(:crumble, narrowed)).replace(`"fruit":3`, `"fruit":5`)
+  tab = open_saved("\{\"game\": {game}, \"records\": [[\"pudding\", 7]]}")
+  tab.click("Bake both")
+  wait(2s)
+  tab.reload()
+  tab.click("Another recipe")
+  expect tab.texts(css(".record")) == ["Your best without help: 7 tastings"]
+}
