@@ -86,3 +86,20 @@ test "an open page keeps its game if what's saved turns into something else" {
   tab.store(:local, key, each("", "not a game"))
   expect recipes_left(tab) == "64"
 }
+
+test "a fault in one part of what's saved costs none of the others" {
+  set_time_limit(120s)
+  fair = json.encode(after_one_tasting(:crumble, hers))
+  game_text =
+    each(fair, fair.replace(`"verdict":"blue"`, `"verdict":"red"`), `{"dish": "trifle"}`, "3")
+  (scores, shown) = each(
+    (`[["cobbler", 6], ["pudding", 7]]`, [6, 7].list()),
+    (`[["trifle", 9], ["pudding", 7]]`, [7].list()),
+    (`[["cobbler", "six"], 5, ["pudding", 7]]`, [7].list()),
+    (`"none"`, List<Int>()),
+  )
+  tab = open_saved("\{\"game\": {game_text}, \"records\": {scores}}")
+  expect recipes_left(tab) == if game_text == fair { "64" } else { "256" }
+  tab.click("Another recipe")
+  expect tab.texts(css(".record")) == shown.map(best => "Your best without help: {best} tastings")
+}
