@@ -92,7 +92,7 @@ The compiler checks these of every handler on the page, by the claims in `app`.
 - At the screen. No claim says what a view draws, or which move a control asks for.
 - At the player's own browser. Her recipe is stored there, so anyone who wants to peek can. A best
   score that's written there by hand is believed, and so is any game that keeps the rules. If the
-  saved game is erased or dropped, the page goes back to a new crumble, with no best scores.
+  saved game is erased or dropped, the page goes back to a new crumble.
 - The claims on the ranking, the trays and Aunt Ida are about calls that return. That they don't
   panic or run forever is only tested.
 
@@ -106,9 +106,10 @@ The compiler checks these of every handler on the page, by the claims in `app`.
   jars, notebook, card, distances and dragging. The page tests also check after every event that
   the bowls and the draft suit the dish.
 - Saving. A fair game is read back as it was, and one is dropped if it has a false verdict, a wasted
-  tasting, too large a batch, an overdrawn pantry or a ruled-out card. Two tabs share one game, and
-  one that has fallen behind says so and catches up. But a browser can lose one of two saves that
-  are made within a few milliseconds.
+  tasting, too large a batch, an overdrawn pantry or a ruled-out card. The game and each best score
+  are kept even if another of them can't be read. Two tabs share one game, and one that has fallen
+  behind says so and catches up. But a browser can lose one of two saves that are made within a few
+  milliseconds.
 
 The animations have no tests.
 
@@ -118,7 +119,7 @@ The animations have no tests.
 |-|-|
 | `recipe`, `tasting`, `dish`, `game`, `lesson`, `progress` | The rules, with no vars or views |
 | `advice`, `layout`, `words` | Aunt Ida's search, the chart's geometry, and shared phrases |
-| `play`, `secret` | The page's state, saving it, and choosing her recipe |
+| `play`, `saving`, `secret` | The page's state, reading it back, and choosing her recipe |
 | `kitchen`, `scene`, `grandfather`, `mixer`, `scoops` | Mixing and tasting |
 | `chart`, `trays`, `notebook`, `batch` | The chart, and the tastings so far |
 | `draft`, `card`, `review` | Committing, and the last screen |

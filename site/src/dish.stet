@@ -1,4 +1,5 @@
 // The dishes that Grandfather remembers.
+import json { Json }
 import ./recipe { Handfuls, Ingredient }
 
 // `most` is the most handfuls of one thing that she could have used. `stock` is how many handfuls
@@ -8,6 +9,8 @@ pub table Dish | title: Str          | most: Handfuls | stock: Size {
   cobbler      | "Plum Cobbler"      | 5              | 22
   pudding      | "Midwinter Pudding" | 6              | 24
 }
+
+pub Dish is Json
 
 pub table Dish.word_for(self, ingredient: Ingredient) -> Str {
   :crumble | :base  => "flour"

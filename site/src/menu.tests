@@ -83,6 +83,7 @@ test "the best scores are kept when the saved game has to be dropped" {
   tab.click("Bake both")
   wait(2s)
   tab.reload()
+  expect tab.stored_keys(:local) == ["more-like-hers", "more-like-hers.replaced"]
   tab.click("Another recipe")
   expect tab.texts(css(".record")) == ["Your best without help: 7 tastings"]
 }

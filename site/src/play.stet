@@ -5,6 +5,7 @@ import ./advice
 import ./dish { Dish }
 import ./progress { Move, Progress }
 import ./recipe { Recipe }
+import ./saving { read_progress }
 import ./secret
 import ./tasting { Bowl, Pair }
 
@@ -14,7 +15,12 @@ const opening = Pair { blue: Recipe(1, 1, 2, 1), red: Recipe(1, 1, 1, 2) }
 
 const tasting_time = 1800ms
 
-live saved = storage.slot("more-like-hers", Progress(), on.outside_change: catch_up())
+live saved = storage.slot(
+  "more-like-hers",
+  Progress(),
+  from_text: read_progress,
+  on.outside_change: catch_up(),
+)
 
 // This is none until a bowl is changed, and again after each tasting.
 var mixed: Pair? = none

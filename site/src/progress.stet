@@ -26,6 +26,11 @@ pub fn Progress.new() -> Progress {
   Progress {}
 }
 
+// Puts together what could be read from a damaged save.
+pub fn Progress.from_parts(take game: Game?, scores: [(Dish, Int)]) -> Progress {
+  Progress { game, records: Map.of(scores, score => score) }
+}
+
 // `first_game` is the game until there's a saved one.
 pub fn Progress.in_hand(self, first_game: Game) -> Game { @game else first_game }
 
