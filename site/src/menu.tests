@@ -87,3 +87,15 @@ test "the best scores are kept when the saved game has to be dropped" {
   tab.click("Another recipe")
   expect tab.texts(css(".record")) == ["Your best without help: 7 tastings"]
 }
+
+test "a best score that no game could have set isn't shown, and doesn't block a real one" {
+  tab = open_with_record(-3)
+  tab.click("Another recipe")
+  expect tab.count(css(".record")) == 0
+  tab.click("Not now")
+  narrow_to_two(tab)
+  bake(tab, Recipe(1, 1, 1, 3), Recipe(1, 1, 1, 4))
+  write_card(tab, narrowed)
+  tab.click("Another recipe")
+  expect tab.texts(css(".record")) == ["Your best without help: 5 tastings"]
+}
