@@ -13,6 +13,8 @@ pub type Move = taste(Pair) | take_advice | write_card(Recipe)
 
 // `records` has the fewest tastings in which each dish has been worked out without advice.
 pub type Progress { pub readonly game: Game? = none, pub readonly records: Map<Dish, Int> = Map() }
+  // It takes a tasting to work out a recipe, and each takes at least two handfuls from every jar.
+  claim every dish, best in @records { 1 <= best <= dish.stock / 2 }
   // A best score is never lost, and never gets worse.
   claim every method {
     every dish, best in old @records { @records.get(dish) is some(now) and now <= best }
