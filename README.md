@@ -67,6 +67,7 @@ These hold for every game, whether it was played or read from the browser's stor
   The tasting is called over just when no pair can be baked.
 - Until the card is written, the chart and its order, the pantry, the refusals and Aunt Ida's advice
   depend on her recipe only through his verdicts.
+- A best score is at least 1, and no more tastings than that dish's pantry could supply.
 
 These hold for every move, which is baking a pair, taking advice or writing the card.
 
@@ -90,9 +91,9 @@ The compiler checks these of every handler on the page, by the claims in `app`.
 - At the storage. That `play.make` and `play.start` each hand the saved value to the proved code,
   and do nothing else to it, is only tested. Stet's storage and its model of a page are assumed.
 - At the screen. No claim says what a view draws, or which move a control asks for.
-- At the player's own browser. Her recipe is stored there, so anyone who wants to peek can. A best
-  score that's written there by hand is believed, and so is any game that keeps the rules. If the
-  saved game is erased or dropped, the page goes back to a new crumble.
+- At the player's own browser. Her recipe is stored there, so anyone who wants to peek can. A game
+  or a best score that's written there by hand is believed if it keeps the rules above. If the saved
+  game is erased or dropped, the page goes back to a new crumble.
 - The claims on the ranking, the trays and Aunt Ida are about calls that return. That they don't
   panic or run forever is only tested.
 

@@ -253,7 +253,14 @@ pub fn Game.is_won(self) -> Bool {
 // Whether the card was written with just one recipe left, and so wasn't a guess.
 pub fn Game.is_worked_out(self) -> Bool {
   claim result == (@card is not none and every recipe in @chart() { recipe == @hers })
+  claim if result { 1 <= @tastings.size <= @dish.stock / 2 }
 
+  // Before the first tasting, there's more than one recipe on the chart.
+  prove if @tastings.is_empty() {
+    @chart().has(Recipe(1, 1, 1, 1)) and @chart().has(Recipe(2, 1, 1, 1))
+  }
+
+  prove used(@tastings, :base) >= 2 * @tastings.size
   @is_won() and @chart().size == 1
 }
 

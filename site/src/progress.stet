@@ -30,7 +30,8 @@ pub fn Progress.new() -> Progress {
 
 // Puts together what could be read from a damaged save.
 pub fn Progress.from_parts(take game: Game?, scores: [(Dish, Int)]) -> Progress {
-  Progress { game, records: Map.of(scores, score => score) }
+  possible = scores.filter(((dish, best)) => 1 <= best <= dish.stock / 2)
+  Progress { game, records: Map.of(possible, score => score) }
 }
 
 // `first_game` is the game until there's a saved one.
