@@ -76,3 +76,10 @@ test "a card isn't written in a game that another tab started while this one was
   expect tab.count(css(".index-card")) == 0
   expect tab.texts(css(".chart h2")) == ["1,296 recipes could be hers"]
 }
+
+test "pressing Enter twice on Write the card doesn't ink it" {
+  tab = open_game(:crumble, narrowed)
+  tab.press_in("Write the card", "enter")
+  tab.press("enter")
+  expect tab.count(css(".index-card")) == 0
+}
