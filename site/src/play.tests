@@ -103,3 +103,15 @@ test "a fault in one part of what's saved costs none of the others" {
   tab.click("Another recipe")
   expect tab.texts(css(".record")) == shown.map(best => "Your best without help: {best} tastings")
 }
+
+test "no button of the page ends a search by being pressed twice from the keyboard" {
+  set_time_limit(120s)
+  tab = open_saved(saved_text(after_one_tasting(:crumble, hers)))
+  labels = tab.texts(css(".page button:enabled"))
+  expect labels.size == 4
+
+  pressed = each("enter", "space")
+  tab.press_in(labels[each(0..4)], pressed)
+  tab.press(pressed)
+  expect recipes_left(tab) == "64"
+}
