@@ -82,7 +82,8 @@ These hold for every move, which is baking a pair, taking advice or writing the 
 The compiler checks these of every handler on the page, by the claims in `app`.
 
 - Nothing is saved except by `play.make`, which makes a move, and `play.start`, which starts a new
-  game. Only a dish's button in the menu calls `play.start`.
+  game. Only a dish's button in the menu calls `play.start`, and only "Write it in ink" calls
+  `play.write_card`.
 - Aunt Ida is only asked by `play.take_advice`, which is proved to have noted her help whenever it
   reports that she gave some.
 

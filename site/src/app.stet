@@ -19,6 +19,9 @@ claim never uses Storage.set except [play.make, play.start]
 claim never uses play.start except [menu.Choice]
 claim never uses progress.Progress.start except [play.start]
 
+// There's one card to a game, so only its own button may write it.
+claim never uses play.write_card except [draft.Ink]
+
 // No control can change the secret of a game that hasn't been saved yet.
 claim never uses secret.renew_first_game except [play.catch_up]
 

@@ -83,3 +83,11 @@ test "pressing Enter twice on Write the card doesn't ink it" {
   tab.press("enter")
   expect tab.count(css(".index-card")) == 0
 }
+
+test "the card can be written from the keyboard" {
+  tab = open_game(:crumble, narrowed)
+  tab.press_in("Write the card", "enter")
+  tab.press("right")
+  tab.press_in("Write it in ink", "enter")
+  expect tab.texts(css(".index-card li"))[0] == "2 handfuls of flour"
+}

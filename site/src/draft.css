@@ -17,3 +17,15 @@
 }
 
 .odds.impossible { background: #fbe1d9; color: var(--red); }
+
+footer {
+  display: flex;
+  justify-content: end;
+  gap: 0.5rem;
+  padding-top: 1rem;
+  border-top: 1px solid var(--rule);
+}
+
+@media (max-width: 34rem) {
+  footer { display: grid; grid-template-columns: repeat(2, minmax(0, 1fr)); }
+}

@@ -11,7 +11,8 @@ pub view Draft(recipe: Recipe) {
   live is_possible = play.chart.has(recipe)
 
   <dialog.Dialog aria-label="Your card" on.close={play.pencil_in(none)}>
-    <form on.submit={play.write_card()}>
+    // This isn't a form, or Enter on any heap would ink the card.
+    <div class="stack">
       <hgroup>
         <h2>"What was her {play.dish.title}?"</h2>
         <p>"You have one card. Once it’s in ink, the tasting is over."</p>
@@ -33,22 +34,22 @@ pub view Draft(recipe: Recipe) {
         if @is_possible { {odds(play.chart.size)} } else { {standing(play.game, recipe)} }
       </p>
       <footer>
-        <button type="button" on.click={play.pencil_in(none)}>"Not yet"</button>
-        <button class="primary" disabled={not @is_possible}>"Write it in ink"</button>
+        <button on.click={play.pencil_in(none)}>"Not yet"</button>
+        <Ink disabled={not @is_possible}/>
       </footer>
-    </form>
+    </div>
   </dialog.Dialog>
+}
+
+// Only this button may write the card, by a claim in app.stet.
+view Ink(...button) {
+  <button class="primary" on.click={play.write_card()} ...>"Write it in ink"</button>
 }
 
 view Shortlist(chosen: Recipe) {
   <div class="shortlist" role="group" aria-label="The recipes that are left">
     for i, recipe in play.chart key i {
-      <button
-        type="button"
-        class="small"
-        aria-pressed={recipe == chosen}
-        on.click={play.pencil_in(recipe)}
-      >
+      <button class="small" aria-pressed={recipe == chosen} on.click={play.pencil_in(recipe)}>
         {describe(play.dish, recipe)}
       </button>
     }

@@ -17,7 +17,8 @@ pub view Menu(on.close) {
         <p class="alert warning">"Choosing a dish gives up the search that you’re on."</p>
       }
       for dish in Dish.all { <Choice dish={dish} on.start={on.close()}/> }
-      <button on.click={on.close()}>"Not now"</button>
+      // The focus starts here, so that a second press of Enter doesn't give up a search.
+      <button autofocus={@is_under_way} on.click={on.close()}>"Not now"</button>
     </div>
   </dialog.Dialog>
 }
