@@ -84,13 +84,14 @@ The compiler checks these of every handler on the page, by the claims in `app`.
 - Nothing is saved except by `play.make`, which makes a move, and `play.start`, which starts a new
   game. Only a dish's button in the menu calls `play.start`, and only "Write it in ink" calls
   `play.write_card`.
+- No handler can call for a blank or a rebuilt `Progress`, which would wipe the best scores.
 - Aunt Ida is only asked by `play.take_advice`, which is proved to have noted her help whenever it
   reports that she gave some.
 
 ### Where the proofs stop
 
-- At the storage. That `play.make` and `play.start` each hand the saved value to the proved code,
-  and do nothing else to it, is only tested. Stet's storage and its model of a page are assumed.
+- At the storage. That `play.make` and `play.start` each hand the saved value and the game on the
+  screen to the proved code, and do nothing else, is only tested. Stet's storage and its model of a page are assumed.
 - At the screen. No claim says what a view draws, or which move a control asks for.
 - At the player's own browser. Her recipe is stored there, so anyone who wants to peek can. A game
   or a best score that's written there by hand is believed if it keeps the rules above. If the saved

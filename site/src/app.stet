@@ -19,6 +19,10 @@ claim never uses Storage.set except [play.make, play.start]
 claim never uses play.start except [menu.Choice]
 claim never uses progress.Progress.start except [play.start]
 
+// Only the slot makes a Progress, so no handler can swap the saved one for a blank.
+claim never uses progress.Progress.new except [play.saved]
+claim never uses progress.Progress.from_parts except [play.saved]
+
 // There's one card to a game, so only its own button may write it.
 claim never uses play.write_card except [draft.Ink]
 
