@@ -77,7 +77,7 @@ These hold for every move, which is baking a pair, taking advice or writing the 
 - A best score changes just when the card is written with one recipe left, without advice, and in
   fewer tastings than that dish's best, if it has one. It's then that number of tastings. Choosing
   a dish keeps the best scores.
-- Neither making a move nor checking a saved game can panic.
+- Neither making a move nor reading a saved game can panic.
 
 The compiler checks these of every handler on the page, by the claims in `app`.
 
@@ -96,8 +96,8 @@ The compiler checks these of every handler on the page, by the claims in `app`.
 - At the player's own browser. Her recipe is stored there, so anyone who wants to peek can. A game
   or a best score that's written there by hand is believed if it keeps the rules above. If the saved
   game is erased or dropped, the page goes back to a new crumble.
-- The claims on the ranking, the trays and Aunt Ida are about calls that return. That they don't
-  panic or run forever is only tested.
+- The ranking, the trays and Aunt Ida are proved not to panic, but that they don't run forever is
+  only tested.
 
 ## What's only tested
 

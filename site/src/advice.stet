@@ -1,4 +1,7 @@
 // Aunt Ida's advice on what to bake next. She goes by the chart and the pantry, as the player does.
+
+must not panic
+
 import ./game { Game }
 import ./recipe { Handfuls, Ingredient, Recipe, all_within }
 import ./tasting { Pair }
@@ -69,6 +72,7 @@ fn first_bakeable(game: Game) -> Pair? {
 }
 
 type Kitchen { chart: List<Recipe>, pantry: List<Int>, most: Handfuls }
+  where pantry.size == Ingredient.all.size
 
 // Each of these weighs one ingredient against another, or against nothing, as cheaply as it can.
 fn first_thoughts() -> List<Pair> {

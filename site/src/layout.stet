@@ -1,5 +1,8 @@
 // Where things go on the chart. Four ingredients fit on a flat page as a grid of baking trays: the
 // base and the rich ingredient choose a tray, and the sweet one and the fruit a spot on that tray.
+
+must not panic
+
 import ./recipe { Handfuls, Recipe, all_within }
 import ./tasting { Pair, Verdict }
 
@@ -23,10 +26,10 @@ pub fn Grid.tray_size(self) -> F64 { @pitch() - gap }
 pub fn Grid.spot_size(self) -> F64 { (@tray_size() - 2.0 * rim) / F64(@most) }
 
 // These three work along either axis.
-fn Grid.tray_edge(self, tray: Int) -> F64 { margin + F64(tray - 1) * @pitch() }
-pub fn Grid.tray_middle(self, tray: Int) -> F64 { @tray_edge(tray) + @tray_size() / 2.0 }
+fn Grid.tray_edge(self, tray: Size) -> F64 { margin + F64(tray - 1) * @pitch() }
+pub fn Grid.tray_middle(self, tray: Size) -> F64 { @tray_edge(tray) + @tray_size() / 2.0 }
 
-pub fn Grid.offset(self, tray: Int, spot: F64) -> F64 {
+pub fn Grid.offset(self, tray: Size, spot: F64) -> F64 {
   @tray_edge(tray) + rim + (spot - 0.5) * @spot_size()
 }
 

@@ -1,4 +1,7 @@
 // What each tasting taught.
+
+must not panic
+
 import ./game { Game, cuts_as_forecast }
 import ./tasting { Tasting }
 
@@ -46,7 +49,7 @@ pub fn Lesson.percent_ruled_out(self) -> Int {
 // Tastings are compared by the share of the chart that they left. Comparing how many recipes they
 // ruled out would nearly always favor the first.
 pub fn Lesson.taught_more_than(self, other: Lesson) -> Bool {
-  @after * other.before < other.after * @before
+  i128(@after) * other.before < i128(other.after) * @before
 }
 
 // These say what the ranking goes by, apart from the code that compares two lessons.

@@ -1,4 +1,7 @@
 // Reading back what the page has saved.
+
+must not panic
+
 import json { Json }
 import ./dish { Dish }
 import ./game { Game }
