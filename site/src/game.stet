@@ -253,15 +253,23 @@ pub fn Game.is_won(self) -> Bool {
 // Whether the card was written with just one recipe left, and so wasn't a guess.
 pub fn Game.is_worked_out(self) -> Bool {
   claim result == (@card is not none and every recipe in @chart() { recipe == @hers })
-  claim if result { 1 <= @tastings.size <= @dish.stock / 2 }
+
+  // The chart lists no recipe twice, so if it has a second, one of the two isn't hers.
+  prove if @chart().size > 1 { @chart()[0] != @chart()[1] }
+  @is_won() and @chart().size == 1
+}
+
+// Working out a recipe takes at least one tasting, and no more than the pantry can supply.
+pub proof fn takes_some_tastings(game: Game) {
+  require game.is_worked_out()
+  claim 1 <= game.tastings.size <= game.dish.stock / 2
 
   // Before the first tasting, there's more than one recipe on the chart.
-  prove if @tastings.is_empty() {
-    @chart().has(Recipe(1, 1, 1, 1)) and @chart().has(Recipe(2, 1, 1, 1))
+  prove if game.tastings.is_empty() {
+    game.chart().has(Recipe(1, 1, 1, 1)) and game.chart().has(Recipe(2, 1, 1, 1))
   }
 
-  prove used(@tastings, :base) >= 2 * @tastings.size
-  @is_won() and @chart().size == 1
+  prove used(game.tastings, :base) >= 2 * game.tastings.size
 }
 
 // Until the card is written, only his verdicts give her recipe away. If he said the same in two

@@ -5,7 +5,7 @@ must not panic
 
 import json { Json }
 import ./dish { Dish }
-import ./game { Game }
+import ./game { Game, takes_some_tastings }
 import ./recipe { Recipe }
 import ./tasting { Pair }
 
@@ -95,6 +95,7 @@ pub fn Progress.play(edit self, seen: Game, move: Move) -> Bool {
 
   if not is_made { return false }
   if game.is_worked_out() and not game.had_advice {
+    proof takes_some_tastings(game)
     tastings = game.tastings.size
     @records[game.dish] = min(tastings, @records.get(game.dish) else tastings)
   }
