@@ -20,6 +20,21 @@ it needs Node 22.15 or later.
     stet test --thorough --scripts      # runs the tests, some of them in Chromium
     stet release                        # writes the site to site/dist
 
+## Questions for the owner
+
+The brief doesn't settle these.
+
+- **Should Aunt Ida warn that her help costs the best score?** One click forfeits it for that game,
+  and only the menu's "Your best without help" hints at that. She could ask first.
+- **Should unbaked bowls and a penciled card be kept?** A reload or a move in another tab resets
+  both, and "Not yet" resets the card. They could be saved with the game.
+- **Should the player be told when a damaged game is dropped?** The page just opens a new crumble.
+- **Is it all right that a player can peek at her recipe, or forge a likely score?** Both are in the
+  browser's storage, and only a server could stop that.
+- **Is it all right that a save can be lost?** A browser that's killed can lose its last minute of
+  saves, and if two tabs save within a few milliseconds, one move can be lost. The player may then
+  have heard a verdict that the pantry didn't pay for. Sturdier storage would mean moving the saves.
+
 ## The rules
 
 From the brief:
@@ -33,7 +48,8 @@ Where the brief was silent, this page decided:
 - Closer means the smaller straight-line distance over the four amounts. Being off by one in three
   things is closer than being off by two in one.
 - A batch has at least one handful of everything, and no more than the dish allows: 4, 5 or 6.
-- A pair whose verdict is already certain isn't baked, so no tasting is wasted.
+- A pair whose verdict is already certain isn't baked, so no tasting is wasted. Once no pair is left
+  to bake, the page says that it's time to write the card.
 - A tasting taught more if it ruled out a larger *share* of the recipes that were left.
 - There's one card to a game, and it can't be given a recipe that's been ruled out.
 - A best score counts only a recipe that was narrowed down to one, without Aunt Ida.
@@ -104,7 +120,8 @@ The compiler checks these of every handler on the page, by the claims in `app`.
 - That the pantry is always enough. A test follows Aunt Ida's advice down every verdict, and she
   finds all 2,177 recipes, in at most 6, 7 or 8 tastings by the dish. A careless player can still
   run out.
-- That any recipe of a dish can be chosen as hers, and that it's chosen afresh if the saved game goes.
+- That any recipe of a dish can be chosen as hers, and that it's chosen afresh if the saved game
+  goes.
 - All that the page draws and says, and all that its controls do: where the dots and cuts go, the
   jars, notebook, card, distances and dragging. The page tests also check after every event that
   the bowls and the draft suit the dish.
