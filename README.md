@@ -80,7 +80,7 @@ These hold for every game, whether it was played or read from the browser's stor
   out always comes first, and equal shares keep their order. A percentage is that share, rounded
   down.
 - Aunt Ida's pair can be baked, and she has one whenever any pair can be. It may not be the best.
-  The tasting is called over just when no pair can be baked.
+  The check of whether any pair is left to bake is exact.
 - Until the card is written, the chart and its order, the pantry, the refusals and Aunt Ida's advice
   depend on her recipe only through his verdicts.
 - A best score is at least 1, and no more tastings than that dish's pantry could supply.
@@ -107,7 +107,8 @@ The compiler checks these of every handler on the page, by the claims in `app`.
 ### Where the proofs stop
 
 - At the storage. That `play.make` and `play.start` each hand the saved value and the game on the
-  screen to the proved code, and do nothing else, is only tested. Stet's storage and its model of a page are assumed.
+  screen to the proved code, and do nothing else, is only tested. Stet's storage and its model of a
+  page are assumed.
 - At the screen. No claim says what a view draws, or which move a control asks for.
 - At the player's own browser. Her recipe is stored there, so anyone who wants to peek can. A game
   or a best score that's written there by hand is believed if it keeps the rules above. If the saved
