@@ -20,21 +20,6 @@ it needs Node 22.15 or later.
     stet test --thorough --scripts      # runs the tests, some of them in Chromium
     stet release                        # writes the site to site/dist
 
-## Questions for the owner
-
-The brief doesn't settle these.
-
-- **Should Aunt Ida warn that her help costs the best score?** One click forfeits it for that game,
-  and only the menu's "Your best without help" hints at that. She could ask first.
-- **Should unbaked bowls and a penciled card be kept?** A reload or a move in another tab resets
-  both, and "Not yet" resets the card. They could be saved with the game.
-- **Should the player be told when a damaged game is dropped?** The page just opens a new crumble.
-- **Is it all right that a player can peek at her recipe, or forge a likely score?** Both are in the
-  browser's storage, and only a server could stop that.
-- **Is it all right that a save can be lost?** A browser that's killed can lose its last minute of
-  saves, and if two tabs save within a few milliseconds, one move can be lost. The player may then
-  have heard a verdict that the pantry didn't pay for. Sturdier storage would mean moving the saves.
-
 ## The rules
 
 From the brief:
@@ -53,6 +38,35 @@ Where the brief was silent, this page decided:
 - A tasting taught more if it ruled out a larger *share* of the recipes that were left.
 - There's one card to a game, and it can't be given a recipe that's been ruled out.
 - A best score counts only a recipe that was narrowed down to one, without Aunt Ida.
+
+The owner has added two that must always hold:
+
+- No game loses its chance of a best score to Aunt Ida unless the player agreed to it in that very
+  game, and nobody sees her pair without that being noted.
+- A penciled card is never inked except by "Write it in ink", and is never carried into another
+  game.
+
+And these, so that a player loses nothing unawares:
+
+- **Aunt Ida asks first,** until she has helped in that game. Declining changes nothing, and a
+  second press of the same key declines. The question closes if the game changes in another tab.
+- **Her words are by the bowls** for as long as those hold her pair unbaked. So they go if a bowl is
+  changed, come back if it's put back, and go for good at his verdict.
+- **A penciled card reopens as it was left,** if that recipe is still on the chart, and otherwise on
+  the chart's first. A new game forgets it.
+- **A saved game that can't be read is owned up to** when the page opens, as is a save that can't be
+  read at all. That stays until it's dismissed, a move is made or a dish is chosen. Dismissing saves
+  nothing, so a reload before any move says it again. A dropped best score isn't mentioned.
+- **On a phone, his verdict and the cut are seen together.** In an upright window that has the chart
+  below the kitchen, baking opens a sheet with Grandfather and a copy of the chart. One tap or swipe
+  closes it. At 1280 by 800, the kitchen and the chart fit side by side.
+
+## Limits
+
+- A player can peek at her recipe, or forge a likely score, since both are in the browser's storage.
+- A browser that's killed can lose its last minute of saves, and if two tabs save within a few
+  milliseconds, one move can be lost.
+- The pencil and unbaked bowls don't outlast a reload, or a move in another tab.
 
 ## What's proved
 
