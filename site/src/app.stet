@@ -1,4 +1,5 @@
 import icons { Icon }
+import widgets/dialog
 import widgets/toasts
 import ./advice
 import ./card { RecipeCard }
@@ -31,6 +32,11 @@ claim never uses secret.renew_first_game except [play.catch_up]
 
 // Aunt Ida is only heard through the function that notes her help.
 claim never uses advice.suggest except [play.take_advice]
+
+// A game only gets her help if it has had it already, or the player has just agreed in that game.
+claim before play.make(seen, move) {
+  if move is :take_advice { seen.had_advice or play.agrees_to_help(seen) returned true }
+}
 
 view Page() {
   var is_choosing = false
@@ -69,6 +75,7 @@ view Page() {
     if play.draft is some(draft) { <Draft recipe={draft}/> }
     if @is_choosing { <Menu on.close={@is_choosing = false}/> }
     if @is_reading_help { <Help on.close={@is_reading_help = false}/> }
+    <dialog.ConfirmDialog/>
     <toasts.ToastList/>
   </div>
 }

@@ -80,6 +80,7 @@ test "the help opens and closes" {
   tab = open_tab("/")
   tab.click("How to play")
   expect tab.has_text(css("dialog"), "Mind the pantry.")
+  expect tab.has_text(css("dialog"), "a game with her help doesn’t set one.")
   tab.click("Back to the kitchen")
   expect tab.count(css("dialog")) == 0
 }

@@ -38,6 +38,24 @@ pub fn bake(tab: BrowserTab, blue: Recipe, red: Recipe) {
   wait(2s)
 }
 
+// Reads back the rows of heaps that `measure` sets, as in "1,1,2,1".
+pub fn amounts(tab: BrowserTab, vessel: Str) -> Text {
+  Ingredient.all
+    .flat_map(it => ["1", "2", "3", "4"].filter(count => tab.is_checked("{vessel}: {count} {Dish.crumble.word_for(it)}")))
+    .join(",")
+}
+
+// Phones Aunt Ida for the first time in a game.
+pub fn phone_and_agree(tab: BrowserTab) {
+  tab.click("Phone Aunt Ida")
+  tab.click("Phone her")
+}
+
+pub fn choose_dish(tab: BrowserTab, dish: Dish) {
+  tab.click("Another recipe")
+  tab.click(css(".choice.dish-{dish.name}"))
+}
+
 pub fn recipes_left(tab: BrowserTab) -> Text { tab.texts(css(".chart h2 strong")).join("") }
 
 pub fn pantry(tab: BrowserTab) -> Text { tab.texts(css(".jar .left")).join(", ") }
@@ -50,6 +68,9 @@ pub fn write_card(tab: BrowserTab, recipe: Recipe) {
 
 // With this recipe for hers, `narrow_to_two` leaves it and the one with four handfuls of apples.
 pub const narrowed = Recipe(2, 2, 2, 3)
+
+// With this one, the same four tastings are all ties, and leave no other.
+pub const twos = Recipe(2, 2, 2, 2)
 
 pub fn narrow_to_two(tab: BrowserTab) {
   for it in Ingredient.all {

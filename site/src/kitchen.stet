@@ -1,10 +1,8 @@
 // The side of the page where the player mixes and bakes.
 import icons { Icon }
-import widgets/toasts
 import ./game { Refusal }
 import ./mixer { Mixer }
 import ./play
-import ./recipe { Ingredient }
 import ./scene { Scene }
 import ./tasting { Verdict }
 
@@ -28,7 +26,7 @@ pub view Kitchen() {
         <Icon name={icons.flame}/>
         "Bake both"
       </button>
-      <button disabled={play.is_tasting_over or play.bake.running} on.click={phone_aunt()}>
+      <button disabled={play.is_tasting_over or play.bake.running} on.click={play.phone_aunt()}>
         <Icon name={icons.phone}/>
         "Phone Aunt Ida"
       </button>
@@ -42,18 +40,6 @@ pub view Kitchen() {
       </button>
     </footer>
   </section>
-}
-
-fn phone_aunt() {
-  if play.take_advice() {
-    toasts.show("Aunt Ida: “I’d try these two, love. Go easy on the {scarcest()}.”")
-  }
-}
-
-fn scarcest() -> Str {
-  play.dish.word_for(
-    Ingredient.all.min_by(it => play.game.pantry(it) - play.pair.needs(it)) else :base
-  )
 }
 
 // This is also the key to the chart's colors.

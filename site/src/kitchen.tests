@@ -1,8 +1,10 @@
 import test_tabs { BrowserTab, css, open_tab, wait }
 import ./advice
 import ./game { Game }
-import ./helpers { bake, dots, measure, open_game, open_saved, pantry, recipes_left, saved_text }
-import ./recipe { Recipe }
+import ./helpers {
+  bake, dots, measure, open_game, open_saved, pantry, phone_and_agree, recipes_left, saved_text,
+}
+import ./recipe { Ingredient, Recipe }
 import ./tasting { Pair }
 
 with test_tabs
@@ -113,7 +115,7 @@ test "Aunt Ida can see a player through, and the card gives her credit" {
   tab = open_game(:cobbler, Recipe(5, 1, 4, 2))
   var tastings = 0
   while recipes_left(tab) != "1" and tastings < 7 {
-    tab.click("Phone Aunt Ida")
+    if tastings == 0 { phone_and_agree(tab) } else { tab.click("Phone Aunt Ida") }
     tab.click("Bake both")
     wait(6s)
     tastings += 1
@@ -131,7 +133,7 @@ test "Aunt Ida can see a player through, and the card gives her credit" {
 test "Aunt Ida warns of the jar that's lowest" {
   tab = open_game(:crumble, hers)
   bake(tab, Recipe(1, 1, 4, 1), Recipe(3, 1, 4, 1))
-  tab.click("Phone Aunt Ida")
+  phone_and_agree(tab)
   expect tab.has_text(css(".toast"), "Go easy on the sugar.") and tab.is_enabled("Bake both")
 }
 

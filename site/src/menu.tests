@@ -2,7 +2,8 @@ import json
 import test_tabs { BrowserTab, css, open_tab, wait }
 import ./game { Game }
 import ./helpers {
-  bake, narrow_to_two, narrowed, open_game, open_saved, pantry, recipes_left, write_card,
+  bake, narrow_to_two, narrowed, open_game, open_saved, pantry, phone_and_agree, recipes_left,
+  write_card,
 }
 import ./recipe { Recipe }
 
@@ -56,7 +57,7 @@ test "only a better search, finished without help or luck, sets a record" {
   set_time_limit(120s)
   (best, how, expected) = each((6, "alone", 5), (4, "alone", 4), (6, "helped", 6), (6, "lucky", 6))
   tab = open_with_record(best)
-  if how == "helped" { tab.click("Phone Aunt Ida") }
+  if how == "helped" { phone_and_agree(tab) }
   narrow_to_two(tab)
   if how != "lucky" { bake(tab, Recipe(1, 1, 1, 3), Recipe(1, 1, 1, 4)) }
   write_card(tab, narrowed)

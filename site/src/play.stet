@@ -1,10 +1,12 @@
 // The game in hand, and what's in the two bowls.
 import storage
+import widgets/dialog
 import widgets/toasts
 import ./advice
 import ./dish { Dish }
+import ./game { Game }
 import ./progress { Move, Progress }
-import ./recipe { Recipe }
+import ./recipe { Ingredient, Recipe }
 import ./saving { read_progress }
 import ./secret
 import ./tasting { Bowl, Pair }
@@ -53,25 +55,50 @@ pub action bake() {
 
   if @refusal is not none { return }
   await sleep(tasting_time)
-  _ = make(:taste(@pair))
+  _ = make(copy @game, :taste(@pair))
   @mixed = none
 }
 
-// Fills the bowls as Aunt Ida suggests. Returns false if she gave no advice.
-pub fn take_advice() -> Bool {
-  claim if result { make(:take_advice) returned true }
+// Fills the bowls as Aunt Ida suggests, unless the player thinks better of it.
+pub action phone_aunt() {
+  skip if running
 
-  suggested = advice.suggest(@game) else return false
-  if not make(:take_advice) { return false }
+  suggested = await take_advice(copy @game) else return
   @mixed = suggested
-  true
+  toasts.show("Aunt Ida: “I’d try these two, love. Go easy on the {scarcest()}.”")
+}
+
+fn scarcest() -> Str {
+  @dish.word_for(Ingredient.all.min_by(it => @game.pantry(it) - @pair.needs(it)) else :base)
+}
+
+// Gives her pair for the game that the player has `seen`, once her help has been noted in it.
+fn take_advice(seen: Game) -> Pair? {
+  claim if result is not none { make(seen, :take_advice) returned true }
+
+  if not seen.had_advice and not await agrees_to_help(seen) { return none }
+  suggested = try advice.suggest(seen)
+  if make(seen, :take_advice) { suggested } else { none }
+}
+
+fn agrees_to_help(seen: Game) -> Bool {
+  claim if result { dialog.confirm returned true }
+
+  // A destructive question starts with the focus on declining, so a second press doesn't agree.
+  await dialog.confirm(
+    "Phone Aunt Ida about this {seen.dish.title}?",
+    detail: "She’ll fill both bowls for you, but a game with her help sets no best score.",
+    accept: "Phone her",
+    decline: "Don’t phone",
+    is_destructive: true,
+  )
 }
 
 pub fn pencil_in(recipe: Recipe?) { @draft = recipe }
 
 pub fn write_card() {
   guess = @draft else return
-  if make(:write_card(guess)) { start_afresh() }
+  if make(copy @game, :write_card(guess)) { start_afresh() }
 }
 
 pub fn start(chosen: Dish) {
@@ -81,8 +108,7 @@ pub fn start(chosen: Dish) {
 }
 
 // A tab that was asleep can be behind the saved game. Its move is then refused, and it catches up.
-fn make(move: Move) -> Bool {
-  seen = copy @game
+fn make(seen: Game, move: Move) -> Bool {
   is_made = @saved.change(it => it.play(seen, move))
   if not is_made and @game != seen { say_it_moved_on() }
   is_made
@@ -101,6 +127,7 @@ fn catch_up() {
 // Forgets whatever was under way, since it was meant for another game.
 fn start_afresh() {
   bake.stop()
+  phone_aunt.stop()
   @draft = none
   @mixed = none
 }

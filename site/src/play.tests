@@ -1,7 +1,10 @@
 import json
 import test_tabs { BrowserTab, css, open_tab, wait }
 import ./game { Game }
-import ./helpers { open_game, open_saved, recipes_left, saved_text }
+import ./helpers {
+  amounts, choose_dish, narrow_to_two, open_game, open_saved, phone_and_agree, recipes_left,
+  saved_text, twos,
+}
 
 with test_tabs
 
@@ -14,7 +17,7 @@ type Deed = bake | phone | write | give_up
 fn clicks(deed: Deed) -> (Text, Text) {
   match deed {
     :bake => ("Red bowl: 5 crumbs", "Bake both")
-    :phone => ("Red bowl: 5 crumbs", "Phone Aunt Ida")
+    :phone => ("Phone Aunt Ida", "Phone her")
     :write => ("Write the card", "Write it in ink")
     :give_up => ("Another recipe", css(".choice.dish-cobbler"))
   }
@@ -114,4 +117,79 @@ test "no button of the page ends a search by being pressed twice from the keyboa
   tab.press_in(labels[each(0..4)], pressed)
   tab.press(pressed)
   expect recipes_left(tab) == "64"
+}
+
+fn bowls(tab: BrowserTab) -> Text { "{amounts(tab, "Blue bowl")} and {amounts(tab, "Red bowl")}" }
+
+fn is_asking(tab: BrowserTab) -> Bool {
+  tab.count(css("dialog"), showing: "a game with her help sets no best score") == 1
+}
+
+test "declining Aunt Ida changes nothing, and neither does a second press" {
+  set_time_limit(120s)
+  tab = open_game(:crumble, twos)
+  (first, second) =
+    each(("enter", "click"), ("enter", "escape"), ("enter", "enter"), ("space", "space"))
+  tab.press_in("Phone Aunt Ida", first)
+  expect is_asking(tab)
+  if second == "click" { tab.click("Don’t phone") } else { tab.press(second) }
+  expect not is_asking(tab) and bowls(tab) == "1,1,2,1 and 1,1,1,2"
+  expect tab.stored(:local, key) == saved_text(Game(:crumble, twos))
+
+  narrow_to_two(tab)
+  expect tab.texts(css(".notebook .change"))
+    == [64, 16, 4, 1].map(left => "{left * 4} recipes down to {left}")
+  expect give_away(tab) == twos
+  expect tab.texts(css(".postscript")) == ["Worked out in 4 tastings."]
+  tab.click("Another recipe")
+  expect tab.texts(css(".choice.dish-crumble .record")) == ["Your best without help: 4 tastings"]
+}
+
+test "a key that's held down on her button never agrees" {
+  tab = open_game(:crumble, twos)
+  tab.focus("Phone Aunt Ida")
+  tab.key_down("enter")
+  expect is_asking(tab)
+  for _ in 0..4 { tab.key_repeat("enter") }
+  tab.key_up("enter")
+  expect stored(tab).game == Game(:crumble, twos)
+}
+
+test "Aunt Ida asks once in a game, even across a reload, and again in the next" {
+  tab = open_game(:crumble, twos)
+  phone_and_agree(tab)
+  expect bowls(tab) == "1,2,1,1 and 2,1,1,1" and stored(tab).game?.had_advice == true
+  tab.click("Bake both")
+  wait(2s)
+  expect recipes_left(tab) == "64"
+
+  tab.reload()
+  expect tab.is_disabled("Bake both")
+  tab.click("Phone Aunt Ida")
+  expect not is_asking(tab) and tab.is_enabled("Bake both")
+
+  choose_dish(tab, :cobbler)
+  tab.click("Phone Aunt Ida")
+  expect is_asking(tab)
+}
+
+test "her question closes unanswered when another tab starts a game" {
+  first = open_game(:crumble, twos)
+  second = open_tab("/")
+  first.click("Phone Aunt Ida")
+  expect is_asking(first)
+  choose_dish(second, :pudding)
+  expect recipes_left(first) == "1,296" and not is_asking(first)
+  expect stored(first).game?.had_advice == false
+  first.click("Phone Aunt Ida")
+  expect is_asking(first)
+}
+
+test "her question closes unanswered when another tab makes a move" {
+  first = open_game(:crumble, twos)
+  open_tab("/").click("Bake both")
+  first.click("Phone Aunt Ida")
+  expect is_asking(first)
+  wait(2s)
+  expect not is_asking(first) and stored(first).game?.had_advice == false
 }
