@@ -56,6 +56,12 @@ pub fn choose_dish(tab: BrowserTab, dish: Dish) {
   tab.click(css(".choice.dish-{dish.name}"))
 }
 
+// Whether all of the target is inside a window of this size.
+pub fn is_in_view(tab: BrowserTab, target: Str, width: Int, height: Int) -> Bool {
+  box = tab.bounding_box(target)
+  box.x >= 0.0 and box.y >= 0.0 and box.x + box.width <= F64(width) and box.y + box.height <= F64(height)
+}
+
 pub fn recipes_left(tab: BrowserTab) -> Text { tab.texts(css(".chart h2 strong")).join("") }
 
 pub fn pantry(tab: BrowserTab) -> Text { tab.texts(css(".jar .left")).join(", ") }

@@ -1,3 +1,14 @@
+/* Her line keeps its room when it's empty, so that nothing moves under the pointer as it goes. */
+.aunt {
+  min-height: 1.5rem;
+  margin-block: -0.3rem;
+  border-radius: var(--radius);
+  font: italic 1rem / 1.5rem var(--font-heading);
+  text-align: center;
+}
+
+.aunt:has(b) { background: #e6ebd0; }
+
 .outlook {
   display: grid;
   align-content: center;
@@ -37,6 +48,7 @@ footer button { min-height: 2.6rem; }
 footer .primary { flex: 1; font-size: 1rem; }
 
 @media (max-width: 34rem) {
+  .aunt { font-size: 0.8rem; }
   footer button { flex: 1; }
   footer button:first-child { flex-basis: 100%; }
 }

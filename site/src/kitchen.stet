@@ -3,6 +3,7 @@ import icons { Icon }
 import ./game { Refusal }
 import ./mixer { Mixer }
 import ./play
+import ./recipe { Ingredient }
 import ./scene { Scene }
 import ./tasting { Verdict }
 
@@ -10,6 +11,12 @@ pub view Kitchen() {
   <section class="kitchen panel" aria-label="The kitchen">
     <Scene/>
     <Mixer/>
+    <p class="aunt" role="status">
+      if play.holds_her_pair {
+        <b>"Aunt Ida: "</b>
+        "“I’d try these two, love. Go easy on the {scarcest()}.”"
+      }
+    </p>
     <div class="outlook">
       if play.refusal is some(refusal) {
         <p class="notice">{explain(refusal)}</p>
@@ -40,6 +47,12 @@ pub view Kitchen() {
       </button>
     </footer>
   </section>
+}
+
+fn scarcest() -> Str {
+  play.dish.word_for(
+    Ingredient.all.min_by(it => play.game.pantry(it) - play.pair.needs(it)) else :base
+  )
 }
 
 // This is also the key to the chart's colors.

@@ -2,7 +2,8 @@ import test_tabs { BrowserTab, css, open_tab, wait }
 import ./advice
 import ./game { Game }
 import ./helpers {
-  bake, dots, measure, open_game, open_saved, pantry, phone_and_agree, recipes_left, saved_text,
+  bake, choose_dish, dots, is_in_view, measure, open_game, open_saved, pantry, phone_and_agree,
+  recipes_left, saved_text, twos,
 }
 import ./recipe { Ingredient, Recipe }
 import ./tasting { Pair }
@@ -134,7 +135,7 @@ test "Aunt Ida warns of the jar that's lowest" {
   tab = open_game(:crumble, hers)
   bake(tab, Recipe(1, 1, 4, 1), Recipe(3, 1, 4, 1))
   phone_and_agree(tab)
-  expect tab.has_text(css(".toast"), "Go easy on the sugar.") and tab.is_enabled("Bake both")
+  expect tab.has_text(css(".aunt"), "Go easy on the sugar.") and tab.is_enabled("Bake both")
 }
 
 test "the kitchen says so when the pantry can't tell the last recipes apart" {
@@ -178,4 +179,50 @@ test "the kitchen sends the player to the card just when no pair can be baked" {
     expect tab.is_disabled("Phone Aunt Ida") == is_over
     for bowl in ["Blue bowl", "Red bowl"] { measure(tab, bowl, Recipe(1, 1, 1, 1)) }
   }
+}
+
+fn her_words(tab: BrowserTab) -> Text { tab.texts(css(".kitchen .aunt")).join("") }
+
+test "her words stay for as long as the bowls hold her pair unbaked" {
+  words = "Aunt Ida: “I’d try these two, love. Go easy on the flour.”"
+  tab = open_game(:crumble, twos)
+  expect her_words(tab) == ""
+  phone_and_agree(tab)
+  expect tab.count(css(".toast")) == 0
+  wait(1m)
+  expect her_words(tab) == words
+  tab.click("Red bowl: 3 flour")
+  expect her_words(tab) == ""
+  tab.click("Red bowl: 2 flour")
+  expect her_words(tab) == words
+
+  match each("bake", "new game", "other tab") {
+    "bake" => tab.click("Bake both")
+    "new game" => choose_dish(tab, :crumble)
+    else => choose_dish(open_tab("/"), :crumble)
+  }
+
+  wait(2s)
+  expect her_words(tab) == ""
+
+  // The same amounts are no longer her advice.
+  tab.click("Red bowl: 3 flour")
+  measure(tab, "Blue bowl", Recipe(1, 2, 1, 1))
+  measure(tab, "Red bowl", Recipe(2, 1, 1, 1))
+  expect her_words(tab) == ""
+}
+
+test "her words are just under the bowls, and neither cover nor move anything" {
+  set_time_limit(120s)
+  (width, height) = each((1280, 800), (390, 844))
+  tab = open_game(:crumble, twos)
+  tab.resize(width, height)
+  parts = [".mixer", ".outlook", ".scene", ".kitchen footer", ".chart", "h1"]
+  before = parts.map(it => tab.bounding_box(css(it)))
+  phone_and_agree(tab)
+  words = tab.bounding_box(css(".aunt"))
+  expect her_words(tab) != "" and is_in_view(tab, css(".aunt"), width, height)
+  expect 0.0 <= words.y - before[0].y - before[0].height < 16.0
+  expect parts.map(it => tab.bounding_box(css(it))) == before
+  expect not before.any(it => it.overlaps(words))
 }

@@ -6,7 +6,7 @@ import ./advice
 import ./dish { Dish }
 import ./game { Game }
 import ./progress { Move, Progress }
-import ./recipe { Ingredient, Recipe }
+import ./recipe { Recipe }
 import ./saving { read_progress }
 import ./secret
 import ./tasting { Bowl, Pair }
@@ -27,6 +27,9 @@ live saved = storage.slot(
 // This is none until a bowl is changed, and again after each tasting.
 var mixed: Pair? = none
 
+// The pair that Aunt Ida has suggested since the last tasting, if she has.
+var advised: Pair? = none
+
 // This is what's penciled in while the player decides whether to commit.
 pub var draft: Recipe? = none
 
@@ -45,6 +48,10 @@ tested claim if @draft is some(recipe) { recipe.is_within(@dish.most) }
 // His latest verdict, for as long as the bowls hold what he tasted.
 pub live verdict = if @mixed is none { @game.tastings.last()?.verdict } else { none }
 
+pub live holds_her_pair = @advised == @pair
+
+tested claim if @advised is not none { @game.had_advice }
+
 pub fn fill(bowl: Bowl, batch: Recipe) {
   if not bake.running { @mixed = @pair.filled(bowl, batch) }
 }
@@ -56,7 +63,7 @@ pub action bake() {
   if @refusal is not none { return }
   await sleep(tasting_time)
   _ = make(copy @game, :taste(@pair))
-  @mixed = none
+  empty_bowls()
 }
 
 // Fills the bowls as Aunt Ida suggests, unless the player thinks better of it.
@@ -65,11 +72,7 @@ pub action phone_aunt() {
 
   suggested = await take_advice(copy @game) else return
   @mixed = suggested
-  toasts.show("Aunt Ida: “I’d try these two, love. Go easy on the {scarcest()}.”")
-}
-
-fn scarcest() -> Str {
-  @dish.word_for(Ingredient.all.min_by(it => @game.pantry(it) - @pair.needs(it)) else :base)
+  @advised = suggested
 }
 
 // Gives her pair for the game that the player has `seen`, once her help has been noted in it.
@@ -129,5 +132,10 @@ fn start_afresh() {
   bake.stop()
   phone_aunt.stop()
   @draft = none
+  empty_bowls()
+}
+
+fn empty_bowls() {
   @mixed = none
+  @advised = none
 }
