@@ -1,6 +1,9 @@
-import test_tabs { css, open_tab }
+import test_tabs { BrowserTab, css, open_tab }
 import ./game { Game }
-import ./helpers { saved_text, bake, measure, narrow_to_two, narrowed, open_game, write_card }
+import ./helpers {
+  amounts, bake, choose_dish, measure, narrow_to_two, narrowed, open_game, phone_and_agree,
+  saved_text, twos, write_card,
+}
 
 with test_tabs
 
@@ -90,4 +93,56 @@ test "the card can be written from the keyboard" {
   tab.press("right")
   tab.press_in("Write it in ink", "enter")
   expect tab.texts(css(".index-card li"))[0] == "2 handfuls of flour"
+}
+
+fn reopened(tab: BrowserTab) -> Text {
+  tab.click("Write the card")
+  amounts(tab, "Card")
+}
+
+// Leaves the card open, with 2,4,4,4 on it.
+fn open_penciled() -> BrowserTab {
+  tab = open_game(:crumble, twos)
+  tab.click("Write the card")
+  measure(tab, "Card", Recipe(2, 4, 4, 4))
+  tab
+}
+
+test "a penciled card is kept until it's ruled out, or the game is given up" {
+  tab = open_penciled()
+  tab.click("Not yet")
+  expect reopened(tab) == "2,4,4,4"
+  tab.press("escape")
+  bake(tab, Recipe(1, 1, 1, 1), Recipe(3, 1, 1, 1))
+  expect reopened(tab) == "2,4,4,4"
+  tab.click("Not yet")
+  bake(tab, Recipe(1, 1, 1, 1), Recipe(1, 3, 1, 1))
+  expect reopened(tab) == "2,2,1,1"
+  tab.click("Not yet")
+  choose_dish(tab, :crumble)
+  expect reopened(tab) == "1,1,1,1"
+}
+
+test "a penciled card outlasts a click outside it, and a call to Aunt Ida" {
+  tab = open_penciled()
+  tab.point_at(css("dialog"), -50.0, 50.0)
+  tab.pointer_down()
+  tab.pointer_up()
+  expect tab.count(css("dialog")) == 0
+  phone_and_agree(tab)
+  expect reopened(tab) == "2,4,4,4"
+}
+
+test "a penciled card isn't carried into a game from another tab, even one that's found late" {
+  is_heard = each(true, false)
+  tab = open_penciled()
+  tab.click("Not yet")
+  tab.store(:local, "more-like-hers", saved_text(Game(:crumble, narrowed)), is_heard: is_heard)
+  if not is_heard {
+    expect reopened(tab) == "2,4,4,4"
+    tab.click("Write it in ink")
+  }
+
+  expect tab.count(css(".index-card")) == 0
+  expect reopened(tab) == "1,1,1,1"
 }

@@ -10,7 +10,7 @@ const longest_shortlist = 6
 pub view Draft(recipe: Recipe) {
   live is_possible = play.chart.has(recipe)
 
-  <dialog.Dialog aria-label="Your card" on.close={play.pencil_in(none)}>
+  <dialog.Dialog aria-label="Your card" on.close={play.close_card()}>
     // This isn't a form, or Enter on any heap would ink the card.
     <div class="stack">
       <hgroup>
@@ -34,7 +34,7 @@ pub view Draft(recipe: Recipe) {
         if @is_possible { {odds(play.chart.size)} } else { {standing(play.game, recipe)} }
       </p>
       <footer>
-        <button on.click={play.pencil_in(none)}>"Not yet"</button>
+        <button on.click={play.close_card()}>"Not yet"</button>
         <Ink disabled={not @is_possible}/>
       </footer>
     </div>

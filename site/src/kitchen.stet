@@ -40,7 +40,7 @@ pub view Kitchen() {
       <button
         class.primary={play.is_tasting_over}
         disabled={play.bake.running}
-        on.click={play.pencil_in(play.chart.first())}
+        on.click={play.open_card()}
       >
         <Icon name={icons.pen_line}/>
         "Write the card"

@@ -30,20 +30,22 @@ var mixed: Pair? = none
 // The pair that Aunt Ida has suggested since the last tasting, if she has.
 var advised: Pair? = none
 
-// This is what's penciled in while the player decides whether to commit.
-pub var draft: Recipe? = none
+// What's penciled on the card stays there while the card is closed.
+var pencil: Recipe? = none
+var is_card_open = false
 
 pub live game = @saved.value.in_hand(secret.first_game)
 pub live records = @saved.value.records
 pub live dish = @game.dish
 pub live chart = @game.chart()
 pub live pair = @mixed else @game.tastings.last()?.pair else opening
+pub live draft = if @is_card_open { @pencil } else { none }
 pub live refusal = @game.refusal(@pair)
 pub live is_tasting_over = advice.is_tasting_over(@game)
 
-// What's in the bowls and on the draft suits the dish, even when that has just changed.
+// What's in the bowls and on the card suits the dish, even when that has just changed.
 tested claim @pair.blue.is_within(@dish.most) and @pair.red.is_within(@dish.most)
-tested claim if @draft is some(recipe) { recipe.is_within(@dish.most) }
+tested claim if @pencil is some(recipe) { recipe.is_within(@dish.most) }
 
 // His latest verdict, for as long as the bowls hold what he tasted.
 pub live verdict = if @mixed is none { @game.tastings.last()?.verdict } else { none }
@@ -97,7 +99,14 @@ fn agrees_to_help(seen: Game) -> Bool {
   )
 }
 
-pub fn pencil_in(recipe: Recipe?) { @draft = recipe }
+pub fn open_card() {
+  @pencil = @chart.first_where(recipe => @pencil == recipe) else @chart.first()
+  @is_card_open = true
+}
+
+pub fn close_card() { @is_card_open = false }
+
+pub fn pencil_in(recipe: Recipe) { @pencil = recipe }
 
 pub fn write_card() {
   guess = @draft else return
@@ -105,6 +114,8 @@ pub fn write_card() {
 }
 
 pub fn start(chosen: Dish) {
+  claim start_afresh called
+
   (seen, hers) = (copy @game, secret.choose(chosen))
   if not @saved.change(it => it.start(seen, chosen, hers)) { say_it_moved_on() }
   start_afresh()
@@ -123,6 +134,8 @@ fn say_it_moved_on() {
 
 // The saved game may have gone, and the first game's secret may have been given away by now.
 fn catch_up() {
+  claim start_afresh called
+
   secret.renew_first_game()
   start_afresh()
 }
@@ -131,7 +144,8 @@ fn catch_up() {
 fn start_afresh() {
   bake.stop()
   phone_aunt.stop()
-  @draft = none
+  close_card()
+  @pencil = none
   empty_bowls()
 }
 
