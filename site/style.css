@@ -73,6 +73,18 @@ body { background: none; }
 .masthead h1 { font-size: 1.9rem; font-style: italic; line-height: 1.1; }
 .masthead p { margin: 0; color: var(--faded-ink); }
 
+/* This fits between the title and the buttons, so that it doesn't push the kitchen off a laptop. */
+.dropped {
+  display: flex;
+  flex: 1 1 18rem;
+  align-items: center;
+  gap: 0.75rem;
+  padding-block: 0.3rem;
+  border: 1px solid var(--tie);
+}
+
+.dropped p { flex: 1; color: var(--ink); }
+
 main {
   display: grid;
   grid-template-columns: repeat(2, minmax(0, 1fr));

@@ -52,6 +52,7 @@ view Page() {
           " in handfuls, and wrote nothing down."
         </p>
       </hgroup>
+      if play.is_game_dropped { <DroppedGame/> }
       <div class="row">
         <button on.click={@is_reading_help = true}>
           <Icon name={icons.book_open}/>"How to play"
@@ -77,5 +78,12 @@ view Page() {
     if @is_reading_help { <Help on.close={@is_reading_help = false}/> }
     <dialog.ConfirmDialog/>
     <toasts.ToastList/>
+  </div>
+}
+
+view DroppedGame() {
+  <div class="dropped alert warning" role="alert">
+    <p>"Your saved game couldn’t be read, so this is a new one."</p>
+    <button class="small" on.click={play.dismiss_dropped_game()}>"Dismiss"</button>
   </div>
 }

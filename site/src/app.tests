@@ -1,6 +1,12 @@
-import test_tabs { css, open_tab, wait }
-import ./helpers { dots, open_game, open_saved, recipes_left }
+import json
+import test_tabs { BrowserTab, css, open_tab, wait }
+import ./game { Game }
+import ./helpers {
+  choose_dish, dots, is_in_view, open_game, open_saved, phone_and_agree, recipes_left, twos,
+  write_card,
+}
 import ./recipe { Handfuls, Recipe }
+import ./tasting { Pair, Verdict }
 
 with test_tabs
 
@@ -74,6 +80,79 @@ test "a saved game is dropped if a verdict in it was already certain" {
     (tasted(2, 2, "tie"), 0),
   )
   expect open_saved(saved_crumble(tastings)).count(css(".notebook li")) == notes
+}
+
+// Her recipe has two of everything, so the true verdict is a tie.
+fn saved_with(verdict: Verdict, score: Str) -> Text {
+  var game = Game(:crumble, twos)
+  expect game.taste(Pair { blue: Recipe(1, 1, 1, 1), red: Recipe(3, 1, 1, 1) })
+  noted = json.encode(game).replace(`"tie"`, "\"{verdict.name}\"")
+  "\{\"game\": {noted}, \"records\": [{score}]}"
+}
+
+fn owns_up(tab: BrowserTab) -> Bool {
+  tab.is_visible("Your saved game couldn’t be read, so this is a new one.")
+}
+
+test "a dropped game is owned up to, and its best scores are kept" {
+  tab = open_saved(saved_with(:blue, `["pudding", 7]`))
+  expect owns_up(tab) and recipes_left(tab) == "256"
+  tab.click("Another recipe")
+  expect tab.texts(css(".dish-pudding .record")) == ["Your best without help: 7 tastings"]
+}
+
+test "only a move or a dismissal takes away the news of a dropped game" {
+  tab = open_saved(each(saved_with(:blue, ""), "not a game"))
+  for label in ["Red bowl: 4 flour", "Phone Aunt Ida", "Don’t phone", "Write the card", "Not yet"] {
+    tab.click(label)
+  }
+
+  tab.hide()
+  expect owns_up(open_tab("/"))
+  wait(5m)
+  tab.show()
+  expect owns_up(tab)
+  tab.click("Dismiss")
+  expect not owns_up(tab)
+}
+
+test "after a move, a dropped game isn't mentioned again" {
+  set_time_limit(120s)
+  tab = open_saved(each(saved_with(:blue, `["pudding", 7]`), "not a game"))
+  match each("bake", "phone", "write", "new game", "other tab") {
+    "bake" => tab.click("Bake both")
+    "phone" => phone_and_agree(tab)
+    "write" => write_card(tab, twos)
+    "new game" => choose_dish(tab, :crumble)
+    else => open_tab("/").click("Bake both")
+  }
+
+  wait(2s)
+  expect not owns_up(tab)
+  tab.reload()
+  expect not owns_up(tab)
+}
+
+test "nothing is said on a first visit, with no saved game, or of a dropped score" {
+  expect not owns_up(open_tab("/"))
+  expect not owns_up(open_saved(`{"game": null, "records": [["pudding", 7]]}`))
+  tab = open_saved(saved_with(:tie, `["crumble", -3]`))
+  expect recipes_left(tab) == "64" and not owns_up(tab)
+}
+
+test "on a laptop the kitchen and the chart fit side by side, whatever the page is saying" {
+  tab = open_saved("not a game")
+  tab.resize(1280, 800)
+  expect owns_up(tab)
+  for label in ["Phone Aunt Ida", "Phone her", "Bake both"] {
+    tab.click(label)
+    wait(2s)
+    (kitchen, chart) = (tab.bounding_box(css(".kitchen")), tab.bounding_box(css(".chart")))
+    expect kitchen.y == chart.y and kitchen.x + kitchen.width < chart.x
+    expect ["h1", ".kitchen", ".chart"].all(it => is_in_view(tab, css(it), 1280, 800))
+  }
+
+  expect tab.count(css("dialog")) == 0
 }
 
 test "the help opens and closes" {

@@ -7,7 +7,7 @@ import ./dish { Dish }
 import ./game { Game }
 import ./progress { Move, Progress }
 import ./recipe { Recipe }
-import ./saving { read_progress }
+import ./saving { had_a_game, read_progress }
 import ./secret
 import ./tasting { Bowl, Pair }
 
@@ -16,13 +16,17 @@ import ./tasting { Bowl, Pair }
 const opening = Pair { blue: Recipe(1, 1, 2, 1), red: Recipe(1, 1, 1, 2) }
 
 const tasting_time = 1800ms
+const saved_key = "more-like-hers"
 
 live saved = storage.slot(
-  "more-like-hers",
+  saved_key,
   Progress(),
   from_text: read_progress,
   on.outside_change: catch_up(),
 )
+
+// Whether the page opened on a saved game that it couldn't keep, and is still saying so.
+pub var is_game_dropped = @saved.value.game is none and Storage.get(:local, saved_key) is some(text) and had_a_game(text)
 
 // This is none until a bowl is changed, and again after each tasting.
 var mixed: Pair? = none
@@ -53,6 +57,8 @@ pub live verdict = if @mixed is none { @game.tastings.last()?.verdict } else { n
 pub live holds_her_pair = @advised == @pair
 
 tested claim if @advised is not none { @game.had_advice }
+
+pub fn dismiss_dropped_game() { @is_game_dropped = false }
 
 pub fn fill(bowl: Bowl, batch: Recipe) {
   if not bake.running { @mixed = @pair.filled(bowl, batch) }
@@ -124,6 +130,7 @@ pub fn start(chosen: Dish) {
 // A tab that was asleep can be behind the saved game. Its move is then refused, and it catches up.
 fn make(seen: Game, move: Move) -> Bool {
   is_made = @saved.change(it => it.play(seen, move))
+  if is_made { dismiss_dropped_game() }
   if not is_made and @game != seen { say_it_moved_on() }
   is_made
 }
@@ -144,6 +151,7 @@ fn catch_up() {
 fn start_afresh() {
   bake.stop()
   phone_aunt.stop()
+  dismiss_dropped_game()
   close_card()
   @pencil = none
   empty_bowls()

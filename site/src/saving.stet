@@ -19,6 +19,13 @@ pub fn read_progress(text: Str) -> Progress? {
   )
 }
 
+// Whether a game was saved in this text, readable or not. If there's no telling, it's taken that
+// one was.
+pub fn had_a_game(text: Str) -> Bool {
+  parts = json.parse_object(text) else return true
+  parts.at("game").has_value()
+}
+
 fn read_part<T: Json + Owned>(part: json.Node) -> T? {
   part.decode<T>() catch _ { return none }
 }
