@@ -113,6 +113,9 @@ button:not(.primary, .plain):enabled:hover { background: #ecdab3; }
 dialog { border-radius: 16px; background: var(--paper); color: var(--ink); }
 dialog h2 { font-size: 1.5rem; }
 
+/* His words always get two lines in the sheet, so that the chart doesn't move as it's cut. */
+dialog .scene figcaption { min-height: 3.5rem; }
+
 @media (max-width: 56rem) {
   .page { max-width: 40rem; padding-inline: 0.5rem; }
   .masthead h1 { font-size: 1.6rem; }

@@ -4,6 +4,7 @@ import widgets/toasts
 import ./advice
 import ./card { RecipeCard }
 import ./chart { Chart }
+import ./cut { Cut }
 import ./draft { Draft }
 import ./help { Help }
 import ./kitchen { Kitchen }
@@ -73,6 +74,7 @@ view Page() {
         <Notebook/>
       }
     </main>
+    if play.is_watching { <Cut/> }
     if play.draft is some(draft) { <Draft recipe={draft}/> }
     if @is_choosing { <Menu on.close={@is_choosing = false}/> }
     if @is_reading_help { <Help on.close={@is_reading_help = false}/> }

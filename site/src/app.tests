@@ -169,6 +169,8 @@ test "the largest dish fits a small phone, from the first tasting to the card" {
   tab.resize(340, 700)
   tab.click("Bake both")
   wait(2s)
+  expect not tab.overflows_horizontally(css("dialog"))
+  tab.click("Back to the bowls")
   expect not tab.overflows_horizontally(css("html"))
   tab.click("Write the card")
   expect not tab.overflows_horizontally(css("dialog"))

@@ -18,6 +18,9 @@ const opening = Pair { blue: Recipe(1, 1, 2, 1), red: Recipe(1, 1, 1, 2) }
 const tasting_time = 1800ms
 const saved_key = "more-like-hers"
 
+// At this width, style.css puts the chart below the kitchen.
+const upright_phone = "(max-width: 56rem) and (orientation: portrait)"
+
 live saved = storage.slot(
   saved_key,
   Progress(),
@@ -37,6 +40,9 @@ var advised: Pair? = none
 // What's penciled on the card stays there while the card is closed.
 var pencil: Recipe? = none
 var is_card_open = false
+
+// Whether the sheet that shows a tasting and its cut is open.
+pub var is_watching = false
 
 pub live game = @saved.value.in_hand(secret.first_game)
 pub live records = @saved.value.records
@@ -69,10 +75,17 @@ pub action bake() {
   skip if running
 
   if @refusal is not none { return }
+  watch()
   await sleep(tasting_time)
-  _ = make(copy @game, :taste(@pair))
+
+  // The sheet may have been closed meanwhile, as it is by a double tap on "Bake both".
+  if make(copy @game, :taste(@pair)) { watch() }
   empty_bowls()
 }
+
+fn watch() { @is_watching = Window.matches_media(upright_phone) }
+
+pub fn stop_watching() { @is_watching = false }
 
 // Fills the bowls as Aunt Ida suggests, unless the player thinks better of it.
 pub action phone_aunt() {
@@ -150,6 +163,7 @@ fn catch_up() {
 // Forgets whatever was under way, since it was meant for another game.
 fn start_afresh() {
   bake.stop()
+  stop_watching()
   phone_aunt.stop()
   dismiss_dropped_game()
   close_card()
