@@ -27,6 +27,11 @@ claim never uses progress.Progress.from_parts except [play.saved]
 
 // There's one card to a game, so only its own button may write it.
 claim never uses play.write_card except [draft.Ink]
+claim never uses play.recipe_to_ink except [play.write_card]
+
+claim before play.make(_, move) {
+  if move is :write_card(guess) { play.recipe_to_ink returned some(guess) }
+}
 
 // No control can change the secret of a game that hasn't been saved yet.
 claim never uses secret.renew_first_game except [play.catch_up]

@@ -41,7 +41,11 @@ pub fn bake(tab: BrowserTab, blue: Recipe, red: Recipe) {
 // Reads back the rows of heaps that `measure` sets, as in "1,1,2,1".
 pub fn amounts(tab: BrowserTab, vessel: Str) -> Text {
   Ingredient.all
-    .flat_map(it => ["1", "2", "3", "4"].filter(count => tab.is_checked("{vessel}: {count} {Dish.crumble.word_for(it)}")))
+    .flat_map(
+      it => ["1", "2", "3", "4"].filter(
+        count => tab.is_checked("{vessel}: {count} {Dish.crumble.word_for(it)}")
+      )
+    )
     .join(",")
 }
 
@@ -59,7 +63,10 @@ pub fn choose_dish(tab: BrowserTab, dish: Dish) {
 // Whether all of the target is inside a window of this size.
 pub fn is_in_view(tab: BrowserTab, target: Str, width: Int, height: Int) -> Bool {
   box = tab.bounding_box(target)
-  box.x >= 0.0 and box.y >= 0.0 and box.x + box.width <= F64(width) and box.y + box.height <= F64(height)
+  box.x >= 0.0
+    and box.y >= 0.0
+    and box.x + box.width <= F64(width)
+    and box.y + box.height <= F64(height)
 }
 
 pub fn recipes_left(tab: BrowserTab) -> Text { tab.texts(css(".chart h2 strong")).join("") }

@@ -21,15 +21,12 @@ const saved_key = "more-like-hers"
 // At this width, style.css puts the chart below the kitchen.
 const upright_phone = "(max-width: 56rem) and (orientation: portrait)"
 
-live saved = storage.slot(
-  saved_key,
-  Progress(),
-  from_text: read_progress,
-  on.outside_change: catch_up(),
-)
+live saved =
+  storage.slot(saved_key, Progress(), from_text: read_progress, on.outside_change: catch_up())
 
 // Whether the page opened on a saved game that it couldn't keep, and is still saying so.
-pub var is_game_dropped = @saved.value.game is none and Storage.get(:local, saved_key) is some(text) and had_a_game(text)
+pub var is_game_dropped =
+  @saved.value.game is none and Storage.get(:local, saved_key) is some(text) and had_a_game(text)
 
 // This is none until a bowl is changed, and again after each tasting.
 var mixed: Pair? = none
@@ -127,8 +124,11 @@ pub fn close_card() { @is_card_open = false }
 
 pub fn pencil_in(recipe: Recipe) { @pencil = recipe }
 
+// No recipe is inked unless it came from here, by a claim in app.stet.
+fn recipe_to_ink() -> Recipe? { @draft }
+
 pub fn write_card() {
-  guess = @draft else return
+  guess = recipe_to_ink() else return
   if make(copy @game, :write_card(guess)) { start_afresh() }
 }
 
