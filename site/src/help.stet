@@ -24,6 +24,11 @@ pub view Help(on.close) {
           "when one dot is left, or sooner if you feel lucky."
         </li>
       </ol>
+      <p>
+        "If you’re stuck, phone Aunt Ida, and she’ll fill the bowls for you. Your best score for a "
+        "dish is the fewest tastings in which you’ve got down to one dot and written the card, and "
+        "a game with her help doesn’t set one."
+      </p>
       <h3>"Two things worth knowing"</h3>
       <p>
         "He goes by the amounts, and not by how near two dots look. Big mistakes count extra: being "
@@ -32,12 +37,6 @@ pub view Help(on.close) {
       <p>
         "A good tasting splits the chart three ways. Bowls that are the same, but for one having 1 "
         "sugar and the other 3, ask whether she used less than 2, exactly 2, or more."
-      </p>
-      <h3>"If you’re stuck"</h3>
-      <p>
-        "Phone Aunt Ida, and she’ll fill the bowls with a pair worth baking. Your best score for a "
-        "dish is the fewest tastings in which you’ve got down to one dot and written the card, and "
-        "a game with her help doesn’t set one."
       </p>
       <button class="primary" on.click={on.close()}>"Back to the kitchen"</button>
     </div>
