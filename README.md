@@ -10,7 +10,8 @@ batches at a time, and hearing only which one Grandfather finds closer.
    your tastings by how much they taught.
 
 There are three dishes, with 256, 625 and 1,296 possible recipes. If you're stuck, Aunt Ida will
-suggest a pair. The game and your best scores are kept in the browser.
+suggest a pair, though that game then sets no best score. The game and your best scores are kept in
+the browser.
 
 It's written in Stet, whose pages are experimental, and it has only been tried in Chromium. Running
 it needs Node 22.15 or later.
@@ -66,6 +67,8 @@ And these, so that a player loses nothing unawares:
 - A player can peek at her recipe, or forge a likely score, since both are in the browser's storage.
 - A browser that's killed can lose its last minute of saves, and if two tabs save within a few
   milliseconds, one move can be lost.
+- If the browser refuses a save, the game goes on, and a reload loses the moves that weren't saved.
+  Aunt Ida's help is a move like any other.
 - The pencil and unbaked bowls don't outlast a reload, or a move in another tab.
 
 ## What's proved
@@ -109,20 +112,22 @@ These hold for every move, which is baking a pair, taking advice or writing the 
   a dish keeps the best scores.
 - Neither making a move nor reading a saved game can panic.
 
-The compiler checks these of every handler on the page, by the claims in `app`.
+These hold for every handler on the page, by the claims in `app`.
 
 - Nothing is saved except by `play.make`, which makes a move, and `play.start`, which starts a new
-  game. Only a dish's button in the menu calls `play.start`, and only "Write it in ink" calls
-  `play.write_card`.
+  game. Only a dish's button in the menu calls `play.start`, and only "Write it in ink" can ask for
+  the move that writes the card.
 - No handler can call for a blank or a rebuilt `Progress`, which would wipe the best scores.
-- Aunt Ida is only asked by `play.take_advice`, which is proved to have noted her help whenever it
-  reports that she gave some.
+- Aunt Ida is only asked by `play.take_advice`, which is proved to have made the move that notes her
+  help whenever it gives out a pair.
+- That move is only made in a game that has had her help already, or after a question that was
+  opened for that game has been answered yes.
 
 ### Where the proofs stop
 
 - At the storage. That `play.make` and `play.start` each hand the saved value and the game on the
-  screen to the proved code, and do nothing else, is only tested. Stet's storage and its model of a
-  page are assumed.
+  screen to the proved code, and do nothing else, is only tested. Stet's storage, its yes-or-no
+  dialog and its model of a page are assumed.
 - At the screen. No claim says what a view draws, or which move a control asks for.
 - At the player's own browser. Her recipe is stored there, so anyone who wants to peek can. A game
   or a best score that's written there by hand is believed if it keeps the rules above. If the saved
@@ -139,7 +144,12 @@ The compiler checks these of every handler on the page, by the claims in `app`.
   goes.
 - All that the page draws and says, and all that its controls do: where the dots and cuts go, the
   jars, notebook, card, distances and dragging. The page tests also check after every event that
-  the bowls and the draft suit the dish.
+  the bowls and the pencil suit the dish, and that Aunt Ida's words only show in a game that has her
+  help noted.
+- What her question says, that a second key press declines it, and that another tab closes it.
+- Keeping the pencil, and that it's never carried into another game. Choosing a dish and hearing of
+  another tab's save are proved to call `play.start_afresh`, but what that forgets is only tested.
+- When a dropped game is owned up to, and what's in view at 390 by 844 and at 1280 by 800.
 - Saving. A fair game is read back as it was, and one is dropped if it has a false verdict, a wasted
   tasting, too large a batch, an overdrawn pantry or a ruled-out card. The game and each best score
   are kept even if another of them can't be read. Two tabs share one game, and one that has fallen
@@ -156,11 +166,11 @@ The animations have no tests.
 | `advice`, `layout`, `words` | Aunt Ida's search, the chart's geometry, and shared phrases |
 | `play`, `saving`, `secret` | The page's state, reading it back, and choosing her recipe |
 | `kitchen`, `scene`, `grandfather`, `mixer`, `scoops` | Mixing and tasting |
-| `chart`, `trays`, `notebook`, `batch` | The chart, and the tastings so far |
+| `chart`, `trays`, `cut`, `notebook`, `batch` | The chart, its copy on a phone, and the tastings so far |
 | `draft`, `card`, `review` | Committing, and the last screen |
 | `app`, `menu`, `help` | The frame, its dialogs, and the claims on every handler |
 
-It uses Stet's look, icons, dialogs and toasts, and leaves these parts:
+It uses Stet's look, icons, dialogs, sheet and toasts, and leaves these parts:
 
 - extra/data_table, since the notebook is a row of pictures and the review a bar chart. Each has one
   fixed order, and nothing to sort or filter.
