@@ -10,8 +10,9 @@ batches at a time, and hearing only which one Grandfather finds closer.
    your tastings by how much they taught.
 
 There are three dishes, with 256, 625 and 1,296 possible recipes. If you're stuck, Aunt Ida will
-suggest a pair, though that game then sets no best score. The game and your best scores are kept in
-the browser.
+suggest a pair, and if the jars run low you can go to the shop, though a game with either sets no
+best score. "Use less" costs nothing: it finds the smallest batches that ask what yours do. The game
+and your best scores are kept in the browser.
 
 It's written in Stet, whose pages are experimental, and it has only been tried in Chromium. Running
 it needs Node 22.15 or later.
@@ -35,17 +36,22 @@ Where the brief was silent, this page decided:
   things is closer than being off by two in one.
 - A batch has at least one handful of everything, and no more than the dish allows: 4, 5 or 6.
 - A pair whose verdict is already certain isn't baked, so no tasting is wasted. Once no pair is left
-  to bake, the page says that it's time to write the card.
+  to bake, the page says to write the card, or to go to the shop if a trip is available.
 - A tasting taught more if it ruled out a larger *share* of the recipes that were left.
 - There's one card to a game, and it can't be given a recipe that's been ruled out.
-- A best score counts only a recipe that was narrowed down to one, without Aunt Ida.
+- A best score counts only a recipe that was narrowed down to one, without Aunt Ida or a trip.
 
-The owner has added two that must always hold:
+The owner has added five that must always hold:
 
 - No game loses its chance of a best score to Aunt Ida unless the player agreed to it in that very
   game, and nobody sees her pair without that being noted.
 - A penciled card is never inked except by "Write it in ink", and is never carried into another
   game.
+- "Use less" never changes the color of any dot, and gives away nothing about her recipe.
+- No jar ever goes below zero or above its starting amount, and a trip never changes her recipe, the
+  verdicts or the chart.
+- No trip is made unless the player agreed to it in that very game, and a game with one never sets a
+  best score.
 
 And these, so that a player loses nothing unawares:
 
@@ -62,13 +68,36 @@ And these, so that a player loses nothing unawares:
   below the kitchen, baking opens a sheet with Grandfather and a copy of the chart. One tap or swipe
   closes it. At 1280 by 800, the kitchen and the chart fit side by side.
 
+And these, to make the pantry last:
+
+- **"Use less" asks the same question for the fewest handfuls.** Two pairs ask the same if every
+  recipe on the chart gets the same verdict from both. Of the pairs that suit the dish and that the
+  jars can fill, it takes the cheapest, and among equals the lowest, by blue's amounts and then
+  red's. If none costs less than the bowls, it leaves them alone, even if the jars can't fill them.
+  It's disabled while he tastes, or when his verdict is certain. What it says stays until the bowls
+  or the jars change.
+- **The kitchen warns that the pantry may not last** if a pair can be baked, and its largest
+  forecast is more than 3 to the power of half of what the emptiest jar would have left, rounded
+  down. It names that jar, or the first of several.
+- **A trip to the shop refills every jar,** up to three times a game. One is available while the
+  card is unwritten, more than one recipe is left and some jar isn't full, but not while he tastes.
+  It asks every time, as Aunt Ida does the first time, and leaves the bowls and the pencil alone.
+  While one is available, each notice that the pantry is short points to the shop, and so does the
+  warning.
+- **Trips are saved,** and are in the notebook and on the card. A saved game is dropped if it has a
+  trip that wasn't available, or overdrew a jar at any point. Older saves have no trips.
+- **The review shows what each tasting cost,** and what "Use less" would have given just before it
+  was baked.
+- **The kitchen and all its buttons fit at 390 by 844.** The "moved on in another tab" message keeps
+  off the title.
+
 ## Limits
 
 - A player can peek at her recipe, or forge a likely score, since both are in the browser's storage.
 - A browser that's killed can lose its last minute of saves, and if two tabs save within a few
   milliseconds, one move can be lost.
 - If the browser refuses a save, the game goes on, and a reload loses the moves that weren't saved.
-  Aunt Ida's help is a move like any other.
+  Aunt Ida's help and a trip to the shop are moves like any other.
 - The pencil and unbaked bowls don't outlast a reload, or a move in another tab.
 
 ## What's proved
