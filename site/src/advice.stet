@@ -134,7 +134,7 @@ fn Kitchen.expected_halvings(self, pair: Pair) -> F64 {
 
 // She doesn't know the secret either.
 pub proof fn goes_by_the_verdicts(one: Game, other: Game) {
-  require one.dish == other.dish and one.tastings == other.tastings
+  require one.dish == other.dish and one.tastings == other.tastings and one.trips == other.trips
   require one.card is none and other.card is none
   claim suggest(one) == suggest(other)
 }

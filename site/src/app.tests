@@ -2,10 +2,10 @@ import json
 import test_tabs { BrowserTab, css, open_tab, wait }
 import ./game { Game }
 import ./helpers {
-  choose_dish, dots, is_in_view, open_game, open_saved, phone_and_agree, recipes_left, twos,
+  choose_dish, dots, is_in_view, open_game, open_saved, pantry, phone_and_agree, recipes_left, twos,
   write_card,
 }
-import ./recipe { Handfuls, Recipe }
+import ./recipe { Handfuls, Ingredient, Recipe }
 import ./tasting { Pair, Verdict }
 
 with test_tabs
@@ -99,6 +99,55 @@ test "a dropped game is owned up to, and its best scores are kept" {
   expect owns_up(tab) and recipes_left(tab) == "256"
   tab.click("Another recipe")
   expect tab.texts(css(".dish-pudding .record")) == ["Your best without help: 7 tastings"]
+}
+
+fn amounts_of(batch: Recipe) -> Text {
+  "\{{Ingredient.all.map(it => "\"{it.name}\": {batch.amount(it)}").join(", ")}}"
+}
+
+fn truly_tasted(pair: Pair) -> Text {
+  batches = "\"blue\": {amounts_of(pair.blue)}, \"red\": {amounts_of(pair.red)}"
+  "\{\"pair\": \{{batches}}, \"verdict\": \"{pair.verdict(twos).name}\"}"
+}
+
+// Writes a crumble by hand. Her recipe has two of everything, and the verdicts are true.
+fn saved_with_trips(pairs: [(Recipe, Recipe)], trips: Str) -> Text {
+  tastings = pairs.map(((blue, red)) => truly_tasted(Pair { blue, red })).join(", ")
+  fields = "\"hers\": {all_of(2)}, \"tastings\": [{tastings}], \"trips\": {trips}"
+  "\{\"game\": \{\"dish\": \"crumble\", {fields}}}"
+}
+
+test "a saved game is dropped if a jar was overdrawn before its trip" {
+  ties = [Ingredient.base, :rich, :sweet].map(
+    it => (Recipe(4, 4, 4, 4).changed(it, 1), Recipe(4, 4, 4, 4).changed(it, 3))
+  )
+  tab = open_saved(saved_with_trips(ties, "[2]"))
+  expect recipes_left(tab) == "4" and pantry(tab) == "12 left, 12 left, 16 left, 12 left"
+  expect not owns_up(tab)
+  expect owns_up(open_saved(saved_with_trips(ties, each("[3]", "[]"))))
+}
+
+test "a saved game is dropped if it has a trip that wasn't available" {
+  set_time_limit(120s)
+  least = Recipe(1, 1, 1, 1)
+  ties = [Ingredient.base, :rich, :sweet].map(it => (least, least.changed(it, 3)))
+
+  // The last tasting leaves two recipes if blue has two apples, and one if it has one.
+  (apples, trips, left) = each(
+    (2, "[1, 2, 3]", "2"),
+    (2, "[4]", "2"),
+    (1, "[3]", "1"),
+    (2, "[1, 2, 3, 4]", "256"),
+    (1, "[4]", "256"),
+    (2, "[0]", "256"),
+    (2, "[2, 2]", "256"),
+    (2, "[3, 2]", "256"),
+    (2, "[5]", "256"),
+    (2, "[-1]", "256"),
+  )
+  last = (Recipe(1, 1, 1, Handfuls(apples)), Recipe(1, 1, 1, 3))
+  tab = open_saved(saved_with_trips(ties + [last], trips))
+  expect recipes_left(tab) == left and owns_up(tab) == (left == "256")
 }
 
 test "only a move or a dismissal takes away the news of a dropped game" {

@@ -6,13 +6,17 @@ import ./tasting { Pair, Tasting, forecast_comes_true }
 
 pub type Refusal = card_is_written | too_large | short_of(Ingredient) | nothing_to_learn
 
-// The pantry and the chart aren't stored. Both follow from the tastings, so they can't drift.
+pub const most_trips = 3
+
+// The pantry and the chart aren't stored. Both follow from the tastings and the trips, so they
+// can't drift. A trip to the shop is noted as the number of tastings that came before it.
 pub type Game {
   pub readonly dish: Dish,
   hers: Recipe,
   pub readonly tastings: List<Tasting> = [],
   pub readonly card: Recipe? = none,
   pub readonly had_advice: Bool = false,
+  pub readonly trips: List<Int> = [],
 }
   claim @hers.is_within(@dish.most)
   // No batch had more than the dish allows.
@@ -21,23 +25,36 @@ pub type Game {
   }
   // Every verdict was given by comparing the batches with the same recipe.
   claim every tasting in @tastings { tasting.verdict == tasting.pair.verdict(@hers) }
-  // The batches never took more than the pantry had. This goes over a list, and not over the type,
-  // so that it can also be tested when a saved game is read.
-  claim every ingredient in Ingredient.all { used(@tastings, ingredient) <= @dish.stock }
+  claim @trips.size <= most_trips
+  // Nobody went to the shop with full jars, so each trip came after a tasting of its own.
+  claim every trip in @trips { 1 <= trip <= @tastings.size }
+  claim every i in 1..@trips.size { @trips[i - 1] < @trips[i] }
+  // No tasting took more than the pantry had at the time. This goes over a list, and not over the
+  // type, so that it can also be tested when a saved game is read.
+  // allow(slow-guard): this fails by the 13th tasting since a trip, so it stops by the 49th.
+  claim every i in 0..@tastings.size {
+    every ingredient in Ingredient.all {
+      used(@tastings[last_filled(@trips, i)..i + 1], ingredient) <= @dish.stock
+    }
+  }
   // No tasting was wasted: each one ruled out a recipe that had been possible until then.
-  // allow(slow-guard): the pantry's claim is tested first, and leaves at most 12 tastings.
+  // allow(slow-guard): the pantry's claim is tested first, and leaves at most 48 tastings.
   claim every i in 0..@tastings.size { taught_something(@dish, @tastings[..i], @tastings[i]) }
+  // Nobody went to the shop with just one recipe left.
+  // allow(slow-guard): there are at most 3 trips.
+  claim every trip in @trips { fitting(@dish, @tastings[..trip]).size > 1 }
   // The card never has a recipe that's been ruled out.
   claim if @card is some(card) { card.is_within(@dish.most) and fits(@tastings, card) }
   // This covers any method that's added later, too.
   claim every method { @follows(old self) }
 
-// Whether this is the `earlier` game, played on. Her recipe and the tastings so far are as they
-// were, advice hasn't been forgotten, and nothing has changed since the card was written.
+// Whether this is the `earlier` game, played on. Her recipe, the tastings and the trips so far are
+// as they were, advice hasn't been forgotten, and nothing has changed since the card was written.
 pub spec fn Game.follows(self, earlier: Game) -> Bool {
   @dish == earlier.dish
     and @hers == earlier.hers
     and @tastings.starts_with(earlier.tastings)
+    and @trips.starts_with(earlier.trips)
     and (if earlier.had_advice { @had_advice })
     and (if earlier.card is not none { self == earlier })
 }
@@ -49,8 +66,27 @@ fn used(tastings: [Tasting], ingredient: Ingredient) -> Int {
   tastings.sum(tasting => tasting.pair.needs(ingredient))
 }
 
+// How many tastings there had been when the jars were last full, once there had been `count`.
+fn last_filled(trips: [Int], count: Int) -> Int {
+  require count >= 0
+  claim 0 <= result <= count
+  claim result == 0 or trips.has(result)
+  claim every trip in trips { trip <= result or count < trip }
+
+  var last = 0
+  for trip in trips {
+    if last < trip <= count { last = trip }
+  }
+
+  last
+}
+
 // Whether he would have given all of these verdicts if this recipe were hers.
 fn fits(tastings: [Tasting], recipe: Recipe) -> Bool { tastings.all(it => it.allows(recipe)) }
+
+fn fitting(dish: Dish, tastings: [Tasting]) -> List<Recipe> {
+  all_within(dish.most).filter(recipe => fits(tastings, recipe))
+}
 
 fn taught_something(dish: Dish, earlier: [Tasting], tasting: Tasting) -> Bool {
   all_within(dish.most).any(recipe => fits(earlier, recipe) and not tasting.allows(recipe))
@@ -60,19 +96,31 @@ pub fn Game.new(dish: Dish, hers: Recipe) -> Game {
   require hers.is_within(dish.most)
   claim result.dish == dish and result.hers == hers
   claim result.tastings.is_empty() and result.card is none and not result.had_advice
+  claim result.trips.is_empty()
   claim every ingredient: Ingredient { result.pantry(ingredient) == dish.stock }
 
   Game { dish, hers }
 }
 
+// The handfuls of an ingredient that were in the pantry after the first `count` tastings, and any
+// trip that came before the next.
+pub fn Game.pantry_after(self, count: Int, ingredient: Ingredient) -> Int {
+  require 0 <= count <= @tastings.size
+  claim 0 <= result <= @dish.stock
+  claim if count == 0 or @trips.has(count) { result == @dish.stock }
+
+  @dish.stock - used(@tastings[last_filled(@trips, count)..count], ingredient)
+}
+
 // The handfuls of an ingredient that are still in the pantry.
 pub fn Game.pantry(self, ingredient: Ingredient) -> Int {
-  claim result >= 0
+  spec since_trip = @tastings[(@trips.last() else 0)..]
+  claim 0 <= result <= @dish.stock
   claim result
     == @dish.stock
-      - @tastings.sum(it => it.pair.blue.amount(ingredient) + it.pair.red.amount(ingredient))
+      - since_trip.sum(it => it.pair.blue.amount(ingredient) + it.pair.red.amount(ingredient))
 
-  @dish.stock - used(@tastings, ingredient)
+  @pantry_after(@tastings.size, ingredient)
 }
 
 spec fn Game.can_afford(self, pair: Pair) -> Bool {
@@ -103,7 +151,7 @@ pub fn Game.chart_after(self, count: Int) -> List<Recipe> {
         and every i in 0..count { @tastings[i].pair.verdict(recipe) == @tastings[i].verdict })
   }
 
-  all_within(@dish.most).filter(recipe => fits(@tastings[..count], recipe))
+  fitting(@dish, @tastings[..count])
 }
 
 // Each tasting made the chart smaller, and left just as many recipes as its forecast had said.
@@ -194,7 +242,7 @@ pub fn Game.taste(edit self, pair: Pair) -> Bool {
   spec is_affordable = every it: Ingredient { pair.needs(it) <= (old self).pantry(it) }
   claim result == (is_allowed and is_affordable and pair.divides((old self).chart()))
   claim @hers == old @hers and @dish == old @dish and @card == old @card
-  claim @had_advice == old @had_advice
+  claim @had_advice == old @had_advice and @trips == old @trips
   claim if not result { identical(self, old self) }
   claim if result {
     @tastings == old @tastings + [Tasting { pair, verdict: pair.verdict(@hers) }]
@@ -218,6 +266,40 @@ pub fn Game.take_advice(edit self) -> Bool {
 
   if @card is not none { return false }
   @had_advice = true
+  true
+}
+
+pub fn Game.trips_left(self) -> Int { most_trips - @trips.size }
+
+// Whether a trip to the shop is available.
+pub fn Game.can_shop(self) -> Bool {
+  claim result
+    == (@card is none
+      and @trips.size < 3
+      and (any recipe in @chart() { recipe != @hers })
+      and (any it: Ingredient { @pantry(it) != @dish.stock }))
+
+  @card is none
+    and @trips_left() > 0
+    and @chart().size > 1
+    and Ingredient.all.any(it => @pantry(it) < @dish.stock)
+}
+
+// Refills every jar. Returns false if no trip is available.
+pub fn Game.go_to_shop(edit self) -> Bool {
+  claim result == (old self).can_shop()
+  claim if not result { identical(self, old self) }
+  claim if result { @trips == old @trips + [@tastings.size] }
+  claim if result {
+    every it: Ingredient { @pantry(it) == @dish.stock }
+  }
+
+  // A trip never changes her recipe, the verdicts or the chart.
+  claim identical(self, Game { ..old self, trips: @trips })
+  claim @chart() == (old self).chart()
+
+  if not @can_shop() { return false }
+  @trips.push(@tastings.size)
   true
 }
 
@@ -259,9 +341,9 @@ pub fn Game.is_worked_out(self) -> Bool {
   @is_won() and @chart().size == 1
 }
 
-// Working out a recipe takes at least one tasting, and no more than the pantry can supply.
+// Working out a recipe takes at least one tasting, and no more than one pantry can supply.
 pub proof fn takes_some_tastings(game: Game) {
-  require game.is_worked_out()
+  require game.is_worked_out() and game.trips.is_empty()
   claim 1 <= game.tastings.size <= game.dish.stock / 2
 
   // Before the first tasting, there's more than one recipe on the chart.
@@ -273,7 +355,8 @@ pub proof fn takes_some_tastings(game: Game) {
 }
 
 // Until the card is written, only his verdicts give her recipe away. If he said the same in two
-// games, then all else that a player can ask is the same too, down to the chart's order.
+// games with the same trips, then all else that a player can ask is the same too, down to the
+// chart's order.
 pub proof fn keeps_her_secret(
   one: Game,
   other: Game,
@@ -281,11 +364,12 @@ pub proof fn keeps_her_secret(
   recipe: Recipe,
   ingredient: Ingredient,
 ) {
-  require one.dish == other.dish and one.tastings == other.tastings
+  require one.dish == other.dish and one.tastings == other.tastings and one.trips == other.trips
   require one.card is none and other.card is none
   claim one.chart() == other.chart()
   claim every count in 0..=one.tastings.size { one.chart_after(count) == other.chart_after(count) }
   claim one.refusal(pair) == other.refusal(pair)
   claim one.ruled_out_by(recipe) == other.ruled_out_by(recipe)
   claim one.pantry(ingredient) == other.pantry(ingredient)
+  claim one.can_shop() == other.can_shop()
 }

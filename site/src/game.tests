@@ -77,3 +77,58 @@ test "every tasting shrinks the chart, and leaves her recipe on it" (hers: Recip
     expect game.chart().has(hers) and Ingredient.all.all(it => game.pantry(it) >= 0)
   }
 }
+
+fn jars(game: Game) -> List<Int> { Ingredient.all.map(it => game.pantry(it)) }
+
+test "a trip refills the jars, but not when they're full, and not a fourth time" {
+  var game = Game(:crumble, Recipe(2, 2, 2, 2))
+  expect not game.go_to_shop()
+  for it in [Ingredient.base, :rich, :sweet] {
+    expect game.taste(pair_of(Recipe(1, 1, 1, 1), Recipe(1, 1, 1, 1).changed(it, 3)))
+    expect game.go_to_shop() and jars(game) == [20, 20, 20, 20]
+    expect not game.go_to_shop()
+  }
+
+  expect game.taste(pair_of(Recipe(1, 1, 1, 2), Recipe(1, 1, 1, 3)))
+  expect game.chart().size == 2 and jars(game) == [18, 18, 18, 15]
+  expect not game.go_to_shop() and game.trips == [1, 2, 3]
+}
+
+test "there's no trip with one recipe left, or once the card is written" {
+  var solved = Game(:crumble, Recipe(2, 2, 2, 2)), guessed = Game(:crumble, Recipe(2, 2, 2, 2))
+  for it in Ingredient.all {
+    expect solved.taste(pair_of(Recipe(1, 1, 1, 1), Recipe(1, 1, 1, 1).changed(it, 3)))
+    expect solved.can_shop() == (it != :fruit)
+  }
+
+  expect guessed.taste(about_flour) and guessed.write_card(Recipe(2, 1, 1, 1))
+  expect not solved.go_to_shop() and not guessed.go_to_shop()
+}
+
+test "the pantry agrees with four plain jars, now and looking back" (
+  hers: Recipe,
+  steps: [(Pair, Bool)],
+) {
+  full: List<Int> = [24, 24, 24, 24]
+  var game = Game(:pudding, hers), model = copy full, trips = 0
+  var before_each = List<List<Int>>()
+  for (pair, wants_trip) in steps {
+    left = Ingredient.all.map(it => model[Int(it)] - pair.blue.amount(it) - pair.red.amount(it))
+    is_baked = left.all(it => it >= 0) and pair.divides(game.chart())
+    expect game.taste(pair) == is_baked
+    if is_baked { before_each.push(replace(edit model, left)) }
+
+    is_available = trips < 3 and model != full and game.chart().size > 1
+    if wants_trip { expect game.go_to_shop() == is_available }
+    if wants_trip and is_available {
+      model = copy full
+      trips += 1
+    }
+
+    expect jars(game) == model
+  }
+
+  for count, then in before_each {
+    expect Ingredient.all.map(it => game.pantry_after(count, it)) == then
+  }
+}

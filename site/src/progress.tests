@@ -41,6 +41,24 @@ test "advice costs the best score for one game, and not for the next" {
   }
 }
 
+test "a trip costs the best score for one game, and not for the next" {
+  first_game = Game(:crumble, twos)
+  var progress = Progress()
+  for is_shopping in [true, false] {
+    for it in Ingredient.all {
+      pair = Pair { blue: least, red: least.changed(it, 3) }
+      expect progress.play(progress.in_hand(first_game), :taste(pair))
+      if is_shopping and it == :base {
+        expect progress.play(progress.in_hand(first_game), :go_to_shop)
+      }
+    }
+
+    expect progress.play(progress.in_hand(first_game), :write_card(twos))
+    expect progress.records.has(:crumble) != is_shopping
+    expect progress.start(progress.in_hand(first_game), :crumble, twos)
+  }
+}
+
 // The reader tests a Game's claims, so a mistake there would throw away a fair game.
 test "whatever is played can be saved and read back" (hers: Recipe, pairs: [Pair], moves: [Move]) {
   first_game = Game(:pudding, hers)
@@ -48,6 +66,16 @@ test "whatever is played can be saved and read back" (hers: Recipe, pairs: [Pair
   for move in pairs.map(pair => Move.taste(pair)) + moves + [:write_card(hers)] {
     if progress.play(progress.in_hand(first_game), move) {
       expect json.try_decode<Progress>(json.encode(progress)) == some(progress)
+    }
+  }
+}
+
+test "so can a game that goes to the shop whenever it may" (hers: Recipe, pairs: [Pair]) {
+  var game = Game(:pudding, hers)
+  for pair in pairs {
+    if game.taste(pair) {
+      _ = game.go_to_shop()
+      expect json.try_decode<Game>(json.encode(game)) == some(game)
     }
   }
 }
@@ -61,4 +89,5 @@ test "a game and a best score that the first release saved are still read" {
   game = progress.in_hand(Game(:pudding, least))
   expect game.revealed() == Recipe(4, 2, 1, 3) and game.card == Recipe(1, 1, 1, 2)
   expect game.chart().size == 96 and game.had_advice and progress.records.get(:pudding) == 7
+  expect game.trips.is_empty() and game.pantry(:sweet) == 17
 }
