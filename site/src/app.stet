@@ -44,6 +44,11 @@ claim before play.make(seen, move) {
   if move is :take_advice { seen.had_advice or play.agrees_to_help(seen) returned true }
 }
 
+// Every trip needs a yes of its own, in the game that it's made in.
+claim before play.make(seen, move) {
+  if move is :go_to_shop { play.agrees_to_trip(seen) returned true }
+}
+
 view Page() {
   var is_choosing = false
   var is_reading_help = false

@@ -49,10 +49,19 @@ pub fn amounts(tab: BrowserTab, vessel: Str) -> Text {
     .join(",")
 }
 
+pub fn bowls(tab: BrowserTab) -> Text {
+  "{amounts(tab, "Blue bowl")} and {amounts(tab, "Red bowl")}"
+}
+
 // Phones Aunt Ida for the first time in a game.
 pub fn phone_and_agree(tab: BrowserTab) {
   tab.click("Phone Aunt Ida")
   tab.click("Phone her")
+}
+
+pub fn shop_and_agree(tab: BrowserTab) {
+  tab.click("Go to the shop")
+  tab.click("Refill the jars")
 }
 
 pub fn choose_dish(tab: BrowserTab, dish: Dish) {

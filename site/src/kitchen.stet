@@ -37,6 +37,10 @@ pub view Kitchen() {
         <Icon name={icons.phone}/>
         "Phone Aunt Ida"
       </button>
+      <button disabled={not play.can_shop} on.click={play.go_to_shop()}>
+        <Icon name={icons.shopping_basket}/>
+        "Go to the shop"
+      </button>
       <button
         class.primary={play.is_tasting_over}
         disabled={play.bake.running}
@@ -89,20 +93,20 @@ fn explain(refusal: Refusal) -> Text {
     return "Only one recipe is left. It’s time to write the card."
   }
 
-  if play.game.is_pantry_bare() {
-    return "The pantry can’t fill two more bowls. Write the card with your best guess."
-  }
-
-  if play.is_tasting_over {
-    return "The pantry is too low to learn any more. Write the card with your best guess."
-  }
+  or_shop = if play.can_shop { ", or go to the shop" } else { "" }
+  way_out = "Write the card with your best guess{or_shop}."
+  if play.game.is_pantry_bare() { return "The pantry can’t fill two more bowls. {way_out}" }
+  if play.is_tasting_over { return "The pantry is too low to learn any more. {way_out}" }
 
   if play.verdict is not none {
     return "That leaves {play.chart.size.with_commas()} recipes. Change a bowl to ask him something new."
   }
 
   match refusal {
-    :short_of(ingredient) => "That takes more {play.dish.word_for(ingredient)} than the pantry has."
+    :short_of(ingredient) => {
+      remedy = if play.can_shop { " You could go to the shop." } else { "" }
+      "That takes more {play.dish.word_for(ingredient)} than the pantry has.{remedy}"
+    }
     :nothing_to_learn => "You already know what he’d say to these two. Change a bowl."
     :too_large => "She never used that much."
     :card_is_written => "The card is written."

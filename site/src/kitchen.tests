@@ -3,9 +3,9 @@ import ./advice
 import ./game { Game }
 import ./helpers {
   bake, choose_dish, dots, is_in_view, measure, open_game, open_saved, pantry, phone_and_agree,
-  recipes_left, saved_text, twos,
+  recipes_left, saved_text, shop_and_agree, twos,
 }
-import ./recipe { Ingredient, Recipe }
+import ./recipe { Handfuls, Ingredient, Recipe }
 import ./tasting { Pair }
 
 with test_tabs
@@ -69,13 +69,13 @@ test "the pantry can be emptied, but not overdrawn" {
   measure(tab, "Blue bowl", Recipe(1, 1, 2, 1))
   measure(tab, "Red bowl", Recipe(1, 3, 3, 1))
   expect tab.is_disabled("Bake both")
-    and tab.is_visible("That takes more sugar than the pantry has.")
+    and tab.is_visible("That takes more sugar than the pantry has. You could go to the shop.")
   expect tab.texts(css(".jar.short b")) == ["Sugar"]
 
   bake(tab, Recipe(1, 1, 2, 1), Recipe(1, 3, 2, 1))
   expect pantry(tab) == "7 left, 12 left, 0 left, 14 left"
   expect tab.is_visible(
-    "The pantry can’t fill two more bowls. Write the card with your best guess."
+    "The pantry can’t fill two more bowls. Write the card with your best guess, or go to the shop."
   )
 }
 
@@ -145,8 +145,9 @@ test "the kitchen says so when the pantry can't tell the last recipes apart" {
   bake(tab, Recipe(1, 1, 1, 1), Recipe(1, 1, 3, 1))
   bake(tab, Recipe(1, 1, 1, 1), Recipe(1, 1, 1, 3))
   expect recipes_left(tab) == "2" and pantry(tab) == "10 left, 10 left, 10 left, 2 left"
-  expect tab.texts(css(".notice"))
-    == ["The pantry is too low to learn any more. Write the card with your best guess."]
+  expect tab.texts(css(".notice")) == [
+    "The pantry is too low to learn any more. Write the card with your best guess, or go to the shop.",
+  ]
   expect tab.is_disabled("Phone Aunt Ida")
 }
 
@@ -179,6 +180,38 @@ test "the kitchen sends the player to the card just when no pair can be baked" {
     expect tab.is_disabled("Phone Aunt Ida") == is_over
     for bowl in ["Blue bowl", "Red bowl"] { measure(tab, bowl, Recipe(1, 1, 1, 1)) }
   }
+}
+
+test "Aunt Ida goes by the refilled jars" {
+  tab = open_saved(saved_text(down_to(:fruit, 1)))
+  expect tab.is_disabled("Phone Aunt Ida")
+  shop_and_agree(tab)
+  expect not tab.has_text(css(".notice"), "pantry")
+  phone_and_agree(tab)
+  tab.click("Bake both")
+  wait(2s)
+  expect recipes_left(tab) == "1"
+}
+
+test "with no trip left, no notice points to the shop" {
+  set_time_limit(120s)
+  (sugar, notice) = each(
+    (1, "That takes more sugar than the pantry has."),
+    (2, "The pantry can’t fill two more bowls. Write the card with your best guess."),
+  )
+  var game = Game(:crumble, Recipe(4, 4, 4, 4))
+  for flour in 1..=3 {
+    blue = Recipe(Handfuls(flour), 1, 1, 1)
+    expect game.taste(Pair { blue, red: blue.changed(:base, Handfuls(flour + 1)) })
+    expect game.go_to_shop()
+  }
+
+  expect game.taste(Pair { blue: Recipe(1, 1, 4, 1), red: Recipe(1, 2, 4, 1) })
+  expect game.taste(Pair { blue: Recipe(1, 2, 4, 1), red: Recipe(1, 3, 4, 1) })
+  expect game.taste(Pair { blue: Recipe(1, 1, 1, 1), red: Recipe(1, 1, Handfuls(sugar), 2) })
+  tab = open_saved(saved_text(game))
+  tab.click("Red bowl: 4 sugar")
+  expect tab.texts(css(".notice")) == [notice]
 }
 
 fn her_words(tab: BrowserTab) -> Text { tab.texts(css(".kitchen .aunt")).join("") }

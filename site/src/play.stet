@@ -49,6 +49,7 @@ pub live pair = @mixed else @game.tastings.last()?.pair else opening
 pub live draft = if @is_card_open { @pencil } else { none }
 pub live refusal = @game.refusal(@pair)
 pub live is_tasting_over = advice.is_tasting_over(@game)
+pub live can_shop = @game.can_shop() and not bake.running
 
 // What's in the bowls and on the card suits the dish, even when that has just changed.
 tested claim @pair.blue.is_within(@dish.most) and @pair.red.is_within(@dish.most)
@@ -115,6 +116,28 @@ fn agrees_to_help(seen: Game) -> Bool {
   )
 }
 
+// Refills the jars, unless the player thinks better of it.
+pub action go_to_shop() {
+  skip if running
+
+  seen = copy @game
+  if @can_shop and await agrees_to_trip(seen) { _ = make(seen, :go_to_shop) }
+}
+
+// This asks in the same way as Aunt Ida, so here too a second press doesn't agree.
+fn agrees_to_trip(seen: Game) -> Bool {
+  claim if result { dialog.confirm returned true }
+
+  left = seen.trips_left().with_noun("trip", "trips")
+  await dialog.confirm(
+    "Go to the shop for this {seen.dish.title}?",
+    detail: "You have {left} left. A trip refills every jar, but a game with a trip sets no best score.",
+    accept: "Refill the jars",
+    decline: "Stay home",
+    is_destructive: true,
+  )
+}
+
 pub fn open_card() {
   @pencil = @chart.first_where(recipe => @pencil == recipe) else @chart.first()
   @is_card_open = true
@@ -165,6 +188,7 @@ fn start_afresh() {
   bake.stop()
   stop_watching()
   phone_aunt.stop()
+  go_to_shop.stop()
   dismiss_dropped_game()
   close_card()
   @pencil = none

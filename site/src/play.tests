@@ -2,8 +2,8 @@ import json
 import test_tabs { BrowserTab, css, open_tab, wait }
 import ./game { Game }
 import ./helpers {
-  amounts, choose_dish, narrow_to_two, open_game, open_saved, phone_and_agree, recipes_left,
-  saved_text, twos,
+  amounts, bowls, choose_dish, measure, narrow_to_two, open_game, open_saved, pantry,
+  phone_and_agree, recipes_left, saved_text, shop_and_agree, twos,
 }
 
 with test_tabs
@@ -11,7 +11,7 @@ with test_tabs
 const key = "more-like-hers"
 const hers = Recipe(4, 2, 1, 3)
 
-// All that a player can do to what's saved. Each takes two clicks.
+// All that a player can do to a new game that's saved. Each takes two clicks.
 type Deed = bake | phone | write | give_up
 
 fn clicks(deed: Deed) -> (Text, Text) {
@@ -111,15 +111,13 @@ test "no button of the page ends a search by being pressed twice from the keyboa
   set_time_limit(120s)
   tab = open_saved(saved_text(after_one_tasting(:crumble, hers)))
   labels = tab.texts(css(".page button:enabled"))
-  expect labels.size == 4
+  expect labels.size == 5
 
   pressed = each("enter", "space")
-  tab.press_in(labels[each(0..4)], pressed)
+  tab.press_in(labels[each(0..5)], pressed)
   tab.press(pressed)
   expect recipes_left(tab) == "64"
 }
-
-fn bowls(tab: BrowserTab) -> Text { "{amounts(tab, "Blue bowl")} and {amounts(tab, "Red bowl")}" }
 
 fn is_asking(tab: BrowserTab) -> Bool {
   tab.count(css("dialog"), showing: "a game with her help sets no best score") == 1
@@ -192,4 +190,111 @@ test "her question closes unanswered when another tab makes a move" {
   expect is_asking(first)
   wait(2s)
   expect not is_asking(first) and stored(first).game?.had_advice == false
+}
+
+fn is_asking_about_shop(tab: BrowserTab, left: Str = "3 trips") -> Bool {
+  words =
+    "You have {left} left. A trip refills every jar, but a game with a trip sets no best score."
+  tab.count(css("dialog"), showing: words) == 1
+}
+
+fn open_after_one_tasting() -> BrowserTab {
+  open_saved(saved_text(after_one_tasting(:crumble, twos)))
+}
+
+fn is_unchanged(tab: BrowserTab) -> Bool {
+  tab.stored(:local, key) == saved_text(after_one_tasting(:crumble, twos))
+}
+
+test "declining a trip changes nothing, and neither does a second press" {
+  set_time_limit(120s)
+  tab = open_after_one_tasting()
+  (first, second) =
+    each(("enter", "click"), ("enter", "escape"), ("enter", "enter"), ("space", "space"))
+  tab.press_in("Go to the shop", first)
+  expect is_asking_about_shop(tab)
+  if second == "click" { tab.click("Stay home") } else { tab.press(second) }
+  expect not is_asking_about_shop(tab) and is_unchanged(tab)
+  expect pantry(tab) == "18 left, 18 left, 16 left, 18 left"
+}
+
+test "a key that's held down on the shop's button never agrees" {
+  tab = open_after_one_tasting()
+  tab.focus("Go to the shop")
+  tab.key_down("enter")
+  expect is_asking_about_shop(tab)
+  for _ in 0..4 { tab.key_repeat("enter") }
+  tab.key_up("enter")
+  expect is_unchanged(tab)
+}
+
+test "a trip refills the jars, and leaves the bowls, the pencil and the chart" {
+  tab = open_after_one_tasting()
+  tab.click("Write the card")
+  measure(tab, "Card", Recipe(4, 3, 2, 4))
+  tab.click("Not yet")
+  tab.click("Red bowl: 4 apples")
+  shop_and_agree(tab)
+  expect pantry(tab) == "20 left, 20 left, 20 left, 20 left"
+  expect bowls(tab) == "1,1,1,1 and 1,1,3,4" and recipes_left(tab) == "64"
+  tab.click("Write the card")
+  expect amounts(tab, "Card") == "4,3,2,4"
+}
+
+test "the shop asks every time, is shut while he tastes, and allows three trips" {
+  set_time_limit(120s)
+  tab = open_game(:crumble, twos)
+  least = Recipe(1, 1, 1, 1)
+  for (red, left) in [
+    (Recipe(3, 1, 1, 1), "3 trips"),
+    (Recipe(1, 3, 1, 1), "2 trips"),
+    (Recipe(1, 1, 3, 1), "1 trip"),
+  ] {
+    expect tab.is_disabled("Go to the shop")
+    helpers.bake(tab, least, red)
+    tab.click("Go to the shop")
+    expect is_asking_about_shop(tab, left: left)
+    tab.click("Refill the jars")
+  }
+
+  helpers.bake(tab, Recipe(1, 1, 1, 2), Recipe(1, 1, 1, 3))
+  for _ in 0..2 {
+    expect recipes_left(tab) == "2" and pantry(tab) == "18 left, 18 left, 18 left, 15 left"
+    expect tab.is_disabled("Go to the shop")
+    tab.reload()
+  }
+
+  choose_dish(tab, :crumble)
+  helpers.bake(tab, least, Recipe(3, 1, 1, 1))
+  tab.click("Red bowl: 4 apples")
+  expect tab.is_enabled("Go to the shop")
+  tab.click("Bake both")
+  expect tab.is_disabled("Go to the shop")
+}
+
+test "the shop's question closes unanswered when another tab changes the game" {
+  set_time_limit(120s)
+  first = open_after_one_tasting()
+  second = open_tab("/")
+  first.click("Go to the shop")
+  expect is_asking_about_shop(first)
+  deed = each("new game", "bake", "shop")
+  match deed {
+    "new game" => choose_dish(second, :crumble)
+    "bake" => helpers.bake(second, Recipe(1, 1, 1, 1), Recipe(3, 1, 1, 1))
+    else => shop_and_agree(second)
+  }
+
+  expect first.count(css("dialog")) == 0 and pantry(first) == pantry(second)
+  expect stored(first).game?.trips.size == if deed == "shop" { 1 } else { 0 }
+}
+
+test "a yes in a tab that has fallen behind makes no trip in the newer game" {
+  tab = open_after_one_tasting()
+  tab.click("Go to the shop")
+  newest = after_one_tasting(:crumble, hers)
+  tab.store(:local, key, saved_text(newest), is_heard: false)
+  tab.click("Refill the jars")
+  expect stored(tab).game == newest
+  expect tab.count(css(".toast"), showing: "moved on in another tab") == 1
 }
