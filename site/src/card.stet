@@ -28,9 +28,18 @@ view Line(word: Str, written: Handfuls, hers: Handfuls) {
 
 fn postscript() -> Text {
   tastings = play.game.tastings.size.with_noun("tasting", "tastings")
-  help = if play.game.had_advice { ", with Aunt Ida’s help" } else { "" }
+  help = credits()
   odds = "1 in {play.chart.size.with_commas()}"
   if play.game.is_worked_out() { return "Worked out in {tastings}{help}." }
   if play.game.is_won() { return "A lucky guess, at {odds}, after {tastings}{help}." }
   "A guess, at {odds}, after {tastings}{help}. Corrected by Grandfather."
+}
+
+// As in ", with Aunt Ida’s help and 1 trip to the shop".
+fn credits() -> Text {
+  var helps = List<Text>()
+  trips = play.game.trips.size
+  if play.game.had_advice { helps.push("Aunt Ida’s help") }
+  if trips > 0 { helps.push("{trips.with_noun("trip", "trips")} to the shop") }
+  if helps.is_empty() { "" } else { ", with {helps.join(" and ")}" }
 }

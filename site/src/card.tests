@@ -1,9 +1,10 @@
 import test_tabs { BrowserTab, css, open_tab }
 import ./game { Game }
 import ./helpers {
-  amounts, bake, choose_dish, measure, narrow_to_two, narrowed, open_game, phone_and_agree,
-  saved_text, twos, write_card,
+  amounts, bake, choose_dish, measure, narrow_to_two, narrowed, open_game, open_saved,
+  phone_and_agree, saved_text, twos, write_card,
 }
+import ./tasting { Pair }
 
 with test_tabs
 
@@ -48,6 +49,32 @@ test "a right guess with no tastings is called luck" {
   expect tab.texts(css(".index-card li"))
     == ["1 handful of flour", "2 handfuls of butter", "3 handfuls of sugar", "4 handfuls of apples"]
   expect tab.texts(css(".postscript")) == ["A lucky guess, at 1 in 256, after 0 tastings."]
+}
+
+test "the card counts the trips, after Aunt Ida's help, and so does a guess" {
+  set_time_limit(120s)
+  (tastings, trips, had_advice, guess, line) = each(
+    (4, 2, false, twos, "Worked out in 4 tastings, with 2 trips to the shop."),
+    (4, 1, true, twos, "Worked out in 4 tastings, with Aunt Ida’s help and 1 trip to the shop."),
+    (3, 3, false, twos, "A lucky guess, at 1 in 4, after 3 tastings, with 3 trips to the shop."),
+    (
+      3,
+      1,
+      false,
+      narrowed,
+      "A guess, at 1 in 4, after 3 tastings, with 1 trip to the shop. Corrected by Grandfather.",
+    ),
+  )
+  var game = Game(:crumble, twos)
+  least = Recipe(1, 1, 1, 1)
+  for i, it in Ingredient.all[..tastings] {
+    expect game.taste(Pair { blue: least, red: least.changed(it, 3) })
+    if i < trips { expect game.go_to_shop() }
+  }
+
+  if had_advice { expect game.take_advice() }
+  expect game.write_card(guess)
+  expect open_saved(saved_text(game)).texts(css(".postscript")) == [line]
 }
 
 test "a recipe that's ruled out can't be inked, and backing out commits to nothing" {

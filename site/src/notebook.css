@@ -27,3 +27,13 @@ h3 { color: var(--tone); font-size: 1.1rem; }
 }
 
 .change { color: var(--faded-ink); font-size: 0.85rem; }
+
+.basket {
+  display: grid;
+  place-items: center;
+  aspect-ratio: 1;
+  border-radius: var(--radius);
+  background: var(--cloth);
+  color: var(--faded-ink);
+  font-size: 2.5rem;
+}

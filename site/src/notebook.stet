@@ -1,4 +1,5 @@
-// The tastings so far, each with a picture of the cut that it made.
+// The tastings so far, each with a picture of the cut that it made, and the trips between them.
+import icons { Icon }
 import ./batch { Batch }
 import ./layout { Grid, margin, side }
 import ./lesson { Lesson, lessons }
@@ -18,7 +19,10 @@ pub view Notebook() {
       </p>
     } else {
       <ol>
-        for entry in @entries { <Entry lesson={entry}/> }
+        for entry in @entries {
+          <Entry lesson={entry}/>
+          if play.game.trips.has(entry.number) { <Trip/> }
+        }
       </ol>
     }
   </section>
@@ -48,6 +52,16 @@ view Entry(lesson: Lesson) {
       <p class="change">
         "{lesson.before.with_commas()} recipes down to {lesson.after.with_commas()}"
       </p>
+    </div>
+  </li>
+}
+
+view Trip() {
+  <li class="trip">
+    <span class="basket"><Icon name={icons.shopping_basket}/></span>
+    <div>
+      <h3>"A trip to the shop"</h3>
+      <p class="muted">"Every jar went back to {play.dish.stock} handfuls."</p>
     </div>
   </li>
 }
