@@ -34,6 +34,15 @@ pub fn Pair.needs(self, ingredient: Ingredient) -> Int {
   @blue.amount(ingredient) + @red.amount(ingredient)
 }
 
+// All the handfuls in both bowls.
+pub fn Pair.cost(self) -> Int {
+  claim result
+    == @blue.base + @blue.rich + @blue.sweet + @blue.fruit
+      + @red.base + @red.rich + @red.sweet + @red.fruit
+
+  @needs(:base) + @needs(:rich) + @needs(:sweet) + @needs(:fruit)
+}
+
 // This says what "closer" means, apart from the code that works it out.
 spec fn gap(one: Recipe, other: Recipe) -> Int {
   (one.base - other.base) * (one.base - other.base)

@@ -1,0 +1,79 @@
+// Making the pantry last. This goes by the chart and the jars, as the player does.
+
+must not panic
+
+import ./game { Game }
+import ./recipe { Ingredient, Recipe, all_within }
+import ./tasting { Pair }
+
+// Whether `other` could have been put in the bowls in place of `pair` after `count` tastings, and
+// would have asked the same question for less.
+spec fn saves(game: Game, count: Int, pair: Pair, other: Pair) -> Bool {
+  other.cost() < pair.cost()
+    and other.blue.is_within(game.dish.most)
+    and other.red.is_within(game.dish.most)
+    and (every it: Ingredient { other.needs(it) <= game.pantry_after(count, it) })
+    and every recipe in game.chart_after(count) { other.verdict(recipe) == pair.verdict(recipe) }
+}
+
+// Pairs go in order of their cost, then of blue's amounts, and then of red's.
+spec fn order(pair: Pair) -> (Int, (Int, Int, Int, Int), (Int, Int, Int, Int)) {
+  (blue, red) = (pair.blue, pair.red)
+  (
+    pair.cost(),
+    (blue.base, blue.rich, blue.sweet, blue.fruit),
+    (red.base, red.rich, red.sweet, red.fruit),
+  )
+}
+
+// What "Use less" gives for this pair, with the chart and the jars as they were after `count`
+// tastings. It gives none if nothing costs less.
+pub fn cheapest(game: Game, count: Int, pair: Pair) -> Pair? {
+  require 0 <= count <= game.tastings.size
+  claim match result {
+    some(best) => saves(game, count, pair, best) and every other: Pair {
+      if saves(game, count, pair, other) { order(best) <= order(other) }
+    }
+    none => every other: Pair { not saves(game, count, pair, other) }
+  }
+
+  chart = game.chart_after(count)
+  jars = Ingredient.all.map(it => game.pantry_after(count, it))
+  batches = all_within(game.dish.most)
+  var best: Pair? = none
+
+  // There are over a million pairs, and nearly all of them fail on a recipe that an earlier one
+  // failed on. So those few recipes are tried before the whole chart is.
+  var telltales = List<Recipe>()
+  for blue in batches {
+    for red in batches {
+      other = Pair { blue, red }
+      if other.cost() >= pair.cost() { continue }
+      if best is some(rival) and rank(rival) <= rank(other) { continue }
+      if telltales.any(it => other.verdict(it) != pair.verdict(it)) { continue }
+      if Ingredient.all.any(it => other.needs(it) > jars[Int(it)]) { continue }
+      match chart.first_where(it => other.verdict(it) != pair.verdict(it)) {
+        some(telltale) => telltales.push(telltale)
+        none => best = other
+      }
+    }
+  }
+
+  best
+}
+
+// The cost, followed by the eight amounts as digits.
+fn rank(pair: Pair) -> Int {
+  (pair.cost() * 10_000 + digits(pair.blue)) * 10_000 + digits(pair.red)
+}
+
+fn digits(batch: Recipe) -> Int {
+  batch.base * 1000 + batch.rich * 100 + batch.sweet * 10 + batch.fruit
+}
+
+// "Use less" gives nothing away: it's the same whichever recipe on the chart is hers.
+pub proof fn goes_by_the_verdicts(one: Game, other: Game, count: Int, pair: Pair) {
+  require one.dish == other.dish and one.tastings == other.tastings and one.trips == other.trips
+  require 0 <= count <= one.tastings.size
+  claim cheapest(one, count, pair) == cheapest(other, count, pair)
+}
