@@ -117,7 +117,7 @@ dialog h2 { font-size: 1.5rem; }
 dialog .scene figcaption { min-height: 3.5rem; }
 
 @media (max-width: 56rem) {
-  .page { max-width: 40rem; padding-inline: 0.5rem; }
+  .page { gap: 0.6rem; max-width: 40rem; padding: 0.6rem 0.5rem 3rem; }
   .masthead h1 { font-size: 1.6rem; }
   .panel { padding-inline: 0.7rem; }
   main { grid-template-columns: minmax(0, 1fr); }

@@ -31,9 +31,13 @@ pub fn measure(tab: BrowserTab, vessel: Str, recipe: Recipe) {
   }
 }
 
-pub fn bake(tab: BrowserTab, blue: Recipe, red: Recipe) {
+pub fn mix(tab: BrowserTab, blue: Recipe, red: Recipe) {
   measure(tab, "Blue bowl", blue)
   measure(tab, "Red bowl", red)
+}
+
+pub fn bake(tab: BrowserTab, blue: Recipe, red: Recipe) {
+  mix(tab, blue, red)
   tab.click("Bake both")
   wait(2s)
 }

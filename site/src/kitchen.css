@@ -1,12 +1,16 @@
-/* Her line keeps its room when it's empty, so that nothing moves under the pointer as it goes. */
-.aunt {
-  min-height: 1.5rem;
+section.kitchen { gap: 0.45rem; padding-block: 0.7rem; }
+
+/* These lines keep their room when they're empty, so that nothing moves under the pointer. */
+.aunt, .spared {
+  min-height: 1.35rem;
   margin-block: -0.3rem;
   border-radius: var(--radius);
-  font: italic 1rem / 1.5rem var(--font-heading);
+  line-height: 1.35rem;
   text-align: center;
 }
 
+.aunt { font-family: var(--font-heading); font-size: 1rem; font-style: italic; }
+.spared { color: #3f6b2a; }
 .aunt:has(b) { background: #e6ebd0; }
 
 .outlook {
@@ -43,12 +47,11 @@
 
 .forecast li { margin: 0; color: var(--tone); }
 
-footer { display: flex; flex-wrap: wrap; gap: 0.5rem; }
-footer button { min-height: 2.6rem; }
-footer .primary { flex: 1; font-size: 1rem; }
+footer { display: grid; grid-template-columns: repeat(3, minmax(0, 1fr)); gap: 0.4rem; }
+footer button { min-height: 2.4rem; }
+footer button:first-child { grid-column: span 2; font-size: 1rem; }
 
 @media (max-width: 34rem) {
-  .aunt { font-size: 0.8rem; }
-  footer button { flex: 1; }
-  footer button:first-child { flex-basis: 100%; }
+  .aunt, .spared { font-size: 0.8rem; }
+  footer button { min-height: 2.6rem; padding-inline: 0.2rem; white-space: normal; }
 }

@@ -24,6 +24,9 @@ pub view Kitchen() {
         <Forecast/>
       }
     </div>
+    <p class="spared" role="status">
+      if play.spared is some(handfuls) { {report_saving(handfuls)} }
+    </p>
     <footer>
       <button
         class.primary={not play.is_tasting_over}
@@ -33,12 +36,16 @@ pub view Kitchen() {
         <Icon name={icons.flame}/>
         "Bake both"
       </button>
+      <button disabled={not play.can_use_less} on.click={play.use_less()}>
+        <Icon name={icons.scale}/>
+        "Use less"
+      </button>
       <button disabled={play.is_tasting_over or play.bake.running} on.click={play.phone_aunt()}>
-        <Icon name={icons.phone}/>
+        <Icon name={icons.phone} class="wide-only"/>
         "Phone Aunt Ida"
       </button>
       <button disabled={not play.can_shop} on.click={play.go_to_shop()}>
-        <Icon name={icons.shopping_basket}/>
+        <Icon name={icons.shopping_basket} class="wide-only"/>
         "Go to the shop"
       </button>
       <button
@@ -46,11 +53,19 @@ pub view Kitchen() {
         disabled={play.bake.running}
         on.click={play.open_card()}
       >
-        <Icon name={icons.pen_line}/>
+        <Icon name={icons.pen_line} class="wide-only"/>
         "Write the card"
       </button>
     </footer>
   </section>
+}
+
+fn report_saving(handfuls: Int) -> Text {
+  if handfuls == 0 {
+    return "Nothing cheaper from these jars asks the same question."
+  }
+
+  "That saves {handfuls.with_noun("handful", "handfuls")}, and asks the same question."
 }
 
 fn scarcest() -> Str {

@@ -1,9 +1,10 @@
 import test_tabs { BrowserTab, css, open_tab, wait }
 import ./advice
+import ./dish { Dish }
 import ./game { Game }
 import ./helpers {
-  bake, choose_dish, dots, is_in_view, measure, open_game, open_saved, pantry, phone_and_agree,
-  recipes_left, saved_text, shop_and_agree, twos,
+  bake, bowls, choose_dish, dots, is_in_view, measure, mix, open_game, open_saved, pantry,
+  phone_and_agree, recipes_left, saved_text, shop_and_agree, twos, write_card,
 }
 import ./recipe { Handfuls, Ingredient, Recipe }
 import ./tasting { Pair }
@@ -258,4 +259,111 @@ test "her words are just under the bowls, and neither cover nor move anything" {
   expect 0.0 <= words.y - before[0].y - before[0].height < 16.0
   expect parts.map(it => tab.bounding_box(css(it))) == before
   expect not before.any(it => it.overlaps(words))
+}
+
+const nothing_cheaper = "Nothing cheaper from these jars asks the same question."
+
+fn saving(tab: BrowserTab) -> Text { tab.texts(css(".spared")).join("") }
+
+fn colors(tab: BrowserTab) -> List<Text?> {
+  // These are a tray's worth of dots, from the first tray and the last.
+  [1, 16].flat_map(
+    tray => List.filled_by(
+      16,
+      i => tab.attribute(
+        css(".chart .tray:nth-child({tray}) circle:nth-of-type({i + 1})"),
+        "class",
+      ),
+    )
+  )
+}
+
+test "Use less asks the same for fewer handfuls, or says that nothing does, and saves nothing" {
+  tab = open_game(:crumble, twos)
+  mix(tab, Recipe(4, 4, 4, 3), Recipe(4, 4, 3, 4))
+  (forecast, before) = (tab.texts(css(".forecast b")), colors(tab))
+  expect forecast == ["96", "64", "96"] and saving(tab) == ""
+  for words in ["That saves 20 handfuls, and asks the same question.", nothing_cheaper] {
+    tab.click("Use less")
+    expect bowls(tab) == "1,1,2,1 and 1,1,1,2" and saving(tab) == words
+    expect tab.texts(css(".forecast b")) == forecast and colors(tab) == before
+  }
+
+  mix(tab, Recipe(2, 4, 4, 4), Recipe(3, 4, 4, 4))
+  expect saving(tab) == ""
+  tab.click("Use less")
+  expect bowls(tab) == "1,1,1,1 and 4,1,1,1" and saving(tab).starts_with("That saves 18 handfuls")
+  mix(tab, Recipe(2, 1, 1, 1), Recipe(3, 1, 1, 1))
+  tab.click("Use less")
+  expect bowls(tab) == "2,1,1,1 and 3,1,1,1" and saving(tab) == nothing_cheaper
+  expect tab.stored(:local, "more-like-hers") == saved_text(Game(:crumble, twos))
+}
+
+test "Use less waits for him, needs a verdict in doubt, and doesn't cost the best score" {
+  least = Recipe(1, 1, 1, 1)
+  tab = open_game(:crumble, twos)
+  bake(tab, least, Recipe(3, 1, 1, 1))
+  expect tab.is_disabled("Use less")
+  mix(tab, Recipe(1, 4, 4, 4), Recipe(3, 4, 4, 4))
+  expect tab.is_disabled("Use less")
+  mix(tab, least, Recipe(3, 3, 1, 1))
+  tab.click("Use less")
+  expect bowls(tab) == "1,1,1,1 and 1,3,1,1" and saving(tab).starts_with("That saves 2 handfuls")
+  tab.click("Bake both")
+  expect tab.is_disabled("Use less")
+  wait(2s)
+  expect saving(tab) == ""
+
+  bake(tab, least, Recipe(1, 1, 3, 1))
+  bake(tab, least, Recipe(1, 1, 1, 3))
+  write_card(tab, twos)
+  expect tab.texts(css(".postscript")) == ["Worked out in 4 tastings."]
+  tab.click("Another recipe")
+  expect tab.texts(css(".record")) == ["Your best without help: 4 tastings"]
+}
+
+test "Use less works in a pudding" {
+  tab = open_game(:pudding, twos)
+  for (blue, red, words, needs) in [
+    (Recipe(6, 6, 6, 6), Recipe(5, 5, 5, 5), nothing_cheaper, [11, 11, 11, 11]),
+    (
+      Recipe(6, 5, 6, 4),
+      Recipe(5, 6, 3, 6),
+      "That saves 26 handfuls, and asks the same question.",
+      [3, 3, 5, 4],
+    ),
+  ] {
+    for it in Ingredient.all {
+      tab.click("Blue bowl: {blue.amount(it)} {Dish.pudding.word_for(it)}")
+      tab.click("Red bowl: {red.amount(it)} {Dish.pudding.word_for(it)}")
+    }
+
+    tab.click("Use less")
+    expect saving(tab) == words and tab.texts(css(".jar .needs")) == needs.map(it => "uses {it}")
+  }
+}
+
+test "what Use less said goes when the jars, the bowls or the game change" {
+  set_time_limit(120s)
+  tab = open_saved(saved_text(down_to(:fruit, 2)))
+  mix(tab, Recipe(1, 1, 1, 3), Recipe(1, 1, 1, 4))
+  tab.click("Use less")
+  expect saving(tab) == nothing_cheaper and bowls(tab) == "1,1,1,3 and 1,1,1,4"
+  match each("shop", "bowl", "new game", "other tab") {
+    "shop" => shop_and_agree(tab)
+    "bowl" => tab.click("Red bowl: 2 flour")
+    "new game" => choose_dish(tab, :crumble)
+    else => shop_and_agree(open_tab("/"))
+  }
+
+  expect saving(tab) == ""
+}
+
+test "her words stay if Use less leaves her pair alone" {
+  tab = open_game(:crumble, twos)
+  tab.click("Use less")
+  phone_and_agree(tab)
+  expect saving(tab) == "" and her_words(tab) != ""
+  tab.click("Use less")
+  expect saving(tab) == nothing_cheaper and her_words(tab) != ""
 }

@@ -58,6 +58,7 @@ small { color: var(--faded-ink); font-size: 0.78rem; white-space: nowrap; }
 
 /* On a phone each jar goes above its row, so that the heaps are wide enough for a finger. */
 @media (max-width: 34rem) {
+  .mixer { gap: 0.3rem; }
   .shelf { grid-template-columns: repeat(2, minmax(0, 1fr)); }
   .pantry { display: none; }
   .jar { grid-area: 1 / 1 / 2 / -1; align-items: center; justify-content: center; }

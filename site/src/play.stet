@@ -10,6 +10,7 @@ import ./recipe { Recipe }
 import ./saving { had_a_game, read_progress }
 import ./secret
 import ./tasting { Bowl, Pair }
+import ./thrift
 
 // This asks whether she used more of the sweet ingredient than of the fruit, which is a fair first
 // question, and shows that a cut can run at a slant.
@@ -34,6 +35,9 @@ var mixed: Pair? = none
 // The pair that Aunt Ida has suggested since the last tasting, if she has.
 var advised: Pair? = none
 
+// The handfuls that "Use less" has just saved, which may be 0, until the bowls or the jars change.
+pub var spared: Int? = none
+
 // What's penciled on the card stays there while the card is closed.
 var pencil: Recipe? = none
 var is_card_open = false
@@ -49,6 +53,7 @@ pub live pair = @mixed else @game.tastings.last()?.pair else opening
 pub live draft = if @is_card_open { @pencil } else { none }
 pub live refusal = @game.refusal(@pair)
 pub live is_tasting_over = advice.is_tasting_over(@game)
+pub live can_use_less = @pair.divides(@chart) and not bake.running
 pub live can_shop = @game.can_shop() and not bake.running
 
 // What's in the bowls and on the card suits the dish, even when that has just changed.
@@ -65,7 +70,22 @@ tested claim if @advised is not none { @game.had_advice }
 pub fn dismiss_dropped_game() { @is_game_dropped = false }
 
 pub fn fill(bowl: Bowl, batch: Recipe) {
-  if not bake.running { @mixed = @pair.filled(bowl, batch) }
+  if not bake.running { mix(@pair.filled(bowl, batch)) }
+}
+
+fn mix(next: Pair) {
+  if next != @pair { @spared = none }
+  @mixed = next
+}
+
+// Fills the bowls with the cheapest pair that asks the same question, if that costs less.
+pub fn use_less() {
+  claim never uses Storage.set
+
+  if not @can_use_less { return }
+  cost = @pair.cost()
+  if thrift.cheapest(@game, @game.tastings.size, @pair) is some(cheaper) { mix(cheaper) }
+  @spared = cost - @pair.cost()
 }
 
 // Nothing is used up or learned until he has finished, so an interrupted tasting never happened.
@@ -90,7 +110,7 @@ pub action phone_aunt() {
   skip if running
 
   suggested = await take_advice(copy @game) else return
-  @mixed = suggested
+  mix(suggested)
   @advised = suggested
 }
 
@@ -121,7 +141,7 @@ pub action go_to_shop() {
   skip if running
 
   seen = copy @game
-  if @can_shop and await agrees_to_trip(seen) { _ = make(seen, :go_to_shop) }
+  if @can_shop and await agrees_to_trip(seen) and make(seen, :go_to_shop) { @spared = none }
 }
 
 // This asks in the same way as Aunt Ida, so here too a second press doesn't agree.
@@ -198,4 +218,5 @@ fn start_afresh() {
 fn empty_bowls() {
   @mixed = none
   @advised = none
+  @spared = none
 }
