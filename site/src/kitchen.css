@@ -1,27 +1,28 @@
 section.kitchen { gap: 0.45rem; padding-block: 0.7rem; }
 
 /* These lines keep their room when they're empty, so that nothing moves under the pointer. */
-.aunt, .spared {
+.aunt, .caution, .spared {
   min-height: 1.35rem;
-  margin-block: -0.3rem;
   border-radius: var(--radius);
   line-height: 1.35rem;
   text-align: center;
 }
 
+.aunt, .spared { margin-block: -0.3rem; }
 .aunt { font-family: var(--font-heading); font-size: 1rem; font-style: italic; }
 .spared { color: #3f6b2a; }
 .aunt:has(b) { background: #e6ebd0; }
+.caution:not(:empty) { background: #fbe1d9; color: #8f2c18; }
 
 .outlook {
   display: grid;
   align-content: center;
-  gap: 0.3rem;
-  min-height: 2.9rem;
+  gap: 0.15rem;
+  min-height: 3.9rem;
 }
 
 .notice {
-  padding: 0.55rem 0.75rem;
+  padding: 0.5rem 0.75rem;
   border-radius: var(--radius);
   background: #f7ecd4;
   text-align: center;
@@ -52,6 +53,6 @@ footer button { min-height: 2.4rem; }
 footer button:first-child { grid-column: span 2; font-size: 1rem; }
 
 @media (max-width: 34rem) {
-  .aunt, .spared { font-size: 0.8rem; }
+  .aunt, .caution, .spared { font-size: 0.8rem; }
   footer button { min-height: 2.6rem; padding-inline: 0.2rem; white-space: normal; }
 }

@@ -3,9 +3,9 @@ import icons { Icon }
 import ./game { Refusal }
 import ./mixer { Mixer }
 import ./play
-import ./recipe { Ingredient }
 import ./scene { Scene }
 import ./tasting { Verdict }
+import ./thrift
 
 pub view Kitchen() {
   <section class="kitchen panel" aria-label="The kitchen">
@@ -22,6 +22,9 @@ pub view Kitchen() {
         <p class="notice">{explain(refusal)}</p>
       } else {
         <Forecast/>
+        <p class="caution" role="status">
+          if thrift.may_not_last(play.game, play.pair) { {caution()} }
+        </p>
       }
     </div>
     <p class="spared" role="status">
@@ -68,10 +71,11 @@ fn report_saving(handfuls: Int) -> Text {
   "That saves {handfuls.with_noun("handful", "handfuls")}, and asks the same question."
 }
 
-fn scarcest() -> Str {
-  play.dish.word_for(
-    Ingredient.all.min_by(it => play.game.pantry(it) - play.pair.needs(it)) else :base
-  )
+fn scarcest() -> Str { play.dish.word_for(thrift.emptiest(play.game, play.pair)) }
+
+fn caution() -> Text {
+  remedy = if play.can_shop { "The shop has more" } else { "Go easy on the" }
+  "The pantry may not last. {remedy} {scarcest()}."
 }
 
 // This is also the key to the chart's colors.

@@ -367,3 +367,38 @@ test "her words stay if Use less leaves her pair alone" {
   tab.click("Use less")
   expect saving(tab) == nothing_cheaper and her_words(tab) != ""
 }
+
+fn warning(tab: BrowserTab) -> Text { tab.texts(css(".caution")).join("") }
+
+test "the kitchen warns of the emptiest jar, and the pair can still be baked" {
+  tab = open_game(:crumble, twos)
+  mix(tab, Recipe(1, 4, 4, 4), Recipe(3, 4, 4, 4))
+  expect warning(tab) == ""
+  tab.click("Bake both")
+  wait(2s)
+  mix(tab, Recipe(4, 1, 4, 4), Recipe(4, 3, 4, 4))
+  expect warning(tab) == "The pantry may not last. The shop has more sugar."
+  expect tab.texts(css(".forecast b")) == ["16", "16", "32"]
+  tab.click("Bake both")
+  wait(2s)
+  expect pantry(tab) == "8 left, 8 left, 4 left, 4 left" and warning(tab) == ""
+
+  mix(tab, Recipe(4, 4, 1, 4), Recipe(4, 4, 3, 4))
+  expect tab.is_disabled("Bake both") and warning(tab) == ""
+  tab.click("Use less")
+  expect bowls(tab) == "1,1,1,1 and 1,1,3,1"
+  tab.click("Bake both")
+  wait(2s)
+  expect recipes_left(tab) == "4" and pantry(tab) == "6 left, 6 left, 0 left, 2 left"
+  expect tab.has_text(css(".notice"), "or go to the shop.")
+}
+
+test "a warning doesn't point to the shop while the jars are full" {
+  tab = open_game(:pudding, twos)
+  for label in ["Blue bowl: 6 almonds", "Red bowl: 6 almonds", "Red bowl: 1 currants"] {
+    tab.click(label)
+  }
+
+  expect tab.texts(css(".forecast b")) == ["1,080", "216"]
+  expect warning(tab) == "The pantry may not last. Go easy on the almonds."
+}

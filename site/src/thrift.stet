@@ -4,7 +4,7 @@ must not panic
 
 import ./game { Game }
 import ./recipe { Ingredient, Recipe, all_within }
-import ./tasting { Pair }
+import ./tasting { Pair, Verdict }
 
 // Whether `other` could have been put in the bowls in place of `pair` after `count` tastings, and
 // would have asked the same question for less.
@@ -71,9 +71,46 @@ fn digits(batch: Recipe) -> Int {
   batch.base * 1000 + batch.rich * 100 + batch.sweet * 10 + batch.fruit
 }
 
-// "Use less" gives nothing away: it's the same whichever recipe on the chart is hers.
+fn left_after(game: Game, pair: Pair, jar: Ingredient) -> Int { game.pantry(jar) - pair.needs(jar) }
+
+// The jar that would be emptiest after baking this pair, or the first of several.
+pub fn emptiest(game: Game, pair: Pair) -> Ingredient {
+  spec least = game.pantry(result) - pair.needs(result)
+  claim every it: Ingredient { least <= game.pantry(it) - pair.needs(it) }
+  claim every it: Ingredient {
+    if Int(it) < Int(result) { least < game.pantry(it) - pair.needs(it) }
+  }
+
+  var lowest = Ingredient.base
+  for jar in Ingredient.all {
+    if left_after(game, pair, jar) < left_after(game, pair, lowest) { lowest = jar }
+  }
+
+  lowest
+}
+
+// Whether baking this pair could leave more recipes than the rest of the pantry can tell apart.
+// Each tasting takes two handfuls or more from every jar, and at best splits the chart in three.
+pub fn may_not_last(game: Game, pair: Pair) -> Bool {
+  spec jar = emptiest(game, pair)
+  claim result
+    == (game.refusal(pair) is none and any verdict: Verdict {
+      pair.forecast(game.chart()).after(verdict) > 3.pow((game.pantry(jar) - pair.needs(jar)) / 2)
+    })
+
+  if game.refusal(pair) is not none { return false }
+  tastings_left = left_after(game, pair, emptiest(game, pair)) / 2
+  forecast = pair.forecast(game.chart())
+  max(forecast.blue, max(forecast.tie, forecast.red)) > 3.pow(tastings_left)
+}
+
+// "Use less" and the warning give nothing away: they're the same whichever recipe is hers.
 pub proof fn goes_by_the_verdicts(one: Game, other: Game, count: Int, pair: Pair) {
   require one.dish == other.dish and one.tastings == other.tastings and one.trips == other.trips
   require 0 <= count <= one.tastings.size
   claim cheapest(one, count, pair) == cheapest(other, count, pair)
+  claim if one.card is none and other.card is none {
+    may_not_last(one, pair) == may_not_last(other, pair)
+      and emptiest(one, pair) == emptiest(other, pair)
+  }
 }

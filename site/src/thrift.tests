@@ -85,3 +85,26 @@ test "it agrees with a plain search all through a game, and when looking back" {
     expect cheapest(game, count, game.tastings[count].pair) == offer
   }
 }
+
+test "the warning needs a forecast of more than 3 to the power of the tastings that could follow" {
+  expect not may_not_last(Game(:crumble, twos), pair_of(1444, 3444))
+
+  // Each of these has a largest forecast of 32, and leaves 4, 6 or 8 in the emptiest jar.
+  game = played(:crumble, [pair_of(1444, 3444)])
+  expect may_not_last(game, pair_of(4144, 4344)) and emptiest(game, pair_of(4144, 4344)) == :sweet
+  expect may_not_last(game, pair_of(1113, 1313)) and emptiest(game, pair_of(1113, 1313)) == :fruit
+  expect not may_not_last(game, pair_of(1122, 1322))
+
+  // This leaves 7 apples, which is three tastings and not four.
+  expect pair_of(1113, 1312).forecast(game.chart()).red == 40
+  expect may_not_last(game, pair_of(1113, 1312))
+}
+
+test "there's no warning if the last tasting settles it, or if the pair can't be baked" {
+  pairs = [pair_of(1444, 3444), pair_of(1111, 1311), pair_of(1111, 1131), pair_of(1112, 1113)]
+  game = played(:crumble, pairs)
+  expect Ingredient.all.map(it => game.pantry(it)) == [10, 4, 4, 3] and game.chart().size == 2
+  expect game.refusal(pair_of(1111, 1112)) is none and not may_not_last(game, pair_of(1111, 1112))
+  expect not may_not_last(game, pair_of(1111, 1114))
+  expect not may_not_last(game, pair_of(1111, 2111))
+}
