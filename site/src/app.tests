@@ -209,8 +209,20 @@ test "the help opens and closes" {
   tab.click("How to play")
   expect tab.has_text(css("dialog"), "Mind the pantry.")
   expect tab.has_text(css("dialog"), "a game with her help doesn’t set one.")
+  expect tab.has_text(css("dialog"), "Small batches can ask as much as large ones")
+  expect tab.has_text(css("dialog"), "a trip to the shop")
   tab.click("Back to the kitchen")
   expect tab.count(css("dialog")) == 0
+}
+
+test "the help is on one screen of a phone" {
+  tab = open_tab("/")
+  tab.resize(390, 844)
+  tab.click("How to play")
+  wait(1s)
+  (frame, words) = (tab.bounding_box(css("dialog")), tab.bounding_box(css("dialog .stack")))
+  expect is_in_view(tab, css("dialog"), 390, 844)
+  expect frame.y < words.y and words.y + words.height < frame.y + frame.height
 }
 
 test "the largest dish fits a small phone, from the first tasting to the card" {

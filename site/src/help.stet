@@ -17,7 +17,8 @@ pub view Help(on.close) {
         </li>
         <li>
           <b>"Mind the pantry. "</b>
-          "Both bowls come out of the same jars, and each needs at least a handful of everything."
+          "Both bowls come out of the same jars, and each needs at least a handful of everything. "
+          "Small batches can ask as much as large ones, and “Use less” finds them."
         </li>
         <li>
           <b>"Write the card "</b>
@@ -27,7 +28,8 @@ pub view Help(on.close) {
       <p>
         "If you’re stuck, phone Aunt Ida, and she’ll fill the bowls for you. Your best score for a "
         "dish is the fewest tastings in which you’ve got down to one dot and written the card, and "
-        "a game with her help doesn’t set one."
+        "a game with her help doesn’t set one. Nor does one with a trip to the shop, which refills "
+        "the jars up to three times."
       </p>
       <h3>"Two things worth knowing"</h3>
       <p>

@@ -3,7 +3,7 @@ li { margin: 0; }
 
 li button {
   display: grid;
-  grid-template-columns: 4.8rem minmax(0, 1fr) 2.4rem 5.6rem;
+  grid-template-columns: 4.8rem minmax(0, 1fr) 2.4rem 5.6rem 4.6rem;
   align-items: center;
   gap: 0.5rem;
   width: 100%;
@@ -25,8 +25,8 @@ li button:hover, li [aria-pressed="true"] { background: #f4e7cb; }
   animation: grow 0.9s ease-out;
 }
 
-.percent, .change { text-align: right; white-space: nowrap; }
-.change { color: var(--faded-ink); font-size: 0.85rem; }
+.percent, .change, .cost { text-align: right; white-space: nowrap; }
+.change, .cost { color: var(--faded-ink); font-size: 0.85rem; }
 
 .close-up {
   display: grid;
@@ -46,10 +46,24 @@ h3 { font-size: 1.2rem; }
 .batch b { color: var(--tone); }
 .distance { color: var(--faded-ink); }
 
+.offer {
+  display: grid;
+  grid-column: 1 / -1;
+  gap: 0.25rem;
+  padding: 0.55rem 0.75rem;
+  border-radius: var(--radius);
+  background: #f7ecd4;
+  font-size: 0.85rem;
+}
+
 @keyframes grow {
   from { scale: 0 1; }
 }
 
 @media (max-width: 34rem) {
   .close-up { grid-template-columns: minmax(0, 1fr); }
+
+  /* The bar gets a line of its own, under its figures. */
+  li button { grid-template-columns: minmax(0, 1fr) 2.4rem 5.6rem 4.6rem; gap: 0.1rem 0.4rem; }
+  .track { grid-area: 2 / 1 / 3 / -1; height: 0.6rem; }
 }

@@ -4,7 +4,8 @@ import ./layout { Grid, side }
 import ./lesson { Lesson, lessons, ranked }
 import ./play
 import ./recipe { Recipe }
-import ./tasting { Bowl }
+import ./tasting { Bowl, Pair }
+import ./thrift
 import ./trays { Axes, Trays }
 import ./words { report }
 
@@ -17,7 +18,7 @@ pub view Review(hers: Recipe) {
     <h2>"Which tastings taught the most"</h2>
     if @chosen is some(chosen) {
       <p class="muted">
-        "Each bar is the share of the remaining recipes that it ruled out. Choose one to see its cut."
+        "Each bar is the share of the remaining recipes that it ruled out, with the handfuls that it cost. Choose one to see its cut."
       </p>
       <ol>
         for lesson in @ranking {
@@ -47,6 +48,7 @@ view Bar(lesson: Lesson, ...button) {
     </span>
     <b class="percent">"{lesson.percent_ruled_out()}%"</b>
     <span class="change">"{lesson.before.with_commas()} → {lesson.after.with_commas()}"</span>
+    <span class="cost">"{lesson.tasting.pair.cost()} handfuls"</span>
   </button>
 }
 
@@ -54,6 +56,7 @@ view Bar(lesson: Lesson, ...button) {
 view CloseUp(lesson: Lesson, hers: Recipe) {
   live grid = Grid { most: play.dish.most }
   live at = @grid.place(hers)
+  live cheaper = thrift.cheapest(play.game, lesson.number - 1, lesson.tasting.pair)
   (pair, verdict) = (lesson.tasting.pair, lesson.tasting.verdict)
 
   <div class="close-up">
@@ -84,6 +87,20 @@ view CloseUp(lesson: Lesson, hers: Recipe) {
         "{report(verdict)}, which cut away the faint dots. Hers is ringed in green."
       </p>
     </div>
+    if @cheaper is some(offer) { <Offer pair={offer}/> }
+  </div>
+}
+
+// What "Use less" would have put in the bowls.
+view Offer(pair: Pair) {
+  <div class="offer">
+    <p>"“Use less” would have asked the same for " <b>"{pair.cost()} handfuls"</b> ":"</p>
+    for bowl in Bowl.all {
+      <p class="batch {bowl.name}">
+        <span class="sr-only">"{bowl.title}: "</span>
+        <Batch dish={play.dish} pair={pair} bowl={bowl}/>
+      </p>
+    }
   </div>
 }
 

@@ -1,5 +1,7 @@
-import test_tabs { css }
-import ./helpers { bake, open_game, write_card }
+import test_tabs { css, wait }
+import ./helpers {
+  bake, bowls, mix, open_game, pantry, recipes_left, shop_and_agree, twos, write_card,
+}
 
 with test_tabs
 
@@ -33,4 +35,59 @@ test "with no tastings there's nothing to rank" {
   tab = open_game(:crumble, Recipe(1, 1, 1, 2))
   write_card(tab, Recipe(1, 1, 1, 1))
   expect tab.has_text(css(".review"), "You wrote the card without a single tasting.")
+}
+
+test "a game that ran out of sugar is finished by a trip, and the review shows the waste" {
+  set_time_limit(120s)
+  least = Recipe(1, 1, 1, 1)
+  tab = open_game(:crumble, twos)
+  bake(tab, Recipe(1, 4, 4, 4), Recipe(3, 4, 4, 4))
+  bake(tab, Recipe(4, 1, 4, 4), Recipe(4, 3, 4, 4))
+  bake(tab, least, Recipe(1, 1, 3, 1))
+  mix(tab, least, Recipe(1, 1, 1, 3))
+  tab.press_in("Go to the shop", "enter")
+  tab.press("enter")
+  expect pantry(tab) == "6 left, 6 left, 0 left, 2 left"
+  shop_and_agree(tab)
+  expect pantry(tab) == "20 left, 20 left, 20 left, 20 left"
+  expect bowls(tab) == "1,1,1,1 and 1,1,1,3" and recipes_left(tab) == "4"
+
+  tab.click("Bake both")
+  wait(2s)
+  tab.reload()
+  expect pantry(tab) == "18 left, 18 left, 18 left, 16 left" and tab.is_disabled("Go to the shop")
+  expect tab.texts(css(".notebook h3"))[2..]
+    == ["3. He called a tie", "A trip to the shop", "4. He called a tie"]
+  write_card(tab, twos)
+  expect tab.texts(css(".postscript")) == ["Worked out in 4 tastings, with 1 trip to the shop."]
+  expect tab.texts(css(".cost")) == [28, 28, 10, 10].map(it => "{it} handfuls")
+
+  for i, red in ["flour 3, butter 1", "flour 1, butter 3"] {
+    tab.click(css(".review li:nth-child({i + 1}) button"))
+    expect tab.texts(css(".close-up h3")) == ["Tasting {i + 1}"]
+    expect tab.texts(css(".offer p")) == [
+      "“Use less” would have asked the same for 10 handfuls:",
+      "Blue bowl: flour 1, butter 1, sugar 1, apples 1",
+      "Red bowl: {red}, sugar 1, apples 1",
+    ]
+  }
+
+  for number in [3, 4] {
+    tab.click(css(".review li:nth-child({number}) button"))
+    expect tab.texts(css(".close-up h3")) == ["Tasting {number}"] and tab.count(css(".offer")) == 0
+  }
+
+  tab.click("Another recipe")
+  expect tab.count(css(".choice")) == 3 and tab.count(css(".record")) == 0
+}
+
+test "each bar has its own tasting's cost, and an offer goes by the chart of its day" {
+  tab = open_game(:crumble, twos)
+  bake(tab, Recipe(1, 1, 1, 1), Recipe(2, 1, 1, 1))
+  bake(tab, Recipe(1, 1, 1, 1), Recipe(3, 1, 1, 1))
+  bake(tab, Recipe(1, 1, 1, 1), Recipe(3, 3, 1, 1))
+  write_card(tab, twos)
+  expect tab.texts(css(".review li b:first-child")) == ["Tasting 3", "Tasting 2", "Tasting 1"]
+  expect tab.texts(css(".cost")) == ["12 handfuls", "10 handfuls", "9 handfuls"]
+  expect tab.texts(css(".offer .red")) == ["Red bowl: flour 1, butter 3, sugar 1, apples 1"]
 }
