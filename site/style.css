@@ -107,11 +107,12 @@ button:not(.primary, .plain) { background: #f4e7cb; color: var(--ink); }
 button:not(.primary, .plain):enabled:hover { background: #ecdab3; }
 .masthead button:not(.primary, .plain) { background: var(--paper); }
 
-/* In any other corner, a toast would cover a button. */
-.toasts { --toasts-inset: 1rem auto auto 1rem; }
+/* A toast goes over the kitchen's wall, since anywhere else it would cover the title or a button. */
+.toasts { --toasts-inset: 5.25rem auto auto 1rem; }
 
 dialog { border-radius: 16px; background: var(--paper); color: var(--ink); }
 dialog h2 { font-size: 1.5rem; }
+dialog[role="alertdialog"] h2 { margin-bottom: 0.75rem; }
 
 /* His words always get two lines in the sheet, so that the chart doesn't move as it's cut. */
 dialog .scene figcaption { min-height: 3.5rem; }
@@ -120,6 +121,7 @@ dialog .scene figcaption { min-height: 3.5rem; }
   .page { gap: 0.6rem; max-width: 40rem; padding: 0.6rem 0.5rem 3rem; }
   .masthead h1 { font-size: 1.6rem; }
   .panel { padding-inline: 0.7rem; }
+  .toasts { --toasts-inset: 8.25rem auto auto 1rem; }
   main { grid-template-columns: minmax(0, 1fr); }
 }
 

@@ -402,3 +402,33 @@ test "a warning doesn't point to the shop while the jars are full" {
   expect tab.texts(css(".forecast b")) == ["1,080", "216"]
   expect warning(tab) == "The pantry may not last. Go easy on the almonds."
 }
+
+test "the kitchen and its buttons fit and hold still, whatever it's saying" {
+  set_time_limit(120s)
+  (width, height) = each((1280, 800), (390, 844))
+  var game = Game(:pudding, twos)
+  expect game.taste(Pair { blue: Recipe(1, 1, 1, 6), red: Recipe(3, 1, 1, 6) })
+  expect game.taste(Pair { blue: Recipe(1, 1, 1, 4), red: Recipe(1, 2, 1, 4) })
+  tab = open_saved(saved_text(game))
+  tab.resize(width, height)
+  buttons = tab.bounding_box(css(".kitchen footer"))
+
+  phone_and_agree(tab)
+  tab.click("Use less")
+  expect her_words(tab) != "" and saving(tab) != ""
+  expect warning(tab) == "The pantry may not last. The shop has more currants."
+  expect fits(tab, width, height) and tab.bounding_box(css(".kitchen footer")) == buttons
+
+  tab.click("Red bowl: 6 currants")
+  tab.click("Use less")
+  expect tab.has_text(css(".notice"), "the shop") and saving(tab) != ""
+  expect fits(tab, width, height) and tab.bounding_box(css(".kitchen footer")) == buttons
+
+  tab.store(:local, "more-like-hers", saved_text(down_to(:fruit, 2)))
+  expect tab.has_text(css(".notice"), "too low to learn any more") and fits(tab, width, height)
+}
+
+fn fits(tab: BrowserTab, width: Int, height: Int) -> Bool {
+  ["h1", ".kitchen"].all(it => is_in_view(tab, css(it), width, height))
+    and [1, 2, 3, 4, 5].all(it => not tab.overflows_horizontally(css("footer > :nth-child({it})")))
+}

@@ -298,3 +298,38 @@ test "a yes in a tab that has fallen behind makes no trip in the newer game" {
   expect stored(tab).game == newest
   expect tab.count(css(".toast"), showing: "moved on in another tab") == 1
 }
+
+test "a double click never agrees to a trip, even if the yes opens under the pointer" {
+  tab = open_after_one_tasting()
+  tab.resize(768, 1024)
+  tab.click("Go to the shop")
+  wait(1s)
+  yes = tab.bounding_box("Refill the jars")
+  tab.click("Stay home")
+  tab.scroll_by(css("html"), 0.0, tab.bounding_box("Go to the shop").y - yes.y)
+  wait(1s)
+
+  button = tab.bounding_box("Go to the shop")
+  expect button.x < yes.x < button.x + button.width - 4.0 and (button.y - yes.y).abs() < 2.0
+  tab.point_at("Go to the shop", button.width - 3.0, 16.0)
+  tab.double_click("Go to the shop")
+  wait(1s)
+  expect is_asking_about_shop(tab) and is_unchanged(tab)
+}
+
+test "a question has room under its heading, and a toast keeps off the title and the buttons" {
+  set_time_limit(120s)
+  (width, height) = each((1280, 800), (768, 1024), (390, 844))
+  tab = open_game(:crumble, twos)
+  tab.resize(width, height)
+  tab.click("Phone Aunt Ida")
+  wait(1s)
+  heading = tab.bounding_box(css("dialog h2"))
+  expect tab.bounding_box(css("dialog p")).y - heading.y - heading.height >= 8.0
+
+  tab.store(:local, key, saved_text(Game(:pudding, hers)), is_heard: false)
+  tab.click("Phone her")
+  wait(1s)
+  toast = tab.bounding_box(css(".toast"))
+  expect not tab.bounding_boxes(css(".masthead, .mixer, footer")).any(it => it.overlaps(toast))
+}
