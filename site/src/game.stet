@@ -109,7 +109,28 @@ pub fn Game.pantry_after(self, count: Int, ingredient: Ingredient) -> Int {
   claim 0 <= result <= @dish.stock
   claim if count == 0 or @trips.has(count) { result == @dish.stock }
 
-  @dish.stock - used(@tastings[last_filled(@trips, count)..count], ingredient)
+  filled = last_filled(@trips, count)
+
+  // Unless a trip has just been made, these are the jars that the latest tasting was checked by.
+  prove if filled < count { filled == last_filled(@trips, count - 1) }
+  prove if filled < count {
+    used(@tastings[last_filled(@trips, count - 1)..count - 1 + 1], ingredient) <= @dish.stock
+  }
+
+  @dish.stock - used(@tastings[filled..count], ingredient)
+}
+
+// Looking back, each tasting took just what its bowls held, unless a trip then refilled the jars.
+pub proof fn draws_on_the_jars(game: Game, index: Int, ingredient: Ingredient) {
+  require 0 <= index < game.tastings.size and not game.trips.has(index + 1)
+
+  pair = game.tastings[index].pair
+  claim game.pantry_after(index + 1, ingredient)
+    == game.pantry_after(index, ingredient)
+      - pair.blue.amount(ingredient)
+      - pair.red.amount(ingredient)
+
+  prove last_filled(game.trips, index + 1) == last_filled(game.trips, index)
 }
 
 // The handfuls of an ingredient that are still in the pantry.
@@ -279,6 +300,7 @@ pub fn Game.can_shop(self) -> Bool {
       and (any recipe in @chart() { recipe != @hers })
       and (any it: Ingredient { @pantry(it) != @dish.stock }))
 
+  prove if @chart().size > 1 { @chart()[0] != @chart()[1] }
   @card is none
     and @trips_left() > 0
     and @chart().size > 1

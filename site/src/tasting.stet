@@ -36,9 +36,9 @@ pub fn Pair.needs(self, ingredient: Ingredient) -> Int {
 
 // All the handfuls in both bowls.
 pub fn Pair.cost(self) -> Int {
-  claim result
-    == @blue.base + @blue.rich + @blue.sweet + @blue.fruit
-      + @red.base + @red.rich + @red.sweet + @red.fruit
+  spec in_blue = @blue.base + @blue.rich + @blue.sweet + @blue.fruit
+  spec in_red = @red.base + @red.rich + @red.sweet + @red.fruit
+  claim result == in_blue + in_red
 
   @needs(:base) + @needs(:rich) + @needs(:sweet) + @needs(:fruit)
 }

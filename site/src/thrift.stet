@@ -45,8 +45,24 @@ pub fn cheapest(game: Game, count: Int, pair: Pair) -> Pair? {
   // There are over a million pairs, and nearly all of them fail on a recipe that an earlier one
   // failed on. So those few recipes are tried before the whole chart is.
   var telltales = List<Recipe>()
-  for blue in batches {
-    for red in batches {
+  for i, blue in batches {
+    invariant every it in telltales { chart.has(it) }
+    invariant if best is some(found) { saves(game, count, pair, found) }
+    invariant every tried: Pair {
+      if batches[..i].has(tried.blue) and saves(game, count, pair, tried) {
+        is_no_worse(best, tried)
+      }
+    }
+
+    for j, red in batches {
+      invariant every it in telltales { chart.has(it) }
+      invariant if best is some(found) { saves(game, count, pair, found) }
+      invariant every tried: Pair {
+        is_done =
+          batches[..i].has(tried.blue) or (tried.blue == blue and batches[..j].has(tried.red))
+        if is_done and saves(game, count, pair, tried) { is_no_worse(best, tried) }
+      }
+
       other = Pair { blue, red }
       if other.cost() >= pair.cost() { continue }
       if best is some(rival) and rank(rival) <= rank(other) { continue }
@@ -60,6 +76,10 @@ pub fn cheapest(game: Game, count: Int, pair: Pair) -> Pair? {
   }
 
   best
+}
+
+spec fn is_no_worse(best: Pair?, other: Pair) -> Bool {
+  best is some(found) and rank(found) <= rank(other)
 }
 
 // The cost, followed by the eight amounts as digits.
@@ -95,13 +115,14 @@ pub fn may_not_last(game: Game, pair: Pair) -> Bool {
   spec jar = emptiest(game, pair)
   claim result
     == (game.refusal(pair) is none and any verdict: Verdict {
-      pair.forecast(game.chart()).after(verdict) > 3.pow((game.pantry(jar) - pair.needs(jar)) / 2)
+      pair.forecast(game.chart()).after(verdict) > 3.power((game.pantry(jar) - pair.needs(jar)) / 2)
     })
 
   if game.refusal(pair) is not none { return false }
   tastings_left = left_after(game, pair, emptiest(game, pair)) / 2
   forecast = pair.forecast(game.chart())
-  max(forecast.blue, max(forecast.tie, forecast.red)) > 3.pow(tastings_left)
+  largest = max(forecast.blue, max(forecast.tie, forecast.red))
+  3.checked_pow(tastings_left) is some(told_apart) and largest > told_apart
 }
 
 // "Use less" and the warning give nothing away: they're the same whichever recipe is hers.
