@@ -113,9 +113,6 @@ pub fn Game.pantry_after(self, count: Int, ingredient: Ingredient) -> Int {
 
   // Unless a trip has just been made, these are the jars that the latest tasting was checked by.
   prove if filled < count { filled == last_filled(@trips, count - 1) }
-  prove if filled < count {
-    used(@tastings[last_filled(@trips, count - 1)..count - 1 + 1], ingredient) <= @dish.stock
-  }
 
   @dish.stock - used(@tastings[filled..count], ingredient)
 }

@@ -46,7 +46,6 @@ pub fn cheapest(game: Game, count: Int, pair: Pair) -> Pair? {
   // failed on. So those few recipes are tried before the whole chart is.
   var telltales = List<Recipe>()
   for i, blue in batches {
-    invariant every it in telltales { chart.has(it) }
     invariant if best is some(found) { saves(game, count, pair, found) }
     invariant every tried: Pair {
       if batches[..i].has(tried.blue) and saves(game, count, pair, tried) {
