@@ -99,6 +99,9 @@ And these, to make the pantry last:
 - If the browser refuses a save, the game goes on, and a reload loses the moves that weren't saved.
   Aunt Ida's help and a trip to the shop are moves like any other.
 - The pencil and unbaked bowls don't outlast a reload, or a move in another tab.
+- A build from before the shop doesn't know of trips. It drops a game that needed one, and forgets
+  one that wasn't needed, so that game could then set a best score.
+- On a phone, the news of a dropped game pushes the kitchen's buttons down until it's dismissed.
 
 ## What's proved
 
@@ -106,8 +109,16 @@ These hold for every game, whether it was played or read from the browser's stor
 
 - Every amount in a recipe is a whole number from 1 to 6, and no batch that was baked has more than
   the dish allows.
-- The pantry starts full, falls by just what the two bowls hold, and never goes below zero. It's
-  called bare just when it can't fill any two bowls.
+- The pantry starts full, and a tasting takes just what the two bowls hold. No jar is ever below
+  zero or above its starting amount. It's called bare just when it can't fill any two bowls.
+- A trip is made exactly when the card is unwritten, there have been fewer than three, more than one
+  recipe is left and some jar isn't full. It fills every jar, and changes nothing else in the game:
+  not her recipe, the verdicts or the chart.
+- The pair that's found for "Use less" suits the dish, can be afforded, costs less, and gets the
+  same verdict as the bowls from every recipe on the chart. No such pair is cheaper, or as cheap and
+  lower, and none is found only if there is none. That holds for the chart and the jars after any
+  number of tastings. Putting it in the bowls or the close-up is only tested.
+- The warning is due exactly when the rule above says so, and its jar is the first of the emptiest.
 - A pair is baked exactly when the card is unwritten, both batches suit the dish, the pantry has
   enough and the verdict is in doubt. A pair that's refused changes nothing, and the reason given is
   the first of those four that fails.
@@ -127,18 +138,20 @@ These hold for every game, whether it was played or read from the browser's stor
   down.
 - Aunt Ida's pair can be baked, and she has one whenever any pair can be. It may not be the best.
   The check of whether any pair is left to bake is exact.
-- Until the card is written, the chart and its order, the pantry, the refusals and Aunt Ida's advice
-  depend on her recipe only through his verdicts.
+- Until the card is written, the chart and its order, the pantry, the refusals, Aunt Ida's advice,
+  "Use less", the warning and whether a trip is available depend on her recipe only through his
+  verdicts.
 - A best score is at least 1, and no more tastings than that dish's pantry could supply.
 
-These hold for every move, which is baking a pair, taking advice or writing the card.
+These hold for every move, which is baking a pair, taking advice, going to the shop or writing the
+card.
 
 - A move, or a new dish, is refused if the saved game is no longer the one that it was meant for.
-- A move leaves the dish, her recipe and the earlier tastings alone, and never forgets that advice
-  was taken.
-- A best score changes just when the card is written with one recipe left, without advice, and in
-  fewer tastings than that dish's best, if it has one. It's then that number of tastings. Choosing
-  a dish keeps the best scores.
+- A move leaves the dish, her recipe and the earlier tastings and trips alone, and never forgets
+  that advice was taken. No move adds a trip but going to the shop.
+- A best score changes just when the card is written with one recipe left, without advice or a trip,
+  and in fewer tastings than that dish's best, if it has one. It's then that number of tastings.
+  Choosing a dish keeps the best scores.
 - Neither making a move nor reading a saved game can panic.
 
 These hold for every handler on the page, by the claims in `app`.
@@ -151,6 +164,8 @@ These hold for every handler on the page, by the claims in `app`.
   help whenever it gives out a pair.
 - That move is only made in a game that has had her help already, or after a question that was
   opened for that game has been answered yes.
+- A trip is only made after a question that was opened for that very game has been answered yes.
+- "Use less" saves nothing, so it can't bake or cost a best score.
 
 ### Where the proofs stop
 
@@ -161,8 +176,8 @@ These hold for every handler on the page, by the claims in `app`.
 - At the player's own browser. Her recipe is stored there, so anyone who wants to peek can. A game
   or a best score that's written there by hand is believed if it keeps the rules above. If the saved
   game is erased or dropped, the page goes back to a new crumble.
-- The ranking, the trays and Aunt Ida are proved not to panic, but that they don't run forever is
-  only tested.
+- The ranking, the trays, Aunt Ida, "Use less" and the warning are proved not to panic, but that
+  they don't run forever is only tested.
 
 ## What's only tested
 
@@ -175,27 +190,31 @@ These hold for every handler on the page, by the claims in `app`.
   jars, notebook, card, distances and dragging. The page tests also check after every event that
   the bowls and the pencil suit the dish, and that Aunt Ida's words only show in a game that has her
   help noted.
-- What her question says, that a second key press declines it, and that another tab closes it.
+- What her question and the shop's say, that a second key press declines them, and that another tab
+  closes them. A double click never agrees to a trip, and a trip leaves the bowls and the pencil.
+- When "Use less" and the shop are disabled, what "Use less" says it saved, and which notices point
+  to the shop. Its search is also compared with a plain one, and the pantry with four plain jars.
 - Keeping the pencil, and that it's never carried into another game. Choosing a dish and hearing of
   another tab's save are proved to call `play.start_afresh`, but what that forgets is only tested.
 - When a dropped game is owned up to, and what's in view at 390 by 844 and at 1280 by 800.
 - Saving. A fair game is read back as it was, and one is dropped if it has a false verdict, a wasted
-  tasting, too large a batch, an overdrawn pantry or a ruled-out card. The game and each best score
-  are kept even if another of them can't be read. Two tabs share one game, and one that has fallen
-  behind says so and catches up. But a browser can lose one of two saves that are made within a few
-  milliseconds.
+  tasting, too large a batch, a jar that was ever overdrawn, a forbidden trip or a ruled-out card.
+  The game and each best score are kept even if another of them can't be read. Two tabs share one
+  game, and one that has fallen behind says so and catches up. But a browser can lose one of two
+  saves that are made within a few milliseconds.
 
-The animations have no tests.
+The animations have no tests. Nor has the speed of "Use less", which was timed by hand in Chromium:
+the slowest of 52 pudding pairs took 0.2 seconds.
 
 ## The code
 
 | In site/src | What it has |
 |-|-|
-| `recipe`, `tasting`, `dish`, `game`, `lesson`, `progress` | The rules, with no vars or views |
+| `recipe`, `tasting`, `dish`, `game`, `thrift`, `lesson`, `progress` | The rules, with no vars or views |
 | `advice`, `layout`, `words` | Aunt Ida's search, the chart's geometry, and shared phrases |
 | `play`, `saving`, `secret` | The page's state, reading it back, and choosing her recipe |
 | `kitchen`, `scene`, `grandfather`, `mixer`, `scoops` | Mixing and tasting |
-| `chart`, `trays`, `cut`, `notebook`, `batch` | The chart, its copy on a phone, and the tastings so far |
+| `chart`, `trays`, `cut`, `notebook`, `batch` | The chart, its copy on a phone, and the tastings and trips so far |
 | `draft`, `card`, `review` | Committing, and the last screen |
 | `app`, `menu`, `help` | The frame, its dialogs, and the claims on every handler |
 

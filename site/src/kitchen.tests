@@ -426,6 +426,10 @@ test "the kitchen and its buttons fit and hold still, whatever it's saying" {
 
   tab.store(:local, "more-like-hers", saved_text(down_to(:fruit, 2)))
   expect tab.has_text(css(".notice"), "too low to learn any more") and fits(tab, width, height)
+
+  // On a phone, his first words take two lines.
+  choose_dish(tab, :pudding)
+  expect fits(tab, width, height)
 }
 
 fn fits(tab: BrowserTab, width: Int, height: Int) -> Bool {
