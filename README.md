@@ -10,9 +10,10 @@ batches at a time, and hearing only which one Grandfather finds closer.
    your tastings by how much they taught.
 
 There are three dishes, with 256, 625 and 1,296 possible recipes. If you're stuck, Aunt Ida will
-suggest a pair, and if the jars run low you can go to the shop, though a game with either sets no
-best score. "Use less" costs nothing: it finds the smallest batches that ask what yours do. The game
-and your best scores are kept in the browser.
+suggest a pair, if the jars run low you can go to the shop, and once a game you can take back your
+latest tasting, though a game with any of those sets no best score. "Use less" costs nothing: it
+finds the smallest batches that ask what yours do. The game and your best scores are kept in the
+browser.
 
 It's written in Stet, whose pages are experimental, and it has only been tried in Chromium. Running
 it needs Node 22.15 or later.
@@ -39,9 +40,10 @@ Where the brief was silent, this page decided:
   to bake, the page says to write the card, or to go to the shop if a trip is available.
 - A tasting taught more if it ruled out a larger *share* of the recipes that were left.
 - There's one card to a game, and it can't be given a recipe that's been ruled out.
-- A best score counts only a recipe that was narrowed down to one, without Aunt Ida or a trip.
+- A best score counts only a recipe that was narrowed down to one, without Aunt Ida, a trip or a
+  tasting taken back.
 
-The owner has added five that must always hold:
+The owner has added seven that must always hold:
 
 - No game loses its chance of a best score to Aunt Ida unless the player agreed to it in that very
   game, and nobody sees her pair without that being noted.
@@ -52,6 +54,9 @@ The owner has added five that must always hold:
   verdicts or the chart.
 - No trip is made unless the player agreed to it in that very game, and a game with one never sets a
   best score.
+- Taking a tasting back never changes her recipe or any other verdict.
+- No tasting is taken back unless the player agreed to it in that very game, and such a game never
+  sets a best score.
 
 And these, so that a player loses nothing unawares:
 
@@ -78,18 +83,32 @@ And these, to make the pantry last:
   or the jars change.
 - **The kitchen warns that the pantry may not last** if a pair can be baked, and its largest
   forecast is more than 3 to the power of half of what the emptiest jar would have left, rounded
-  down. It names that jar, or the first of several.
+  down. It says to go easy on that jar, or the first of several, and never points to the shop.
 - **A trip to the shop refills every jar,** up to three times a game. One is available while the
   card is unwritten, more than one recipe is left and some jar isn't full, but not while he tastes.
   It asks every time, as Aunt Ida does the first time, and leaves the bowls and the pencil alone.
-  While one is available, each notice that the pantry is short points to the shop, and so does the
-  warning.
+  While one is available, each other notice that the pantry is short points to the shop.
 - **Trips are saved,** and are in the notebook and on the card. A saved game is dropped if it has a
   trip that wasn't available, or overdrew a jar at any point. Older saves have no trips.
 - **The review shows what each tasting cost,** and what "Use less" would have given just before it
   was baked.
 - **The kitchen and all its buttons fit at 390 by 844.** The "moved on in another tab" message keeps
   off the title.
+
+And these, for a second chance:
+
+- **"Take it back" is on the notebook's latest tasting,** once a game, while the card is unwritten.
+  It's disabled while he tastes, and asks first, as Aunt Ida does. That it's been used is saved, and
+  older saves have it unused.
+- **On a yes, the tasting leaves the notebook,** its dots return to the chart, and its handfuls go
+  back into the jars. The bowls hold its pair, unbaked. The earlier tastings, any help or trips, and
+  the pencil stay.
+- **If a trip has been made since that tasting, the jars stay full,** since no jar may go above its
+  starting amount. The trip is still spent, and stays in the notebook. So in such a game, one trip
+  may come first, or straight after another.
+- **The card and the review don't count that tasting,** but the card's last line ends "One tasting
+  was taken back."
+- **The card stays card-sized** beside a long review. At 1280 by 800, its last line is in view.
 
 ## Limits
 
