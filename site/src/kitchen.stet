@@ -23,7 +23,9 @@ pub view Kitchen() {
       } else {
         <Forecast/>
         <p class="caution" role="status">
-          if thrift.may_not_last(play.game, play.pair) { {caution()} }
+          if thrift.may_not_last(play.game, play.pair) {
+            "The pantry may not last. Go easy on the {scarcest()}."
+          }
         </p>
       }
     </div>
@@ -72,11 +74,6 @@ fn report_saving(handfuls: Int) -> Text {
 }
 
 fn scarcest() -> Str { play.dish.word_for(thrift.emptiest(play.game, play.pair)) }
-
-fn caution() -> Text {
-  remedy = if play.can_shop { "The shop has more" } else { "Go easy on the" }
-  "The pantry may not last. {remedy} {scarcest()}."
-}
 
 // This is also the key to the chart's colors.
 view Forecast() {

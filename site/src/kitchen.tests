@@ -377,7 +377,8 @@ test "the kitchen warns of the emptiest jar, and the pair can still be baked" {
   tab.click("Bake both")
   wait(2s)
   mix(tab, Recipe(4, 1, 4, 4), Recipe(4, 3, 4, 4))
-  expect warning(tab) == "The pantry may not last. The shop has more sugar."
+  expect warning(tab) == "The pantry may not last. Go easy on the sugar."
+  expect tab.is_enabled("Go to the shop")
   expect tab.texts(css(".forecast b")) == ["16", "16", "32"]
   tab.click("Bake both")
   wait(2s)
@@ -393,7 +394,7 @@ test "the kitchen warns of the emptiest jar, and the pair can still be baked" {
   expect tab.has_text(css(".notice"), "or go to the shop.")
 }
 
-test "a warning doesn't point to the shop while the jars are full" {
+test "the warning is worded the same while the jars are full" {
   tab = open_game(:pudding, twos)
   for label in ["Blue bowl: 6 almonds", "Red bowl: 6 almonds", "Red bowl: 1 currants"] {
     tab.click(label)
@@ -416,7 +417,7 @@ test "the kitchen and its buttons fit and hold still, whatever it's saying" {
   phone_and_agree(tab)
   tab.click("Use less")
   expect her_words(tab) != "" and saving(tab) != ""
-  expect warning(tab) == "The pantry may not last. The shop has more currants."
+  expect warning(tab) == "The pantry may not last. Go easy on the currants."
   expect fits(tab, width, height) and tab.bounding_box(css(".kitchen footer")) == buttons
 
   tab.click("Red bowl: 6 currants")
