@@ -1,9 +1,8 @@
+/* The review beside this can be several screens long. */
+section { align-self: start; }
 section:focus { outline: none; }
 
 .index-card {
-  display: flex;
-  flex: 1;
-  flex-direction: column;
   margin: 0.5rem 0.3rem;
   padding: 0.8rem 1.4rem 0.6rem;
   border-radius: 4px;
@@ -28,7 +27,6 @@ li { margin: 0; border-bottom: 1px solid #c5dbea; }
 .method { padding-block: 0.6rem; font-size: 1.15rem; line-height: 1.5; animation: appear 1s 3s backwards; }
 
 .postscript {
-  margin-top: auto;
   color: var(--faded-ink);
   font-size: 1rem;
   line-height: 1.5;

@@ -1,9 +1,10 @@
-import test_tabs { BrowserTab, css, open_tab }
+import test_tabs { BrowserTab, css, open_tab, wait }
 import ./game { Game }
 import ./helpers {
-  amounts, bake, choose_dish, measure, narrow_to_two, narrowed, open_game, open_saved,
+  amounts, bake, choose_dish, is_in_view, measure, narrow_to_two, narrowed, open_game, open_saved,
   phone_and_agree, saved_text, twos, write_card,
 }
+import ./recipe { Handfuls }
 import ./tasting { Pair }
 
 with test_tabs
@@ -75,6 +76,38 @@ test "the card counts the trips, after Aunt Ida's help, and so does a guess" {
   if had_advice { expect game.take_advice() }
   expect game.write_card(guess)
   expect open_saved(saved_text(game)).texts(css(".postscript")) == [line]
+}
+
+// A pudding in which each tasting rules out just the lowest amount of one ingredient.
+fn drawn_out(tastings: Int) -> Game {
+  var game = Game(:pudding, Recipe(6, 6, 6, 6))
+  for i in 0..tastings {
+    it = Ingredient.all[i % 4]
+    blue = Recipe(1, 1, 1, 1).changed(it, Handfuls(i / 4 + 1))
+    pair = Pair { blue, red: blue.changed(it, Handfuls(i / 4 + 2)) }
+    if game.refusal(pair) is not none { expect game.go_to_shop() }
+    expect game.taste(pair)
+  }
+
+  expect game.take_advice()
+  game
+}
+
+test "beside a long review the card is card-sized, and its last line is in view" {
+  set_time_limit(120s)
+  tab = open_saved(saved_text(drawn_out(each(12, 19))))
+  tab.resize(1280, 800)
+
+  // The player may have scrolled down as far as the kitchen's buttons allow.
+  tab.scroll_by(css("html"), 0.0, each(0.0, 650.0))
+  wait(1s)
+  tab.click("Write the card")
+  tab.click("Write it in ink")
+  wait(5s)
+  expect is_in_view(tab, css(".postscript"), 1280, 800)
+  expect is_in_view(tab, css(".index-card"), 1280, 800)
+  card = tab.bounding_box(css(".index-card"))
+  expect card.height < card.width and tab.bounding_box(css(".review")).height > 800.0
 }
 
 test "a recipe that's ruled out can't be inked, and backing out commits to nothing" {
