@@ -150,6 +150,25 @@ test "a saved game is dropped if it has a trip that wasn't available" {
   expect recipes_left(tab) == left and owns_up(tab) == (left == "256")
 }
 
+test "a tasting taken back excuses one saved trip that has no tasting of its own, and no more" {
+  set_time_limit(120s)
+  least = Recipe(1, 1, 1, 1)
+  ties = [Ingredient.base, :rich].map(it => (least, least.changed(it, 3)))
+  (trips, is_kept) = each(
+    ("[0]", true),
+    ("[0, 1, 2]", true),
+    ("[1, 1, 2]", true),
+    ("[0, 0]", false),
+    ("[0, 2, 2]", false),
+    ("[1, 1, 1]", false),
+    ("[2, 1]", false),
+    ("[3]", false),
+    ("[-1]", false),
+  )
+  tab = open_saved(saved_with_trips(ties, "{trips}, \"took_back\": true"))
+  expect recipes_left(tab) == (if is_kept { "16" } else { "256" }) and owns_up(tab) != is_kept
+}
+
 test "only a move or a dismissal takes away the news of a dropped game" {
   tab = open_saved(each(saved_with(:blue, ""), "not a game"))
   for label in ["Red bowl: 4 flour", "Phone Aunt Ida", "Don’t phone", "Write the card", "Not yet"] {

@@ -17,6 +17,7 @@ pub type Game {
   pub readonly card: Recipe? = none,
   pub readonly had_advice: Bool = false,
   pub readonly trips: List<Int> = [],
+  pub readonly took_back: Bool = false,
 }
   claim @hers.is_within(@dish.most)
   // No batch had more than the dish allows.
@@ -26,9 +27,16 @@ pub type Game {
   // Every verdict was given by comparing the batches with the same recipe.
   claim every tasting in @tastings { tasting.verdict == tasting.pair.verdict(@hers) }
   claim @trips.size <= most_trips
-  // Nobody went to the shop with full jars, so each trip came after a tasting of its own.
-  claim every trip in @trips { 1 <= trip <= @tastings.size }
-  claim every i in 1..@trips.size { @trips[i - 1] < @trips[i] }
+  claim every trip in @trips { 0 <= trip <= @tastings.size }
+  // Nobody went to the shop with full jars, so each trip came after a tasting of its own. For one
+  // trip at most, that tasting may have been taken back since.
+  // allow(slow-guard): there are at most 3 trips.
+  claim every i in 0..@trips.size {
+    tastings_before(@trips, i) > 0
+      or (@took_back
+        and tastings_before(@trips, i) == 0
+        and every earlier in 0..i { tastings_before(@trips, earlier) > 0 })
+  }
   // No tasting took more than the pantry had at the time. This goes over a list, and not over the
   // type, so that it can also be tested when a saved game is read.
   // allow(slow-guard): this fails by the 13th tasting since a trip, so it stops by the 49th.
@@ -49,14 +57,32 @@ pub type Game {
   claim every method { @follows(old self) }
 
 // Whether this is the `earlier` game, played on. Her recipe, the tastings and the trips so far are
-// as they were, advice hasn't been forgotten, and nothing has changed since the card was written.
+// as they were, unless the one take-back has just been used. Neither that nor advice has been
+// forgotten, and nothing has changed since the card was written.
 pub spec fn Game.follows(self, earlier: Game) -> Bool {
+  keeps_history = if @took_back and not earlier.took_back {
+    @drops_latest_of(earlier)
+  } else {
+    @tastings.starts_with(earlier.tastings) and @trips.starts_with(earlier.trips)
+  }
+
   @dish == earlier.dish
     and @hers == earlier.hers
-    and @tastings.starts_with(earlier.tastings)
-    and @trips.starts_with(earlier.trips)
+    and keeps_history
     and (if earlier.had_advice { @had_advice })
+    and (if earlier.took_back { @took_back })
     and (if earlier.card is not none { self == earlier })
+}
+
+// Whether this has all of the `earlier` game's tastings but the latest, and all of its trips, each
+// in the same place among the tastings that are left.
+pub spec fn Game.drops_latest_of(self, earlier: Game) -> Bool {
+  @tastings.size == earlier.tastings.size - 1
+    and earlier.tastings.starts_with(@tastings)
+    and @trips.size == earlier.trips.size
+    and every i, trip in earlier.trips {
+      @trips[i] == if trip == earlier.tastings.size { trip - 1 } else { trip }
+    }
 }
 
 // A saved game that breaks any of the type's claims is refused when it's read.
@@ -64,6 +90,13 @@ pub Game is Json
 
 fn used(tastings: [Tasting], ingredient: Ingredient) -> Int {
   tastings.sum(tasting => tasting.pair.needs(ingredient))
+}
+
+// How many tastings came between a trip and the one before it, or the start of the game.
+fn tastings_before(trips: [Int], index: Int) -> Int {
+  require 0 <= index < trips.size
+
+  if index == 0 { trips[0] } else { trips[index] - trips[index - 1] }
 }
 
 // How many tastings there had been when the jars were last full, once there had been `count`.
@@ -96,7 +129,7 @@ pub fn Game.new(dish: Dish, hers: Recipe) -> Game {
   require hers.is_within(dish.most)
   claim result.dish == dish and result.hers == hers
   claim result.tastings.is_empty() and result.card is none and not result.had_advice
-  claim result.trips.is_empty()
+  claim result.trips.is_empty() and not result.took_back
   claim every ingredient: Ingredient { result.pantry(ingredient) == dish.stock }
 
   Game { dish, hers }
@@ -260,7 +293,7 @@ pub fn Game.taste(edit self, pair: Pair) -> Bool {
   spec is_affordable = every it: Ingredient { pair.needs(it) <= (old self).pantry(it) }
   claim result == (is_allowed and is_affordable and pair.divides((old self).chart()))
   claim @hers == old @hers and @dish == old @dish and @card == old @card
-  claim @had_advice == old @had_advice and @trips == old @trips
+  claim @had_advice == old @had_advice and @trips == old @trips and @took_back == old @took_back
   claim if not result { identical(self, old self) }
   claim if result {
     @tastings == old @tastings + [Tasting { pair, verdict: pair.verdict(@hers) }]
@@ -319,6 +352,39 @@ pub fn Game.go_to_shop(edit self) -> Bool {
 
   if not @can_shop() { return false }
   @trips.push(@tastings.size)
+  true
+}
+
+pub fn Game.can_take_back(self) -> Bool {
+  @card is none and not @took_back and not @tastings.is_empty()
+}
+
+// Takes back the latest tasting, which a game allows once. Returns false if it's refused.
+pub fn Game.take_back(edit self) -> Bool {
+  spec was = old self
+  claim result == (was.card is none and not was.took_back and was.tastings.size > 0)
+  claim if not result { identical(self, was) }
+  claim if result { @took_back and @drops_latest_of(was) }
+
+  // It never changes her recipe or any other verdict, and the chart is as it was before the cut.
+  claim identical(self, Game { ..was, tastings: @tastings, trips: @trips, took_back: @took_back })
+  claim every i, tasting in @tastings { tasting == was.tastings[i] }
+  claim if result { @chart() == was.chart_after(was.tastings.size - 1) }
+
+  // Every handful goes back into its jar, unless a trip has filled the jars since.
+  claim if result and was.tastings.last() is some(latest) {
+    every it: Ingredient {
+      returned = latest.pair.blue.amount(it) + latest.pair.red.amount(it)
+      @pantry(it)
+        == if was.trips.has(was.tastings.size) { @dish.stock } else { was.pantry(it) + returned }
+    }
+  }
+
+  if not @can_take_back() { return false }
+  kept = @tastings.size - 1
+  @tastings.truncate(kept)
+  @trips = @trips.map(trip => min(trip, kept))
+  @took_back = true
   true
 }
 

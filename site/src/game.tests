@@ -105,14 +105,44 @@ test "there's no trip with one recipe left, or once the card is written" {
   expect not solved.go_to_shop() and not guessed.go_to_shop()
 }
 
+const about_butter = pair_of(Recipe(1, 1, 1, 1), Recipe(1, 3, 1, 1))
+
+test "only the latest tasting is taken back, only once, and not after the card is written" {
+  var game = Game(:crumble, Recipe(4, 2, 1, 3))
+  expect not game.take_back()
+  expect game.take_advice() and game.taste(about_flour) and game.taste(about_butter)
+  var written = copy game
+  expect written.write_card(Recipe(4, 2, 1, 3)) and not written.take_back()
+
+  expect game.take_back()
+  expect game.tastings == [Tasting { pair: about_flour, verdict: :red }] and game.had_advice
+  expect game.chart().size == 128 and jars(game) == [16, 18, 18, 18]
+  expect not game.take_back()
+  expect game.taste(about_butter) and not game.take_back()
+}
+
+test "a trip that came after the tasting stays, and the jars don't overflow" {
+  (tastings, trips) = each((1, [0].list()), (2, [1, 1].list()))
+  var game = Game(:crumble, Recipe(2, 2, 2, 2))
+  for pair in [about_flour, about_butter][..tastings] {
+    expect game.taste(pair) and game.go_to_shop()
+  }
+
+  expect game.take_back() and game.trips == trips
+  expect jars(game) == [20, 20, 20, 20] and not game.can_shop()
+  expect game.taste(about_butter) and jars(game) == [18, 16, 18, 18] and game.go_to_shop()
+}
+
 test "the pantry agrees with four plain jars, now and looking back" (
   hers: Recipe,
   steps: [(Pair, Bool)],
+  regretted: u8,
 ) {
+  set_time_limit(120s)
   full: List<Int> = [24, 24, 24, 24]
   var game = Game(:pudding, hers), model = copy full, trips = 0
   var before_each = List<List<Int>>()
-  for (pair, wants_trip) in steps {
+  for step, (pair, wants_trip) in steps {
     left = Ingredient.all.map(it => model[Int(it)] - pair.blue.amount(it) - pair.red.amount(it))
     is_baked = left.all(it => it >= 0) and pair.divides(game.chart())
     expect game.taste(pair) == is_baked
@@ -125,6 +155,13 @@ test "the pantry agrees with four plain jars, now and looking back" (
       trips += 1
     }
 
+    if is_baked and step == Int(regretted) % 8 {
+      expect game.take_back()
+      model = Ingredient.all.map(it => min(model[Int(it)] + pair.needs(it), 24))
+      _ = before_each.pop()
+    }
+
+    expect game.trips.size == trips
     expect jars(game) == model
   }
 

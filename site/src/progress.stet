@@ -9,10 +9,10 @@ import ./game { Game, takes_some_tastings }
 import ./recipe { Recipe }
 import ./tasting { Pair }
 
-pub type Move = taste(Pair) | take_advice | go_to_shop | write_card(Recipe)
+pub type Move = taste(Pair) | take_advice | go_to_shop | take_back | write_card(Recipe)
 
-// `records` has the fewest tastings in which each dish has been worked out, without advice or a
-// trip.
+// `records` has the fewest tastings in which each dish has been worked out, without advice, a trip
+// or a tasting taken back.
 pub type Progress { pub readonly game: Game? = none, pub readonly records: Map<Dish, Int> = Map() }
   // It takes a tasting to work out a recipe, and each takes at least two handfuls from every jar.
   claim every dish, best in @records { 1 <= best <= dish.stock / 2 }
@@ -38,13 +38,14 @@ pub fn Progress.from_parts(take game: Game?, scores: [(Dish, Int)]) -> Progress 
 // `first_game` is the game until there's a saved one.
 pub fn Progress.in_hand(self, first_game: Game) -> Game { @game else first_game }
 
-// Whether this move writes the card of a recipe that was narrowed down to one, without Aunt Ida
-// or a trip to the shop.
+// Whether this move writes the card of a recipe that was narrowed down to one, without Aunt Ida,
+// a trip to the shop or a tasting taken back.
 spec fn earns_a_score(game: Game, move: Move) -> Bool {
   move is :write_card(guess)
     and game.card is none
     and not game.had_advice
     and game.trips.is_empty()
+    and not game.took_back
     and every recipe in game.chart() { recipe == guess }
 }
 
@@ -71,6 +72,9 @@ pub fn Progress.play(edit self, seen: Game, move: Move) -> Bool {
   // A game with a trip never sets a best score.
   claim if @game is some(now) and not now.trips.is_empty() { identical(@records, old @records) }
 
+  // Nor does one in which a tasting was taken back.
+  claim if @game is some(now) and now.took_back { identical(@records, old @records) }
+
   // A move never lands in a game that the player wasn't looking at.
   claim if was != seen { not result }
 
@@ -80,17 +84,26 @@ pub fn Progress.play(edit self, seen: Game, move: Move) -> Bool {
       :taste(pair) => result == (was.refusal(pair) is none)
       :take_advice => result == (was.card is none)
       :go_to_shop => result == was.can_shop()
+      :take_back => result == (was.card is none and not was.took_back and was.tastings.size > 0)
       :write_card(guess) => result == (was.card is none and was.chart().has(guess))
     }
   }
 
   claim if result {
     @game is some(now)
-      and now.tastings.map(it => it.pair)
-        == was.tastings.map(it => it.pair) + (if move is :taste(pair) { [pair] } else { [] })
       and now.had_advice == (was.had_advice or move is :take_advice)
-      and now.trips == was.trips + (if move is :go_to_shop { [was.tastings.size] } else { [] })
+      and now.took_back == (was.took_back or move is :take_back)
       and now.card == if move is :write_card(guess) { some(guess) } else { none }
+  }
+
+  claim if result and @game is some(now) {
+    if move is :take_back {
+      now.drops_latest_of(was)
+    } else {
+      now.tastings.map(it => it.pair)
+          == was.tastings.map(it => it.pair) + (if move is :taste(pair) { [pair] } else { [] })
+        and now.trips == was.trips + (if move is :go_to_shop { [was.tastings.size] } else { [] })
+    }
   }
 
   var game = @in_hand(seen)
@@ -99,11 +112,12 @@ pub fn Progress.play(edit self, seen: Game, move: Move) -> Bool {
     :taste(pair) => game.taste(pair)
     :take_advice => game.take_advice()
     :go_to_shop => game.go_to_shop()
+    :take_back => game.take_back()
     :write_card(guess) => game.write_card(guess)
   }
 
   if not is_made { return false }
-  if game.is_worked_out() and not game.had_advice and game.trips.is_empty() {
+  if game.is_worked_out() and not game.had_advice and game.trips.is_empty() and not game.took_back {
     proof takes_some_tastings(game)
     tastings = game.tastings.size
     @records[game.dish] = min(tastings, @records.get(game.dish) else tastings)

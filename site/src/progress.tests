@@ -59,6 +59,23 @@ test "a trip costs the best score for one game, and not for the next" {
   }
 }
 
+test "a tasting taken back costs the best score for one game, and not for the next" {
+  first_game = Game(:crumble, twos)
+  var progress = Progress()
+  for is_hasty in [true, false] {
+    if is_hasty {
+      hasty = Pair { blue: Recipe(1, 4, 4, 4), red: Recipe(3, 4, 4, 4) }
+      expect progress.play(progress.in_hand(first_game), :taste(hasty))
+      expect progress.play(progress.in_hand(first_game), :take_back)
+    }
+
+    narrow_down(edit progress, first_game)
+    expect progress.play(progress.in_hand(first_game), :write_card(twos))
+    expect progress.records.has(:crumble) != is_hasty
+    expect progress.start(progress.in_hand(first_game), :crumble, twos)
+  }
+}
+
 // The reader tests a Game's claims, so a mistake there would throw away a fair game.
 test "whatever is played can be saved and read back" (hers: Recipe, pairs: [Pair], moves: [Move]) {
   first_game = Game(:pudding, hers)
@@ -80,6 +97,21 @@ test "so can a game that goes to the shop whenever it may" (hers: Recipe, pairs:
   }
 }
 
+test "so can one that takes a tasting back after a trip, and plays on" {
+  regretted = each(Ingredient.base, :rich, :sweet)
+  var game = Game(:crumble, twos)
+  for it in Ingredient.all {
+    pair = Pair { blue: least, red: least.changed(it, 3) }
+    expect game.taste(pair) and game.go_to_shop() == (it != :fruit)
+    if it == regretted {
+      expect game.take_back() and json.try_decode<Game>(json.encode(game)) == some(game)
+      expect game.taste(pair)
+    }
+
+    expect json.try_decode<Game>(json.encode(game)) == some(game)
+  }
+}
+
 test "a game and a best score that the first release saved are still read" {
   text = `{"game":{"dish":"crumble","hers":{"base":4,"rich":2,"sweet":1,"fruit":3},"tastings":[`
     + `{"pair":{"blue":{"base":1,"rich":1,"sweet":2,"fruit":1},`
@@ -89,5 +121,5 @@ test "a game and a best score that the first release saved are still read" {
   game = progress.in_hand(Game(:pudding, least))
   expect game.revealed() == Recipe(4, 2, 1, 3) and game.card == Recipe(1, 1, 1, 2)
   expect game.chart().size == 96 and game.had_advice and progress.records.get(:pudding) == 7
-  expect game.trips.is_empty() and game.pantry(:sweet) == 17
+  expect game.trips.is_empty() and game.pantry(:sweet) == 17 and not game.took_back
 }
