@@ -49,6 +49,11 @@ claim before play.make(seen, move) {
   if move is :go_to_shop { play.agrees_to_trip(seen) returned true }
 }
 
+// So does taking a tasting back.
+claim before play.make(seen, move) {
+  if move is :take_back { play.agrees_to_take_back(seen) returned true }
+}
+
 view Page() {
   var is_choosing = false
   var is_reading_help = false

@@ -68,6 +68,11 @@ pub fn shop_and_agree(tab: BrowserTab) {
   tab.click("Refill the jars")
 }
 
+pub fn take_back_and_agree(tab: BrowserTab) {
+  tab.click("Take it back")
+  tab.click("Yes, take it back")
+}
+
 pub fn choose_dish(tab: BrowserTab, dish: Dish) {
   tab.click("Another recipe")
   tab.click(css(".choice.dish-{dish.name}"))

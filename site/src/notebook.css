@@ -1,4 +1,5 @@
 .notebook { grid-column: 1 / -1; }
+.notebook:focus { outline: none; }
 
 ol {
   display: grid;
@@ -27,6 +28,7 @@ h3 { color: var(--tone); font-size: 1.1rem; }
 }
 
 .change { color: var(--faded-ink); font-size: 0.85rem; }
+button { justify-self: start; }
 
 .basket {
   display: grid;

@@ -11,17 +11,19 @@ import ./words { report }
 pub view Notebook() {
   live entries = lessons(play.game)
 
-  <section class="notebook panel" aria-label="Your notebook">
+  // This gets the focus when "Take it back" goes.
+  <section class="notebook panel" aria-label="Your notebook" tabindex="-1">
     <h2>"Your notebook"</h2>
-    if @entries.is_empty() {
+    if @entries.is_empty() and play.game.trips.is_empty() {
       <p class="muted">
         "Each tasting will be noted here, with the cut that it made in the chart."
       </p>
     } else {
       <ol>
+        <Trips after={0}/>
         for entry in @entries {
           <Entry lesson={entry}/>
-          if play.game.trips.has(entry.number) { <Trip/> }
+          <Trips after={entry.number}/>
         }
       </ol>
     }
@@ -52,8 +54,21 @@ view Entry(lesson: Lesson) {
       <p class="change">
         "{lesson.before.with_commas()} recipes down to {lesson.after.with_commas()}"
       </p>
+      if lesson.number == play.game.tastings.size and play.game.can_take_back() {
+        <button class="small" disabled={play.bake.running} on.click={play.take_back()}>
+          <Icon name={icons.undo_2}/>
+          "Take it back"
+        </button>
+      }
     </div>
   </li>
+}
+
+// Once a tasting has been taken back, a trip can come first, or straight after another.
+view Trips(after: Int) {
+  for i, trip in play.game.trips key i {
+    if trip == after { <Trip/> }
+  }
 }
 
 view Trip() {

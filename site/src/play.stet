@@ -158,6 +158,28 @@ fn agrees_to_trip(seen: Game) -> Bool {
   )
 }
 
+// Puts the latest tasting's pair back in the bowls, unbaked, unless the player thinks better of it.
+pub action take_back() {
+  skip if running
+
+  seen = copy @game
+  latest = seen.tastings.last() else return
+  if await agrees_to_take_back(seen) and make(seen, :take_back) { mix(latest.pair) }
+}
+
+// This asks in the same way as Aunt Ida, too.
+fn agrees_to_take_back(seen: Game) -> Bool {
+  claim if result { dialog.confirm returned true }
+
+  await dialog.confirm(
+    "Take back tasting {seen.tastings.size}?",
+    detail: "You can take back only one tasting in a game, and the game will then set no best score.",
+    accept: "Yes, take it back",
+    decline: "Keep it",
+    is_destructive: true,
+  )
+}
+
 pub fn open_card() {
   @pencil = @chart.first_where(recipe => @pencil == recipe) else @chart.first()
   @is_card_open = true
@@ -209,6 +231,7 @@ fn start_afresh() {
   stop_watching()
   phone_aunt.stop()
   go_to_shop.stop()
+  take_back.stop()
   dismiss_dropped_game()
   close_card()
   @pencil = none

@@ -3,7 +3,7 @@ import test_tabs { BrowserTab, css, open_tab, wait }
 import ./game { Game }
 import ./helpers {
   amounts, bowls, choose_dish, measure, narrow_to_two, open_game, open_saved, pantry,
-  phone_and_agree, recipes_left, saved_text, shop_and_agree, twos,
+  phone_and_agree, recipes_left, saved_text, shop_and_agree, take_back_and_agree, twos,
 }
 
 with test_tabs
@@ -111,10 +111,10 @@ test "no button of the page ends a search by being pressed twice from the keyboa
   set_time_limit(120s)
   tab = open_saved(saved_text(after_one_tasting(:crumble, hers)))
   labels = tab.texts(css(".page button:enabled"))
-  expect labels.size == 5
+  expect labels.size == 6
 
   pressed = each("enter", "space")
-  tab.press_in(labels[each(0..5)], pressed)
+  tab.press_in(labels[each(0..6)], pressed)
   tab.press(pressed)
   expect recipes_left(tab) == "64"
 }
@@ -315,6 +315,121 @@ test "a double click never agrees to a trip, even if the yes opens under the poi
   tab.double_click("Go to the shop")
   wait(1s)
   expect is_asking_about_shop(tab) and is_unchanged(tab)
+}
+
+fn is_asking_to_take_back(tab: BrowserTab) -> Bool {
+  words = "You can take back only one tasting in a game, and the game will then set no best score."
+  tab.count(css("dialog"), showing: words) == 1
+}
+
+// The heading of each tasting that has the button.
+fn offered(tab: BrowserTab) -> List<Text> { tab.texts(css(".notebook li:has(button) h3")) }
+
+test "keeping a tasting changes nothing, and neither does a second press" {
+  set_time_limit(120s)
+  tab = open_after_one_tasting()
+  (first, second) =
+    each(("enter", "click"), ("enter", "escape"), ("enter", "enter"), ("space", "space"))
+  tab.press_in("Take it back", first)
+  expect is_asking_to_take_back(tab)
+  if second == "click" { tab.click("Keep it") } else { tab.press(second) }
+  expect not is_asking_to_take_back(tab) and is_unchanged(tab)
+  expect tab.is_enabled("Take it back") and tab.is_disabled("Bake both")
+}
+
+test "a key that's held down on Take it back never agrees" {
+  tab = open_after_one_tasting()
+  tab.focus("Take it back")
+  tab.key_down("enter")
+  expect is_asking_to_take_back(tab)
+  for _ in 0..4 { tab.key_repeat("enter") }
+  tab.key_up("enter")
+  expect is_unchanged(tab)
+}
+
+test "the button is on the latest tasting, waits for him, and costs nothing until it's agreed to" {
+  set_time_limit(120s)
+  least = Recipe(1, 1, 1, 1)
+  tab = open_game(:crumble, twos)
+  helpers.bake(tab, least, Recipe(3, 1, 1, 1))
+  helpers.bake(tab, least, Recipe(1, 3, 1, 1))
+  expect offered(tab) == ["2. He called a tie"]
+  tab.press_in("Take it back", "enter")
+  tab.press("enter")
+  tab.double_click("Take it back")
+  expect is_asking_to_take_back(tab) and recipes_left(tab) == "16"
+  tab.click("Keep it")
+
+  helpers.mix(tab, least, Recipe(1, 1, 3, 1))
+  tab.click("Bake both")
+  expect tab.is_disabled("Take it back")
+  wait(2s)
+  expect tab.is_enabled("Take it back") and offered(tab) == ["3. He called a tie"]
+  helpers.bake(tab, least, Recipe(1, 1, 1, 3))
+  expect give_away(tab) == twos and not tab.is_visible("Take it back")
+  expect tab.texts(css(".postscript")) == ["Worked out in 4 tastings."]
+  expect stored(tab).records.get(:crumble) == 4
+}
+
+test "a double click never takes a tasting back, even if the yes opens under the pointer" {
+  tab = open_after_one_tasting()
+
+  // A short window, and a trip below the button, let it be scrolled to where the yes opens.
+  shop_and_agree(tab)
+  tab.resize(390, 480)
+  wait(1s)
+  tab.click("Take it back")
+  wait(1s)
+  yes = tab.bounding_box("Yes, take it back")
+  tab.click("Keep it")
+  tab.scroll_by(css("html"), 0.0, tab.bounding_box("Take it back").y - yes.y)
+  wait(1s)
+
+  button = tab.bounding_box("Take it back")
+  expect button.x < yes.x < button.x + button.width - 4.0 and (button.y - yes.y).abs() < 2.0
+  tab.point_at("Take it back", button.width - 3.0, 13.0)
+  tab.double_click("Take it back")
+  wait(1s)
+  expect is_asking_to_take_back(tab) and stored(tab).game?.tastings.size == 1
+}
+
+test "the question about a tasting closes unanswered when another tab bakes" {
+  first = open_game(:crumble, twos)
+  helpers.bake(first, Recipe(1, 1, 1, 1), Recipe(3, 1, 1, 1))
+  first.click("Take it back")
+  expect is_asking_to_take_back(first)
+  second = open_tab("/")
+  helpers.bake(second, Recipe(1, 1, 1, 1), Recipe(1, 3, 1, 1))
+  for tab in [first, second] {
+    expect tab.count(css("dialog")) == 0 and tab.count(css(".notebook li")) == 2
+    expect recipes_left(tab) == "16" and offered(tab) == ["2. He called a tie"]
+  }
+}
+
+test "two tabs share the one take-back, and it stops a tasting in the other" {
+  first = open_after_one_tasting()
+  second = open_tab("/")
+  second.click("Red bowl: 4 flour")
+  second.click(each("Take it back", "Bake both"))
+  take_back_and_agree(first)
+  wait(2s)
+  for tab in [first, second] {
+    expect tab.count(css("dialog")) == 0 and recipes_left(tab) == "256"
+  }
+
+  helpers.bake(second, Recipe(1, 1, 1, 1), Recipe(3, 1, 1, 1))
+  expect recipes_left(first) == "64" and offered(first).is_empty() and offered(second).is_empty()
+}
+
+test "a yes in a tab that has fallen behind takes nothing back in the newer game" {
+  tab = open_after_one_tasting()
+  tab.click("Take it back")
+  var newest = after_one_tasting(:crumble, each(twos, hers))
+  expect newest.taste(Pair { blue: Recipe(1, 1, 1, 1), red: Recipe(3, 1, 1, 1) })
+  tab.store(:local, key, saved_text(newest), is_heard: false)
+  tab.click("Yes, take it back")
+  expect stored(tab).game == newest and bowls(tab) == "1,1,1,1 and 3,1,1,1"
+  expect tab.count(css(".toast"), showing: "moved on in another tab") == 1
 }
 
 test "a question has room under its heading, and a toast keeps off the title and the buttons" {
