@@ -230,6 +230,7 @@ test "the help opens and closes" {
   expect tab.has_text(css("dialog"), "a game with her help doesn’t set one.")
   expect tab.has_text(css("dialog"), "Small batches can ask as much as large ones")
   expect tab.has_text(css("dialog"), "a trip to the shop")
+  expect tab.has_text(css("dialog"), "“Take it back”")
   tab.click("Back to the kitchen")
   expect tab.count(css("dialog")) == 0
 }
@@ -241,7 +242,9 @@ test "the help is on one screen of a phone" {
   wait(1s)
   (frame, words) = (tab.bounding_box(css("dialog")), tab.bounding_box(css("dialog .stack")))
   expect is_in_view(tab, css("dialog"), 390, 844)
-  expect frame.y < words.y and words.y + words.height < frame.y + frame.height
+
+  // If the dialog had to scroll, one of its margins would be cut short.
+  expect words.y - frame.y > 20.0 and frame.y + frame.height - words.y - words.height > 20.0
 }
 
 test "the largest dish fits a small phone, from the first tasting to the card" {

@@ -27,6 +27,10 @@ view Line(word: Str, written: Handfuls, hers: Handfuls) {
 }
 
 fn postscript() -> Text {
+  if play.game.took_back { "{outcome()} One tasting was taken back." } else { outcome() }
+}
+
+fn outcome() -> Text {
   tastings = play.game.tastings.size.with_noun("tasting", "tastings")
   help = credits()
   odds = "1 in {play.chart.size.with_commas()}"

@@ -2,7 +2,7 @@ import test_tabs { BrowserTab, css, open_tab, wait }
 import ./game { Game }
 import ./helpers {
   amounts, bake, choose_dish, is_in_view, measure, narrow_to_two, narrowed, open_game, open_saved,
-  phone_and_agree, saved_text, twos, write_card,
+  phone_and_agree, saved_text, take_back_and_agree, twos, write_card,
 }
 import ./recipe { Handfuls }
 import ./tasting { Pair }
@@ -78,10 +78,38 @@ test "the card counts the trips, after Aunt Ida's help, and so does a guess" {
   expect open_saved(saved_text(game)).texts(css(".postscript")) == [line]
 }
 
-// A pudding in which each tasting rules out just the lowest amount of one ingredient.
+test "a tasting that's taken back is owned up to but not counted, and sets no best score" {
+  set_time_limit(120s)
+  least = Recipe(1, 1, 1, 1)
+  tab = open_game(:crumble, twos)
+  bake(tab, Recipe(1, 4, 4, 4), Recipe(3, 4, 4, 4))
+  take_back_and_agree(tab)
+  tab.click("Use less")
+  tab.click("Bake both")
+  wait(2s)
+  for _ in 0..2 {
+    expect tab.texts(css(".notebook h3")) == ["1. He called a tie"]
+    expect not tab.is_visible("Take it back")
+    tab.reload()
+  }
+
+  for it in Ingredient.all[1..] { bake(tab, least, least.changed(it, 3)) }
+  write_card(tab, twos)
+  expect tab.texts(css(".postscript")) == ["Worked out in 4 tastings. One tasting was taken back."]
+  expect tab.texts(css(".review .cost")) == [10, 10, 10, 10].map(it => "{it} handfuls")
+  tab.click("Another recipe")
+  expect tab.count(css(".choice")) == 3 and tab.count(css(".record")) == 0
+
+  tab.click(css(".choice.dish-crumble"))
+  bake(tab, least, Recipe(3, 1, 1, 1))
+  expect tab.is_enabled("Take it back")
+}
+
+// A pudding in which each tasting rules out just the lowest amount of one ingredient. It has all
+// that can lengthen the card's last line.
 fn drawn_out(tastings: Int) -> Game {
   var game = Game(:pudding, Recipe(6, 6, 6, 6))
-  for i in 0..tastings {
+  for i in 0..=tastings {
     it = Ingredient.all[i % 4]
     blue = Recipe(1, 1, 1, 1).changed(it, Handfuls(i / 4 + 1))
     pair = Pair { blue, red: blue.changed(it, Handfuls(i / 4 + 2)) }
@@ -89,7 +117,7 @@ fn drawn_out(tastings: Int) -> Game {
     expect game.taste(pair)
   }
 
-  expect game.take_advice()
+  expect game.take_back() and game.take_advice()
   game
 }
 
@@ -191,6 +219,21 @@ test "a penciled card outlasts a click outside it, and a call to Aunt Ida" {
   expect tab.count(css("dialog")) == 0
   phone_and_agree(tab)
   expect reopened(tab) == "2,4,4,4"
+}
+
+test "a penciled card outlasts a tasting that ruled it out and was taken back" {
+  tab = open_game(:crumble, twos)
+  bake(tab, Recipe(1, 1, 1, 1), Recipe(3, 1, 1, 1))
+  tab.click("Write the card")
+  measure(tab, "Card", Recipe(2, 4, 4, 4))
+  tab.click("Not yet")
+  bake(tab, Recipe(1, 1, 1, 1), Recipe(1, 3, 1, 1))
+  take_back_and_agree(tab)
+  expect reopened(tab) == "2,4,4,4"
+  tab.click("Write it in ink")
+  expect tab.texts(css(".postscript")) == [
+    "A guess, at 1 in 64, after 1 tasting. Corrected by Grandfather. One tasting was taken back.",
+  ]
 }
 
 test "a penciled card isn't carried into a game from another tab, even one that's found late" {

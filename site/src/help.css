@@ -1,4 +1,4 @@
-.stack { --gap: 0.7rem; }
-ol { display: grid; gap: 0.5rem; margin: 0; padding-left: 1.3rem; }
+.stack { --gap: 0.5rem; }
+ol { display: grid; gap: 0.3rem; margin: 0; padding-left: 1.3rem; }
 li { margin: 0; }
 h3 { font-size: 1.15rem; }

@@ -29,7 +29,8 @@ pub view Help(on.close) {
         "If you’re stuck, phone Aunt Ida, and she’ll fill the bowls for you. Your best score for a "
         "dish is the fewest tastings in which you’ve got down to one dot and written the card, and "
         "a game with her help doesn’t set one. Nor does one with a trip to the shop, which refills "
-        "the jars up to three times."
+        "the jars up to three times, or with the notebook’s “Take it back”, which undoes your "
+        "latest tasting once a game."
       </p>
       <h3>"Two things worth knowing"</h3>
       <p>
