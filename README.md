@@ -106,6 +106,8 @@ And these, for a second chance:
 - **If a trip has been made since that tasting, the jars stay full,** since no jar may go above its
   starting amount. The trip is still spent, and stays in the notebook. So in such a game, one trip
   may come first, or straight after another.
+- **The search is still under way** if its only tasting is taken back, so the menu still warns
+  before giving it up.
 - **The card and the review don't count that tasting,** but the card's last line ends "One tasting
   was taken back."
 - **The card stays card-sized** beside a long review. At 1280 by 800, its last line is in view.

@@ -5,7 +5,8 @@ import ./play
 import ./recipe { all_within }
 
 pub view Menu(on.close) {
-  live is_under_way = play.game.card is none and not play.game.tastings.is_empty()
+  live has_tasted = not play.game.tastings.is_empty() or play.game.took_back
+  live is_under_way = play.game.card is none and @has_tasted
 
   <dialog.Dialog aria-label="Choose a dish" on.close={on.close()}>
     <div class="stack">

@@ -3,7 +3,7 @@ import test_tabs { BrowserTab, css, open_tab, wait }
 import ./game { Game }
 import ./helpers {
   bake, narrow_to_two, narrowed, open_game, open_saved, pantry, phone_and_agree, recipes_left,
-  write_card,
+  take_back_and_agree, write_card,
 }
 import ./recipe { Recipe }
 
@@ -24,6 +24,14 @@ test "another dish starts with a full chart and pantry, after a warning" {
   tab.click(css(".choice.dish-cobbler"))
   expect recipes_left(tab) == "625" and pantry(tab) == "22 left, 22 left, 22 left, 22 left"
   expect tab.count(css("dialog")) == 0 and tab.count(css(".notebook li")) == 0
+}
+
+test "a search is still under way when its only tasting has been taken back" {
+  tab = open_game(:crumble, narrowed)
+  bake(tab, Recipe(1, 4, 4, 4), Recipe(3, 4, 4, 4))
+  take_back_and_agree(tab)
+  tab.click("Another recipe")
+  expect tab.is_visible(warning) and tab.is_focused("Not now")
 }
 
 test "a tasting that's under way doesn't carry over to a smaller dish" {
