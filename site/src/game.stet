@@ -32,10 +32,10 @@ pub type Game {
   // trip at most, that tasting may have been taken back since.
   // allow(slow-guard): there are at most 3 trips.
   claim every i in 0..@trips.size {
-    tastings_before(@trips, i) > 0
+    filled_before(@trips, i) < @trips[i]
       or (@took_back
-        and tastings_before(@trips, i) == 0
-        and every earlier in 0..i { tastings_before(@trips, earlier) > 0 })
+        and filled_before(@trips, i) == @trips[i]
+        and every earlier in 0..i { filled_before(@trips, earlier) < @trips[earlier] })
   }
   // No tasting took more than the pantry had at the time. This goes over a list, and not over the
   // type, so that it can also be tested when a saved game is read.
@@ -92,11 +92,11 @@ fn used(tastings: [Tasting], ingredient: Ingredient) -> Int {
   tastings.sum(tasting => tasting.pair.needs(ingredient))
 }
 
-// How many tastings came between a trip and the one before it, or the start of the game.
-fn tastings_before(trips: [Int], index: Int) -> Int {
+// How many tastings there had been at the trip before this one, or at the start of the game.
+fn filled_before(trips: [Int], index: Int) -> Int {
   require 0 <= index < trips.size
 
-  if index == 0 { trips[0] } else { trips[index] - trips[index - 1] }
+  if index == 0 { 0 } else { trips[index - 1] }
 }
 
 // How many tastings there had been when the jars were last full, once there had been `count`.
@@ -382,6 +382,9 @@ pub fn Game.take_back(edit self) -> Bool {
 
   if not @can_take_back() { return false }
   kept = @tastings.size - 1
+
+  // A trip that moves up had more than one recipe left, and now has more still.
+  proof cuts_as_forecast(self, kept)
   @tastings.truncate(kept)
   @trips = @trips.map(trip => min(trip, kept))
   @took_back = true
