@@ -118,10 +118,13 @@ And these, for a second chance:
 - A browser that's killed can lose its last minute of saves, and if two tabs save within a few
   milliseconds, one move can be lost.
 - If the browser refuses a save, the game goes on, and a reload loses the moves that weren't saved.
-  Aunt Ida's help and a trip to the shop are moves like any other.
+  Aunt Ida's help, a trip to the shop and taking a tasting back are moves like any other.
 - The pencil and unbaked bowls don't outlast a reload, or a move in another tab.
 - A build from before the shop doesn't know of trips. It drops a game that needed one, and forgets
   one that wasn't needed, so that game could then set a best score.
+- A build from before "Take it back" forgets that it was used, so that game could then use it again,
+  or set a best score. It drops a game in which a trip has lost its tasting.
+- A tasting that's taken back isn't kept, so a saved trip that came after it is taken on trust.
 - On a phone, the news of a dropped game pushes the kitchen's buttons down until it's dismissed.
 
 ## What's proved
@@ -135,6 +138,10 @@ These hold for every game, whether it was played or read from the browser's stor
 - A trip is made exactly when the card is unwritten, there have been fewer than three, more than one
   recipe is left and some jar isn't full. It fills every jar, and changes nothing else in the game:
   not her recipe, the verdicts or the chart.
+- A tasting is taken back exactly when the card is unwritten, there is one, and none has been taken
+  back before. Only the latest goes. Her recipe, the other verdicts, any help and the trips stay, and
+  the chart is as it was before that tasting. Each jar gets back just what the tasting took, or
+  stays full if there's been a trip since.
 - The pair that's found for "Use less" suits the dish, can be afforded, costs less, and gets the
   same verdict as the bowls from every recipe on the chart. No such pair is cheaper, or as cheap and
   lower, and none is found only if there is none. That holds for the chart and the jars after any
@@ -164,15 +171,16 @@ These hold for every game, whether it was played or read from the browser's stor
   verdicts.
 - A best score is at least 1, and no more tastings than that dish's pantry could supply.
 
-These hold for every move, which is baking a pair, taking advice, going to the shop or writing the
-card.
+These hold for every move, which is baking a pair, taking advice, going to the shop, taking a
+tasting back or writing the card.
 
 - A move, or a new dish, is refused if the saved game is no longer the one that it was meant for.
-- A move leaves the dish, her recipe and the earlier tastings and trips alone, and never forgets
-  that advice was taken. No move adds a trip but going to the shop.
-- A best score changes just when the card is written with one recipe left, without advice or a trip,
-  and in fewer tastings than that dish's best, if it has one. It's then that number of tastings.
-  Choosing a dish keeps the best scores.
+- A move leaves the dish and her recipe alone, and never forgets a trip, advice or that a tasting
+  was taken back. No move removes or changes a tasting but taking one back, and none adds a trip but
+  going to the shop.
+- A best score changes just when the card is written with one recipe left, without advice, a trip or
+  a tasting taken back, and in fewer tastings than that dish's best, if it has one. It's then that
+  number of tastings. Choosing a dish keeps the best scores.
 - Neither making a move nor reading a saved game can panic.
 
 These hold for every handler on the page, by the claims in `app`.
@@ -185,7 +193,8 @@ These hold for every handler on the page, by the claims in `app`.
   help whenever it gives out a pair.
 - That move is only made in a game that has had her help already, or after a question that was
   opened for that game has been answered yes.
-- A trip is only made after a question that was opened for that very game has been answered yes.
+- A trip is only made, and a tasting only taken back, after a question that was opened for that very
+  game has been answered yes.
 - "Use less" saves nothing, so it can't bake or cost a best score.
 
 ### Where the proofs stop
@@ -213,6 +222,8 @@ These hold for every handler on the page, by the claims in `app`.
   help noted.
 - What her question and the shop's say, that a second key press declines them, and that another tab
   closes them. A double click never agrees to a trip, and a trip leaves the bowls and the pencil.
+- The same of the question before a tasting is taken back. Which tasting has the button, that it's
+  disabled while he tastes, and that a yes puts the pair in the bowls and leaves the pencil.
 - When "Use less" and the shop are disabled, what "Use less" says it saved, and which notices point
   to the shop. Its search is also compared with a plain one, and the pantry with four plain jars.
 - Keeping the pencil, and that it's never carried into another game. Choosing a dish and hearing of
