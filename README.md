@@ -129,91 +129,95 @@ And these, for a second chance:
 
 ## What's proved
 
-These hold for every game, whether it was played or read from the browser's storage.
+The proofs are about the rules, and not about what's drawn. "Where the proofs stop", below, has the
+gaps that they all share.
 
-- Every amount in a recipe is a whole number from 1 to 6, and no batch that was baked has more than
+In every game, whether it was played or read from the browser's storage:
+
+- **Recipes.** Every amount is a whole number from 1 to 6, and no batch that was baked has more than
   the dish allows.
-- The pantry starts full, and a tasting takes just what the two bowls hold. No jar is ever below
-  zero or above its starting amount. It's called bare just when it can't fill any two bowls.
-- A trip is made exactly when the card is unwritten, there have been fewer than three, more than one
-  recipe is left and some jar isn't full. It fills every jar, and changes nothing else in the game:
-  not her recipe, the verdicts or the chart.
-- A tasting is taken back exactly when the card is unwritten, there is one, and none has been taken
-  back before. Only the latest goes. Her recipe, the other verdicts, any help and the trips stay, and
-  the chart is as it was before that tasting. Each jar gets back just what the tasting took, or
-  stays full if there's been a trip since.
-- The pair that's found for "Use less" suits the dish, can be afforded, costs less, and gets the
-  same verdict as the bowls from every recipe on the chart. No such pair is cheaper, or as cheap and
-  lower, and none is found only if there is none. That holds for the chart and the jars after any
-  number of tastings. Putting it in the bowls or the close-up is only tested.
-- The warning is due exactly when the rule above says so, and its jar is the first of the emptiest.
-- A pair is baked exactly when the card is unwritten, both batches suit the dish, the pantry has
-  enough and the verdict is in doubt. A pair that's refused changes nothing, and the reason given is
-  the first of those four that fails.
-- He picks the closer batch, calls a tie just when they're equally close, and favors neither bowl.
-  Every verdict in a game agrees with her recipe.
-- The chart has exactly the dish's recipes that fit every verdict so far, once each. Hers is always
-  one of them, so if just one is left, it's hers. The tasting that's named for ruling a recipe out
-  is the first that did.
-- The trays have one spot for each of the dish's recipes. It's marked as ruled out just when it's
-  off the chart, and otherwise with what he'd say if it were hers.
-- The forecast counts the chart's recipes that would get each verdict. Every tasting makes the chart
+- **The pantry** starts full, and a tasting takes just what the two bowls hold. No jar is ever below
+  zero or above its starting amount. It counts as bare just when it can't fill any two bowls.
+- **Baking.** A pair is baked exactly when the card is unwritten, both batches suit the dish, the
+  pantry has enough and the verdict is in doubt. A pair that's refused changes nothing, and the
+  reason is the first of those four that fails.
+- **Grandfather** picks the batch that's closer to her recipe, calls a tie just when they're equally
+  close, and favors neither bowl.
+- **The chart** has exactly the dish's recipes that fit every verdict so far, once each. Hers is
+  always one of them, so if just one is left, it's hers. A recipe that's gone is put down to the
+  first tasting that ruled it out.
+- **The dots.** Each of the dish's recipes has one. It's marked as ruled out if it's off the chart,
+  and otherwise with what he'd say if it were hers.
+- **The forecast** counts the recipes that each verdict would leave. Every tasting makes the chart
   smaller, and leaves as many as were forecast.
-- The card takes any recipe that's on the chart, and no other. Once it's written, nothing in that
-  game changes, and the game is won just when the card has her recipe.
-- The ranking has each tasting once, with the chart's size before and after it. A larger share ruled
-  out always comes first, and equal shares keep their order. A percentage is that share, rounded
-  down.
-- Aunt Ida's pair can be baked, and she has one whenever any pair can be. It may not be the best.
-  The check of whether any pair is left to bake is exact.
-- Until the card is written, the chart and its order, the pantry, the refusals, Aunt Ida's advice,
-  "Use less", the warning and whether a trip is available depend on her recipe only through his
-  verdicts.
+- **"Use less"** finds the cheapest pair that suits the dish, that the jars can fill, and that gives
+  every dot on the chart the same color as the bowls do. Among equals it takes the lowest amounts,
+  blue's first. It finds none only if no such pair costs less than the bowls. The same holds for
+  the pairs in the review.
+- **The warning** that the pantry may not last is due exactly when its rule, above, says so. Its jar
+  is the one that would be emptiest, or the first of several.
+- **Aunt Ida's pair** can be baked, though it may not be the best. She has one whenever any pair can
+  be baked, and the tasting counts as over just when none can.
+- **A trip to the shop** is allowed exactly when the card is unwritten, there have been fewer than
+  three, more than one recipe is left and some jar isn't full. It fills every jar, and leaves her
+  recipe, the verdicts and the chart alone.
+- **Taking a tasting back** is allowed exactly when the card is unwritten, there's a tasting, and
+  none has been taken back before. Only the latest goes, and the chart is as it was before it. Her
+  recipe, the other verdicts, any help and the trips stay. Each jar gets back just what the tasting
+  took, or stays full if there's been a trip since.
+- **The card** takes any recipe that's on the chart, and no other. Once it's written, nothing in
+  that game changes. The game is won just when the card has her recipe.
+- **The review** ranks each tasting once, with the chart's size before and after it. One that ruled
+  out a larger share always comes first, and equal shares keep their order. Its percentage is that
+  share, rounded down.
+- **Her secret.** Until the card is written, only his verdicts give it away. The chart and its
+  order, the pantry, the refusals, Aunt Ida, "Use less", the warning and the shop add nothing.
+
+A *move* is baking a pair, taking Aunt Ida's help, going to the shop, taking a tasting back or
+writing the card. For every move:
+
+- It's refused if the saved game is a different one from the game that it was meant for, as when
+  another tab has played on. So is choosing a dish.
+- It leaves the dish and her recipe alone, and never forgets her help, a trip or that a tasting was
+  taken back. Earlier tastings stay as they were unless one is taken back, and only going to the
+  shop adds a trip.
+- A dish's best score changes just when the card is written with one recipe left, without her help,
+  a trip or a tasting taken back, and in fewer tastings than any best so far. It's then that number
+  of tastings. Choosing a dish keeps the best scores.
 - A best score is at least 1, and no more tastings than that dish's pantry could supply.
+- Neither a move nor reading a saved game can crash.
 
-These hold for every move, which is baking a pair, taking advice, going to the shop, taking a
-tasting back or writing the card.
+For every control on the page:
 
-- A move, or a new dish, is refused if the saved game is no longer the one that it was meant for.
-- A move leaves the dish and her recipe alone, and never forgets a trip, advice or that a tasting
-  was taken back. No move removes or changes a tasting but taking one back, and none adds a trip but
-  going to the shop.
-- A best score changes just when the card is written with one recipe left, without advice, a trip or
-  a tasting taken back, and in fewer tastings than that dish's best, if it has one. It's then that
-  number of tastings. Choosing a dish keeps the best scores.
-- Neither making a move nor reading a saved game can panic.
-
-These hold for every handler on the page, by the claims in `app`.
-
-- Nothing is saved except by `play.make`, which makes a move, and `play.start`, which starts a new
-  game. Only a dish's button in the menu calls `play.start`, and only "Write it in ink" can ask for
-  the move that writes the card.
-- No handler can call for a blank or a rebuilt `Progress`, which would wipe the best scores.
-- Aunt Ida is only asked by `play.take_advice`, which is proved to have made the move that notes her
-  help whenever it gives out a pair.
-- That move is only made in a game that has had her help already, or after a question that was
-  opened for that game has been answered yes.
-- A trip is only made, and a tasting only taken back, after a question that was opened for that very
-  game has been answered yes.
-- "Use less" saves nothing, so it can't bake or cost a best score.
+- Only a move or a new game changes what's saved. Only a dish's button in the menu starts a new
+  game, and only "Write it in ink" writes the card.
+- None can ask for a blank save, which would wipe the best scores.
+- Aunt Ida gives out a pair only after the move that notes her help. Her first help in a game needs
+  a yes to a question that was opened for that very game.
+- So does every trip to the shop, and so does taking a tasting back.
+- "Use less" never changes the saved game, so it can't bake or cost a best score.
 
 ### Where the proofs stop
 
-- At the storage. That `play.make` and `play.start` each hand the saved value and the game on the
-  screen to the proved code, and do nothing else, is only tested. Stet's storage, its yes-or-no
-  dialog and its model of a page are assumed.
-- At the screen. No claim says what a view draws, or which move a control asks for.
-- At the player's own browser. Her recipe is stored there, so anyone who wants to peek can. A game
-  or a best score that's written there by hand is believed if it keeps the rules above. If the saved
-  game is erased or dropped, the page goes back to a new crumble.
-- The ranking, the trays, Aunt Ida, "Use less" and the warning are proved not to panic, but that
-  they don't run forever is only tested.
+- **At the screen.** Nothing is proved about what's drawn or said, or whether it's in view. It's
+  only tested that each control asks for the right move, that a question says what it will cost, and
+  that the rules' answers reach the bowls, the chart and the review.
+- **At saving.** It's only tested that the page hands the rules the saved game and the one on the
+  screen, and saves just what they give back (`play.make` and `play.start`). Stet's storage, its
+  yes-or-no dialog and its model of a page are assumed.
+- **At what was saved.** The rules know only the saved game. If a save is lost, or an older build
+  rewrites it, then her help, a trip or a tasting taken back can be forgotten, and that game can set
+  a best score. If the saved game is erased or dropped, the page goes back to a new crumble.
+- **At the player's own browser.** Her recipe is stored there, so anyone who wants to peek can. A
+  game or a best score that's written there by hand is believed if it keeps the rules above.
+- **At running forever.** The review's ranking, the dots, Aunt Ida, "Use less" and the warning are
+  proved not to crash, but that they finish is only tested.
 
 ## What's only tested
 
-- That the pantry is always enough. A test follows Aunt Ida's advice down every verdict, and she
-  finds all 2,177 recipes, in at most 6, 7 or 8 tastings by the dish. A careless player can still
-  run out.
+- That the pantry is enough for a player who follows Aunt Ida from the start. A test follows her
+  down every verdict, and she finds all 2,177 recipes, in at most 6, 7 or 8 tastings by the dish. A
+  careless player can still run out.
 - That any recipe of a dish can be chosen as hers, and that it's chosen afresh if the saved game
   goes.
 - All that the page draws and says, and all that its controls do: where the dots and cuts go, the
@@ -226,9 +230,11 @@ These hold for every handler on the page, by the claims in `app`.
   disabled while he tastes, and that a yes puts the pair in the bowls and leaves the pencil.
 - When "Use less" and the shop are disabled, what "Use less" says it saved, and which notices point
   to the shop. Its search is also compared with a plain one, and the pantry with four plain jars.
-- Keeping the pencil, and that it's never carried into another game. Choosing a dish and hearing of
-  another tab's save are proved to call `play.start_afresh`, but what that forgets is only tested.
-- When a dropped game is owned up to, and what's in view at 390 by 844 and at 1280 by 800.
+- Keeping the pencil, and that it's never carried into another game, whether that's started here or
+  in another tab.
+- When a dropped game is owned up to.
+- What's in view at 390 by 844 and at 1280 by 800, but only with a mouse. On a touch screen, the
+  kitchen and How to play don't fit at 390 by 844 (see REVIEWS.md).
 - Saving. A fair game is read back as it was, and one is dropped if it has a false verdict, a wasted
   tasting, too large a batch, a jar that was ever overdrawn, a forbidden trip or a ruled-out card.
   The game and each best score are kept even if another of them can't be read. Two tabs share one
