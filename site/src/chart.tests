@@ -1,13 +1,19 @@
 import test_tabs { BrowserTab, css, wait }
-import ./helpers { bake, dots, open_game }
+import ./dish { Dish }
+import ./game { Game }
+import ./helpers {
+  Screen, amounts, bake, bowls, dots, open_game, open_on, phone, scroll_down, twos,
+}
+import ./recipe { Ingredient }
 
 with test_tabs
 
 const hers = Recipe(4, 2, 1, 3)
 
-// The crumble's chart has 16 trays of 16 dots, in the order of the recipe's four amounts.
-fn dot(recipe: Recipe) -> Text {
-  (tray, spot) = ((recipe.base - 1) * 4 + recipe.rich, (recipe.sweet - 1) * 4 + recipe.fruit)
+// The chart's trays, and the dots on each, are in the order of the recipe's four amounts.
+fn dot(recipe: Recipe, dish: Dish = :crumble) -> Text {
+  tray = (recipe.base - 1) * dish.most + recipe.rich
+  spot = (recipe.sweet - 1) * dish.most + recipe.fruit
   css(".chart .trays > :nth-child({tray}) circle:nth-of-type({spot})")
 }
 
@@ -90,4 +96,48 @@ test "either ring can be picked up when they overlap" {
   tab.point_at(css(".chart .trays > :last-child circle:last-of-type"), 2.0, 2.0)
   tab.pointer_up()
   expect tab.is_checked("{bowl.title}: 6 crumbs")
+}
+
+fn middle_of(tab: BrowserTab, target: Str) -> Point {
+  box = tab.bounding_box(target)
+  Point { x: box.x + box.width / 2.0, y: box.y + box.height / 2.0 }
+}
+
+// Takes the red ring to the place on the screen where the recipe's dot was when the finger came
+// down, and rests there. The chart must hold still, and the bowl must have that recipe throughout.
+fn drag_red_ring(tab: BrowserTab, dish: Dish, to: Recipe) {
+  (board, start) = (css(".board"), tab.bounding_box(css(".board")))
+  (ring, goal) = (middle_of(tab, css(".pin.red")), middle_of(tab, dot(to, dish: dish)))
+  wanted = Ingredient.all.map(it => "{to.amount(it)}").join(",")
+  tab.finger_down(board, ring.x - start.x, ring.y - start.y)
+  for tremble in [0.0, 1.0, -1.0] {
+    tab.finger_move(board, goal.x + tremble - start.x, goal.y - start.y)
+    expect tab.bounding_box(board) == start
+    expect amounts(tab, "Red bowl", dish: dish) == wanted
+  }
+
+  tab.finger_up()
+  wait(1s)
+  expect tab.bounding_box(board) == start
+  expect amounts(tab, "Red bowl", dish: dish) == wanted
+}
+
+test "on a phone the chart holds still under a finger, and the ring lands where it's taken" {
+  set_time_limit(120s)
+  tab = open_on(phone, Game(:crumble, twos))
+  scroll_down(tab, 520)
+  for recipe in [Recipe(2, 4, 1, 3), Recipe(1, 4, 4, 2), Recipe(1, 1, 2, 1)] {
+    drag_red_ring(tab, :crumble, recipe)
+  }
+
+  expect tab.is_visible("You already know what he’d say to these two. Change a bowl.")
+  expect bowls(tab) == "1,1,2,1 and 1,1,2,1"
+}
+
+test "in a pudding the ring lands where it's taken, on four sizes of phone" {
+  set_time_limit(120s)
+  (width, height) = each((390, 844), (360, 800), (375, 667), (412, 915))
+  tab = open_on(Screen { width, height }, Game(:pudding, twos))
+  scroll_down(tab, 520)
+  drag_red_ring(tab, :pudding, each(Recipe(5, 3, 5, 5), Recipe(4, 5, 2, 3)))
 }

@@ -12,6 +12,25 @@ pub fn open_saved(text: Str) -> BrowserTab {
   tab
 }
 
+// With `is_touch`, the page knows that it has a touch screen, and its words and buttons are larger.
+pub data Screen { width: Int, height: Int, is_touch: Bool = true }
+
+pub const phone = Screen { width: 390, height: 844 }
+
+pub fn open_on(screen: Screen, game: Game) -> BrowserTab {
+  tab = open_blank_tab()
+  if screen.is_touch { tab.add_touch_screen() }
+  tab.resize(screen.width, screen.height)
+  tab.store(:local, "more-like-hers", saved_text(game))
+  tab.visit("/")
+  tab
+}
+
+pub fn scroll_down(tab: BrowserTab, pixels: Int) {
+  tab.scroll_by(css("html"), 0.0, F64(pixels))
+  wait(1s)
+}
+
 pub fn saved_text(game: Game) -> Text { "\{\"game\": {json.encode(game)}}" }
 
 // Opens the page on a new game whose secret the test knows.
@@ -43,11 +62,11 @@ pub fn bake(tab: BrowserTab, blue: Recipe, red: Recipe) {
 }
 
 // Reads back the rows of heaps that `measure` sets, as in "1,1,2,1".
-pub fn amounts(tab: BrowserTab, vessel: Str) -> Text {
+pub fn amounts(tab: BrowserTab, vessel: Str, dish: Dish = :crumble) -> Text {
   Ingredient.all
     .flat_map(
-      it => ["1", "2", "3", "4"].filter(
-        count => tab.is_checked("{vessel}: {count} {Dish.crumble.word_for(it)}")
+      it => ["1", "2", "3", "4", "5", "6"][..dish.most].filter(
+        count => tab.is_checked("{vessel}: {count} {dish.word_for(it)}")
       )
     )
     .join(",")
