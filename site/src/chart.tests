@@ -1,21 +1,12 @@
 import test_tabs { BrowserTab, css, wait }
-import ./dish { Dish }
 import ./game { Game }
 import ./helpers {
-  Screen, amounts, bake, bowls, dots, open_game, open_on, phone, scroll_down, twos,
+  Screen, bake, bowls, dot, dots, drag_red_ring, open_game, open_on, phone, scroll_down, twos,
 }
-import ./recipe { Ingredient }
 
 with test_tabs
 
 const hers = Recipe(4, 2, 1, 3)
-
-// The chart's trays, and the dots on each, are in the order of the recipe's four amounts.
-fn dot(recipe: Recipe, dish: Dish = :crumble) -> Text {
-  tray = (recipe.base - 1) * dish.most + recipe.rich
-  spot = (recipe.sweet - 1) * dish.most + recipe.fruit
-  css(".chart .trays > :nth-child({tray}) circle:nth-of-type({spot})")
-}
 
 fn reading(tab: BrowserTab) -> Text { tab.texts(css(".reading")).join("") }
 
@@ -96,30 +87,6 @@ test "either ring can be picked up when they overlap" {
   tab.point_at(css(".chart .trays > :last-child circle:last-of-type"), 2.0, 2.0)
   tab.pointer_up()
   expect tab.is_checked("{bowl.title}: 6 crumbs")
-}
-
-fn middle_of(tab: BrowserTab, target: Str) -> Point {
-  box = tab.bounding_box(target)
-  Point { x: box.x + box.width / 2.0, y: box.y + box.height / 2.0 }
-}
-
-// Takes the red ring to the place on the screen where the recipe's dot was when the finger came
-// down, and rests there. The chart must hold still, and the bowl must have that recipe throughout.
-fn drag_red_ring(tab: BrowserTab, dish: Dish, to: Recipe) {
-  (board, start) = (css(".board"), tab.bounding_box(css(".board")))
-  (ring, goal) = (middle_of(tab, css(".pin.red")), middle_of(tab, dot(to, dish: dish)))
-  wanted = Ingredient.all.map(it => "{to.amount(it)}").join(",")
-  tab.finger_down(board, ring.x - start.x, ring.y - start.y)
-  for tremble in [0.0, 1.0, -1.0] {
-    tab.finger_move(board, goal.x + tremble - start.x, goal.y - start.y)
-    expect tab.bounding_box(board) == start
-    expect amounts(tab, "Red bowl", dish: dish) == wanted
-  }
-
-  tab.finger_up()
-  wait(1s)
-  expect tab.bounding_box(board) == start
-  expect amounts(tab, "Red bowl", dish: dish) == wanted
 }
 
 test "on a phone the chart holds still under a finger, and the ring lands where it's taken" {

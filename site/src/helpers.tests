@@ -2,6 +2,7 @@ import json
 import test_tabs { BrowserTab, css, open_blank_tab, wait }
 import ./dish { Dish }
 import ./game { Game }
+import ./layout { Point }
 import ./recipe { Ingredient, Recipe }
 
 pub fn open_saved(text: Str) -> BrowserTab {
@@ -74,6 +75,37 @@ pub fn amounts(tab: BrowserTab, vessel: Str, dish: Dish = :crumble) -> Text {
 
 pub fn bowls(tab: BrowserTab) -> Text {
   "{amounts(tab, "Blue bowl")} and {amounts(tab, "Red bowl")}"
+}
+
+// The chart's trays, and the dots on each, are in the order of the recipe's four amounts.
+pub fn dot(recipe: Recipe, dish: Dish = :crumble) -> Text {
+  tray = (recipe.base - 1) * dish.most + recipe.rich
+  spot = (recipe.sweet - 1) * dish.most + recipe.fruit
+  css(".chart .trays > :nth-child({tray}) circle:nth-of-type({spot})")
+}
+
+fn middle_of(tab: BrowserTab, target: Str) -> Point {
+  box = tab.bounding_box(target)
+  Point { x: box.x + box.width / 2.0, y: box.y + box.height / 2.0 }
+}
+
+// Takes the red ring to the place on the screen where the recipe's dot was when the finger came
+// down, and rests there. The chart must hold still, and the bowl must have that recipe throughout.
+pub fn drag_red_ring(tab: BrowserTab, dish: Dish, to: Recipe) {
+  (board, start) = (css(".board"), tab.bounding_box(css(".board")))
+  (ring, goal) = (middle_of(tab, css(".pin.red")), middle_of(tab, dot(to, dish: dish)))
+  wanted = Ingredient.all.map(it => "{to.amount(it)}").join(",")
+  tab.finger_down(board, ring.x - start.x, ring.y - start.y)
+  for tremble in [0.0, 1.0, -1.0] {
+    tab.finger_move(board, goal.x + tremble - start.x, goal.y - start.y)
+    expect tab.bounding_box(board) == start
+    expect amounts(tab, "Red bowl", dish: dish) == wanted
+  }
+
+  tab.finger_up()
+  wait(1s)
+  expect tab.bounding_box(board) == start
+  expect amounts(tab, "Red bowl", dish: dish) == wanted
 }
 
 // Phones Aunt Ida for the first time in a game.
