@@ -112,6 +112,11 @@ And these, for a second chance:
   was taken back."
 - **The card stays card-sized** beside a long review. At 1280 by 800, its last line is in view.
 
+And these, for phones and the keyboard:
+
+- **Changing a bowl never moves the chart on the screen,** so a dragged ring lands on the dot that
+  it's taken to. Words that change with the bowls always get the room that their longest needs.
+
 ## Limits
 
 - A player can peek at her recipe, or forge a likely score, since both are in the browser's storage.

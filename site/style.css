@@ -103,6 +103,12 @@ main {
   box-shadow: 0 6px 18px -10px #5b3a1659;
 }
 
+/* Words that change with the bowls must not move the chart. So their box is sized by an unseen copy
+   of the longest that they can be, in whatever font and width, and they lie over it. */
+[data-longest] { position: relative; }
+[data-longest]::before { content: attr(data-longest); display: block; visibility: hidden; }
+[data-longest] > * { position: absolute; inset: 0; height: fit-content; margin-block: auto; }
+
 button:not(.primary, .plain) { background: #f4e7cb; color: var(--ink); }
 button:not(.primary, .plain):enabled:hover { background: #ecdab3; }
 .masthead button:not(.primary, .plain) { background: var(--paper); }
@@ -113,9 +119,6 @@ button:not(.primary, .plain):enabled:hover { background: #ecdab3; }
 dialog { border-radius: 16px; background: var(--paper); color: var(--ink); }
 dialog h2 { font-size: 1.5rem; }
 dialog[role="alertdialog"] h2 { margin-bottom: 0.75rem; }
-
-/* His words always get two lines in the sheet, so that the chart doesn't move as it's cut. */
-dialog .scene figcaption { min-height: 3.5rem; }
 
 @media (max-width: 56rem) {
   .page { gap: 0.6rem; max-width: 40rem; padding: 0.6rem 0.5rem 3rem; }

@@ -57,5 +57,6 @@ svg {
   min-height: 2.6rem;
   color: var(--faded-ink);
   text-align: center;
-  text-wrap: balance;
 }
+
+.reading p { text-wrap: balance; }

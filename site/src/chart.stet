@@ -9,6 +9,10 @@ import ./words { capitalized, describe, standing }
 // A press within this distance of a ring's middle picks it up.
 const reach = 28.0
 
+const hint =
+  "Each dot is a recipe, colored by the bowl that he’d pick if it were hers, or cream for "
+    + "a tie. The rings are your bowls, and you can drag them."
+
 live grid = Grid { most: play.dish.most }
 
 pub view Chart() {
@@ -55,15 +59,16 @@ pub view Chart() {
         />
       }
     </div>
-    <p class="reading">
-      if @pointed_at is some(recipe) {
-        <b>"{capitalized(describe(play.dish, recipe))}. "</b>
-        {standing(play.game, recipe)}
-      } else {
-        "Each dot is a recipe, colored by the bowl that he’d pick if it were hers, or cream for "
-        "a tie. The rings are your bowls, and you can drag them."
-      }
-    </p>
+    <div class="reading" data-longest={hint}>
+      <p>
+        if @pointed_at is some(recipe) {
+          <b>"{capitalized(describe(play.dish, recipe))}. "</b>
+          {standing(play.game, recipe)}
+        } else {
+          {hint}
+        }
+      </p>
+    </div>
   </section>
 }
 

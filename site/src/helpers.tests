@@ -93,9 +93,9 @@ fn middle_of(tab: BrowserTab, target: Str) -> Point {
 // down, and rests there. The chart must hold still, and the bowl must have that recipe throughout.
 pub fn drag_red_ring(tab: BrowserTab, dish: Dish, to: Recipe) {
   (board, start) = (css(".board"), tab.bounding_box(css(".board")))
-  (ring, goal) = (middle_of(tab, css(".pin.red")), middle_of(tab, dot(to, dish: dish)))
+  (ring, goal) = (tab.bounding_box(css(".pin.red")), middle_of(tab, dot(to, dish: dish)))
   wanted = Ingredient.all.map(it => "{to.amount(it)}").join(",")
-  tab.finger_down(board, ring.x - start.x, ring.y - start.y)
+  tab.finger_down(css(".pin.red"), ring.width / 2.0, ring.height / 2.0)
   for tremble in [0.0, 1.0, -1.0] {
     tab.finger_move(board, goal.x + tremble - start.x, goal.y - start.y)
     expect tab.bounding_box(board) == start
@@ -136,6 +136,16 @@ pub fn is_in_view(tab: BrowserTab, target: Str, width: Int, height: Int) -> Bool
     and box.y >= 0.0
     and box.x + box.width <= F64(width)
     and box.y + box.height <= F64(height)
+}
+
+// Whether all the words that change with the bowls are inside the room that's kept for them.
+pub fn words_fit(tab: BrowserTab) -> Bool {
+  rooms = tab.bounding_boxes(css("[data-longest]:has(> *)"))
+  for i, words in tab.bounding_boxes(css("[data-longest] > *")) {
+    if words.height > rooms[i].height { return false }
+  }
+
+  true
 }
 
 pub fn recipes_left(tab: BrowserTab) -> Text { tab.texts(css(".chart h2 strong")).join("") }

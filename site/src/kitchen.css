@@ -1,4 +1,5 @@
-section.kitchen { gap: 0.45rem; padding-block: 0.7rem; }
+/* A browser would otherwise scroll the page to follow any of the kitchen's words that shift. */
+section.kitchen { gap: 0.45rem; padding-block: 0.7rem; overflow-anchor: none; }
 
 /* These lines keep their room when they're empty, so that nothing moves under the pointer. */
 .aunt, .caution, .spared {
@@ -14,12 +15,13 @@ section.kitchen { gap: 0.45rem; padding-block: 0.7rem; }
 .aunt:has(b) { background: #e6ebd0; }
 .caution:not(:empty) { background: #fbe1d9; color: #8f2c18; }
 
-.outlook {
-  display: grid;
-  align-content: center;
-  gap: 0.15rem;
-  min-height: 3.9rem;
-}
+/* Her name is bold, and so a little wider than its unseen copy. */
+.aunt::before { padding-inline: 0.25rem; }
+
+/* The longest notice takes a third line before the forecast takes a second, so both fit in this. */
+.outlook { min-height: 4rem; }
+.outlook::before { padding: 0.7rem 0.75rem; }
+.prospects { display: grid; gap: 0.15rem; }
 
 .notice {
   padding: 0.5rem 0.75rem;
@@ -54,5 +56,6 @@ footer button:first-child { grid-column: span 2; font-size: 1rem; }
 
 @media (max-width: 34rem) {
   .aunt, .caution, .spared { font-size: 0.8rem; }
+  .outlook { font-size: 0.875rem; }
   footer button { min-height: 2.6rem; padding-inline: 0.2rem; white-space: normal; }
 }

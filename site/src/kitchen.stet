@@ -11,27 +11,26 @@ pub view Kitchen() {
   <section class="kitchen panel" aria-label="The kitchen">
     <Scene/>
     <Mixer/>
-    <p class="aunt" role="status">
-      if play.holds_her_pair {
-        <b>"Aunt Ida: "</b>
-        "“I’d try these two, love. Go easy on the {scarcest()}.”"
-      }
-    </p>
-    <div class="outlook">
+    <div class="aunt" role="status" data-longest="Aunt Ida: {go_easy_on("currants")}">
+      if play.holds_her_pair { <p><b>"Aunt Ida: "</b> {go_easy_on(scarcest())}</p> }
+    </div>
+    <div class="outlook" data-longest="{too_low} {way_out(true)}">
       if play.refusal is some(refusal) {
         <p class="notice">{explain(refusal)}</p>
       } else {
-        <Forecast/>
-        <p class="caution" role="status">
-          if thrift.may_not_last(play.game, play.pair) {
-            "The pantry may not last. Go easy on the {scarcest()}."
-          }
-        </p>
+        <div class="prospects">
+          <Forecast/>
+          <p class="caution" role="status">
+            if thrift.may_not_last(play.game, play.pair) {
+              "The pantry may not last. Go easy on the {scarcest()}."
+            }
+          </p>
+        </div>
       }
     </div>
-    <p class="spared" role="status">
-      if play.spared is some(handfuls) { {report_saving(handfuls)} }
-    </p>
+    <div class="spared" role="status" data-longest={report_saving(0)}>
+      if play.spared is some(handfuls) { <p>{report_saving(handfuls)}</p> }
+    </div>
     <footer>
       <button
         class.primary={not play.is_tasting_over}
@@ -64,6 +63,8 @@ pub view Kitchen() {
     </footer>
   </section>
 }
+
+fn go_easy_on(jar: Str) -> Text { "“I’d try these two, love. Go easy on the {jar}.”" }
 
 fn report_saving(handfuls: Int) -> Text {
   if handfuls == 0 {
@@ -104,15 +105,21 @@ table outcome(verdict: Verdict) -> Str {
   :red  => "Red"
 }
 
+const too_low = "The pantry is too low to learn any more."
+
+fn way_out(can_shop: Bool) -> Text {
+  or_shop = if can_shop { ", or go to the shop" } else { "" }
+  "Write the card with your best guess{or_shop}."
+}
+
 fn explain(refusal: Refusal) -> Text {
   if play.chart.size == 1 {
     return "Only one recipe is left. It’s time to write the card."
   }
 
-  or_shop = if play.can_shop { ", or go to the shop" } else { "" }
-  way_out = "Write the card with your best guess{or_shop}."
-  if play.game.is_pantry_bare() { return "The pantry can’t fill two more bowls. {way_out}" }
-  if play.is_tasting_over { return "The pantry is too low to learn any more. {way_out}" }
+  next = way_out(play.can_shop)
+  if play.game.is_pantry_bare() { return "The pantry can’t fill two more bowls. {next}" }
+  if play.is_tasting_over { return "{too_low} {next}" }
 
   if play.verdict is not none {
     return "That leaves {play.chart.size.with_commas()} recipes. Change a bowl to ask him something new."

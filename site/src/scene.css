@@ -8,8 +8,6 @@
 svg { display: block; width: 100%; }
 
 figcaption {
-  display: grid;
-  place-items: center;
   min-height: 2.6rem;
   margin: 0;
   padding: 0.3rem 0.75rem;
@@ -17,6 +15,8 @@ figcaption {
   font: italic 1.15rem / 1.25 var(--font-heading);
   text-align: center;
 }
+
+figcaption p { padding-inline: inherit; }
 
 .wall { fill: #dfe3c8; }
 .stripe { fill: #d5dbbb; }

@@ -4,6 +4,9 @@ import ./play
 import ./recipe { Ingredient, Recipe }
 import ./tasting { Bowl, Verdict }
 
+// This is the longest thing that he says.
+const offer = "“Bake me two, and I’ll tell you which is more like hers.”"
+
 live pose = current_pose()
 
 fn current_pose() -> Pose {
@@ -27,8 +30,7 @@ fn caption() -> Text {
     :shrugging => "“I can’t choose. One’s as near as the other.”"
     :moved => "“Oh. That’s hers. That’s just how she made it.”"
     :wistful => "“It’s very good, my dear. But it isn’t quite hers.”"
-    :waiting if play.game.tastings.is_empty() =>
-      "“Bake me two, and I’ll tell you which is more like hers.”"
+    :waiting if play.game.tastings.is_empty() => offer
     :waiting => "“Take your time. She always did.”"
   }
 }
@@ -43,7 +45,7 @@ pub view Scene() {
       <g transform="translate(76 208)"><MixingBowl bowl={:blue} is_baked={@is_baked}/></g>
       <g transform="translate(484 208)"><MixingBowl bowl={:red} is_baked={@is_baked}/></g>
     </svg>
-    <figcaption><p role="status">{caption()}</p></figcaption>
+    <figcaption data-longest={offer}><p role="status">{caption()}</p></figcaption>
   </figure>
 }
 

@@ -3,11 +3,14 @@ import random
 import test_tabs { BrowserTab, css, wait }
 import ./dish { Dish }
 import ./game { Game }
-import ./helpers { Screen, drag_red_ring, open_on, scroll_down }
+import ./helpers { Screen, drag_red_ring, open_on, scroll_down, words_fit }
 import ./recipe { Ingredient, Recipe, all_within }
 import ./tasting { Bowl, Pair }
 
 with test_tabs
+
+// Each draw takes seconds in Chromium, so raise this only for a longer search by hand.
+const draws = 16
 
 fn any_recipe(edit dice: random.Rng, dish: Dish) -> Recipe {
   recipes = all_within(dish.most)
@@ -54,9 +57,9 @@ fn any_screen(edit dice: random.Rng) -> Screen {
   }
 }
 
-test "changing a bowl never moves the chart, wherever the page is scrolled to" (seed: u32) {
+test "changing a bowl never moves the chart, wherever the page is scrolled to" {
   set_time_limit(120s)
-  var dice = random.new(seed)
+  var dice = random.new(each(0..draws))
   game = any_game(edit dice)
   tab = open_on(any_screen(edit dice), game)
   for _ in 0..3 {
@@ -64,15 +67,16 @@ test "changing a bowl never moves the chart, wherever the page is scrolled to" (
     for _ in 0..6 {
       change_bowls(tab, edit dice, game)
       expect tab.bounding_box(css(".board")) == board
+      expect words_fit(tab)
     }
 
     scroll_down(tab, dice.below(600))
   }
 }
 
-test "a ring lands on the dot that it's taken to, at any width" (seed: u32) {
+test "a ring lands on the dot that it's taken to, at any width" {
   set_time_limit(120s)
-  var dice = random.new(seed)
+  var dice = random.new(each(0..draws))
   game = any_game(edit dice)
   tab = open_on(Screen { ..any_screen(edit dice), height: 844 }, game)
 
