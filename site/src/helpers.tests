@@ -148,6 +148,14 @@ pub fn words_fit(tab: BrowserTab) -> Bool {
   true
 }
 
+// Whether all of the target is in view within the open dialog, which hides what it has scrolled past.
+pub fn shows_in_dialog(tab: BrowserTab, target: Str, screen: Screen) -> Bool {
+  (frame, box) = (tab.bounding_box(css("dialog")), tab.bounding_box(target))
+  frame.y <= box.y
+    and box.y + box.height <= frame.y + frame.height
+    and is_in_view(tab, target, screen.width, screen.height)
+}
+
 pub fn recipes_left(tab: BrowserTab) -> Text { tab.texts(css(".chart h2 strong")).join("") }
 
 pub fn pantry(tab: BrowserTab) -> Text { tab.texts(css(".jar .left")).join(", ") }

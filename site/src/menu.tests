@@ -2,9 +2,10 @@ import json
 import test_tabs { BrowserTab, css, open_tab, wait }
 import ./game { Game }
 import ./helpers {
-  bake, narrow_to_two, narrowed, open_game, open_saved, pantry, phone_and_agree, recipes_left,
-  take_back_and_agree, write_card,
+  Screen, open_on, shows_in_dialog, twos, bake, narrow_to_two, narrowed, open_game, open_saved,
+  pantry, phone_and_agree, recipes_left, take_back_and_agree, write_card,
 }
+import ./dish { Dish }
 import ./recipe { Recipe }
 
 with test_tabs
@@ -24,6 +25,28 @@ test "another dish starts with a full chart and pantry, after a warning" {
   tab.click(css(".choice.dish-cobbler"))
   expect recipes_left(tab) == "625" and pantry(tab) == "22 left, 22 left, 22 left, 22 left"
   expect tab.count(css("dialog")) == 0 and tab.count(css(".notebook li")) == 0
+}
+
+test "on a phone held sideways the menu opens on its warning, and the rest can be reached" {
+  set_time_limit(120s)
+  screen = each(Screen { width: 844, height: 390 }, Screen { width: 667, height: 375 })
+  tab = open_on(screen, Game(:crumble, twos))
+  bake(tab, Recipe(1, 1, 1, 1), Recipe(3, 1, 1, 1))
+  bake(tab, Recipe(1, 1, 1, 1), Recipe(1, 3, 1, 1))
+  tab.tap("Another recipe")
+  wait(1s)
+  expect shows_in_dialog(tab, css("h2", text: "What shall we look for next?"), screen)
+  expect shows_in_dialog(tab, css("p", text: warning), screen)
+
+  tab.scroll_by(css("dialog"), 0.0, 500.0)
+  wait(1s)
+  expect Dish.all.all(it => shows_in_dialog(tab, css(".choice.dish-{it.name}"), screen))
+  expect shows_in_dialog(tab, "Not now", screen)
+  tab.tap("Not now")
+
+  tab.press_in("Another recipe", "enter")
+  tab.press("enter")
+  expect tab.count(css(".notebook li")) == 2 and recipes_left(tab) == "16"
 }
 
 test "a search is still under way when its only tasting has been taken back" {
