@@ -2,8 +2,8 @@ import json
 import test_tabs { BrowserTab, css, open_tab, wait }
 import ./game { Game }
 import ./helpers {
-  choose_dish, dots, is_in_view, open_game, open_saved, pantry, phone_and_agree, recipes_left, twos,
-  write_card,
+  Screen, open_on, phone, shows_in_dialog, choose_dish, dots, is_in_view, open_game, open_saved,
+  pantry, phone_and_agree, recipes_left, twos, write_card,
 }
 import ./recipe { Handfuls, Ingredient, Recipe }
 import ./tasting { Pair, Verdict }
@@ -245,6 +245,39 @@ test "the help is on one screen of a phone" {
 
   // If the dialog had to scroll, one of its margins would be cut short.
   expect words.y - frame.y > 20.0 and frame.y + frame.height - words.y - words.height > 20.0
+}
+
+test "the help opens at its top each time, and its end can be reached" {
+  set_time_limit(120s)
+  screen = each(
+    phone,
+    Screen { width: 844, height: 390 },
+    Screen { width: 1366, height: 650, is_touch: false },
+  )
+  tab = open_on(screen, Game(:crumble, twos))
+  for means in ["wheel", "keyboard", "finger"] {
+    tab.click("How to play")
+    wait(1s)
+    expect shows_in_dialog(tab, css("dialog h2"), screen)
+    expect shows_in_dialog(tab, css("b", text: "Mix two bowls and bake them."), screen)
+    for _ in 0..3 {
+      match means {
+        "wheel" => tab.scroll_by(css("dialog"), 0.0, 300.0)
+        "keyboard" => tab.press("space")
+        else => {
+          tab.finger_down(css("dialog"), 100.0, 300.0)
+          tab.finger_move(css("dialog"), 100.0, 10.0)
+          tab.finger_up()
+        }
+      }
+
+      wait(1s)
+    }
+
+    expect shows_in_dialog(tab, "Back to the kitchen", screen)
+    tab.click("Back to the kitchen")
+    expect tab.count(css("dialog")) == 0
+  }
 }
 
 test "the largest dish fits a small phone, from the first tasting to the card" {
