@@ -3,7 +3,7 @@ import random
 import test_tabs { BrowserTab, css, wait }
 import ./dish { Dish }
 import ./game { Game }
-import ./helpers { Screen, drag_red_ring, open_on, scroll_down, words_fit }
+import ./helpers { Screen, shows_in_dialog, twos, drag_red_ring, open_on, scroll_down, words_fit }
 import ./recipe { Ingredient, Recipe, all_within }
 import ./tasting { Bowl, Pair }
 
@@ -85,4 +85,59 @@ test "a ring lands on the dot that it's taken to, at any width" {
   spare = (844.0 - board.height).to_int_clamped(1, 844)
   scroll_down(tab, board.y.to_int_clamped(0, 9999) - dice.below(spare))
   drag_red_ring(tab, game.dish, any_recipe(edit dice, game.dish))
+}
+
+// A dialog begins with a heading, or the sheet with a picture. What its buttons will cost is said
+// under the heading, or in a warning.
+fn opens_at_beginning(tab: BrowserTab, screen: Screen) -> Bool {
+  parts = ["h2", ".scene", "hgroup", ".warning", "h2 + p"].map(it => css("dialog {it}"))
+  parts.all(it => tab.count(it) == 0 or shows_in_dialog(tab, it, screen))
+}
+
+test "every dialog opens with its beginning and its warning in view" {
+  set_time_limit(120s)
+  screen = each(
+    Screen { width: 568, height: 320 },
+    Screen { width: 667, height: 375 },
+    Screen { width: 915, height: 412 },
+    Screen { width: 320, height: 568 },
+    Screen { width: 390, height: 844 },
+    Screen { width: 1280, height: 800 },
+    Screen { width: 1366, height: 650, is_touch: false },
+  )
+
+  // Six puddings are left, so the card has its longest shortlist, and every button can be pressed.
+  var game = Game(:pudding, twos)
+  least = Recipe(1, 1, 1, 1)
+  for it in Ingredient.all[..3] {
+    expect game.taste(Pair { blue: least, red: least.changed(it, 3) })
+  }
+
+  tab = open_on(screen, game)
+  tab.click("Red bowl: 3 currants")
+
+  // This presses whatever buttons the page has, so a new one's dialog is tried too.
+  var opened = 0
+  for label in tab.texts(css("button")).filter(it => it != "Bake both") + ["Bake both"] {
+    tab.click(label)
+    wait(1s)
+    if tab.count(css("dialog")) == 0 { continue }
+    expect opens_at_beginning(tab, screen)
+    opened += 1
+    tab.press("escape")
+    wait(1s)
+  }
+
+  expect opened == if screen.width < screen.height { 7 } else { 6 }
+}
+
+test "a warning that comes while the menu is open is brought into view" {
+  screen = Screen { width: 667, height: 375 }
+  tab = open_on(screen, Game(:crumble, twos))
+  tab.click("Bake both")
+  tab.click("Another recipe")
+  tab.scroll_by(css("dialog"), 0.0, each(0.0, 500.0))
+  expect tab.count(css("dialog .warning")) == 0
+  wait(3s)
+  expect tab.count(css("dialog .warning")) == 1 and opens_at_beginning(tab, screen)
 }
