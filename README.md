@@ -116,6 +116,8 @@ And these, for phones and the keyboard:
 
 - **Changing a bowl never moves the chart on the screen,** so a dragged ring lands on the dot that
   it's taken to. Words that change with the bowls always get the room that their longest needs.
+- **Every dialog opens with its beginning in view,** and with any warning of what its buttons will
+  cost, on a phone held either way or anything larger. The rest may have to be scrolled to.
 
 ## Limits
 

@@ -3,7 +3,8 @@ import widgets/dialog
 pub view Help(on.close) {
   <dialog.Dialog aria-label="How to play" on.close={on.close()}>
     <div class="stack">
-      <h2>"How to play"</h2>
+      // The focus would otherwise start on the button, and scroll the help to its end.
+      <h2 tabindex="-1" autofocus>"How to play"</h2>
       <ol>
         <li>
           <b>"Mix two bowls and bake them. "</b>

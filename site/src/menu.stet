@@ -8,7 +8,14 @@ pub view Menu(on.close) {
   live has_tasted = not play.game.tastings.is_empty() or play.game.took_back
   live is_under_way = play.game.card is none and @has_tasted
 
-  <dialog.Dialog aria-label="Choose a dish" on.close={on.close()}>
+  // In a short window, giving "Not now" the focus scrolls the warning out of sight.
+  task show_the_warning {
+    restart on @is_under_way
+
+    Window.scroll("menu", 0, 0)
+  }
+
+  <dialog.Dialog id="menu" aria-label="Choose a dish" on.close={on.close()}>
     <div class="stack">
       <hgroup>
         <h2>"What shall we look for next?"</h2>

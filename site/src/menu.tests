@@ -38,10 +38,12 @@ test "on a phone held sideways the menu opens on its warning, and the rest can b
   expect shows_in_dialog(tab, css("h2", text: "What shall we look for next?"), screen)
   expect shows_in_dialog(tab, css("p", text: warning), screen)
 
-  tab.scroll_by(css("dialog"), 0.0, 500.0)
-  wait(1s)
-  expect Dish.all.all(it => shows_in_dialog(tab, css(".choice.dish-{it.name}"), screen))
-  expect shows_in_dialog(tab, "Not now", screen)
+  for button in Dish.all.map(it => css(".choice.dish-{it.name}")) + ["Not now"] {
+    expect shows_in_dialog(tab, button, screen)
+    tab.scroll_by(css("dialog"), 0.0, 90.0)
+    wait(1s)
+  }
+
   tab.tap("Not now")
 
   tab.press_in("Another recipe", "enter")
