@@ -211,6 +211,30 @@ test "a penciled card is kept until it's ruled out, or the game is given up" {
   expect reopened(tab) == "1,1,1,1"
 }
 
+test "a second key press on Write the card leaves the pencil alone, and an arrow goes on from it" {
+  tab = open_game(:crumble, twos)
+  tab.click("Write the card")
+  measure(tab, "Card", Recipe(3, 2, 4, 1))
+  for key in ["space", "enter"] {
+    tab.press("escape")
+    tab.press_in("Write the card", key)
+    tab.press(key)
+    expect amounts(tab, "Card") == "3,2,4,1" and tab.count(css(".index-card")) == 0
+  }
+
+  tab.press("right")
+  expect amounts(tab, "Card") == "4,2,4,1"
+}
+
+test "a second Space leaves a blank card on the chart's first recipe" {
+  tab = open_game(:crumble, twos)
+  bake(tab, Recipe(1, 1, 1, 1), Recipe(3, 1, 1, 1))
+  tab.press_in("Write the card", "space")
+  tab.press("space")
+  expect amounts(tab, "Card") == "2,1,1,1"
+  expect tab.texts(css(".odds")) == ["This could be hers. Your chance is 1 in 64."]
+}
+
 test "a penciled card outlasts a click outside it, and a call to Aunt Ida" {
   tab = open_penciled()
   tab.point_at(css("dialog"), -50.0, 50.0)
