@@ -3,7 +3,10 @@ import random
 import test_tabs { BrowserTab, css, wait }
 import ./dish { Dish }
 import ./game { Game }
-import ./helpers { Screen, shows_in_dialog, twos, drag_red_ring, open_on, scroll_down, words_fit }
+import ./helpers {
+  Screen, open_saved, saved_text, amounts, phone, shows_in_dialog, twos, drag_red_ring, open_on,
+  scroll_down, words_fit,
+}
 import ./recipe { Ingredient, Recipe, all_within }
 import ./tasting { Bowl, Pair }
 
@@ -140,4 +143,67 @@ test "a warning that comes while the menu is open is brought into view" {
   expect tab.count(css("dialog .warning")) == 0
   wait(3s)
   expect tab.count(css("dialog .warning")) == 1 and opens_at_beginning(tab, screen)
+}
+
+// Pencils in any recipe that's on the chart, closes the card, and gives what it had.
+fn pencil_any(tab: BrowserTab, edit dice: random.Rng, game: Game) -> Text {
+  chart = game.chart()
+  recipe = chart[dice.below(chart.size)]
+  tab.click("Write the card")
+  for it in Ingredient.all {
+    tab.click("Card: {recipe.amount(it)} {game.dish.word_for(it)}")
+  }
+
+  tab.press("escape")
+  Ingredient.all.map(it => "{recipe.amount(it)}").join(",")
+}
+
+test "however keys open the card, it has what was penciled, and the keyboard is on that" {
+  set_time_limit(120s)
+  var dice = random.new(each(0..draws))
+  game = any_game(edit dice)
+  tab = open_saved(saved_text(game))
+  penciled = pencil_any(tab, edit dice, game)
+  for (first, second) in [("space", "space"), ("enter", "space"), ("space", "enter")] {
+    tab.press_in("Write the card", first)
+    for _ in 0..2 { tab.press(second) }
+    expect amounts(tab, "Card", dish: game.dish) == penciled
+    expect tab.count(css("dialog input:checked:focus")) == 1
+    tab.press("escape")
+  }
+}
+
+test "a double click or tap leaves the pencil alone, whatever opens under it" {
+  set_time_limit(120s)
+  var dice = random.new(each(0..draws / 2))
+  game = any_game(edit dice)
+  tab = open_on(phone, game)
+  penciled = pencil_any(tab, edit dice, game)
+
+  // The page is scrolled until the button is level with a heap or the shortlist.
+  tab.click("Write the card")
+  wait(1s)
+  rows = tab.bounding_boxes(css("dialog .scoops, dialog .shortlist button"))
+  row = rows[dice.below(rows.size)]
+  tab.press("escape")
+  scroll_down(tab, (tab.bounding_box("Write the card").y - row.y).to_int_clamped(0, 999))
+  button = tab.bounding_box("Write the card")
+  (x, y) = (F64(10 + dice.below(60)), row.y + row.height / 2.0 - button.y)
+  expect row.x < button.x + x < row.x + row.width and 0.0 < y < button.height
+
+  tab.point_at("Write the card", x, y)
+  tab.double_click("Write the card")
+  wait(1s)
+  expect amounts(tab, "Card", dish: game.dish) == penciled
+  tab.press("escape")
+  wait(1s)
+
+  tab.finger_down("Write the card", x, y)
+  tab.finger_up()
+  wait(150ms)
+  frame = tab.bounding_box(css("dialog"))
+  tab.finger_down(css("dialog"), button.x + x - frame.x, button.y + y - frame.y)
+  tab.finger_up()
+  wait(1s)
+  expect amounts(tab, "Card", dish: game.dish) == penciled
 }
