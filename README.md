@@ -118,6 +118,8 @@ And these, for phones and the keyboard:
   it's taken to. Words that change with the bowls always get the room that their longest needs.
 - **Every dialog opens with its beginning in view,** and with any warning of what its buttons will
   cost, on a phone held either way or anything larger. The rest may have to be scrolled to.
+- **Opening the card, by any means, never changes a penciled recipe that's still on the chart.** The
+  keyboard starts on the first ingredient's penciled amount.
 
 ## Limits
 

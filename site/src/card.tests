@@ -235,6 +235,18 @@ test "a second Space leaves a blank card on the chart's first recipe" {
   expect tab.texts(css(".odds")) == ["This could be hers. Your chance is 1 in 64."]
 }
 
+test "choosing from the shortlist leaves the keyboard there, though the flour changes" {
+  tab = open_game(:crumble, twos)
+  for it in Ingredient.all[1..] {
+    bake(tab, Recipe(1, 1, 1, 1), Recipe(1, 1, 1, 1).changed(it, 3))
+  }
+
+  tab.click("Write the card")
+  tab.press_in("flour 3, butter 2, sugar 2, apples 2", "space")
+  expect amounts(tab, "Card") == "3,2,2,2"
+    and tab.is_focused("flour 3, butter 2, sugar 2, apples 2")
+}
+
 test "a penciled card outlasts a click outside it, and a call to Aunt Ida" {
   tab = open_penciled()
   tab.point_at(css("dialog"), -50.0, 50.0)

@@ -25,6 +25,7 @@ pub view Draft(recipe: Recipe) {
             dish={play.dish}
             ingredient={ingredient}
             amount={recipe.amount(ingredient)}
+            autofocus={ingredient == :base}
             on.choose={play.pencil_in(recipe.changed(ingredient, value))}
           />
         }
