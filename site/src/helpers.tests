@@ -138,6 +138,15 @@ pub fn is_in_view(tab: BrowserTab, target: Str, width: Int, height: Int) -> Bool
     and box.y + box.height <= F64(height)
 }
 
+// Whether the kitchen's five buttons are wholly on a phone's screen, and fit their words and a finger.
+pub fn shows_every_button(tab: BrowserTab) -> Bool {
+  ["Bake both", "Use less", "Phone Aunt Ida", "Go to the shop", "Write the card"].all(
+    it => is_in_view(tab, it, phone.width, phone.height)
+      and tab.bounding_box(it).height >= 40.0
+      and not tab.overflows_horizontally(it)
+  )
+}
+
 // Whether all the words that change with the bowls are inside the room that's kept for them.
 pub fn words_fit(tab: BrowserTab) -> Bool {
   rooms = tab.bounding_boxes(css("[data-longest]:has(> *)"))

@@ -3,8 +3,9 @@ import ./advice
 import ./dish { Dish }
 import ./game { Game }
 import ./helpers {
-  bake, bowls, choose_dish, dots, is_in_view, measure, mix, open_game, open_saved, pantry,
-  phone_and_agree, recipes_left, saved_text, shop_and_agree, twos, write_card,
+  open_on, phone, shows_every_button, bake, bowls, choose_dish, dots, is_in_view, measure, mix,
+  open_game, open_saved, pantry, phone_and_agree, recipes_left, saved_text, shop_and_agree, twos,
+  write_card,
 }
 import ./recipe { Handfuls, Ingredient, Recipe }
 import ./tasting { Pair }
@@ -431,6 +432,40 @@ test "the kitchen and its buttons fit and hold still, whatever it's saying" {
   // On a phone, his first words take two lines.
   choose_dish(tab, :pudding)
   expect fits(tab, width, height)
+}
+
+test "on a phone's touch screen the buttons are in view, with a long forecast, help and a saving" {
+  set_time_limit(120s)
+  tab = open_on(phone, Game(:pudding, twos))
+  expect shows_every_button(tab)
+  tab.tap("Blue bowl: 1 sugar")
+  expect tab.texts(css(".forecast li"))
+    == ["Blue leaves 216", "A tie can’t happen", "Red leaves 1,080"]
+  expect shows_every_button(tab)
+  phone_and_agree(tab)
+  expect her_words(tab) != "" and shows_every_button(tab)
+  tab.tap("Use less")
+  expect saving(tab) != "" and shows_every_button(tab) and fits(tab, 390, 844)
+}
+
+test "on a phone's touch screen, mixing up to a warning moves neither the buttons nor the chart" {
+  set_time_limit(120s)
+  tab = open_on(phone, Game(:crumble, twos))
+  bake(tab, Recipe(1, 4, 4, 4), Recipe(3, 4, 4, 4))
+  tab.tap("Back to the bowls")
+  wait(1s)
+  board = tab.bounding_box(css(".board"))
+  for heap in [
+    "Blue bowl: 4 flour",
+    "Blue bowl: 1 butter",
+    "Red bowl: 4 flour",
+    "Red bowl: 3 butter",
+  ] {
+    tab.tap(heap)
+    expect tab.bounding_box(css(".board")) == board and shows_every_button(tab)
+  }
+
+  expect warning(tab) == "The pantry may not last. Go easy on the sugar." and fits(tab, 390, 844)
 }
 
 fn fits(tab: BrowserTab, width: Int, height: Int) -> Bool {
