@@ -2,8 +2,8 @@ import json
 import test_tabs { BrowserTab, css, open_tab, wait }
 import ./game { Game }
 import ./helpers {
-  Screen, open_on, phone, shows_in_dialog, choose_dish, dots, is_in_view, open_game, open_saved,
-  pantry, phone_and_agree, recipes_left, twos, write_card,
+  Screen, choose_dish, dots, is_in_view, open_game, open_on, open_saved, pantry, phone,
+  phone_and_agree, recipes_left, shows_in_dialog, twos, write_card,
 }
 import ./recipe { Handfuls, Ingredient, Recipe }
 import ./tasting { Pair, Verdict }

@@ -138,7 +138,8 @@ pub fn is_in_view(tab: BrowserTab, target: Str, width: Int, height: Int) -> Bool
     and box.y + box.height <= F64(height)
 }
 
-// Whether the kitchen's five buttons are wholly on a phone's screen, and fit their words and a finger.
+// Whether the kitchen's five buttons are wholly on a phone's screen, and fit their words and a
+// finger.
 pub fn shows_every_button(tab: BrowserTab) -> Bool {
   ["Bake both", "Use less", "Phone Aunt Ida", "Go to the shop", "Write the card"].all(
     it => is_in_view(tab, it, phone.width, phone.height)
@@ -157,7 +158,8 @@ pub fn words_fit(tab: BrowserTab) -> Bool {
   true
 }
 
-// Whether all of the target is in view within the open dialog, which hides what it has scrolled past.
+// Whether all of the target is in view within the open dialog, which hides what it has scrolled
+// past.
 pub fn shows_in_dialog(tab: BrowserTab, target: Str, screen: Screen) -> Bool {
   (frame, box) = (tab.bounding_box(css("dialog")), tab.bounding_box(target))
   frame.y <= box.y

@@ -3,8 +3,8 @@ import ./advice
 import ./dish { Dish }
 import ./game { Game }
 import ./helpers {
-  open_on, phone, shows_every_button, bake, bowls, choose_dish, dots, is_in_view, measure, mix,
-  open_game, open_saved, pantry, phone_and_agree, recipes_left, saved_text, shop_and_agree, twos,
+  bake, bowls, choose_dish, dots, is_in_view, measure, mix, open_game, open_on, open_saved, pantry,
+  phone, phone_and_agree, recipes_left, saved_text, shop_and_agree, shows_every_button, twos,
   write_card,
 }
 import ./recipe { Handfuls, Ingredient, Recipe }

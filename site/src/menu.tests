@@ -2,8 +2,8 @@ import json
 import test_tabs { BrowserTab, css, open_tab, wait }
 import ./game { Game }
 import ./helpers {
-  Screen, open_on, shows_in_dialog, twos, bake, narrow_to_two, narrowed, open_game, open_saved,
-  pantry, phone_and_agree, recipes_left, take_back_and_agree, write_card,
+  Screen, bake, narrow_to_two, narrowed, open_game, open_on, open_saved, pantry, phone_and_agree,
+  recipes_left, shows_in_dialog, take_back_and_agree, twos, write_card,
 }
 import ./dish { Dish }
 import ./recipe { Recipe }

@@ -4,8 +4,8 @@ import test_tabs { BrowserTab, css, wait }
 import ./dish { Dish }
 import ./game { Game }
 import ./helpers {
-  Screen, open_saved, saved_text, amounts, phone, shows_in_dialog, twos, drag_red_ring, open_on,
-  scroll_down, words_fit,
+  Screen, amounts, drag_red_ring, open_on, open_saved, phone, saved_text, scroll_down,
+  shows_every_button, shows_in_dialog, twos, words_fit,
 }
 import ./recipe { Ingredient, Recipe, all_within }
 import ./tasting { Bowl, Pair }
@@ -88,6 +88,17 @@ test "a ring lands on the dot that it's taken to, at any width" {
   spare = (844.0 - board.height).to_int_clamped(1, 844)
   scroll_down(tab, board.y.to_int_clamped(0, 9999) - dice.below(spare))
   drag_red_ring(tab, game.dish, any_recipe(edit dice, game.dish))
+}
+
+test "on a phone every button is in view, whatever the kitchen is saying" {
+  set_time_limit(120s)
+  var dice = random.new(each(0..draws))
+  game = any_game(edit dice)
+  tab = open_on(phone, game)
+  for _ in 0..6 {
+    expect shows_every_button(tab) and words_fit(tab)
+    change_bowls(tab, edit dice, game)
+  }
 }
 
 // A dialog begins with a heading, or the sheet with a picture. What its buttons will cost is said
