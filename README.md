@@ -92,7 +92,8 @@ And these, to make the pantry last:
   trip that wasn't available, or overdrew a jar at any point. Older saves have no trips.
 - **The review shows what each tasting cost,** and what "Use less" would have given just before it
   was baked.
-- **The kitchen and all its buttons fit at 390 by 844.** The "moved on in another tab" message keeps
+- **The kitchen and all its buttons fit at 390 by 844,** with a mouse or a touch screen, whatever
+  it's saying. Each button is at least 40 pixels high. The "moved on in another tab" message keeps
   off the title.
 
 And these, for a second chance:

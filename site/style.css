@@ -128,6 +128,10 @@ dialog[role="alertdialog"] h2 { margin-bottom: 0.75rem; }
   main { grid-template-columns: minmax(0, 1fr); }
 }
 
+@media (max-width: 34rem) {
+  .masthead hgroup p { font-size: 0.875rem; }
+}
+
 @media (prefers-reduced-motion: reduce) {
   *, ::before, ::after { animation: none !important; transition: none !important; }
 }

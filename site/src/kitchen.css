@@ -54,8 +54,15 @@ footer { display: grid; grid-template-columns: repeat(3, minmax(0, 1fr)); gap: 0
 footer button { min-height: 2.4rem; }
 footer button:first-child { grid-column: span 2; font-size: 1rem; }
 
+/* A touch screen gets larger words, which would push the last buttons off a phone. */
 @media (max-width: 34rem) {
+  section.kitchen { gap: 0.35rem; }
   .aunt, .caution, .spared { font-size: 0.8rem; }
-  .outlook { font-size: 0.875rem; }
+  .outlook, footer button { font-size: 0.875rem; }
   footer button { min-height: 2.6rem; padding-inline: 0.2rem; white-space: normal; }
+}
+
+/* On the narrowest phones, these borrow the panel's padding to stay on one line. */
+@media (max-width: 23rem) {
+  .caution, .spared { margin-inline: -0.4rem; }
 }

@@ -3,9 +3,9 @@ import ./advice
 import ./dish { Dish }
 import ./game { Game }
 import ./helpers {
-  bake, bowls, choose_dish, dots, is_in_view, measure, mix, open_game, open_on, open_saved, pantry,
-  phone, phone_and_agree, recipes_left, saved_text, shop_and_agree, shows_every_button, twos,
-  write_card,
+  Screen, bake, bowls, choose_dish, dots, is_in_view, measure, mix, open_game, open_on, open_saved,
+  pantry, phone, phone_and_agree, recipes_left, saved_text, shop_and_agree, shows_every_button,
+  twos, words_fit, write_card,
 }
 import ./recipe { Handfuls, Ingredient, Recipe }
 import ./tasting { Pair }
@@ -466,6 +466,30 @@ test "on a phone's touch screen, mixing up to a warning moves neither the button
   }
 
   expect warning(tab) == "The pantry may not last. Go easy on the sugar." and fits(tab, 390, 844)
+}
+
+test "the kitchen's longest words fit their room at any width, and leave a phone its buttons" {
+  set_time_limit(120s)
+  (game, presses, words) = each(
+    (
+      Game(:pudding, twos),
+      ["Blue bowl: 6 almonds", "Red bowl: 6 almonds", "Red bowl: 1 currants"],
+      "Blue leaves 1,080",
+    ),
+    (Game(:pudding, twos), ["Phone Aunt Ida", "Phone her", "Use less"], nothing_cheaper),
+    (
+      down_to(:fruit, 2),
+      ["Red bowl: 4 flour", "Red bowl: 4 sugar", "Red bowl: 4 apples"],
+      "too low to learn any more",
+    ),
+  )
+  tab = open_on(Screen { ..phone, is_touch: each(true, false) }, game)
+  for label in presses { tab.click(label) }
+  expect tab.has_text(css(".kitchen"), words) and shows_every_button(tab) and fits(tab, 390, 844)
+  for width in [320, 340, 360, 364, 368, 372, 375, 384, 412, 545, 896, 897, 1024] {
+    tab.resize(width, 844)
+    expect words_fit(tab)
+  }
 }
 
 fn fits(tab: BrowserTab, width: Int, height: Int) -> Bool {

@@ -18,6 +18,10 @@ figcaption {
 
 figcaption p { padding-inline: inherit; }
 
+@media (max-width: 34rem) {
+  figcaption { font-size: 1.05rem; }
+}
+
 .wall { fill: #dfe3c8; }
 .stripe { fill: #d5dbbb; }
 .tabletop { fill: #c8955c; }
