@@ -136,6 +136,12 @@ And these, for phones and the keyboard:
   or set a best score. It drops a game in which a trip has lost its tasting.
 - A tasting that's taken back isn't kept, so a saved trip that came after it is taken on trust.
 - On a phone, the news of a dropped game pushes the kitchen's buttons down until it's dismissed.
+- A swipe that starts at a ring's very edge can scroll the page and change that bowl too.
+- With a finger on each ring, both fingers move the ring that was touched last.
+- A slow second tap presses any button that has opened under the first, such as a heap on the card,
+  "Write it in ink" or a dish. A quick double tap doesn't.
+- A phone held sideways shows neither his verdict nor the cut until it's scrolled.
+- A save that's cut short loses every best score, and the page mentions only the game.
 
 ## What's proved
 
@@ -243,8 +249,12 @@ For every control on the page:
 - Keeping the pencil, and that it's never carried into another game, whether that's started here or
   in another tab.
 - When a dropped game is owned up to.
-- What's in view at 390 by 844 and at 1280 by 800, but only with a mouse. On a touch screen, the
-  kitchen and How to play don't fit at 390 by 844 (see REVIEWS.md).
+- That no key, double click or double tap changes the pencil as the card opens.
+- That changing a bowl leaves the chart still, and that a ring lands where it's taken, in random
+  games at widths from 360 to 1400.
+- What's in view: the kitchen at 390 by 844 with a mouse or a touch screen, and at 1280 by 800 with
+  a mouse, and each dialog's beginning and warning on screens from 568 by 320 up. Touch is emulated,
+  and no real phone has been tried. With wider fonts, the kitchen may need more height.
 - Saving. A fair game is read back as it was, and one is dropped if it has a false verdict, a wasted
   tasting, too large a batch, a jar that was ever overdrawn, a forbidden trip or a ruled-out card.
   The game and each best score are kept even if another of them can't be read. Two tabs share one
