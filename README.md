@@ -25,102 +25,111 @@ it needs Node 22.15 or later.
 
 ## The rules
 
-From the brief:
+### Rules that must always hold
 
-- Recipes are whole numbers of handfuls, and the pantry never goes below zero.
-- Grandfather always picks the batch closer to one fixed recipe, and admits a tie.
-- The chart never rules out the true recipe.
+These come from the brief and from the owner, and they outrank the rest.
 
-Where the brief was silent, this page decided:
-
-- Closer means the smaller straight-line distance over the four amounts. Being off by one in three
-  things is closer than being off by two in one.
-- A batch has at least one handful of everything, and no more than the dish allows: 4, 5 or 6.
-- A pair whose verdict is already certain isn't baked, so no tasting is wasted. Once no pair is left
-  to bake, the page says to write the card, or to go to the shop if a trip is available.
-- A tasting taught more if it ruled out a larger *share* of the recipes that were left.
-- There's one card to a game, and it can't be given a recipe that's been ruled out.
-- A best score counts only a recipe that was narrowed down to one, without Aunt Ida, a trip or a
-  tasting taken back.
-
-The owner has added seven that must always hold:
-
-- No game loses its chance of a best score to Aunt Ida unless the player agreed to it in that very
-  game, and nobody sees her pair without that being noted.
+- Recipes are whole numbers of handfuls.
+- Grandfather always picks the batch that's closer to one fixed recipe, and he admits a tie.
+- The chart never rules out her recipe.
+- No jar ever goes below zero or above its starting amount.
+- No game gets Aunt Ida's help, makes a trip to the shop or has a tasting taken back unless the
+  player agreed to it in that very game. A game with any of those never sets a best score.
+- Nobody sees Aunt Ida's pair without her help being noted.
+- A trip never changes her recipe, the verdicts or the chart.
+- Taking a tasting back never changes her recipe or any other verdict.
+- "Use less" never changes the color of any dot, and gives away nothing about her recipe.
 - A penciled card is never inked except by "Write it in ink", and is never carried into another
   game.
-- "Use less" never changes the color of any dot, and gives away nothing about her recipe.
-- No jar ever goes below zero or above its starting amount, and a trip never changes her recipe, the
-  verdicts or the chart.
-- No trip is made unless the player agreed to it in that very game, and a game with one never sets a
-  best score.
-- Taking a tasting back never changes her recipe or any other verdict.
-- No tasting is taken back unless the player agreed to it in that very game, and such a game never
-  sets a best score.
 
-And these, so that a player loses nothing unawares:
+### Tastings
 
-- **Aunt Ida asks first,** until she has helped in that game. Declining changes nothing, and a
-  second press of the same key declines. The question closes if the game changes in another tab.
-- **Her words are by the bowls** for as long as those hold her pair unbaked. So they go if a bowl is
+- A batch has at least one handful of everything, and no more than the dish allows.
+- Closer means the smaller straight-line distance over the four amounts. Being off by one in three
+  things is closer than being off by two in one.
+- A pair whose verdict is already certain isn't baked, so no tasting is wasted. Once no pair is left
+  to bake, the page says to write the card.
+
+### Making the pantry last
+
+- "Use less" asks the same question for the fewest handfuls. Two pairs ask the same if every recipe
+  on the chart gets the same verdict from both. Of the pairs that suit the dish and that the jars
+  can fill, it takes the cheapest, and among equals the lowest, by blue's amounts and then red's. If
+  none costs less than the bowls, it leaves them alone, even if the jars can't fill them.
+- "Use less" is disabled while he tastes, or when his verdict is certain. What it says stays until
+  the bowls or the jars change.
+- The kitchen warns that the pantry may not last if a pair can be baked, and its largest forecast is
+  more than 3 to the power of half of what the emptiest jar would have left, rounded down. It says
+  to go easy on that jar, or on the first of several.
+
+### Asking first
+
+- The page asks before every trip to the shop, before a tasting is taken back, and before Aunt Ida
+  helps for the first time in a game.
+- Declining changes nothing, and a second press of the same key declines.
+- A question closes unanswered if the game changes in another tab.
+
+### Aunt Ida
+
+- Her words are by the bowls for as long as those hold her pair unbaked. So they go if a bowl is
   changed, come back if it's put back, and go for good at his verdict.
-- **A penciled card reopens as it was left,** if that recipe is still on the chart, and otherwise on
-  the chart's first. A new game forgets it.
-- **A saved game that can't be read is owned up to** when the page opens, as is a save that can't be
-  read at all. That stays until it's dismissed, a move is made or a dish is chosen. Dismissing saves
-  nothing, so a reload before any move says it again. A dropped best score isn't mentioned.
-- **On a phone, his verdict and the cut are seen together.** In an upright window that has the chart
-  below the kitchen, baking opens a sheet with Grandfather and a copy of the chart. One tap or swipe
-  closes it. At 1280 by 800, the kitchen and the chart fit side by side.
 
-And these, to make the pantry last:
+### The shop
 
-- **"Use less" asks the same question for the fewest handfuls.** Two pairs ask the same if every
-  recipe on the chart gets the same verdict from both. Of the pairs that suit the dish and that the
-  jars can fill, it takes the cheapest, and among equals the lowest, by blue's amounts and then
-  red's. If none costs less than the bowls, it leaves them alone, even if the jars can't fill them.
-  It's disabled while he tastes, or when his verdict is certain. What it says stays until the bowls
-  or the jars change.
-- **The kitchen warns that the pantry may not last** if a pair can be baked, and its largest
-  forecast is more than 3 to the power of half of what the emptiest jar would have left, rounded
-  down. It says to go easy on that jar, or the first of several, and never points to the shop.
-- **A trip to the shop refills every jar,** up to three times a game. One is available while the
-  card is unwritten, more than one recipe is left and some jar isn't full, but not while he tastes.
-  It asks every time, as Aunt Ida does the first time, and leaves the bowls and the pencil alone.
-  While one is available, each other notice that the pantry is short points to the shop.
-- **Trips are saved,** and are in the notebook and on the card. A saved game is dropped if it has a
-  trip that wasn't available, or overdrew a jar at any point. Older saves have no trips.
-- **The review shows what each tasting cost,** and what "Use less" would have given just before it
-  was baked.
-- **The kitchen and all its buttons fit at 390 by 844,** with a mouse or a touch screen, whatever
-  it's saying. Each button is at least 40 pixels high. The "moved on in another tab" message keeps
-  off the title.
+- A trip refills every jar, and does nothing to the bowls or the pencil. It's noted in the notebook
+  and on the card.
+- A game allows three trips. One is available while the card is unwritten, more than one recipe is
+  left and some jar isn't full, but not while he tastes.
+- While a trip is available, each notice that the pantry is short points to the shop. The warning
+  that the pantry may not last never does.
 
-And these, for a second chance:
+### Taking a tasting back
 
-- **"Take it back" is on the notebook's latest tasting,** once a game, while the card is unwritten.
-  It's disabled while he tastes, and asks first, as Aunt Ida does. That it's been used is saved, and
-  older saves have it unused.
-- **On a yes, the tasting leaves the notebook,** its dots return to the chart, and its handfuls go
-  back into the jars. The bowls hold its pair, unbaked. The earlier tastings, any help or trips, and
-  the pencil stay.
-- **If a trip has been made since that tasting, the jars stay full,** since no jar may go above its
-  starting amount. The trip is still spent, and stays in the notebook. So in such a game, one trip
-  may come first, or straight after another.
-- **The search is still under way** if its only tasting is taken back, so the menu still warns
-  before giving it up.
-- **The card and the review don't count that tasting,** but the card's last line ends "One tasting
-  was taken back."
-- **The card stays card-sized** beside a long review. At 1280 by 800, its last line is in view.
+- "Take it back" is on the notebook's latest tasting, once a game, while the card is unwritten. It's
+  disabled while he tastes.
+- It undoes that tasting and nothing else. The tasting leaves the notebook, its dots return to the
+  chart, its handfuls go back into the jars, and the bowls hold its pair, unbaked.
+- If a trip has been made since that tasting, the jars stay full. The trip is still spent, and stays
+  in the notebook. So in such a game, one trip may come first, or straight after another.
+- The card and the review don't count that tasting, but the card's last line ends "One tasting was
+  taken back."
 
-And these, for phones and the keyboard:
+### The card and the review
 
-- **Changing a bowl never moves the chart on the screen,** so a dragged ring lands on the dot that
-  it's taken to. Words that change with the bowls always get the room that their longest needs.
-- **Every dialog opens with its beginning in view,** and with any warning of what its buttons will
-  cost, on a phone held either way or anything larger. The rest may have to be scrolled to.
-- **Opening the card, by any means, never changes a penciled recipe that's still on the chart.** The
-  keyboard starts on the first ingredient's penciled amount.
+- There's one card to a game, and it can't be given a recipe that's been ruled out.
+- However the card is opened, it has the recipe that was penciled on it if that's still on the
+  chart, and otherwise the chart's first. The keyboard starts on the first ingredient's penciled
+  amount.
+- The review ranks a tasting higher if it ruled out a larger *share* of the recipes that were left.
+  It shows what each one cost, and what "Use less" would have given just before it was baked.
+- A best score counts only a recipe that was narrowed down to one.
+
+### Saved games and new ones
+
+- The saved game has its tastings and trips, and notes any help or tasting taken back. A save from
+  before the shop or "Take it back" is read as a game that hasn't used them.
+- A saved game is dropped if it couldn't have been played, as when it has a trip that wasn't
+  available, or overdrew a jar at any point.
+- When the page opens, it owns up to a dropped game, or to a save that can't be read at all. That
+  news stays until it's dismissed, a move is made or a dish is chosen. Dismissing saves nothing, so
+  a reload before any move says it again. A dropped best score isn't mentioned.
+- The menu warns before giving up a search that's under way. A search is under way from its first
+  tasting until the card is written, even if that tasting is taken back.
+
+### The screen
+
+- At 390 by 844, with a mouse or a touch screen, the kitchen and all its buttons fit, whatever it's
+  saying. Each button is at least 40 pixels high.
+- At 1280 by 800, the kitchen and the chart fit side by side. The finished card stays card-sized
+  beside a long review, with its last line in view.
+- In an upright window that has the chart below the kitchen, baking opens a sheet with Grandfather
+  and a copy of the chart, so that his verdict and the cut are seen together. One tap or swipe
+  closes it.
+- Changing a bowl never moves the chart on the screen, so a dragged ring lands on the dot that it's
+  taken to. Words that change with the bowls always get the room that their longest needs.
+- Every dialog opens with its beginning in view, and with any warning of what its buttons will cost,
+  on a phone held either way or anything larger. The rest may have to be scrolled to.
+- The "moved on in another tab" message keeps off the title.
 
 ## Limits
 
