@@ -3,9 +3,10 @@ import test_tabs { BrowserTab, css, open_tab, wait }
 import ./game { Game }
 import ./helpers {
   Screen, choose_dish, dots, is_in_view, open_game, open_on, open_saved, pantry, phone,
-  phone_and_agree, recipes_left, shows_in_dialog, twos, write_card,
+  phone_and_agree, recipes_left, shows_in_dialog, write_card,
 }
 import ./recipe { Handfuls, Ingredient, Recipe }
+import ./samples { about, least, twos }
 import ./tasting { Pair, Verdict }
 
 with test_tabs
@@ -85,7 +86,7 @@ test "a saved game is dropped if a verdict in it was already certain" {
 // Her recipe has two of everything, so the true verdict is a tie.
 fn saved_with(verdict: Verdict, score: Str) -> Text {
   var game = Game(:crumble, twos)
-  expect game.taste(Pair { blue: Recipe(1, 1, 1, 1), red: Recipe(3, 1, 1, 1) })
+  expect game.taste(about(:base))
   noted = json.encode(game).replace(`"tie"`, "\"{verdict.name}\"")
   "\{\"game\": {noted}, \"records\": [{score}]}"
 }
@@ -129,7 +130,6 @@ test "a saved game is dropped if a jar was overdrawn before its trip" {
 
 test "a saved game is dropped if it has a trip that wasn't available" {
   set_time_limit(120s)
-  least = Recipe(1, 1, 1, 1)
   ties = [Ingredient.base, :rich, :sweet].map(it => (least, least.changed(it, 3)))
 
   // The last tasting leaves two recipes if blue has two apples, and one if it has one.
@@ -152,7 +152,6 @@ test "a saved game is dropped if it has a trip that wasn't available" {
 
 test "a tasting taken back excuses one saved trip that has no tasting of its own, and no more" {
   set_time_limit(120s)
-  least = Recipe(1, 1, 1, 1)
   ties = [Ingredient.base, :rich].map(it => (least, least.changed(it, 3)))
   (trips, is_kept) = each(
     ("[0]", true),

@@ -1,18 +1,19 @@
 import test_tabs { BrowserTab, css, open_tab, wait }
 import ./game { Game }
 import ./helpers {
-  amounts, bake, choose_dish, is_in_view, measure, narrow_to_two, narrowed, open_game, open_saved,
-  phone_and_agree, saved_text, take_back_and_agree, twos, write_card,
+  amounts, ask_about_each, bake, choose_dish, is_in_view, measure, open_game, open_saved,
+  phone_and_agree, saved_text, take_back_and_agree, write_card,
 }
 import ./recipe { Handfuls }
+import ./samples { about, least, narrowed, pair_of, twos }
 import ./tasting { Pair }
 
 with test_tabs
 
 test "a recipe that's worked out is written on the card, and stays there" {
   tab = open_game(:crumble, narrowed)
-  narrow_to_two(tab)
-  bake(tab, Recipe(1, 1, 1, 3), Recipe(1, 1, 1, 4))
+  ask_about_each(tab)
+  bake(tab, pair_of(1113, 1114))
   expect tab.is_visible("Only one recipe is left. It’s time to write the card.")
   tab.click("Write the card")
   expect tab.texts(css(".odds")) == ["This is the only recipe left, so it must be hers."]
@@ -32,7 +33,7 @@ test "a recipe that's worked out is written on the card, and stays there" {
 
 test "a wrong guess from the shortlist is corrected" {
   tab = open_game(:crumble, narrowed)
-  narrow_to_two(tab)
+  ask_about_each(tab)
   tab.click("Write the card")
   expect tab.count(css(".shortlist button")) == 2
   tab.click("flour 2, butter 2, sugar 2, apples 4")
@@ -67,9 +68,8 @@ test "the card counts the trips, after Aunt Ida's help, and so does a guess" {
     ),
   )
   var game = Game(:crumble, twos)
-  least = Recipe(1, 1, 1, 1)
   for i, it in Ingredient.all[..tastings] {
-    expect game.taste(Pair { blue: least, red: least.changed(it, 3) })
+    expect game.taste(about(it))
     if i < trips { expect game.go_to_shop() }
   }
 
@@ -80,9 +80,8 @@ test "the card counts the trips, after Aunt Ida's help, and so does a guess" {
 
 test "a tasting that's taken back is owned up to but not counted, and sets no best score" {
   set_time_limit(120s)
-  least = Recipe(1, 1, 1, 1)
   tab = open_game(:crumble, twos)
-  bake(tab, Recipe(1, 4, 4, 4), Recipe(3, 4, 4, 4))
+  bake(tab, pair_of(1444, 3444))
   take_back_and_agree(tab)
   tab.click("Use less")
   tab.click("Bake both")
@@ -93,7 +92,7 @@ test "a tasting that's taken back is owned up to but not counted, and sets no be
     tab.reload()
   }
 
-  for it in Ingredient.all[1..] { bake(tab, least, least.changed(it, 3)) }
+  for it in Ingredient.all[1..] { bake(tab, about(it)) }
   write_card(tab, twos)
   expect tab.texts(css(".postscript")) == ["Worked out in 4 tastings. One tasting was taken back."]
   expect tab.texts(css(".review .cost")) == [10, 10, 10, 10].map(it => "{it} handfuls")
@@ -101,7 +100,7 @@ test "a tasting that's taken back is owned up to but not counted, and sets no be
   expect tab.count(css(".choice")) == 3 and tab.count(css(".record")) == 0
 
   tab.click(css(".choice.dish-crumble"))
-  bake(tab, least, Recipe(3, 1, 1, 1))
+  bake(tab, about(:base))
   expect tab.is_enabled("Take it back")
 }
 
@@ -111,7 +110,7 @@ fn drawn_out(tastings: Int) -> Game {
   var game = Game(:pudding, Recipe(6, 6, 6, 6))
   for i in 0..=tastings {
     it = Ingredient.all[i % 4]
-    blue = Recipe(1, 1, 1, 1).changed(it, Handfuls(i / 4 + 1))
+    blue = least.changed(it, Handfuls(i / 4 + 1))
     pair = Pair { blue, red: blue.changed(it, Handfuls(i / 4 + 2)) }
     if game.refusal(pair) is not none { expect game.go_to_shop() }
     expect game.taste(pair)
@@ -140,7 +139,7 @@ test "beside a long review the card is card-sized, and its last line is in view"
 
 test "a recipe that's ruled out can't be inked, and backing out commits to nothing" {
   tab = open_game(:crumble, narrowed)
-  narrow_to_two(tab)
+  ask_about_each(tab)
   tab.click("Write the card")
   measure(tab, "Card", Recipe(2, 2, 4, 3))
   expect tab.texts(css(".odds")) == ["Tasting 3 ruled it out."]
@@ -159,7 +158,7 @@ test "a draft is dropped when another tab writes the card" {
 
 test "a card isn't written in a game that another tab started while this one was asleep" {
   tab = open_game(:crumble, narrowed)
-  narrow_to_two(tab)
+  ask_about_each(tab)
   tab.click("Write the card")
   pudding = saved_text(Game(:pudding, Recipe(6, 5, 4, 3)))
   tab.store(:local, "more-like-hers", pudding, is_heard: false)
@@ -201,10 +200,10 @@ test "a penciled card is kept until it's ruled out, or the game is given up" {
   tab.click("Not yet")
   expect reopened(tab) == "2,4,4,4"
   tab.press("escape")
-  bake(tab, Recipe(1, 1, 1, 1), Recipe(3, 1, 1, 1))
+  bake(tab, about(:base))
   expect reopened(tab) == "2,4,4,4"
   tab.click("Not yet")
-  bake(tab, Recipe(1, 1, 1, 1), Recipe(1, 3, 1, 1))
+  bake(tab, about(:rich))
   expect reopened(tab) == "2,2,1,1"
   tab.click("Not yet")
   choose_dish(tab, :crumble)
@@ -228,7 +227,7 @@ test "a second key press on Write the card leaves the pencil alone, and an arrow
 
 test "a second Space leaves a blank card on the chart's first recipe" {
   tab = open_game(:crumble, twos)
-  bake(tab, Recipe(1, 1, 1, 1), Recipe(3, 1, 1, 1))
+  bake(tab, about(:base))
   tab.press_in("Write the card", "space")
   tab.press("space")
   expect amounts(tab, "Card") == "2,1,1,1"
@@ -237,9 +236,7 @@ test "a second Space leaves a blank card on the chart's first recipe" {
 
 test "choosing from the shortlist leaves the keyboard there, though the flour changes" {
   tab = open_game(:crumble, twos)
-  for it in Ingredient.all[1..] {
-    bake(tab, Recipe(1, 1, 1, 1), Recipe(1, 1, 1, 1).changed(it, 3))
-  }
+  for it in Ingredient.all[1..] { bake(tab, about(it)) }
 
   tab.click("Write the card")
   tab.press_in("flour 3, butter 2, sugar 2, apples 2", "space")
@@ -259,11 +256,11 @@ test "a penciled card outlasts a click outside it, and a call to Aunt Ida" {
 
 test "a penciled card outlasts a tasting that ruled it out and was taken back" {
   tab = open_game(:crumble, twos)
-  bake(tab, Recipe(1, 1, 1, 1), Recipe(3, 1, 1, 1))
+  bake(tab, about(:base))
   tab.click("Write the card")
   measure(tab, "Card", Recipe(2, 4, 4, 4))
   tab.click("Not yet")
-  bake(tab, Recipe(1, 1, 1, 1), Recipe(1, 3, 1, 1))
+  bake(tab, about(:rich))
   take_back_and_agree(tab)
   expect reopened(tab) == "2,4,4,4"
   tab.click("Write it in ink")

@@ -1,12 +1,11 @@
 import test_tabs { BrowserTab, css, wait }
 import ./game { Game }
 import ./helpers {
-  Screen, bake, bowls, dot, dots, drag_red_ring, open_game, open_on, phone, scroll_down, twos,
+  Screen, bake, bowls, dot, dots, drag_red_ring, open_game, open_on, phone, scroll_down,
 }
+import ./samples { about, pair_of, twos, uneven }
 
 with test_tabs
-
-const hers = Recipe(4, 2, 1, 3)
 
 fn reading(tab: BrowserTab) -> Text { tab.texts(css(".reading")).join("") }
 
@@ -15,14 +14,14 @@ fn label_has(tab: BrowserTab, class: Str, axis: Str, at: Text?) -> List<Text> {
 }
 
 test "a dot lines up with the labels for its amounts, and says whether it's still possible" {
-  tab = open_game(:crumble, hers)
-  bake(tab, Recipe(1, 1, 2, 1), Recipe(1, 1, 1, 2))
-  bake(tab, Recipe(1, 1, 1, 1), Recipe(3, 1, 1, 1))
-  expect label_has(tab, "minor", "x", tab.attribute(dot(hers), "cx")) == ["1"]
-  expect label_has(tab, "minor", "y", tab.attribute(dot(hers), "cy")) == ["3"]
-  expect tab.attribute(dot(hers), "class") == "spot red"
+  tab = open_game(:crumble, uneven)
+  bake(tab, pair_of(1121, 1112))
+  bake(tab, about(:base))
+  expect label_has(tab, "minor", "x", tab.attribute(dot(uneven), "cx")) == ["1"]
+  expect label_has(tab, "minor", "y", tab.attribute(dot(uneven), "cy")) == ["3"]
+  expect tab.attribute(dot(uneven), "class") == "spot red"
 
-  tab.hover(dot(hers))
+  tab.hover(dot(uneven))
   expect reading(tab) == "Flour 4, butter 2, sugar 1, apples 3. It could be hers."
   tab.hover(dot(Recipe(2, 4, 1, 3)))
   expect reading(tab) == "Flour 2, butter 4, sugar 1, apples 3. Tasting 2 ruled it out."
@@ -31,7 +30,7 @@ test "a dot lines up with the labels for its amounts, and says whether it's stil
 }
 
 test "a tray lines up with its labels, and its cut runs between the two bowls' amounts" {
-  tab = open_game(:crumble, hers)
+  tab = open_game(:crumble, uneven)
 
   // The tray for flour 4 and butter 2 spans 479 to 616 across, and 189 to 326 down.
   expect label_has(tab, "major", "x", "547.5") == ["4"]
@@ -46,9 +45,9 @@ test "a tray lines up with its labels, and its cut runs between the two bowls' a
 }
 
 test "dragging a ring fills its bowl, until it's let go" {
-  tab = open_game(:crumble, hers)
+  tab = open_game(:crumble, uneven)
   tab.drag(css(".pin.red"), dot(Recipe(3, 1, 2, 1)))
-  tab.hover(dot(hers))
+  tab.hover(dot(uneven))
   for amount in ["3 flour", "1 butter", "2 sugar", "1 apples"] {
     expect tab.is_checked("Red bowl: {amount}")
   }
@@ -57,26 +56,26 @@ test "dragging a ring fills its bowl, until it's let go" {
 }
 
 test "a ring can't be moved while he's tasting" {
-  tab = open_game(:crumble, hers)
+  tab = open_game(:crumble, uneven)
   tab.click("Bake both")
-  tab.drag(css(".pin.red"), dot(hers))
+  tab.drag(css(".pin.red"), dot(uneven))
   wait(2s)
   expect tab.is_checked("Red bowl: 1 flour") and dots(tab) == [0, 0, 96, 160]
 }
 
 test "a finger drags a ring, and an interrupted drag lets go of it" {
-  tab = open_game(:crumble, hers)
+  tab = open_game(:crumble, uneven)
   tab.finger_down(css(".pin.blue"), 12.0, 12.0)
-  tab.finger_move(dot(Recipe(2, 2, 2, 2)), 5.0, 5.0)
+  tab.finger_move(dot(twos), 5.0, 5.0)
   tab.finger_move(dot(Recipe(2, 3, 2, 2)), 5.0, 5.0)
   tab.cancel_touch()
-  tab.hover(dot(hers))
+  tab.hover(dot(uneven))
   expect tab.is_checked("Blue bowl: 2 flour") and tab.is_checked("Blue bowl: 3 butter")
 }
 
 test "either ring can be picked up when they overlap" {
   bowl = each(Bowl.blue, Bowl.red)
-  tab = open_game(:pudding, hers)
+  tab = open_game(:pudding, uneven)
   tab.click("Red bowl: 1 currants")
   tab.resize(390, 1400)
   wait(1s)

@@ -1,6 +1,6 @@
 import test_tabs { BrowserTab, css, open_tab, wait }
-import ./helpers { bake, choose_dish, is_in_view, open_game, twos }
-import ./recipe { Recipe }
+import ./helpers { bake, choose_dish, is_in_view, open_game }
+import ./samples { about, twos }
 
 with test_tabs
 
@@ -18,7 +18,7 @@ fn shows_it_all(tab: BrowserTab, width: Int, height: Int) -> Bool {
 
 test "on a phone his verdict and the cut are in view together, one tap from the bowls" {
   tab = open_on_phone()
-  bake(tab, Recipe(1, 1, 1, 1), Recipe(3, 1, 1, 1))
+  bake(tab, about(:base))
   expect shows_it_all(tab, 390, 844)
   expect tab.texts(css("dialog figcaption")) == ["“I can’t choose. One’s as near as the other.”"]
   expect tab.texts(css("dialog h2")) == ["He called a tie, leaving 64 recipes"]

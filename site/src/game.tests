@@ -1,11 +1,9 @@
-fn pair_of(blue: Recipe, red: Recipe) -> Pair { Pair { blue, red } }
-
-const about_flour = pair_of(Recipe(1, 1, 1, 1), Recipe(3, 1, 1, 1))
+import ./samples { about, least, pair_of, twos, uneven }
 
 test "a tasting cuts the chart and draws on the pantry" {
-  var game = Game(:crumble, Recipe(4, 2, 1, 3))
+  var game = Game(:crumble, uneven)
   expect game.chart().size == 256
-  expect game.taste(about_flour)
+  expect game.taste(about(:base))
   expect game.tastings.map(it => it.verdict) == [:red]
   expect game.chart().size == 128 and game.chart().all(recipe => recipe.base >= 3)
   expect game.chart_after(0).size == 256
@@ -14,58 +12,58 @@ test "a tasting cuts the chart and draws on the pantry" {
 
 test "a tie leaves only the recipes that are as far from both" {
   var game = Game(:crumble, Recipe(2, 2, 1, 3))
-  expect game.taste(about_flour)
+  expect game.taste(about(:base))
   expect game.chart().size == 64 and game.chart().all(recipe => recipe.base == 2)
 }
 
 test "a pair whose verdict is already known isn't baked" {
-  var game = Game(:crumble, Recipe(4, 2, 1, 3))
-  expect game.refusal(pair_of(Recipe(2, 2, 2, 2), Recipe(2, 2, 2, 2))) == :nothing_to_learn
-  expect game.taste(about_flour)
-  expect game.refusal(about_flour) == :nothing_to_learn
-  expect game.refusal(pair_of(Recipe(5, 1, 1, 1), Recipe(1, 1, 1, 1))) == :too_large
+  var game = Game(:crumble, uneven)
+  expect game.refusal(pair_of(2222, 2222)) == :nothing_to_learn
+  expect game.taste(about(:base))
+  expect game.refusal(about(:base)) == :nothing_to_learn
+  expect game.refusal(pair_of(5111, 1111)) == :too_large
 }
 
 test "the last handful can be used, but no more" {
-  var game = Game(:crumble, Recipe(4, 2, 1, 3))
-  expect game.taste(pair_of(Recipe(1, 1, 4, 1), Recipe(3, 1, 4, 1)))
-  expect game.taste(pair_of(Recipe(3, 1, 4, 1), Recipe(4, 1, 4, 1)))
+  var game = Game(:crumble, uneven)
+  expect game.taste(pair_of(1141, 3141))
+  expect game.taste(pair_of(3141, 4141))
   expect game.pantry(:sweet) == 4
-  expect game.refusal(pair_of(Recipe(1, 1, 2, 1), Recipe(1, 3, 3, 1))) == :short_of(:sweet)
-  expect game.taste(pair_of(Recipe(1, 1, 2, 1), Recipe(1, 3, 2, 1)))
+  expect game.refusal(pair_of(1121, 1331)) == :short_of(:sweet)
+  expect game.taste(pair_of(1121, 1321))
   expect game.pantry(:sweet) == 0
 }
 
 test "the pantry is bare once a jar is down to one handful, but not at two" {
   (sugar, is_bare) = each((1, false), (2, true))
-  var game = Game(:crumble, Recipe(4, 2, 1, 3))
-  expect game.taste(pair_of(Recipe(1, 1, 4, 1), Recipe(3, 1, 4, 1)))
-  expect game.taste(pair_of(Recipe(3, 1, 4, 1), Recipe(4, 1, 4, 1)))
-  expect game.taste(pair_of(Recipe(1, 1, 1, 1), Recipe(1, 3, sugar, 1)))
+  var game = Game(:crumble, uneven)
+  expect game.taste(pair_of(1141, 3141))
+  expect game.taste(pair_of(3141, 4141))
+  expect game.taste(Pair { blue: least, red: Recipe(1, 3, sugar, 1) })
   expect game.is_pantry_bare() == is_bare
 }
 
 test "the card reveals her recipe, and is final" {
-  var game = Game(:crumble, Recipe(4, 2, 1, 3))
+  var game = Game(:crumble, uneven)
   expect game.revealed() is none
-  expect game.write_card(Recipe(1, 1, 1, 1))
-  expect not game.write_card(Recipe(4, 2, 1, 3))
-  expect game.card == Recipe(1, 1, 1, 1) and game.revealed() == Recipe(4, 2, 1, 3)
-  expect game.refusal(about_flour) == :card_is_written
+  expect game.write_card(least)
+  expect not game.write_card(uneven)
+  expect game.card == least and game.revealed() == uneven
+  expect game.refusal(about(:base)) == :card_is_written
 }
 
 test "the card refuses a recipe that's ruled out or too large, and can still be written" {
-  var game = Game(:crumble, Recipe(4, 2, 1, 3))
-  expect game.taste(about_flour)
+  var game = Game(:crumble, uneven)
+  expect game.taste(about(:base))
   expect not game.write_card(each(Recipe(2, 2, 1, 3), Recipe(4, 2, 1, 5), Recipe(6, 6, 6, 6)))
   expect game.card is none and game.revealed() is none
   expect game.write_card(Recipe(3, 4, 4, 4))
 }
 
 test "advice is remembered, but none is taken once the card is written" {
-  var helped = Game(:crumble, Recipe(4, 2, 1, 3)), alone = Game(:crumble, Recipe(4, 2, 1, 3))
-  expect helped.take_advice() and helped.taste(about_flour) and helped.had_advice
-  expect alone.write_card(Recipe(4, 2, 1, 3))
+  var helped = Game(:crumble, uneven), alone = Game(:crumble, uneven)
+  expect helped.take_advice() and helped.taste(about(:base)) and helped.had_advice
+  expect alone.write_card(uneven)
   expect not alone.take_advice() and not alone.had_advice
 }
 
@@ -81,56 +79,54 @@ test "every tasting shrinks the chart, and leaves her recipe on it" (hers: Recip
 fn jars(game: Game) -> List<Int> { Ingredient.all.map(it => game.pantry(it)) }
 
 test "a trip refills the jars, but not when they're full, and not a fourth time" {
-  var game = Game(:crumble, Recipe(2, 2, 2, 2))
+  var game = Game(:crumble, twos)
   expect not game.go_to_shop()
   for it in [Ingredient.base, :rich, :sweet] {
-    expect game.taste(pair_of(Recipe(1, 1, 1, 1), Recipe(1, 1, 1, 1).changed(it, 3)))
+    expect game.taste(about(it))
     expect game.go_to_shop() and jars(game) == [20, 20, 20, 20]
     expect not game.go_to_shop()
   }
 
-  expect game.taste(pair_of(Recipe(1, 1, 1, 2), Recipe(1, 1, 1, 3)))
+  expect game.taste(pair_of(1112, 1113))
   expect game.chart().size == 2 and jars(game) == [18, 18, 18, 15]
   expect not game.go_to_shop() and game.trips == [1, 2, 3]
 }
 
 test "there's no trip with one recipe left, or once the card is written" {
-  var solved = Game(:crumble, Recipe(2, 2, 2, 2)), guessed = Game(:crumble, Recipe(2, 2, 2, 2))
+  var solved = Game(:crumble, twos), guessed = Game(:crumble, twos)
   for it in Ingredient.all {
-    expect solved.taste(pair_of(Recipe(1, 1, 1, 1), Recipe(1, 1, 1, 1).changed(it, 3)))
+    expect solved.taste(about(it))
     expect solved.can_shop() == (it != :fruit)
   }
 
-  expect guessed.taste(about_flour) and guessed.write_card(Recipe(2, 1, 1, 1))
+  expect guessed.taste(about(:base)) and guessed.write_card(Recipe(2, 1, 1, 1))
   expect not solved.go_to_shop() and not guessed.go_to_shop()
 }
 
-const about_butter = pair_of(Recipe(1, 1, 1, 1), Recipe(1, 3, 1, 1))
-
 test "only the latest tasting is taken back, only once, and not after the card is written" {
-  var game = Game(:crumble, Recipe(4, 2, 1, 3))
+  var game = Game(:crumble, uneven)
   expect not game.take_back()
-  expect game.take_advice() and game.taste(about_flour) and game.taste(about_butter)
+  expect game.take_advice() and game.taste(about(:base)) and game.taste(about(:rich))
   var written = copy game
-  expect written.write_card(Recipe(4, 2, 1, 3)) and not written.take_back()
+  expect written.write_card(uneven) and not written.take_back()
 
   expect game.take_back()
-  expect game.tastings == [Tasting { pair: about_flour, verdict: :red }] and game.had_advice
+  expect game.tastings == [Tasting { pair: about(:base), verdict: :red }] and game.had_advice
   expect game.chart().size == 128 and jars(game) == [16, 18, 18, 18]
   expect not game.take_back()
-  expect game.taste(about_butter) and not game.take_back()
+  expect game.taste(about(:rich)) and not game.take_back()
 }
 
 test "a trip that came after the tasting stays, and the jars don't overflow" {
   (tastings, trips) = each((1, [0].list()), (2, [1, 1].list()))
-  var game = Game(:crumble, Recipe(2, 2, 2, 2))
-  for pair in [about_flour, about_butter][..tastings] {
+  var game = Game(:crumble, twos)
+  for pair in [about(:base), about(:rich)][..tastings] {
     expect game.taste(pair) and game.go_to_shop()
   }
 
   expect game.take_back() and game.trips == trips
   expect jars(game) == [20, 20, 20, 20] and not game.can_shop()
-  expect game.taste(about_butter) and jars(game) == [18, 16, 18, 18] and game.go_to_shop()
+  expect game.taste(about(:rich)) and jars(game) == [18, 16, 18, 18] and game.go_to_shop()
 }
 
 test "the pantry agrees with four plain jars, now and looking back" (

@@ -4,6 +4,8 @@ import ./dish { Dish }
 import ./game { Game }
 import ./layout { Point }
 import ./recipe { Ingredient, Recipe }
+import ./samples { about }
+import ./tasting { Pair }
 
 pub fn open_saved(text: Str) -> BrowserTab {
   tab = open_blank_tab()
@@ -44,20 +46,20 @@ pub fn dots(tab: BrowserTab) -> List<Int> {
   ["blue", "tie", "red", "gone"].map(kind => tab.count(css(".chart .spot.{kind}")))
 }
 
-// Sets a row of heaps for each ingredient of the crumble.
-pub fn measure(tab: BrowserTab, vessel: Str, recipe: Recipe) {
+// Sets a row of heaps for each ingredient.
+pub fn measure(tab: BrowserTab, vessel: Str, recipe: Recipe, dish: Dish = :crumble) {
   for it in Ingredient.all {
-    tab.click("{vessel}: {recipe.amount(it)} {Dish.crumble.word_for(it)}")
+    tab.click("{vessel}: {recipe.amount(it)} {dish.word_for(it)}")
   }
 }
 
-pub fn mix(tab: BrowserTab, blue: Recipe, red: Recipe) {
-  measure(tab, "Blue bowl", blue)
-  measure(tab, "Red bowl", red)
+pub fn mix(tab: BrowserTab, pair: Pair, dish: Dish = :crumble) {
+  measure(tab, "Blue bowl", pair.blue, dish: dish)
+  measure(tab, "Red bowl", pair.red, dish: dish)
 }
 
-pub fn bake(tab: BrowserTab, blue: Recipe, red: Recipe) {
-  mix(tab, blue, red)
+pub fn bake(tab: BrowserTab, pair: Pair, dish: Dish = :crumble) {
+  mix(tab, pair, dish: dish)
   tab.click("Bake both")
   wait(2s)
 }
@@ -73,8 +75,11 @@ pub fn amounts(tab: BrowserTab, vessel: Str, dish: Dish = :crumble) -> Text {
     .join(",")
 }
 
-pub fn bowls(tab: BrowserTab) -> Text {
-  "{amounts(tab, "Blue bowl")} and {amounts(tab, "Red bowl")}"
+// A recipe as `amounts` reads it back.
+pub fn listed(recipe: Recipe) -> Text { Ingredient.all.map(it => "{recipe.amount(it)}").join(",") }
+
+pub fn bowls(tab: BrowserTab, dish: Dish = :crumble) -> Text {
+  "{amounts(tab, "Blue bowl", dish: dish)} and {amounts(tab, "Red bowl", dish: dish)}"
 }
 
 // The chart's trays, and the dots on each, are in the order of the recipe's four amounts.
@@ -94,18 +99,17 @@ fn middle_of(tab: BrowserTab, target: Str) -> Point {
 pub fn drag_red_ring(tab: BrowserTab, dish: Dish, to: Recipe) {
   (board, start) = (css(".board"), tab.bounding_box(css(".board")))
   (ring, goal) = (tab.bounding_box(css(".pin.red")), middle_of(tab, dot(to, dish: dish)))
-  wanted = Ingredient.all.map(it => "{to.amount(it)}").join(",")
   tab.finger_down(css(".pin.red"), ring.width / 2.0, ring.height / 2.0)
   for tremble in [0.0, 1.0, -1.0] {
     tab.finger_move(board, goal.x + tremble - start.x, goal.y - start.y)
     expect tab.bounding_box(board) == start
-    expect amounts(tab, "Red bowl", dish: dish) == wanted
+    expect amounts(tab, "Red bowl", dish: dish) == listed(to)
   }
 
   tab.finger_up()
   wait(1s)
   expect tab.bounding_box(board) == start
-  expect amounts(tab, "Red bowl", dish: dish) == wanted
+  expect amounts(tab, "Red bowl", dish: dish) == listed(to)
 }
 
 // Phones Aunt Ida for the first time in a game.
@@ -171,20 +175,12 @@ pub fn recipes_left(tab: BrowserTab) -> Text { tab.texts(css(".chart h2 strong")
 
 pub fn pantry(tab: BrowserTab) -> Text { tab.texts(css(".jar .left")).join(", ") }
 
-pub fn write_card(tab: BrowserTab, recipe: Recipe) {
+pub fn write_card(tab: BrowserTab, recipe: Recipe, dish: Dish = :crumble) {
   tab.click("Write the card")
-  measure(tab, "Card", recipe)
+  measure(tab, "Card", recipe, dish: dish)
   tab.click("Write it in ink")
 }
 
-// With this recipe for hers, `narrow_to_two` leaves it and the one with four handfuls of apples.
-pub const narrowed = Recipe(2, 2, 2, 3)
-
-// With this one, the same four tastings are all ties, and leave no other.
-pub const twos = Recipe(2, 2, 2, 2)
-
-pub fn narrow_to_two(tab: BrowserTab) {
-  for it in Ingredient.all {
-    bake(tab, Recipe(1, 1, 1, 1), Recipe(1, 1, 1, 1).changed(it, 3))
-  }
+pub fn ask_about_each(tab: BrowserTab) {
+  for it in Ingredient.all { bake(tab, about(it)) }
 }

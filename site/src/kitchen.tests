@@ -1,27 +1,24 @@
 import test_tabs { BrowserTab, css, open_tab, wait }
 import ./advice
-import ./dish { Dish }
 import ./game { Game }
 import ./helpers {
   Screen, bake, bowls, choose_dish, dots, is_in_view, measure, mix, open_game, open_on, open_saved,
   pantry, phone, phone_and_agree, recipes_left, saved_text, shop_and_agree, shows_every_button,
-  twos, words_fit, write_card,
+  words_fit, write_card,
 }
 import ./recipe { Handfuls, Ingredient, Recipe }
+import ./samples { about, least, narrowed, pair_of, played, twos, uneven }
 import ./tasting { Pair }
 
 with test_tabs
-
-const hers = Recipe(4, 2, 1, 3)
 
 fn style_of(tab: BrowserTab, selector: Str) -> Text {
   (tab.attribute(css(selector), "style") else "").replace(";", "")
 }
 
 test "the forecast, the jars and the chart follow the bowls" {
-  tab = open_game(:crumble, hers)
-  measure(tab, "Blue bowl", Recipe(1, 2, 3, 4))
-  measure(tab, "Red bowl", Recipe(3, 2, 3, 4))
+  tab = open_game(:crumble, uneven)
+  mix(tab, pair_of(1234, 3234))
   expect tab.texts(css(".forecast li")) == ["Blue leaves 64", "A tie leaves 64", "Red leaves 128"]
   expect tab.texts(css(".jar .needs")) == ["uses 4", "uses 4", "uses 6", "uses 8"]
   expect dots(tab) == [64, 64, 128, 0]
@@ -36,8 +33,8 @@ test "the forecast, the jars and the chart follow the bowls" {
 }
 
 test "a tasting cuts the chart and lowers the pantry, and both outlast a reload" {
-  tab = open_game(:crumble, hers)
-  bake(tab, Recipe(1, 2, 3, 4), Recipe(3, 2, 3, 4))
+  tab = open_game(:crumble, uneven)
+  bake(tab, pair_of(1234, 3234))
   for _ in 0..2 {
     expect recipes_left(tab) == "128" and dots(tab) == [0, 0, 128, 128]
     expect pantry(tab) == "16 left, 16 left, 14 left, 12 left"
@@ -49,7 +46,7 @@ test "a tasting cuts the chart and lowers the pantry, and both outlast a reload"
 }
 
 test "a double click bakes once, and the bowls wait for him" {
-  tab = open_game(:crumble, hers)
+  tab = open_game(:crumble, uneven)
   tab.double_click("Bake both")
   expect tab.is_disabled("Red bowl: 3 flour")
   wait(10s)
@@ -58,23 +55,22 @@ test "a double click bakes once, and the bowls wait for him" {
 }
 
 test "two bowls that are the same aren't baked" {
-  tab = open_game(:crumble, hers)
+  tab = open_game(:crumble, uneven)
   measure(tab, "Red bowl", Recipe(1, 1, 2, 1))
   expect tab.is_disabled("Bake both")
   expect tab.is_visible("You already know what he’d say to these two. Change a bowl.")
 }
 
 test "the pantry can be emptied, but not overdrawn" {
-  tab = open_game(:crumble, hers)
-  bake(tab, Recipe(1, 1, 4, 1), Recipe(3, 1, 4, 1))
-  bake(tab, Recipe(3, 1, 4, 1), Recipe(4, 1, 4, 1))
-  measure(tab, "Blue bowl", Recipe(1, 1, 2, 1))
-  measure(tab, "Red bowl", Recipe(1, 3, 3, 1))
+  tab = open_game(:crumble, uneven)
+  bake(tab, pair_of(1141, 3141))
+  bake(tab, pair_of(3141, 4141))
+  mix(tab, pair_of(1121, 1331))
   expect tab.is_disabled("Bake both")
     and tab.is_visible("That takes more sugar than the pantry has. You could go to the shop.")
   expect tab.texts(css(".jar.short b")) == ["Sugar"]
 
-  bake(tab, Recipe(1, 1, 2, 1), Recipe(1, 3, 2, 1))
+  bake(tab, pair_of(1121, 1321))
   expect pantry(tab) == "7 left, 12 left, 0 left, 14 left"
   expect tab.is_visible(
     "The pantry can’t fill two more bowls. Write the card with your best guess, or go to the shop."
@@ -82,7 +78,7 @@ test "the pantry can be emptied, but not overdrawn" {
 }
 
 test "two tabs that bake at once share one pantry" {
-  first = open_game(:crumble, hers)
+  first = open_game(:crumble, uneven)
   second = open_tab("/")
   second.click("Red bowl: 4 flour")
   first.click("Bake both")
@@ -95,7 +91,7 @@ test "two tabs that bake at once share one pantry" {
 }
 
 test "two tabs whose tastings end at the same moment agree on the game" {
-  first = open_game(:crumble, hers)
+  first = open_game(:crumble, uneven)
   second = open_tab("/")
   second.click("Red bowl: 4 flour")
   first.click("Bake both")
@@ -107,10 +103,10 @@ test "two tabs whose tastings end at the same moment agree on the game" {
 }
 
 test "the game goes on when nothing can be saved" {
-  tab = open_game(:crumble, hers)
+  tab = open_game(:crumble, uneven)
   tab.set_storage_full(true)
-  bake(tab, Recipe(1, 1, 1, 1), Recipe(3, 1, 1, 1))
-  bake(tab, Recipe(3, 1, 1, 1), Recipe(4, 1, 1, 1))
+  bake(tab, about(:base))
+  bake(tab, pair_of(3111, 4111))
   expect recipes_left(tab) == "64"
 }
 
@@ -134,18 +130,18 @@ test "Aunt Ida can see a player through, and the card gives her credit" {
 }
 
 test "Aunt Ida warns of the jar that's lowest" {
-  tab = open_game(:crumble, hers)
-  bake(tab, Recipe(1, 1, 4, 1), Recipe(3, 1, 4, 1))
+  tab = open_game(:crumble, uneven)
+  bake(tab, pair_of(1141, 3141))
   phone_and_agree(tab)
   expect tab.has_text(css(".aunt"), "Go easy on the sugar.") and tab.is_enabled("Bake both")
 }
 
 test "the kitchen says so when the pantry can't tell the last recipes apart" {
-  tab = open_game(:crumble, Recipe(2, 2, 2, 3))
-  bake(tab, Recipe(1, 1, 1, 3), Recipe(3, 1, 1, 3))
-  bake(tab, Recipe(1, 1, 1, 3), Recipe(1, 3, 1, 3))
-  bake(tab, Recipe(1, 1, 1, 1), Recipe(1, 1, 3, 1))
-  bake(tab, Recipe(1, 1, 1, 1), Recipe(1, 1, 1, 3))
+  tab = open_game(:crumble, narrowed)
+  bake(tab, pair_of(1113, 3113))
+  bake(tab, pair_of(1113, 1313))
+  bake(tab, about(:sweet))
+  bake(tab, about(:fruit))
   expect recipes_left(tab) == "2" and pantry(tab) == "10 left, 10 left, 10 left, 2 left"
   expect tab.texts(css(".notice")) == [
     "The pantry is too low to learn any more. Write the card with your best guess, or go to the shop.",
@@ -155,8 +151,7 @@ test "the kitchen says so when the pantry can't tell the last recipes apart" {
 
 // Two crumbles are left, which differ in `scarce` alone, and its jar is down to `left` handfuls.
 fn down_to(scarce: Ingredient, left: Int) -> Game {
-  least = Recipe(1, 1, 1, 1)
-  var game = Game(:crumble, Recipe(2, 2, 2, 2).changed(scarce, 3))
+  var game = Game(:crumble, twos.changed(scarce, 3))
   for i, other in Ingredient.all.filter(it => it != scarce) {
     blue = least.changed(scarce, if i == 0 { (8 - left) / 2 } else { 2 })
     expect game.taste(Pair { blue, red: blue.changed(other, 3) })
@@ -180,7 +175,7 @@ test "the kitchen sends the player to the card just when no pair can be baked" {
     expect tab.texts(css(".kitchen .primary"))
       == [if is_over { "Write the card" } else { "Bake both" }]
     expect tab.is_disabled("Phone Aunt Ida") == is_over
-    for bowl in ["Blue bowl", "Red bowl"] { measure(tab, bowl, Recipe(1, 1, 1, 1)) }
+    mix(tab, pair_of(1111, 1111))
   }
 }
 
@@ -208,9 +203,9 @@ test "with no trip left, no notice points to the shop" {
     expect game.go_to_shop()
   }
 
-  expect game.taste(Pair { blue: Recipe(1, 1, 4, 1), red: Recipe(1, 2, 4, 1) })
-  expect game.taste(Pair { blue: Recipe(1, 2, 4, 1), red: Recipe(1, 3, 4, 1) })
-  expect game.taste(Pair { blue: Recipe(1, 1, 1, 1), red: Recipe(1, 1, Handfuls(sugar), 2) })
+  expect game.taste(pair_of(1141, 1241))
+  expect game.taste(pair_of(1241, 1341))
+  expect game.taste(Pair { blue: least, red: Recipe(1, 1, Handfuls(sugar), 2) })
   tab = open_saved(saved_text(game))
   tab.click("Red bowl: 4 sugar")
   expect tab.texts(css(".notice")) == [notice]
@@ -242,8 +237,7 @@ test "her words stay for as long as the bowls hold her pair unbaked" {
 
   // The same amounts are no longer her advice.
   tab.click("Red bowl: 3 flour")
-  measure(tab, "Blue bowl", Recipe(1, 2, 1, 1))
-  measure(tab, "Red bowl", Recipe(2, 1, 1, 1))
+  mix(tab, pair_of(1211, 2111))
   expect her_words(tab) == ""
 }
 
@@ -281,7 +275,7 @@ fn colors(tab: BrowserTab) -> List<Text?> {
 
 test "Use less asks the same for fewer handfuls, or says that nothing does, and saves nothing" {
   tab = open_game(:crumble, twos)
-  mix(tab, Recipe(4, 4, 4, 3), Recipe(4, 4, 3, 4))
+  mix(tab, pair_of(4443, 4434))
   (forecast, before) = (tab.texts(css(".forecast b")), colors(tab))
   expect forecast == ["96", "64", "96"] and saving(tab) == ""
   for words in ["That saves 20 handfuls, and asks the same question.", nothing_cheaper] {
@@ -290,24 +284,23 @@ test "Use less asks the same for fewer handfuls, or says that nothing does, and 
     expect tab.texts(css(".forecast b")) == forecast and colors(tab) == before
   }
 
-  mix(tab, Recipe(2, 4, 4, 4), Recipe(3, 4, 4, 4))
+  mix(tab, pair_of(2444, 3444))
   expect saving(tab) == ""
   tab.click("Use less")
   expect bowls(tab) == "1,1,1,1 and 4,1,1,1" and saving(tab).starts_with("That saves 18 handfuls")
-  mix(tab, Recipe(2, 1, 1, 1), Recipe(3, 1, 1, 1))
+  mix(tab, pair_of(2111, 3111))
   tab.click("Use less")
   expect bowls(tab) == "2,1,1,1 and 3,1,1,1" and saving(tab) == nothing_cheaper
   expect tab.stored(:local, "more-like-hers") == saved_text(Game(:crumble, twos))
 }
 
 test "Use less waits for him, needs a verdict in doubt, and doesn't cost the best score" {
-  least = Recipe(1, 1, 1, 1)
   tab = open_game(:crumble, twos)
-  bake(tab, least, Recipe(3, 1, 1, 1))
+  bake(tab, about(:base))
   expect tab.is_disabled("Use less")
-  mix(tab, Recipe(1, 4, 4, 4), Recipe(3, 4, 4, 4))
+  mix(tab, pair_of(1444, 3444))
   expect tab.is_disabled("Use less")
-  mix(tab, least, Recipe(3, 3, 1, 1))
+  mix(tab, pair_of(1111, 3311))
   tab.click("Use less")
   expect bowls(tab) == "1,1,1,1 and 1,3,1,1" and saving(tab).starts_with("That saves 2 handfuls")
   tab.click("Bake both")
@@ -315,8 +308,8 @@ test "Use less waits for him, needs a verdict in doubt, and doesn't cost the bes
   wait(2s)
   expect saving(tab) == ""
 
-  bake(tab, least, Recipe(1, 1, 3, 1))
-  bake(tab, least, Recipe(1, 1, 1, 3))
+  bake(tab, about(:sweet))
+  bake(tab, about(:fruit))
   write_card(tab, twos)
   expect tab.texts(css(".postscript")) == ["Worked out in 4 tastings."]
   tab.click("Another recipe")
@@ -325,20 +318,11 @@ test "Use less waits for him, needs a verdict in doubt, and doesn't cost the bes
 
 test "Use less works in a pudding" {
   tab = open_game(:pudding, twos)
-  for (blue, red, words, needs) in [
-    (Recipe(6, 6, 6, 6), Recipe(5, 5, 5, 5), nothing_cheaper, [11, 11, 11, 11]),
-    (
-      Recipe(6, 5, 6, 4),
-      Recipe(5, 6, 3, 6),
-      "That saves 26 handfuls, and asks the same question.",
-      [3, 3, 5, 4],
-    ),
+  for (pair, words, needs) in [
+    (pair_of(6666, 5555), nothing_cheaper, [11, 11, 11, 11]),
+    (pair_of(6564, 5636), "That saves 26 handfuls, and asks the same question.", [3, 3, 5, 4]),
   ] {
-    for it in Ingredient.all {
-      tab.click("Blue bowl: {blue.amount(it)} {Dish.pudding.word_for(it)}")
-      tab.click("Red bowl: {red.amount(it)} {Dish.pudding.word_for(it)}")
-    }
-
+    mix(tab, pair, dish: :pudding)
     tab.click("Use less")
     expect saving(tab) == words and tab.texts(css(".jar .needs")) == needs.map(it => "uses {it}")
   }
@@ -347,7 +331,7 @@ test "Use less works in a pudding" {
 test "what Use less said goes when the jars, the bowls or the game change" {
   set_time_limit(120s)
   tab = open_saved(saved_text(down_to(:fruit, 2)))
-  mix(tab, Recipe(1, 1, 1, 3), Recipe(1, 1, 1, 4))
+  mix(tab, pair_of(1113, 1114))
   tab.click("Use less")
   expect saving(tab) == nothing_cheaper and bowls(tab) == "1,1,1,3 and 1,1,1,4"
   match each("shop", "bowl", "new game", "other tab") {
@@ -373,11 +357,11 @@ fn warning(tab: BrowserTab) -> Text { tab.texts(css(".caution")).join("") }
 
 test "the kitchen warns of the emptiest jar, and the pair can still be baked" {
   tab = open_game(:crumble, twos)
-  mix(tab, Recipe(1, 4, 4, 4), Recipe(3, 4, 4, 4))
+  mix(tab, pair_of(1444, 3444))
   expect warning(tab) == ""
   tab.click("Bake both")
   wait(2s)
-  mix(tab, Recipe(4, 1, 4, 4), Recipe(4, 3, 4, 4))
+  mix(tab, pair_of(4144, 4344))
   expect warning(tab) == "The pantry may not last. Go easy on the sugar."
   expect tab.is_enabled("Go to the shop")
   expect tab.texts(css(".forecast b")) == ["16", "16", "32"]
@@ -385,7 +369,7 @@ test "the kitchen warns of the emptiest jar, and the pair can still be baked" {
   wait(2s)
   expect pantry(tab) == "8 left, 8 left, 4 left, 4 left" and warning(tab) == ""
 
-  mix(tab, Recipe(4, 4, 1, 4), Recipe(4, 4, 3, 4))
+  mix(tab, pair_of(4414, 4434))
   expect tab.is_disabled("Bake both") and warning(tab) == ""
   tab.click("Use less")
   expect bowls(tab) == "1,1,1,1 and 1,1,3,1"
@@ -408,9 +392,7 @@ test "the warning is worded the same while the jars are full" {
 test "the kitchen and its buttons fit and hold still, whatever it's saying" {
   set_time_limit(120s)
   (width, height) = each((1280, 800), (390, 844))
-  var game = Game(:pudding, twos)
-  expect game.taste(Pair { blue: Recipe(1, 1, 1, 6), red: Recipe(3, 1, 1, 6) })
-  expect game.taste(Pair { blue: Recipe(1, 1, 1, 4), red: Recipe(1, 2, 1, 4) })
+  game = played(:pudding, twos, [pair_of(1116, 3116), pair_of(1114, 1214)])
   tab = open_saved(saved_text(game))
   tab.resize(width, height)
   buttons = tab.bounding_box(css(".kitchen footer"))
@@ -451,7 +433,7 @@ test "on a phone's touch screen the buttons are in view, with a long forecast, h
 test "on a phone's touch screen, mixing up to a warning moves neither the buttons nor the chart" {
   set_time_limit(120s)
   tab = open_on(phone, Game(:crumble, twos))
-  bake(tab, Recipe(1, 4, 4, 4), Recipe(3, 4, 4, 4))
+  bake(tab, pair_of(1444, 3444))
   tab.tap("Back to the bowls")
   wait(1s)
   board = tab.bounding_box(css(".board"))

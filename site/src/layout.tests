@@ -1,6 +1,8 @@
+import ./samples { pair_of }
+
 test "every recipe has a spot of its own, on the right tray" {
   grid = Grid { most: each(4, 5, 6) }
-  trays = grid.trays([], Pair { blue: Recipe(1, 1, 1, 1), red: Recipe(2, 1, 1, 1) })
+  trays = grid.trays([], pair_of(1111, 2111))
   var places = Set<Text>()
   for tray in trays {
     for spot in tray.spots {

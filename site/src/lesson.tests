@@ -1,24 +1,17 @@
-import ./recipe { Recipe }
+import ./samples { about, least, pair_of, played, uneven }
 import ./tasting { Pair }
 
 test "lessons are ranked by the share that they ruled out, and not by the number" {
-  var game = Game(:crumble, Recipe(4, 2, 1, 3))
-  for red in [Recipe(2, 1, 1, 1), Recipe(1, 3, 1, 1), Recipe(1, 1, 3, 1), Recipe(1, 1, 1, 3)] {
-    expect game.taste(Pair { blue: Recipe(1, 1, 1, 1), red })
-  }
-
-  learned = lessons(game)
+  pairs = [pair_of(1111, 2111), about(:rich), about(:sweet), about(:fruit)]
+  learned = lessons(played(:crumble, uneven, pairs))
   expect learned.map(it => (it.before, it.after)) == [(256, 192), (192, 48), (48, 12), (12, 6)]
   expect learned.map(it => it.percent_ruled_out()) == [25, 75, 75, 50]
   expect ranked(learned).map(it => it.number) == [2, 3, 4, 1]
 }
 
-expect ranked(lessons(Game(:crumble, Recipe(1, 1, 1, 1)))).is_empty()
+expect ranked(lessons(Game(:crumble, least))).is_empty()
 
-const any_tasting = Tasting {
-  pair: Pair { blue: Recipe(1, 1, 1, 1), red: Recipe(2, 1, 1, 1) },
-  verdict: :blue,
-}
+const any_tasting = Tasting { pair: pair_of(1111, 2111), verdict: :blue }
 
 fn lesson_of(number: Int, before: Size, after: Size) -> Lesson {
   Lesson { number, tasting: any_tasting, before, after }

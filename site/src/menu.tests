@@ -1,12 +1,12 @@
 import json
 import test_tabs { BrowserTab, css, open_tab, wait }
+import ./dish { Dish }
 import ./game { Game }
 import ./helpers {
-  Screen, bake, narrow_to_two, narrowed, open_game, open_on, open_saved, pantry, phone_and_agree,
-  recipes_left, shows_in_dialog, take_back_and_agree, twos, write_card,
+  Screen, ask_about_each, bake, open_game, open_on, open_saved, pantry, phone_and_agree,
+  recipes_left, shows_in_dialog, take_back_and_agree, write_card,
 }
-import ./dish { Dish }
-import ./recipe { Recipe }
+import ./samples { about, narrowed, pair_of, twos }
 
 with test_tabs
 
@@ -19,7 +19,7 @@ test "another dish starts with a full chart and pantry, after a warning" {
   expect tab.texts(css(".dish-pudding .terms")) == ["1,296 recipes · up to 6 handfuls · jars of 24"]
   tab.click("Not now")
 
-  narrow_to_two(tab)
+  ask_about_each(tab)
   tab.click("Another recipe")
   expect tab.is_visible(warning)
   tab.click(css(".choice.dish-cobbler"))
@@ -31,8 +31,8 @@ test "on a phone held sideways the menu opens on its warning, and the rest can b
   set_time_limit(120s)
   screen = each(Screen { width: 844, height: 390 }, Screen { width: 667, height: 375 })
   tab = open_on(screen, Game(:crumble, twos))
-  bake(tab, Recipe(1, 1, 1, 1), Recipe(3, 1, 1, 1))
-  bake(tab, Recipe(1, 1, 1, 1), Recipe(1, 3, 1, 1))
+  bake(tab, about(:base))
+  bake(tab, about(:rich))
   tab.tap("Another recipe")
   wait(1s)
   expect shows_in_dialog(tab, css("h2", text: "What shall we look for next?"), screen)
@@ -53,7 +53,7 @@ test "on a phone held sideways the menu opens on its warning, and the rest can b
 
 test "a search is still under way when its only tasting has been taken back" {
   tab = open_game(:crumble, narrowed)
-  bake(tab, Recipe(1, 4, 4, 4), Recipe(3, 4, 4, 4))
+  bake(tab, pair_of(1444, 3444))
   take_back_and_agree(tab)
   tab.click("Another recipe")
   expect tab.is_visible(warning) and tab.is_focused("Not now")
@@ -91,8 +91,8 @@ test "only a better search, finished without help or luck, sets a record" {
   (best, how, expected) = each((6, "alone", 5), (4, "alone", 4), (6, "helped", 6), (6, "lucky", 6))
   tab = open_with_record(best)
   if how == "helped" { phone_and_agree(tab) }
-  narrow_to_two(tab)
-  if how != "lucky" { bake(tab, Recipe(1, 1, 1, 3), Recipe(1, 1, 1, 4)) }
+  ask_about_each(tab)
+  if how != "lucky" { bake(tab, pair_of(1113, 1114)) }
   write_card(tab, narrowed)
   tab.click("Another recipe")
   expect tab.texts(css(".record")) == ["Your best without help: {expected} tastings"]
@@ -127,8 +127,8 @@ test "a best score that no game could have set isn't shown, and doesn't block a 
   tab.click("Another recipe")
   expect tab.count(css(".record")) == 0
   tab.click("Not now")
-  narrow_to_two(tab)
-  bake(tab, Recipe(1, 1, 1, 3), Recipe(1, 1, 1, 4))
+  ask_about_each(tab)
+  bake(tab, pair_of(1113, 1114))
   write_card(tab, narrowed)
   tab.click("Another recipe")
   expect tab.texts(css(".record")) == ["Your best without help: 5 tastings"]

@@ -1,21 +1,21 @@
 import test_tabs { BrowserTab, css }
 import ./helpers {
   bake, bowls, dots, mix, open_game, pantry, phone_and_agree, recipes_left, shop_and_agree,
-  take_back_and_agree, twos,
+  take_back_and_agree,
 }
-import ./recipe { Recipe }
+import ./recipe { Ingredient }
+import ./samples { about, pair_of, twos, uneven }
 
 with test_tabs
 
-const least = Recipe(1, 1, 1, 1)
 const full = "20 left, 20 left, 20 left, 20 left"
 
 test "the notebook has each tasting, and a picture of what it kept and cut" {
-  tab = open_game(:crumble, Recipe(4, 2, 1, 3))
+  tab = open_game(:crumble, uneven)
   expect tab.count(css(".notebook li")) == 0 and tab.count(css(".notebook .muted")) == 1
 
-  bake(tab, Recipe(2, 1, 1, 1), Recipe(1, 1, 1, 1))
-  bake(tab, Recipe(1, 1, 1, 2), Recipe(1, 3, 1, 2))
+  bake(tab, pair_of(2111, 1111))
+  bake(tab, pair_of(1112, 1312))
   expect tab.texts(css(".notebook h3")) == ["1. He picked blue", "2. He called a tie"]
   expect tab.texts(css(".notebook .change"))
     == ["256 recipes down to 192", "192 recipes down to 48"]
@@ -31,10 +31,10 @@ test "the notebook has each tasting, and a picture of what it kept and cut" {
 
 test "each trip is in its place among the tastings, after a reload too" {
   tab = open_game(:crumble, twos)
-  bake(tab, Recipe(1, 1, 1, 1), Recipe(3, 1, 1, 1))
+  bake(tab, about(:base))
   shop_and_agree(tab)
-  bake(tab, Recipe(1, 1, 1, 1), Recipe(1, 3, 1, 1))
-  bake(tab, Recipe(1, 1, 1, 1), Recipe(1, 1, 2, 1))
+  bake(tab, about(:rich))
+  bake(tab, pair_of(1111, 1121))
   shop_and_agree(tab)
   for _ in 0..2 {
     expect tab.texts(css(".notebook h3")) == [
@@ -53,11 +53,11 @@ fn headings(tab: BrowserTab) -> List<Text> { tab.texts(css(".notebook h3")) }
 test "a hasty pair is taken back, and is in the bowls to be changed" {
   tab = open_game(:crumble, twos)
   expect not tab.is_visible("Take it back")
-  bake(tab, Recipe(1, 4, 4, 4), Recipe(3, 4, 4, 4))
+  bake(tab, pair_of(1444, 3444))
   expect recipes_left(tab) == "64" and pantry(tab) == "16 left, 12 left, 12 left, 12 left"
 
   // It's the tasting's pair that comes back, whatever has been mixed since.
-  if each(false, true) { mix(tab, least, Recipe(1, 3, 1, 1)) }
+  if each(false, true) { mix(tab, about(:rich)) }
   take_back_and_agree(tab)
   expect recipes_left(tab) == "256" and pantry(tab) == full and dots(tab) == [64, 64, 128, 0]
   expect tab.count(css(".notebook li")) == 0 and tab.is_focused(css(".notebook"))
@@ -69,9 +69,9 @@ test "a hasty pair is taken back, and is in the bowls to be changed" {
 
 test "taking back the tasting that emptied a jar lets the baking go on" {
   tab = open_game(:crumble, twos)
-  bake(tab, Recipe(1, 4, 4, 4), Recipe(3, 4, 4, 4))
-  bake(tab, Recipe(4, 1, 4, 4), Recipe(4, 3, 4, 4))
-  bake(tab, least, Recipe(1, 1, 3, 1))
+  bake(tab, pair_of(1444, 3444))
+  bake(tab, pair_of(4144, 4344))
+  bake(tab, about(:sweet))
   expect pantry(tab) == "6 left, 6 left, 0 left, 2 left"
   expect tab.has_text(css(".notice"), "or go to the shop.")
   take_back_and_agree(tab)
@@ -89,8 +89,8 @@ test "a trip stays in the notebook when the tasting before it is taken back" {
   tastings = each(1, 2)
   notes: List<Text> = if tastings == 1 { [trip] } else { ["1. He called a tie", trip, trip] }
   tab = open_game(:crumble, twos)
-  for red in [Recipe(3, 1, 1, 1), Recipe(1, 3, 1, 1)][..tastings] {
-    bake(tab, least, red)
+  for it in Ingredient.all[..tastings] {
+    bake(tab, about(it))
     shop_and_agree(tab)
   }
 
@@ -100,7 +100,7 @@ test "a trip stays in the notebook when the tasting before it is taken back" {
     tab.reload()
   }
 
-  bake(tab, least, Recipe(1, 1, 3, 1))
+  bake(tab, about(:sweet))
   expect headings(tab) == notes + ["{tastings}. He called a tie"]
   expect pantry(tab) == "18 left, 18 left, 16 left, 18 left"
 }
@@ -108,7 +108,7 @@ test "a trip stays in the notebook when the tasting before it is taken back" {
 test "Aunt Ida's help outlasts a tasting taken back, though her words on that pair don't" {
   tab = open_game(:crumble, twos)
   phone_and_agree(tab)
-  bake(tab, Recipe(1, 2, 1, 1), Recipe(2, 1, 1, 1))
+  bake(tab, pair_of(1211, 2111))
   take_back_and_agree(tab)
   expect bowls(tab) == "1,2,1,1 and 2,1,1,1" and not tab.has_text(css(".aunt"), "Aunt Ida")
   tab.click("Phone Aunt Ida")

@@ -2,14 +2,15 @@ import json
 import test_tabs { BrowserTab, css, open_tab, wait }
 import ./game { Game }
 import ./helpers {
-  amounts, bowls, choose_dish, measure, narrow_to_two, open_game, open_saved, pantry,
-  phone_and_agree, recipes_left, saved_text, shop_and_agree, take_back_and_agree, twos,
+  amounts, ask_about_each, bowls, choose_dish, measure, open_game, open_saved, pantry, phone,
+  phone_and_agree, recipes_left, saved_text, shop_and_agree, take_back_and_agree,
 }
+import ./recipe { Ingredient }
+import ./samples { about, pair_of, played, twos, uneven }
 
 with test_tabs
 
 const key = "more-like-hers"
-const hers = Recipe(4, 2, 1, 3)
 
 // All that a player can do to a new game that's saved. Each takes two clicks.
 type Deed = bake | phone | write | give_up
@@ -26,22 +27,20 @@ fn clicks(deed: Deed) -> (Text, Text) {
 fn stored(tab: BrowserTab) -> Progress { json.decode<Progress>(tab.stored(:local, key) else "") }
 
 fn after_one_tasting(chosen: Dish, remembered: Recipe) -> Game {
-  var tasted = Game(chosen, remembered)
-  expect tasted.taste(Pair { blue: Recipe(1, 1, 1, 1), red: Recipe(1, 1, 3, 1) })
-  tasted
+  played(chosen, remembered, [about(:sweet)])
 }
 
 test "a tab changes only the game that it shows, and catches up if it has fallen behind" {
   set_time_limit(120s)
-  shown = Game(:pudding, hers)
+  shown = Game(:pudding, uneven)
   newest = each(
     shown,
     Game(:pudding, Recipe(6, 6, 6, 6)),
-    Game(:crumble, hers),
-    after_one_tasting(:pudding, hers),
+    Game(:crumble, uneven),
+    after_one_tasting(:pudding, uneven),
   )
   (first_click, last_click) = clicks(each(Deed.bake, :phone, :write, :give_up))
-  tab = open_game(:pudding, hers)
+  tab = open_game(:pudding, uneven)
   tab.click(first_click)
   tab.store(:local, key, saved_text(newest), is_heard: false)
   tab.click(last_click)
@@ -85,14 +84,14 @@ test "however the saved game is lost, and however often, the next has a secret o
 }
 
 test "an open page keeps its game if what's saved turns into something else" {
-  tab = open_saved(saved_text(after_one_tasting(:crumble, hers)))
+  tab = open_saved(saved_text(after_one_tasting(:crumble, uneven)))
   tab.store(:local, key, each("", "not a game"))
   expect recipes_left(tab) == "64"
 }
 
 test "a fault in one part of what's saved costs none of the others" {
   set_time_limit(120s)
-  fair = json.encode(after_one_tasting(:crumble, hers))
+  fair = json.encode(after_one_tasting(:crumble, uneven))
   game_text =
     each(fair, fair.replace(`"verdict":"blue"`, `"verdict":"red"`), `{"dish": "trifle"}`, "3")
   (scores, shown) = each(
@@ -109,7 +108,7 @@ test "a fault in one part of what's saved costs none of the others" {
 
 test "no button of the page ends a search by being pressed twice from the keyboard" {
   set_time_limit(120s)
-  tab = open_saved(saved_text(after_one_tasting(:crumble, hers)))
+  tab = open_saved(saved_text(after_one_tasting(:crumble, uneven)))
   labels = tab.texts(css(".page button:enabled"))
   expect labels.size == 6
 
@@ -134,7 +133,7 @@ test "declining Aunt Ida changes nothing, and neither does a second press" {
   expect not is_asking(tab) and bowls(tab) == "1,1,2,1 and 1,1,1,2"
   expect tab.stored(:local, key) == saved_text(Game(:crumble, twos))
 
-  narrow_to_two(tab)
+  ask_about_each(tab)
   expect tab.texts(css(".notebook .change"))
     == [64, 16, 4, 1].map(left => "{left * 4} recipes down to {left}")
   expect give_away(tab) == twos
@@ -244,20 +243,15 @@ test "a trip refills the jars, and leaves the bowls, the pencil and the chart" {
 test "the shop asks every time, is shut while he tastes, and allows three trips" {
   set_time_limit(120s)
   tab = open_game(:crumble, twos)
-  least = Recipe(1, 1, 1, 1)
-  for (red, left) in [
-    (Recipe(3, 1, 1, 1), "3 trips"),
-    (Recipe(1, 3, 1, 1), "2 trips"),
-    (Recipe(1, 1, 3, 1), "1 trip"),
-  ] {
+  for (it, left) in [(Ingredient.base, "3 trips"), (:rich, "2 trips"), (:sweet, "1 trip")] {
     expect tab.is_disabled("Go to the shop")
-    helpers.bake(tab, least, red)
+    helpers.bake(tab, about(it))
     tab.click("Go to the shop")
     expect is_asking_about_shop(tab, left: left)
     tab.click("Refill the jars")
   }
 
-  helpers.bake(tab, Recipe(1, 1, 1, 2), Recipe(1, 1, 1, 3))
+  helpers.bake(tab, pair_of(1112, 1113))
   for _ in 0..2 {
     expect recipes_left(tab) == "2" and pantry(tab) == "18 left, 18 left, 18 left, 15 left"
     expect tab.is_disabled("Go to the shop")
@@ -265,7 +259,7 @@ test "the shop asks every time, is shut while he tastes, and allows three trips"
   }
 
   choose_dish(tab, :crumble)
-  helpers.bake(tab, least, Recipe(3, 1, 1, 1))
+  helpers.bake(tab, about(:base))
   tab.click("Red bowl: 4 apples")
   expect tab.is_enabled("Go to the shop")
   tab.click("Bake both")
@@ -281,7 +275,7 @@ test "the shop's question closes unanswered when another tab changes the game" {
   deed = each("new game", "bake", "shop")
   match deed {
     "new game" => choose_dish(second, :crumble)
-    "bake" => helpers.bake(second, Recipe(1, 1, 1, 1), Recipe(3, 1, 1, 1))
+    "bake" => helpers.bake(second, about(:base))
     else => shop_and_agree(second)
   }
 
@@ -292,7 +286,7 @@ test "the shop's question closes unanswered when another tab changes the game" {
 test "a yes in a tab that has fallen behind makes no trip in the newer game" {
   tab = open_after_one_tasting()
   tab.click("Go to the shop")
-  newest = after_one_tasting(:crumble, hers)
+  newest = after_one_tasting(:crumble, uneven)
   tab.store(:local, key, saved_text(newest), is_heard: false)
   tab.click("Refill the jars")
   expect stored(tab).game == newest
@@ -349,10 +343,9 @@ test "a key that's held down on Take it back never agrees" {
 
 test "the button is on the latest tasting, waits for him, and costs nothing until it's agreed to" {
   set_time_limit(120s)
-  least = Recipe(1, 1, 1, 1)
   tab = open_game(:crumble, twos)
-  helpers.bake(tab, least, Recipe(3, 1, 1, 1))
-  helpers.bake(tab, least, Recipe(1, 3, 1, 1))
+  helpers.bake(tab, about(:base))
+  helpers.bake(tab, about(:rich))
   expect offered(tab) == ["2. He called a tie"]
   tab.press_in("Take it back", "enter")
   tab.press("enter")
@@ -360,12 +353,12 @@ test "the button is on the latest tasting, waits for him, and costs nothing unti
   expect is_asking_to_take_back(tab) and recipes_left(tab) == "16"
   tab.click("Keep it")
 
-  helpers.mix(tab, least, Recipe(1, 1, 3, 1))
+  helpers.mix(tab, about(:sweet))
   tab.click("Bake both")
   expect tab.is_disabled("Take it back")
   wait(2s)
   expect tab.is_enabled("Take it back") and offered(tab) == ["3. He called a tie"]
-  helpers.bake(tab, least, Recipe(1, 1, 1, 3))
+  helpers.bake(tab, about(:fruit))
   expect give_away(tab) == twos and not tab.is_visible("Take it back")
   expect tab.texts(css(".postscript")) == ["Worked out in 4 tastings."]
   expect stored(tab).records.get(:crumble) == 4
@@ -395,11 +388,11 @@ test "a double click never takes a tasting back, even if the yes opens under the
 
 test "the question about a tasting closes unanswered when another tab bakes" {
   first = open_game(:crumble, twos)
-  helpers.bake(first, Recipe(1, 1, 1, 1), Recipe(3, 1, 1, 1))
+  helpers.bake(first, about(:base))
   first.click("Take it back")
   expect is_asking_to_take_back(first)
   second = open_tab("/")
-  helpers.bake(second, Recipe(1, 1, 1, 1), Recipe(1, 3, 1, 1))
+  helpers.bake(second, about(:rich))
   for tab in [first, second] {
     expect tab.count(css("dialog")) == 0 and tab.count(css(".notebook li")) == 2
     expect recipes_left(tab) == "16" and offered(tab) == ["2. He called a tie"]
@@ -417,15 +410,15 @@ test "two tabs share the one take-back, and it stops a tasting in the other" {
     expect tab.count(css("dialog")) == 0 and recipes_left(tab) == "256"
   }
 
-  helpers.bake(second, Recipe(1, 1, 1, 1), Recipe(3, 1, 1, 1))
+  helpers.bake(second, about(:base))
   expect recipes_left(first) == "64" and offered(first).is_empty() and offered(second).is_empty()
 }
 
 test "a yes in a tab that has fallen behind takes nothing back in the newer game" {
   tab = open_after_one_tasting()
   tab.click("Take it back")
-  var newest = after_one_tasting(:crumble, each(twos, hers))
-  expect newest.taste(Pair { blue: Recipe(1, 1, 1, 1), red: Recipe(3, 1, 1, 1) })
+  var newest = after_one_tasting(:crumble, each(twos, uneven))
+  expect newest.taste(about(:base))
   tab.store(:local, key, saved_text(newest), is_heard: false)
   tab.click("Yes, take it back")
   expect stored(tab).game == newest and bowls(tab) == "1,1,1,1 and 3,1,1,1"
@@ -442,7 +435,7 @@ test "a question has room under its heading, and a toast keeps off the title and
   heading = tab.bounding_box(css("dialog h2"))
   expect tab.bounding_box(css("dialog p")).y - heading.y - heading.height >= 8.0
 
-  tab.store(:local, key, saved_text(Game(:pudding, hers)), is_heard: false)
+  tab.store(:local, key, saved_text(Game(:pudding, uneven)), is_heard: false)
   tab.click("Phone her")
   wait(1s)
   toast = tab.bounding_box(css(".toast"))

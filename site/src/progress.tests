@@ -1,17 +1,10 @@
 import json
 import ./recipe { Ingredient }
-
-const least = Recipe(1, 1, 1, 1)
-
-// Four ties narrow a crumble down to this recipe.
-const twos = Recipe(2, 2, 2, 2)
+import ./samples { about, least, pair_of, twos, uneven }
 
 fn narrow_down(edit progress: Progress, first_game: Game) {
   for it in Ingredient.all {
-    expect progress.play(
-      progress.in_hand(first_game),
-      :taste(Pair { blue: least, red: least.changed(it, 3) }),
-    )
+    expect progress.play(progress.in_hand(first_game), :taste(about(it)))
   }
 }
 
@@ -46,7 +39,7 @@ test "a trip costs the best score for one game, and not for the next" {
   var progress = Progress()
   for is_shopping in [true, false] {
     for it in Ingredient.all {
-      pair = Pair { blue: least, red: least.changed(it, 3) }
+      pair = about(it)
       expect progress.play(progress.in_hand(first_game), :taste(pair))
       if is_shopping and it == :base {
         expect progress.play(progress.in_hand(first_game), :go_to_shop)
@@ -64,7 +57,7 @@ test "a tasting taken back costs the best score for one game, and not for the ne
   var progress = Progress()
   for is_hasty in [true, false] {
     if is_hasty {
-      hasty = Pair { blue: Recipe(1, 4, 4, 4), red: Recipe(3, 4, 4, 4) }
+      hasty = pair_of(1444, 3444)
       expect progress.play(progress.in_hand(first_game), :taste(hasty))
       expect progress.play(progress.in_hand(first_game), :take_back)
     }
@@ -101,7 +94,7 @@ test "so can one that takes a tasting back after a trip, and plays on" {
   regretted = each(Ingredient.base, :rich, :sweet)
   var game = Game(:crumble, twos)
   for it in Ingredient.all {
-    pair = Pair { blue: least, red: least.changed(it, 3) }
+    pair = about(it)
     expect game.taste(pair) and game.go_to_shop() == (it != :fruit)
     if it == regretted {
       expect game.take_back() and json.try_decode<Game>(json.encode(game)) == some(game)
@@ -119,7 +112,7 @@ test "a game and a best score that the first release saved are still read" {
     + `"card":{"base":1,"rich":1,"sweet":1,"fruit":2},"had_advice":true},"records":[["pudding",7]]}`
   progress = json.decode_saved<Progress>(text)
   game = progress.in_hand(Game(:pudding, least))
-  expect game.revealed() == Recipe(4, 2, 1, 3) and game.card == Recipe(1, 1, 1, 2)
+  expect game.revealed() == uneven and game.card == Recipe(1, 1, 1, 2)
   expect game.chart().size == 96 and game.had_advice and progress.records.get(:pudding) == 7
   expect game.trips.is_empty() and game.pantry(:sweet) == 17 and not game.took_back
 }

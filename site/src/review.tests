@@ -1,17 +1,12 @@
 import test_tabs { css, wait }
-import ./helpers {
-  bake, bowls, mix, open_game, pantry, recipes_left, shop_and_agree, twos, write_card,
-}
+import ./helpers { bake, bowls, mix, open_game, pantry, recipes_left, shop_and_agree, write_card }
+import ./samples { about, least, pair_of, twos, uneven }
 
 with test_tabs
 
 test "the tastings are ranked, and each can be looked at" {
-  hers = Recipe(4, 2, 1, 3)
-  tab = open_game(:crumble, hers)
-  for red in [Recipe(2, 1, 1, 1), Recipe(1, 1, 1, 3), Recipe(1, 3, 1, 1)] {
-    bake(tab, Recipe(1, 1, 1, 1), red)
-  }
-
+  tab = open_game(:crumble, uneven)
+  for pair in [pair_of(1111, 2111), about(:fruit), about(:rich)] { bake(tab, pair) }
   write_card(tab, Recipe(3, 2, 4, 4))
 
   expect tab.texts(css(".review li b:first-child")) == ["Tasting 3", "Tasting 2", "Tasting 1"]
@@ -33,18 +28,17 @@ test "the tastings are ranked, and each can be looked at" {
 
 test "with no tastings there's nothing to rank" {
   tab = open_game(:crumble, Recipe(1, 1, 1, 2))
-  write_card(tab, Recipe(1, 1, 1, 1))
+  write_card(tab, least)
   expect tab.has_text(css(".review"), "You wrote the card without a single tasting.")
 }
 
 test "a game that ran out of sugar is finished by a trip, and the review shows the waste" {
   set_time_limit(120s)
-  least = Recipe(1, 1, 1, 1)
   tab = open_game(:crumble, twos)
-  bake(tab, Recipe(1, 4, 4, 4), Recipe(3, 4, 4, 4))
-  bake(tab, Recipe(4, 1, 4, 4), Recipe(4, 3, 4, 4))
-  bake(tab, least, Recipe(1, 1, 3, 1))
-  mix(tab, least, Recipe(1, 1, 1, 3))
+  bake(tab, pair_of(1444, 3444))
+  bake(tab, pair_of(4144, 4344))
+  bake(tab, about(:sweet))
+  mix(tab, about(:fruit))
   tab.press_in("Go to the shop", "enter")
   tab.press("enter")
   expect pantry(tab) == "6 left, 6 left, 0 left, 2 left"
@@ -83,9 +77,9 @@ test "a game that ran out of sugar is finished by a trip, and the review shows t
 
 test "each bar has its own tasting's cost, and an offer goes by the chart of its day" {
   tab = open_game(:crumble, twos)
-  bake(tab, Recipe(1, 1, 1, 1), Recipe(2, 1, 1, 1))
-  bake(tab, Recipe(1, 1, 1, 1), Recipe(3, 1, 1, 1))
-  bake(tab, Recipe(1, 1, 1, 1), Recipe(3, 3, 1, 1))
+  bake(tab, pair_of(1111, 2111))
+  bake(tab, about(:base))
+  bake(tab, pair_of(1111, 3311))
   write_card(tab, twos)
   expect tab.texts(css(".review li b:first-child")) == ["Tasting 3", "Tasting 2", "Tasting 1"]
   expect tab.texts(css(".cost")) == ["12 handfuls", "10 handfuls", "9 handfuls"]

@@ -1,5 +1,6 @@
 import test_tabs { BrowserTab, css, wait }
 import ./helpers { bake, open_game }
+import ./samples { about, least }
 
 with test_tabs
 
@@ -12,12 +13,12 @@ test "he points to the closer batch, and admits a tie" {
     (4, "right", "“The red one. That’s more like hers.”"),
   )
   tab = open_game(:crumble, Recipe(flour, 3, 3, 3))
-  bake(tab, Recipe(1, 1, 1, 1), Recipe(3, 1, 1, 1))
+  bake(tab, about(:base))
   expect says(tab) == words and tab.count(css(".grandfather.{gesture}")) == 1
 }
 
 test "the blue bowl is on the left, and the red on the right" {
-  tab = open_game(:crumble, Recipe(1, 1, 1, 1))
+  tab = open_game(:crumble, least)
   lefts = [".bowl.blue", ".head", ".bowl.red"].map(it => tab.bounding_box(css(it)).x)
   expect lefts[0] < lefts[1] < lefts[2]
 }

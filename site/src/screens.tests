@@ -4,10 +4,11 @@ import test_tabs { BrowserTab, css, wait }
 import ./dish { Dish }
 import ./game { Game }
 import ./helpers {
-  Screen, amounts, drag_red_ring, open_on, open_saved, phone, saved_text, scroll_down,
-  shows_every_button, shows_in_dialog, twos, words_fit,
+  Screen, amounts, drag_red_ring, listed, measure, open_on, open_saved, phone, saved_text,
+  scroll_down, shows_every_button, shows_in_dialog, words_fit,
 }
 import ./recipe { Ingredient, Recipe, all_within }
+import ./samples { about, played, twos }
 import ./tasting { Bowl, Pair }
 
 with test_tabs
@@ -52,9 +53,9 @@ fn change_bowls(tab: BrowserTab, edit dice: random.Rng, game: Game) {
 
 // The widths are a phone's, those with the chart below the kitchen, and those with it alongside.
 fn any_screen(edit dice: random.Rng) -> Screen {
-  (least, most) = [(360, 430), (360, 896), (897, 1400)][dice.below(3)]
+  (narrowest, widest) = [(360, 430), (360, 896), (897, 1400)][dice.below(3)]
   Screen {
-    width: least + dice.below(most - least + 1),
+    width: narrowest + dice.below(widest - narrowest + 1),
     height: 375 + dice.below(600),
     is_touch: dice.below(4) > 0,
   }
@@ -121,12 +122,7 @@ test "every dialog opens with its beginning and its warning in view" {
   )
 
   // Six puddings are left, so the card has its longest shortlist, and every button can be pressed.
-  var game = Game(:pudding, twos)
-  least = Recipe(1, 1, 1, 1)
-  for it in Ingredient.all[..3] {
-    expect game.taste(Pair { blue: least, red: least.changed(it, 3) })
-  }
-
+  game = played(:pudding, twos, Ingredient.all[..3].map(about))
   tab = open_on(screen, game)
   tab.click("Red bowl: 3 currants")
 
@@ -161,12 +157,9 @@ fn pencil_any(tab: BrowserTab, edit dice: random.Rng, game: Game) -> Text {
   chart = game.chart()
   recipe = chart[dice.below(chart.size)]
   tab.click("Write the card")
-  for it in Ingredient.all {
-    tab.click("Card: {recipe.amount(it)} {game.dish.word_for(it)}")
-  }
-
+  measure(tab, "Card", recipe, dish: game.dish)
   tab.press("escape")
-  Ingredient.all.map(it => "{recipe.amount(it)}").join(",")
+  listed(recipe)
 }
 
 test "however keys open the card, it has what was penciled, and the keyboard is on that" {

@@ -1,6 +1,7 @@
 import ./recipe { all_within }
+import ./samples { pair_of }
 
-const two_or_four = Pair { blue: Recipe(2, 1, 1, 1), red: Recipe(4, 1, 1, 1) }
+const two_or_four = pair_of(2111, 4111)
 
 test "batches that differ in one ingredient ask about that one alone" {
   expect two_or_four.verdict(Recipe(2, 6, 3, 5)) == :blue
@@ -9,7 +10,7 @@ test "batches that differ in one ingredient ask about that one alone" {
 }
 
 test "one large mistake is worse than three small ones" {
-  pair = Pair { blue: Recipe(3, 1, 1, 1), red: Recipe(1, 2, 2, 2) }
+  pair = pair_of(3111, 1222)
   expect pair.verdict(Recipe(1, 1, 1, 1)) == :red
 }
 

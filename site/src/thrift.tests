@@ -1,22 +1,6 @@
 import random
-import ./dish { Dish }
 import ./recipe { Handfuls }
-
-const twos = Recipe(2, 2, 2, 2)
-
-// Each number is a batch's four amounts, as in 1121.
-fn pair_of(blue: Int, red: Int) -> Pair { Pair { blue: batch_of(blue), red: batch_of(red) } }
-
-fn batch_of(number: Int) -> Recipe {
-  digit = [1000, 100, 10, 1].map(place => Handfuls(number / place % 10))
-  Recipe(digit[0], digit[1], digit[2], digit[3])
-}
-
-fn played(dish: Dish, pairs: [Pair]) -> Game {
-  var game = Game(dish, twos)
-  for pair in pairs { expect game.taste(pair) }
-  game
-}
+import ./samples { pair_of, played, twos }
 
 fn use_less(game: Game, blue: Int, red: Int) -> Pair? {
   cheapest(game, game.tastings.size, pair_of(blue, red))
@@ -38,11 +22,11 @@ test "a new game's question is asked for as little as it can be" {
 
 test "only the recipes that are still on the chart have to get the same verdict" {
   expect use_less(Game(:crumble, twos), 1111, 3311) is none
-  expect use_less(played(:crumble, [pair_of(1111, 3111)]), 1111, 3311) == pair_of(1111, 1311)
+  expect use_less(played(:crumble, twos, [pair_of(1111, 3111)]), 1111, 3311) == pair_of(1111, 1311)
 }
 
 test "a cheaper pair that the jars can't fill is passed over, until they're refilled" {
-  var game = played(:crumble, [pair_of(1141, 3141), pair_of(1141, 1341), pair_of(1111, 1112)])
+  var game = played(:crumble, twos, [pair_of(1141, 3141), pair_of(1141, 1341), pair_of(1111, 1112)])
   expect game.pantry(:sweet) == 2 and use_less(game, 4414, 4434) is none
   expect game.go_to_shop()
   expect use_less(game, 4414, 4434) == pair_of(1111, 1131)
@@ -90,7 +74,7 @@ test "the warning needs a forecast of more than 3 to the power of the tastings t
   expect not may_not_last(Game(:crumble, twos), pair_of(1444, 3444))
 
   // Each of these has a largest forecast of 32, and leaves 4, 6 or 8 in the emptiest jar.
-  game = played(:crumble, [pair_of(1444, 3444)])
+  game = played(:crumble, twos, [pair_of(1444, 3444)])
   expect may_not_last(game, pair_of(4144, 4344)) and emptiest(game, pair_of(4144, 4344)) == :sweet
   expect may_not_last(game, pair_of(1113, 1313)) and emptiest(game, pair_of(1113, 1313)) == :fruit
   expect not may_not_last(game, pair_of(1122, 1322))
@@ -102,7 +86,7 @@ test "the warning needs a forecast of more than 3 to the power of the tastings t
 
 test "there's no warning if the last tasting settles it, or if the pair can't be baked" {
   pairs = [pair_of(1444, 3444), pair_of(1111, 1311), pair_of(1111, 1131), pair_of(1112, 1113)]
-  game = played(:crumble, pairs)
+  game = played(:crumble, twos, pairs)
   expect Ingredient.all.map(it => game.pantry(it)) == [10, 4, 4, 3] and game.chart().size == 2
   expect game.refusal(pair_of(1111, 1112)) is none and not may_not_last(game, pair_of(1111, 1112))
   expect not may_not_last(game, pair_of(1111, 1114))

@@ -1,0 +1,36 @@
+// The recipes, pairs and games that tests start from.
+import ./dish { Dish }
+import ./game { Game }
+import ./recipe { Handfuls, Ingredient, Recipe }
+import ./tasting { Pair }
+
+pub const least = Recipe(1, 1, 1, 1)
+
+// With this recipe for hers, a pair `about` any ingredient is a tie, and the four leave no other.
+pub const twos = Recipe(2, 2, 2, 2)
+
+// With this one, the same four leave it and the one with four handfuls of fruit.
+pub const narrowed = Recipe(2, 2, 2, 3)
+
+// No two of its amounts are the same, so a test notices if they're mixed up.
+pub const uneven = Recipe(4, 2, 1, 3)
+
+// Each number is a batch's four amounts in the jars' order, as in 1121.
+pub fn pair_of(blue: Int, red: Int) -> Pair { Pair { blue: batch_of(blue), red: batch_of(red) } }
+
+fn batch_of(number: Int) -> Recipe {
+  digit = [1000, 100, 10, 1].map(place => Handfuls(number / place % 10))
+  Recipe(digit[0], digit[1], digit[2], digit[3])
+}
+
+// This asks whether she used less than two handfuls of the ingredient, just two, or more.
+pub fn about(ingredient: Ingredient) -> Pair {
+  Pair { blue: least, red: least.changed(ingredient, 3) }
+}
+
+// A game in which these pairs have been baked.
+pub fn played(dish: Dish, hers: Recipe, pairs: [Pair]) -> Game {
+  var game = Game(dish, hers)
+  for pair in pairs { expect game.taste(pair) }
+  game
+}
