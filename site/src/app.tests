@@ -2,8 +2,8 @@ import json
 import test_tabs { BrowserTab, css, open_tab, wait }
 import ./game { Game }
 import ./helpers {
-  Screen, choose_dish, dots, is_in_view, open_game, open_on, open_saved, pantry, phone,
-  phone_and_agree, recipes_left, shows_in_dialog, write_card,
+  choose_dish, dots, is_in_view, laptop, narrow_window, open_game, open_saved, pantry, phone,
+  phone_and_agree, recipes_left, shows_in_dialog, with_mouse, with_touch, write_card,
 }
 import ./recipe { Handfuls, Ingredient, Recipe }
 import ./samples { about, least, twos }
@@ -19,7 +19,7 @@ test "at first every recipe is on the chart, colored by what he'd say" {
 }
 
 test "a saved game is taken up again" {
-  tab = open_game(:pudding, Recipe(6, 5, 4, 3))
+  tab = open_game(Game(:pudding, Recipe(6, 5, 4, 3)))
   expect tab.texts(css(".chart h2")) == ["1,296 recipes could be hers"]
   expect tab.texts(css(".axes .name")) == ["crumbs", "almonds", "sugar", "currants"]
 }
@@ -208,15 +208,14 @@ test "nothing is said on a first visit, with no saved game, or of a dropped scor
 }
 
 test "on a laptop the kitchen and the chart fit side by side, whatever the page is saying" {
-  tab = open_saved("not a game")
-  tab.resize(1280, 800)
+  tab = open_saved("not a game", screen: laptop)
   expect owns_up(tab)
   for label in ["Phone Aunt Ida", "Phone her", "Bake both"] {
     tab.click(label)
     wait(2s)
     (kitchen, chart) = (tab.bounding_box(css(".kitchen")), tab.bounding_box(css(".chart")))
     expect kitchen.y == chart.y and kitchen.x + kitchen.width < chart.x
-    expect ["h1", ".kitchen", ".chart"].all(it => is_in_view(tab, css(it), 1280, 800))
+    expect ["h1", ".kitchen", ".chart"].all(it => is_in_view(tab, css(it), laptop))
   }
 
   expect tab.count(css("dialog")) == 0
@@ -234,13 +233,12 @@ test "the help opens and closes" {
   expect tab.count(css("dialog")) == 0
 }
 
-test "the help is on one screen of a phone" {
-  tab = open_tab("/")
-  tab.resize(390, 844)
+test "with a mouse, the help fits a window of a phone's size without scrolling" {
+  tab = open_game(Game(:crumble, twos), screen: narrow_window)
   tab.click("How to play")
   wait(1s)
   (frame, words) = (tab.bounding_box(css("dialog")), tab.bounding_box(css("dialog .stack")))
-  expect is_in_view(tab, css("dialog"), 390, 844)
+  expect is_in_view(tab, css("dialog"), narrow_window)
 
   // If the dialog had to scroll, one of its margins would be cut short.
   expect words.y - frame.y > 20.0 and frame.y + frame.height - words.y - words.height > 20.0
@@ -248,12 +246,8 @@ test "the help is on one screen of a phone" {
 
 test "the help opens at its top each time, and its end can be reached" {
   set_time_limit(120s)
-  screen = each(
-    phone,
-    Screen { width: 844, height: 390 },
-    Screen { width: 1366, height: 650, is_touch: false },
-  )
-  tab = open_on(screen, Game(:crumble, twos))
+  screen = each(phone, with_touch(844, 390), with_mouse(1366, 650))
+  tab = open_game(Game(:crumble, twos), screen: screen)
   for means in ["wheel", "keyboard", "finger"] {
     tab.click("How to play")
     wait(1s)
@@ -280,8 +274,7 @@ test "the help opens at its top each time, and its end can be reached" {
 }
 
 test "the largest dish fits a small phone, from the first tasting to the card" {
-  tab = open_game(:pudding, Recipe(6, 5, 4, 3))
-  tab.resize(340, 700)
+  tab = open_game(Game(:pudding, Recipe(6, 5, 4, 3)), screen: with_mouse(340, 700))
   tab.click("Bake both")
   wait(2s)
   expect not tab.overflows_horizontally(css("dialog"))

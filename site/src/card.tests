@@ -1,7 +1,7 @@
 import test_tabs { BrowserTab, css, open_tab, wait }
 import ./game { Game }
 import ./helpers {
-  amounts, ask_about_each, bake, choose_dish, is_in_view, measure, open_game, open_saved,
+  amounts, ask_about_each, bake, choose_dish, is_in_view, laptop, measure, open_game,
   phone_and_agree, saved_text, take_back_and_agree, write_card,
 }
 import ./recipe { Handfuls }
@@ -11,7 +11,7 @@ import ./tasting { Pair }
 with test_tabs
 
 test "a recipe that's worked out is written on the card, and stays there" {
-  tab = open_game(:crumble, narrowed)
+  tab = open_game(Game(:crumble, narrowed))
   ask_about_each(tab)
   bake(tab, pair_of(1113, 1114))
   expect tab.is_visible("Only one recipe is left. It’s time to write the card.")
@@ -32,7 +32,7 @@ test "a recipe that's worked out is written on the card, and stays there" {
 }
 
 test "a wrong guess from the shortlist is corrected" {
-  tab = open_game(:crumble, narrowed)
+  tab = open_game(Game(:crumble, narrowed))
   ask_about_each(tab)
   tab.click("Write the card")
   expect tab.count(css(".shortlist button")) == 2
@@ -46,7 +46,7 @@ test "a wrong guess from the shortlist is corrected" {
 }
 
 test "a right guess with no tastings is called luck" {
-  tab = open_game(:crumble, Recipe(1, 2, 3, 4))
+  tab = open_game(Game(:crumble, Recipe(1, 2, 3, 4)))
   write_card(tab, Recipe(1, 2, 3, 4))
   expect tab.texts(css(".index-card li"))
     == ["1 handful of flour", "2 handfuls of butter", "3 handfuls of sugar", "4 handfuls of apples"]
@@ -75,12 +75,12 @@ test "the card counts the trips, after Aunt Ida's help, and so does a guess" {
 
   if had_advice { expect game.take_advice() }
   expect game.write_card(guess)
-  expect open_saved(saved_text(game)).texts(css(".postscript")) == [line]
+  expect open_game(game).texts(css(".postscript")) == [line]
 }
 
 test "a tasting that's taken back is owned up to but not counted, and sets no best score" {
   set_time_limit(120s)
-  tab = open_game(:crumble, twos)
+  tab = open_game(Game(:crumble, twos))
   bake(tab, pair_of(1444, 3444))
   take_back_and_agree(tab)
   tab.click("Use less")
@@ -122,8 +122,7 @@ fn drawn_out(tastings: Int) -> Game {
 
 test "beside a long review the card is card-sized, and its last line is in view" {
   set_time_limit(120s)
-  tab = open_saved(saved_text(drawn_out(each(12, 19))))
-  tab.resize(1280, 800)
+  tab = open_game(drawn_out(each(12, 19)), screen: laptop)
 
   // The player may have scrolled down as far as the kitchen's buttons allow.
   tab.scroll_by(css("html"), 0.0, each(0.0, 650.0))
@@ -131,14 +130,14 @@ test "beside a long review the card is card-sized, and its last line is in view"
   tab.click("Write the card")
   tab.click("Write it in ink")
   wait(5s)
-  expect is_in_view(tab, css(".postscript"), 1280, 800)
-  expect is_in_view(tab, css(".index-card"), 1280, 800)
+  expect is_in_view(tab, css(".postscript"), laptop)
+  expect is_in_view(tab, css(".index-card"), laptop)
   card = tab.bounding_box(css(".index-card"))
   expect card.height < card.width and tab.bounding_box(css(".review")).height > 800.0
 }
 
 test "a recipe that's ruled out can't be inked, and backing out commits to nothing" {
-  tab = open_game(:crumble, narrowed)
+  tab = open_game(Game(:crumble, narrowed))
   ask_about_each(tab)
   tab.click("Write the card")
   measure(tab, "Card", Recipe(2, 2, 4, 3))
@@ -149,7 +148,7 @@ test "a recipe that's ruled out can't be inked, and backing out commits to nothi
 }
 
 test "a draft is dropped when another tab writes the card" {
-  first = open_game(:crumble, narrowed)
+  first = open_game(Game(:crumble, narrowed))
   second = open_tab("/")
   second.click("Write the card")
   write_card(first, narrowed)
@@ -157,7 +156,7 @@ test "a draft is dropped when another tab writes the card" {
 }
 
 test "a card isn't written in a game that another tab started while this one was asleep" {
-  tab = open_game(:crumble, narrowed)
+  tab = open_game(Game(:crumble, narrowed))
   ask_about_each(tab)
   tab.click("Write the card")
   pudding = saved_text(Game(:pudding, Recipe(6, 5, 4, 3)))
@@ -168,14 +167,14 @@ test "a card isn't written in a game that another tab started while this one was
 }
 
 test "pressing Enter twice on Write the card doesn't ink it" {
-  tab = open_game(:crumble, narrowed)
+  tab = open_game(Game(:crumble, narrowed))
   tab.press_in("Write the card", "enter")
   tab.press("enter")
   expect tab.count(css(".index-card")) == 0
 }
 
 test "the card can be written from the keyboard" {
-  tab = open_game(:crumble, narrowed)
+  tab = open_game(Game(:crumble, narrowed))
   tab.press_in("Write the card", "enter")
   tab.press("right")
   tab.press_in("Write it in ink", "enter")
@@ -189,7 +188,7 @@ fn reopened(tab: BrowserTab) -> Text {
 
 // Leaves the card open, with 2,4,4,4 on it.
 fn open_penciled() -> BrowserTab {
-  tab = open_game(:crumble, twos)
+  tab = open_game(Game(:crumble, twos))
   tab.click("Write the card")
   measure(tab, "Card", Recipe(2, 4, 4, 4))
   tab
@@ -211,7 +210,7 @@ test "a penciled card is kept until it's ruled out, or the game is given up" {
 }
 
 test "a second key press on Write the card leaves the pencil alone, and an arrow goes on from it" {
-  tab = open_game(:crumble, twos)
+  tab = open_game(Game(:crumble, twos))
   tab.click("Write the card")
   measure(tab, "Card", Recipe(3, 2, 4, 1))
   for key in ["space", "enter"] {
@@ -226,7 +225,7 @@ test "a second key press on Write the card leaves the pencil alone, and an arrow
 }
 
 test "a second Space leaves a blank card on the chart's first recipe" {
-  tab = open_game(:crumble, twos)
+  tab = open_game(Game(:crumble, twos))
   bake(tab, about(:base))
   tab.press_in("Write the card", "space")
   tab.press("space")
@@ -235,7 +234,7 @@ test "a second Space leaves a blank card on the chart's first recipe" {
 }
 
 test "choosing from the shortlist leaves the keyboard there, though the flour changes" {
-  tab = open_game(:crumble, twos)
+  tab = open_game(Game(:crumble, twos))
   for it in Ingredient.all[1..] { bake(tab, about(it)) }
 
   tab.click("Write the card")
@@ -255,7 +254,7 @@ test "a penciled card outlasts a click outside it, and a call to Aunt Ida" {
 }
 
 test "a penciled card outlasts a tasting that ruled it out and was taken back" {
-  tab = open_game(:crumble, twos)
+  tab = open_game(Game(:crumble, twos))
   bake(tab, about(:base))
   tab.click("Write the card")
   measure(tab, "Card", Recipe(2, 4, 4, 4))

@@ -1,7 +1,7 @@
 import test_tabs { BrowserTab, css, wait }
 import ./game { Game }
 import ./helpers {
-  Screen, bake, bowls, dot, dots, drag_red_ring, open_game, open_on, phone, scroll_down,
+  bake, bowls, dot, dots, drag_red_ring, open_game, phone, scroll_down, with_mouse, with_touch,
 }
 import ./samples { about, pair_of, twos, uneven }
 
@@ -14,7 +14,7 @@ fn label_has(tab: BrowserTab, class: Str, axis: Str, at: Text?) -> List<Text> {
 }
 
 test "a dot lines up with the labels for its amounts, and says whether it's still possible" {
-  tab = open_game(:crumble, uneven)
+  tab = open_game(Game(:crumble, uneven))
   bake(tab, pair_of(1121, 1112))
   bake(tab, about(:base))
   expect label_has(tab, "minor", "x", tab.attribute(dot(uneven), "cx")) == ["1"]
@@ -30,7 +30,7 @@ test "a dot lines up with the labels for its amounts, and says whether it's stil
 }
 
 test "a tray lines up with its labels, and its cut runs between the two bowls' amounts" {
-  tab = open_game(:crumble, uneven)
+  tab = open_game(Game(:crumble, uneven))
 
   // The tray for flour 4 and butter 2 spans 479 to 616 across, and 189 to 326 down.
   expect label_has(tab, "major", "x", "547.5") == ["4"]
@@ -45,7 +45,7 @@ test "a tray lines up with its labels, and its cut runs between the two bowls' a
 }
 
 test "dragging a ring fills its bowl, until it's let go" {
-  tab = open_game(:crumble, uneven)
+  tab = open_game(Game(:crumble, uneven))
   tab.drag(css(".pin.red"), dot(Recipe(3, 1, 2, 1)))
   tab.hover(dot(uneven))
   for amount in ["3 flour", "1 butter", "2 sugar", "1 apples"] {
@@ -56,7 +56,7 @@ test "dragging a ring fills its bowl, until it's let go" {
 }
 
 test "a ring can't be moved while he's tasting" {
-  tab = open_game(:crumble, uneven)
+  tab = open_game(Game(:crumble, uneven))
   tab.click("Bake both")
   tab.drag(css(".pin.red"), dot(uneven))
   wait(2s)
@@ -64,7 +64,7 @@ test "a ring can't be moved while he's tasting" {
 }
 
 test "a finger drags a ring, and an interrupted drag lets go of it" {
-  tab = open_game(:crumble, uneven)
+  tab = open_game(Game(:crumble, uneven))
   tab.finger_down(css(".pin.blue"), 12.0, 12.0)
   tab.finger_move(dot(twos), 5.0, 5.0)
   tab.finger_move(dot(Recipe(2, 3, 2, 2)), 5.0, 5.0)
@@ -75,9 +75,8 @@ test "a finger drags a ring, and an interrupted drag lets go of it" {
 
 test "either ring can be picked up when they overlap" {
   bowl = each(Bowl.blue, Bowl.red)
-  tab = open_game(:pudding, uneven)
+  tab = open_game(Game(:pudding, uneven), screen: with_mouse(390, 1400))
   tab.click("Red bowl: 1 currants")
-  tab.resize(390, 1400)
   wait(1s)
   (board, ring) = (tab.bounding_box(css(".board")), tab.bounding_box(css(".pin.{bowl.name}")))
   (x, y) = (ring.x + ring.width / 2.0 - board.x, ring.y + ring.height / 2.0 - board.y)
@@ -90,7 +89,7 @@ test "either ring can be picked up when they overlap" {
 
 test "on a phone the chart holds still under a finger, and the ring lands where it's taken" {
   set_time_limit(120s)
-  tab = open_on(phone, Game(:crumble, twos))
+  tab = open_game(Game(:crumble, twos), screen: phone)
   scroll_down(tab, 520)
   for recipe in [Recipe(2, 4, 1, 3), Recipe(1, 4, 4, 2), Recipe(1, 1, 2, 1)] {
     drag_red_ring(tab, :crumble, recipe)
@@ -102,8 +101,8 @@ test "on a phone the chart holds still under a finger, and the ring lands where 
 
 test "in a pudding the ring lands where it's taken, on four sizes of phone" {
   set_time_limit(120s)
-  (width, height) = each((390, 844), (360, 800), (375, 667), (412, 915))
-  tab = open_on(Screen { width, height }, Game(:pudding, twos))
+  screen = each(phone, with_touch(360, 800), with_touch(375, 667), with_touch(412, 915))
+  tab = open_game(Game(:pudding, twos), screen: screen)
   scroll_down(tab, 520)
   drag_red_ring(tab, :pudding, each(Recipe(5, 3, 5, 5), Recipe(4, 5, 2, 3)))
 }

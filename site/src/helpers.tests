@@ -7,24 +7,31 @@ import ./recipe { Ingredient, Recipe }
 import ./samples { about }
 import ./tasting { Pair }
 
-pub fn open_saved(text: Str) -> BrowserTab {
-  tab = open_blank_tab()
-  tab.visit("/")
-  tab.store(:local, "more-like-hers", text)
-  tab.reload()
-  tab
+// With `is_touch`, the page knows that it has a touch screen, and its words and buttons are larger.
+pub data Screen { width: Int, height: Int, is_touch: Bool }
+
+pub fn with_touch(width: Int, height: Int) -> Screen { Screen { width, height, is_touch: true } }
+pub fn with_mouse(width: Int, height: Int) -> Screen { Screen { width, height, is_touch: false } }
+
+pub const laptop = with_mouse(1280, 800)
+pub const phone = with_touch(390, 844)
+
+// This has a phone's size, but not its touch screen.
+pub const narrow_window = with_mouse(390, 844)
+
+pub fn saved_text(game: Game) -> Text { "\{\"game\": {json.encode(game)}}" }
+
+// Opens the page on a game whose secret the test knows.
+pub fn open_game(game: Game, screen: Screen = laptop) -> BrowserTab {
+  open_saved(saved_text(game), screen: screen)
 }
 
-// With `is_touch`, the page knows that it has a touch screen, and its words and buttons are larger.
-pub data Screen { width: Int, height: Int, is_touch: Bool = true }
-
-pub const phone = Screen { width: 390, height: 844 }
-
-pub fn open_on(screen: Screen, game: Game) -> BrowserTab {
+// This is for a save that's more than a fair game, or less.
+pub fn open_saved(text: Str, screen: Screen = laptop) -> BrowserTab {
   tab = open_blank_tab()
   if screen.is_touch { tab.add_touch_screen() }
   tab.resize(screen.width, screen.height)
-  tab.store(:local, "more-like-hers", saved_text(game))
+  tab.store(:local, "more-like-hers", text)
   tab.visit("/")
   tab
 }
@@ -32,13 +39,6 @@ pub fn open_on(screen: Screen, game: Game) -> BrowserTab {
 pub fn scroll_down(tab: BrowserTab, pixels: Int) {
   tab.scroll_by(css("html"), 0.0, F64(pixels))
   wait(1s)
-}
-
-pub fn saved_text(game: Game) -> Text { "\{\"game\": {json.encode(game)}}" }
-
-// Opens the page on a new game whose secret the test knows.
-pub fn open_game(dish: Dish, hers: Recipe) -> BrowserTab {
-  open_saved(saved_text(Game(dish, hers)))
 }
 
 // Counts the chart's dots: blue, tied, red and ruled out.
@@ -133,20 +133,20 @@ pub fn choose_dish(tab: BrowserTab, dish: Dish) {
   tab.click(css(".choice.dish-{dish.name}"))
 }
 
-// Whether all of the target is inside a window of this size.
-pub fn is_in_view(tab: BrowserTab, target: Str, width: Int, height: Int) -> Bool {
+// Whether all of the target is on the screen.
+pub fn is_in_view(tab: BrowserTab, target: Str, screen: Screen) -> Bool {
   box = tab.bounding_box(target)
   box.x >= 0.0
     and box.y >= 0.0
-    and box.x + box.width <= F64(width)
-    and box.y + box.height <= F64(height)
+    and box.x + box.width <= F64(screen.width)
+    and box.y + box.height <= F64(screen.height)
 }
 
 // Whether the kitchen's five buttons are wholly on a phone's screen, and fit their words and a
 // finger.
 pub fn shows_every_button(tab: BrowserTab) -> Bool {
   ["Bake both", "Use less", "Phone Aunt Ida", "Go to the shop", "Write the card"].all(
-    it => is_in_view(tab, it, phone.width, phone.height)
+    it => is_in_view(tab, it, phone)
       and tab.bounding_box(it).height >= 40.0
       and not tab.overflows_horizontally(it)
   )
@@ -168,7 +168,7 @@ pub fn shows_in_dialog(tab: BrowserTab, target: Str, screen: Screen) -> Bool {
   (frame, box) = (tab.bounding_box(css("dialog")), tab.bounding_box(target))
   frame.y <= box.y
     and box.y + box.height <= frame.y + frame.height
-    and is_in_view(tab, target, screen.width, screen.height)
+    and is_in_view(tab, target, screen)
 }
 
 pub fn recipes_left(tab: BrowserTab) -> Text { tab.texts(css(".chart h2 strong")).join("") }

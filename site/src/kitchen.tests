@@ -2,9 +2,9 @@ import test_tabs { BrowserTab, css, open_tab, wait }
 import ./advice
 import ./game { Game }
 import ./helpers {
-  Screen, bake, bowls, choose_dish, dots, is_in_view, measure, mix, open_game, open_on, open_saved,
-  pantry, phone, phone_and_agree, recipes_left, saved_text, shop_and_agree, shows_every_button,
-  words_fit, write_card,
+  Screen, bake, bowls, choose_dish, dots, is_in_view, laptop, measure, mix, narrow_window,
+  open_game, pantry, phone, phone_and_agree, recipes_left, saved_text, shop_and_agree,
+  shows_every_button, words_fit, write_card,
 }
 import ./recipe { Handfuls, Ingredient, Recipe }
 import ./samples { about, least, narrowed, pair_of, played, twos, uneven }
@@ -17,7 +17,7 @@ fn style_of(tab: BrowserTab, selector: Str) -> Text {
 }
 
 test "the forecast, the jars and the chart follow the bowls" {
-  tab = open_game(:crumble, uneven)
+  tab = open_game(Game(:crumble, uneven))
   mix(tab, pair_of(1234, 3234))
   expect tab.texts(css(".forecast li")) == ["Blue leaves 64", "A tie leaves 64", "Red leaves 128"]
   expect tab.texts(css(".jar .needs")) == ["uses 4", "uses 4", "uses 6", "uses 8"]
@@ -33,7 +33,7 @@ test "the forecast, the jars and the chart follow the bowls" {
 }
 
 test "a tasting cuts the chart and lowers the pantry, and both outlast a reload" {
-  tab = open_game(:crumble, uneven)
+  tab = open_game(Game(:crumble, uneven))
   bake(tab, pair_of(1234, 3234))
   for _ in 0..2 {
     expect recipes_left(tab) == "128" and dots(tab) == [0, 0, 128, 128]
@@ -46,7 +46,7 @@ test "a tasting cuts the chart and lowers the pantry, and both outlast a reload"
 }
 
 test "a double click bakes once, and the bowls wait for him" {
-  tab = open_game(:crumble, uneven)
+  tab = open_game(Game(:crumble, uneven))
   tab.double_click("Bake both")
   expect tab.is_disabled("Red bowl: 3 flour")
   wait(10s)
@@ -55,14 +55,14 @@ test "a double click bakes once, and the bowls wait for him" {
 }
 
 test "two bowls that are the same aren't baked" {
-  tab = open_game(:crumble, uneven)
+  tab = open_game(Game(:crumble, uneven))
   measure(tab, "Red bowl", Recipe(1, 1, 2, 1))
   expect tab.is_disabled("Bake both")
   expect tab.is_visible("You already know what he’d say to these two. Change a bowl.")
 }
 
 test "the pantry can be emptied, but not overdrawn" {
-  tab = open_game(:crumble, uneven)
+  tab = open_game(Game(:crumble, uneven))
   bake(tab, pair_of(1141, 3141))
   bake(tab, pair_of(3141, 4141))
   mix(tab, pair_of(1121, 1331))
@@ -78,7 +78,7 @@ test "the pantry can be emptied, but not overdrawn" {
 }
 
 test "two tabs that bake at once share one pantry" {
-  first = open_game(:crumble, uneven)
+  first = open_game(Game(:crumble, uneven))
   second = open_tab("/")
   second.click("Red bowl: 4 flour")
   first.click("Bake both")
@@ -91,7 +91,7 @@ test "two tabs that bake at once share one pantry" {
 }
 
 test "two tabs whose tastings end at the same moment agree on the game" {
-  first = open_game(:crumble, uneven)
+  first = open_game(Game(:crumble, uneven))
   second = open_tab("/")
   second.click("Red bowl: 4 flour")
   first.click("Bake both")
@@ -103,7 +103,7 @@ test "two tabs whose tastings end at the same moment agree on the game" {
 }
 
 test "the game goes on when nothing can be saved" {
-  tab = open_game(:crumble, uneven)
+  tab = open_game(Game(:crumble, uneven))
   tab.set_storage_full(true)
   bake(tab, about(:base))
   bake(tab, pair_of(3111, 4111))
@@ -111,7 +111,7 @@ test "the game goes on when nothing can be saved" {
 }
 
 test "Aunt Ida can see a player through, and the card gives her credit" {
-  tab = open_game(:cobbler, Recipe(5, 1, 4, 2))
+  tab = open_game(Game(:cobbler, Recipe(5, 1, 4, 2)))
   var tastings = 0
   while recipes_left(tab) != "1" and tastings < 7 {
     if tastings == 0 { phone_and_agree(tab) } else { tab.click("Phone Aunt Ida") }
@@ -130,14 +130,14 @@ test "Aunt Ida can see a player through, and the card gives her credit" {
 }
 
 test "Aunt Ida warns of the jar that's lowest" {
-  tab = open_game(:crumble, uneven)
+  tab = open_game(Game(:crumble, uneven))
   bake(tab, pair_of(1141, 3141))
   phone_and_agree(tab)
   expect tab.has_text(css(".aunt"), "Go easy on the sugar.") and tab.is_enabled("Bake both")
 }
 
 test "the kitchen says so when the pantry can't tell the last recipes apart" {
-  tab = open_game(:crumble, narrowed)
+  tab = open_game(Game(:crumble, narrowed))
   bake(tab, pair_of(1113, 3113))
   bake(tab, pair_of(1113, 1313))
   bake(tab, about(:sweet))
@@ -167,7 +167,7 @@ test "the kitchen sends the player to the card just when no pair can be baked" {
   set_time_limit(120s)
   game = down_to(each(Ingredient.base, :rich, :sweet, :fruit), each(0..=4))
   is_over = advice.suggest(game) is none
-  tab = open_saved(saved_text(game))
+  tab = open_game(game)
 
   // The first look is at the bowls that he tasted, and the second at two that are the same.
   for _ in 0..2 {
@@ -180,7 +180,7 @@ test "the kitchen sends the player to the card just when no pair can be baked" {
 }
 
 test "Aunt Ida goes by the refilled jars" {
-  tab = open_saved(saved_text(down_to(:fruit, 1)))
+  tab = open_game(down_to(:fruit, 1))
   expect tab.is_disabled("Phone Aunt Ida")
   shop_and_agree(tab)
   expect not tab.has_text(css(".notice"), "pantry")
@@ -206,7 +206,7 @@ test "with no trip left, no notice points to the shop" {
   expect game.taste(pair_of(1141, 1241))
   expect game.taste(pair_of(1241, 1341))
   expect game.taste(Pair { blue: least, red: Recipe(1, 1, Handfuls(sugar), 2) })
-  tab = open_saved(saved_text(game))
+  tab = open_game(game)
   tab.click("Red bowl: 4 sugar")
   expect tab.texts(css(".notice")) == [notice]
 }
@@ -215,7 +215,7 @@ fn her_words(tab: BrowserTab) -> Text { tab.texts(css(".kitchen .aunt")).join(""
 
 test "her words stay for as long as the bowls hold her pair unbaked" {
   words = "Aunt Ida: “I’d try these two, love. Go easy on the flour.”"
-  tab = open_game(:crumble, twos)
+  tab = open_game(Game(:crumble, twos))
   expect her_words(tab) == ""
   phone_and_agree(tab)
   expect tab.count(css(".toast")) == 0
@@ -243,14 +243,13 @@ test "her words stay for as long as the bowls hold her pair unbaked" {
 
 test "her words are just under the bowls, and neither cover nor move anything" {
   set_time_limit(120s)
-  (width, height) = each((1280, 800), (390, 844))
-  tab = open_game(:crumble, twos)
-  tab.resize(width, height)
+  screen = each(laptop, narrow_window)
+  tab = open_game(Game(:crumble, twos), screen: screen)
   parts = [".mixer", ".outlook", ".scene", ".kitchen footer", ".chart", "h1"]
   before = parts.map(it => tab.bounding_box(css(it)))
   phone_and_agree(tab)
   words = tab.bounding_box(css(".aunt"))
-  expect her_words(tab) != "" and is_in_view(tab, css(".aunt"), width, height)
+  expect her_words(tab) != "" and is_in_view(tab, css(".aunt"), screen)
   expect 0.0 <= words.y - before[0].y - before[0].height < 16.0
   expect parts.map(it => tab.bounding_box(css(it))) == before
   expect not before.any(it => it.overlaps(words))
@@ -274,7 +273,7 @@ fn colors(tab: BrowserTab) -> List<Text?> {
 }
 
 test "Use less asks the same for fewer handfuls, or says that nothing does, and saves nothing" {
-  tab = open_game(:crumble, twos)
+  tab = open_game(Game(:crumble, twos))
   mix(tab, pair_of(4443, 4434))
   (forecast, before) = (tab.texts(css(".forecast b")), colors(tab))
   expect forecast == ["96", "64", "96"] and saving(tab) == ""
@@ -295,7 +294,7 @@ test "Use less asks the same for fewer handfuls, or says that nothing does, and 
 }
 
 test "Use less waits for him, needs a verdict in doubt, and doesn't cost the best score" {
-  tab = open_game(:crumble, twos)
+  tab = open_game(Game(:crumble, twos))
   bake(tab, about(:base))
   expect tab.is_disabled("Use less")
   mix(tab, pair_of(1444, 3444))
@@ -317,7 +316,7 @@ test "Use less waits for him, needs a verdict in doubt, and doesn't cost the bes
 }
 
 test "Use less works in a pudding" {
-  tab = open_game(:pudding, twos)
+  tab = open_game(Game(:pudding, twos))
   for (pair, words, needs) in [
     (pair_of(6666, 5555), nothing_cheaper, [11, 11, 11, 11]),
     (pair_of(6564, 5636), "That saves 26 handfuls, and asks the same question.", [3, 3, 5, 4]),
@@ -330,7 +329,7 @@ test "Use less works in a pudding" {
 
 test "what Use less said goes when the jars, the bowls or the game change" {
   set_time_limit(120s)
-  tab = open_saved(saved_text(down_to(:fruit, 2)))
+  tab = open_game(down_to(:fruit, 2))
   mix(tab, pair_of(1113, 1114))
   tab.click("Use less")
   expect saving(tab) == nothing_cheaper and bowls(tab) == "1,1,1,3 and 1,1,1,4"
@@ -345,7 +344,7 @@ test "what Use less said goes when the jars, the bowls or the game change" {
 }
 
 test "her words stay if Use less leaves her pair alone" {
-  tab = open_game(:crumble, twos)
+  tab = open_game(Game(:crumble, twos))
   tab.click("Use less")
   phone_and_agree(tab)
   expect saving(tab) == "" and her_words(tab) != ""
@@ -356,7 +355,7 @@ test "her words stay if Use less leaves her pair alone" {
 fn warning(tab: BrowserTab) -> Text { tab.texts(css(".caution")).join("") }
 
 test "the kitchen warns of the emptiest jar, and the pair can still be baked" {
-  tab = open_game(:crumble, twos)
+  tab = open_game(Game(:crumble, twos))
   mix(tab, pair_of(1444, 3444))
   expect warning(tab) == ""
   tab.click("Bake both")
@@ -380,7 +379,7 @@ test "the kitchen warns of the emptiest jar, and the pair can still be baked" {
 }
 
 test "the warning is worded the same while the jars are full" {
-  tab = open_game(:pudding, twos)
+  tab = open_game(Game(:pudding, twos))
   for label in ["Blue bowl: 6 almonds", "Red bowl: 6 almonds", "Red bowl: 1 currants"] {
     tab.click(label)
   }
@@ -391,34 +390,33 @@ test "the warning is worded the same while the jars are full" {
 
 test "the kitchen and its buttons fit and hold still, whatever it's saying" {
   set_time_limit(120s)
-  (width, height) = each((1280, 800), (390, 844))
+  screen = each(laptop, narrow_window)
   game = played(:pudding, twos, [pair_of(1116, 3116), pair_of(1114, 1214)])
-  tab = open_saved(saved_text(game))
-  tab.resize(width, height)
+  tab = open_game(game, screen: screen)
   buttons = tab.bounding_box(css(".kitchen footer"))
 
   phone_and_agree(tab)
   tab.click("Use less")
   expect her_words(tab) != "" and saving(tab) != ""
   expect warning(tab) == "The pantry may not last. Go easy on the currants."
-  expect fits(tab, width, height) and tab.bounding_box(css(".kitchen footer")) == buttons
+  expect fits(tab, screen) and tab.bounding_box(css(".kitchen footer")) == buttons
 
   tab.click("Red bowl: 6 currants")
   tab.click("Use less")
   expect tab.has_text(css(".notice"), "the shop") and saving(tab) != ""
-  expect fits(tab, width, height) and tab.bounding_box(css(".kitchen footer")) == buttons
+  expect fits(tab, screen) and tab.bounding_box(css(".kitchen footer")) == buttons
 
   tab.store(:local, "more-like-hers", saved_text(down_to(:fruit, 2)))
-  expect tab.has_text(css(".notice"), "too low to learn any more") and fits(tab, width, height)
+  expect tab.has_text(css(".notice"), "too low to learn any more") and fits(tab, screen)
 
   // On a phone, his first words take two lines.
   choose_dish(tab, :pudding)
-  expect fits(tab, width, height)
+  expect fits(tab, screen)
 }
 
 test "on a phone's touch screen the buttons are in view, with a long forecast, help and a saving" {
   set_time_limit(120s)
-  tab = open_on(phone, Game(:pudding, twos))
+  tab = open_game(Game(:pudding, twos), screen: phone)
   expect shows_every_button(tab)
   tab.tap("Blue bowl: 1 sugar")
   expect tab.texts(css(".forecast li"))
@@ -427,12 +425,12 @@ test "on a phone's touch screen the buttons are in view, with a long forecast, h
   phone_and_agree(tab)
   expect her_words(tab) != "" and shows_every_button(tab)
   tab.tap("Use less")
-  expect saving(tab) != "" and shows_every_button(tab) and fits(tab, 390, 844)
+  expect saving(tab) != "" and shows_every_button(tab) and fits(tab, phone)
 }
 
 test "on a phone's touch screen, mixing up to a warning moves neither the buttons nor the chart" {
   set_time_limit(120s)
-  tab = open_on(phone, Game(:crumble, twos))
+  tab = open_game(Game(:crumble, twos), screen: phone)
   bake(tab, pair_of(1444, 3444))
   tab.tap("Back to the bowls")
   wait(1s)
@@ -447,7 +445,7 @@ test "on a phone's touch screen, mixing up to a warning moves neither the button
     expect tab.bounding_box(css(".board")) == board and shows_every_button(tab)
   }
 
-  expect warning(tab) == "The pantry may not last. Go easy on the sugar." and fits(tab, 390, 844)
+  expect warning(tab) == "The pantry may not last. Go easy on the sugar." and fits(tab, phone)
 }
 
 test "the kitchen's longest words fit their room at any width, and leave a phone its buttons" {
@@ -465,16 +463,17 @@ test "the kitchen's longest words fit their room at any width, and leave a phone
       "too low to learn any more",
     ),
   )
-  tab = open_on(Screen { ..phone, is_touch: each(true, false) }, game)
+  screen = each(phone, narrow_window)
+  tab = open_game(game, screen: screen)
   for label in presses { tab.click(label) }
-  expect tab.has_text(css(".kitchen"), words) and shows_every_button(tab) and fits(tab, 390, 844)
+  expect tab.has_text(css(".kitchen"), words) and shows_every_button(tab) and fits(tab, screen)
   for width in [320, 340, 360, 364, 368, 372, 375, 384, 412, 545, 896, 897, 1024] {
     tab.resize(width, 844)
     expect words_fit(tab)
   }
 }
 
-fn fits(tab: BrowserTab, width: Int, height: Int) -> Bool {
-  ["h1", ".kitchen"].all(it => is_in_view(tab, css(it), width, height))
+fn fits(tab: BrowserTab, screen: Screen) -> Bool {
+  ["h1", ".kitchen"].all(it => is_in_view(tab, css(it), screen))
     and [1, 2, 3, 4, 5].all(it => not tab.overflows_horizontally(css("footer > :nth-child({it})")))
 }

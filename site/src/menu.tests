@@ -3,8 +3,8 @@ import test_tabs { BrowserTab, css, open_tab, wait }
 import ./dish { Dish }
 import ./game { Game }
 import ./helpers {
-  Screen, ask_about_each, bake, open_game, open_on, open_saved, pantry, phone_and_agree,
-  recipes_left, shows_in_dialog, take_back_and_agree, write_card,
+  ask_about_each, bake, open_game, open_saved, pantry, phone_and_agree, recipes_left,
+  shows_in_dialog, take_back_and_agree, with_touch, write_card,
 }
 import ./samples { about, narrowed, pair_of, twos }
 
@@ -13,7 +13,7 @@ with test_tabs
 const warning = "Choosing a dish gives up the search that you’re on."
 
 test "another dish starts with a full chart and pantry, after a warning" {
-  tab = open_game(:crumble, narrowed)
+  tab = open_game(Game(:crumble, narrowed))
   tab.click("Another recipe")
   expect not tab.is_visible(warning)
   expect tab.texts(css(".dish-pudding .terms")) == ["1,296 recipes · up to 6 handfuls · jars of 24"]
@@ -29,8 +29,8 @@ test "another dish starts with a full chart and pantry, after a warning" {
 
 test "on a phone held sideways the menu opens on its warning, and the rest can be reached" {
   set_time_limit(120s)
-  screen = each(Screen { width: 844, height: 390 }, Screen { width: 667, height: 375 })
-  tab = open_on(screen, Game(:crumble, twos))
+  screen = each(with_touch(844, 390), with_touch(667, 375))
+  tab = open_game(Game(:crumble, twos), screen: screen)
   bake(tab, about(:base))
   bake(tab, about(:rich))
   tab.tap("Another recipe")
@@ -52,7 +52,7 @@ test "on a phone held sideways the menu opens on its warning, and the rest can b
 }
 
 test "a search is still under way when its only tasting has been taken back" {
-  tab = open_game(:crumble, narrowed)
+  tab = open_game(Game(:crumble, narrowed))
   bake(tab, pair_of(1444, 3444))
   take_back_and_agree(tab)
   tab.click("Another recipe")
@@ -60,7 +60,7 @@ test "a search is still under way when its only tasting has been taken back" {
 }
 
 test "a tasting that's under way doesn't carry over to a smaller dish" {
-  tab = open_game(:pudding, narrowed)
+  tab = open_game(Game(:pudding, narrowed))
   tab.click("Red bowl: 6 crumbs")
   tab.click("Bake both")
   tab.click("Another recipe")
@@ -70,7 +70,7 @@ test "a tasting that's under way doesn't carry over to a smaller dish" {
 }
 
 test "the bowls and the draft don't carry over to a smaller dish that another tab chose" {
-  first = open_game(:pudding, narrowed)
+  first = open_game(Game(:pudding, narrowed))
   second = open_tab("/")
   second.click("Red bowl: 6 crumbs")
   second.click("Write the card")

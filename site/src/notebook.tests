@@ -1,4 +1,5 @@
 import test_tabs { BrowserTab, css }
+import ./game { Game }
 import ./helpers {
   bake, bowls, dots, mix, open_game, pantry, phone_and_agree, recipes_left, shop_and_agree,
   take_back_and_agree,
@@ -11,7 +12,7 @@ with test_tabs
 const full = "20 left, 20 left, 20 left, 20 left"
 
 test "the notebook has each tasting, and a picture of what it kept and cut" {
-  tab = open_game(:crumble, uneven)
+  tab = open_game(Game(:crumble, uneven))
   expect tab.count(css(".notebook li")) == 0 and tab.count(css(".notebook .muted")) == 1
 
   bake(tab, pair_of(2111, 1111))
@@ -30,7 +31,7 @@ test "the notebook has each tasting, and a picture of what it kept and cut" {
 }
 
 test "each trip is in its place among the tastings, after a reload too" {
-  tab = open_game(:crumble, twos)
+  tab = open_game(Game(:crumble, twos))
   bake(tab, about(:base))
   shop_and_agree(tab)
   bake(tab, about(:rich))
@@ -51,7 +52,7 @@ test "each trip is in its place among the tastings, after a reload too" {
 fn headings(tab: BrowserTab) -> List<Text> { tab.texts(css(".notebook h3")) }
 
 test "a hasty pair is taken back, and is in the bowls to be changed" {
-  tab = open_game(:crumble, twos)
+  tab = open_game(Game(:crumble, twos))
   expect not tab.is_visible("Take it back")
   bake(tab, pair_of(1444, 3444))
   expect recipes_left(tab) == "64" and pantry(tab) == "16 left, 12 left, 12 left, 12 left"
@@ -68,7 +69,7 @@ test "a hasty pair is taken back, and is in the bowls to be changed" {
 }
 
 test "taking back the tasting that emptied a jar lets the baking go on" {
-  tab = open_game(:crumble, twos)
+  tab = open_game(Game(:crumble, twos))
   bake(tab, pair_of(1444, 3444))
   bake(tab, pair_of(4144, 4344))
   bake(tab, about(:sweet))
@@ -88,7 +89,7 @@ test "a trip stays in the notebook when the tasting before it is taken back" {
   trip: Text = "A trip to the shop"
   tastings = each(1, 2)
   notes: List<Text> = if tastings == 1 { [trip] } else { ["1. He called a tie", trip, trip] }
-  tab = open_game(:crumble, twos)
+  tab = open_game(Game(:crumble, twos))
   for it in Ingredient.all[..tastings] {
     bake(tab, about(it))
     shop_and_agree(tab)
@@ -106,7 +107,7 @@ test "a trip stays in the notebook when the tasting before it is taken back" {
 }
 
 test "Aunt Ida's help outlasts a tasting taken back, though her words on that pair don't" {
-  tab = open_game(:crumble, twos)
+  tab = open_game(Game(:crumble, twos))
   phone_and_agree(tab)
   bake(tab, pair_of(1211, 2111))
   take_back_and_agree(tab)

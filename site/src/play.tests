@@ -2,8 +2,9 @@ import json
 import test_tabs { BrowserTab, css, open_tab, wait }
 import ./game { Game }
 import ./helpers {
-  amounts, ask_about_each, bowls, choose_dish, measure, open_game, open_saved, pantry, phone,
-  phone_and_agree, recipes_left, saved_text, shop_and_agree, take_back_and_agree,
+  amounts, ask_about_each, bowls, choose_dish, laptop, measure, narrow_window, open_game,
+  open_saved, pantry, phone_and_agree, recipes_left, saved_text, shop_and_agree,
+  take_back_and_agree, with_mouse,
 }
 import ./recipe { Ingredient }
 import ./samples { about, pair_of, played, twos, uneven }
@@ -13,12 +14,12 @@ with test_tabs
 const key = "more-like-hers"
 
 // All that a player can do to a new game that's saved. Each takes two clicks.
-type Deed = bake | phone | write | give_up
+type Deed = bake | phone_aunt | write | give_up
 
 fn clicks(deed: Deed) -> (Text, Text) {
   match deed {
     :bake => ("Red bowl: 5 crumbs", "Bake both")
-    :phone => ("Phone Aunt Ida", "Phone her")
+    :phone_aunt => ("Phone Aunt Ida", "Phone her")
     :write => ("Write the card", "Write it in ink")
     :give_up => ("Another recipe", css(".choice.dish-cobbler"))
   }
@@ -39,8 +40,8 @@ test "a tab changes only the game that it shows, and catches up if it has fallen
     Game(:crumble, uneven),
     after_one_tasting(:pudding, uneven),
   )
-  (first_click, last_click) = clicks(each(Deed.bake, :phone, :write, :give_up))
-  tab = open_game(:pudding, uneven)
+  (first_click, last_click) = clicks(each(Deed.bake, :phone_aunt, :write, :give_up))
+  tab = open_game(Game(:pudding, uneven))
   tab.click(first_click)
   tab.store(:local, key, saved_text(newest), is_heard: false)
   tab.click(last_click)
@@ -84,7 +85,7 @@ test "however the saved game is lost, and however often, the next has a secret o
 }
 
 test "an open page keeps its game if what's saved turns into something else" {
-  tab = open_saved(saved_text(after_one_tasting(:crumble, uneven)))
+  tab = open_game(after_one_tasting(:crumble, uneven))
   tab.store(:local, key, each("", "not a game"))
   expect recipes_left(tab) == "64"
 }
@@ -108,7 +109,7 @@ test "a fault in one part of what's saved costs none of the others" {
 
 test "no button of the page ends a search by being pressed twice from the keyboard" {
   set_time_limit(120s)
-  tab = open_saved(saved_text(after_one_tasting(:crumble, uneven)))
+  tab = open_game(after_one_tasting(:crumble, uneven))
   labels = tab.texts(css(".page button:enabled"))
   expect labels.size == 6
 
@@ -124,7 +125,7 @@ fn is_asking(tab: BrowserTab) -> Bool {
 
 test "declining Aunt Ida changes nothing, and neither does a second press" {
   set_time_limit(120s)
-  tab = open_game(:crumble, twos)
+  tab = open_game(Game(:crumble, twos))
   (first, second) =
     each(("enter", "click"), ("enter", "escape"), ("enter", "enter"), ("space", "space"))
   tab.press_in("Phone Aunt Ida", first)
@@ -143,7 +144,7 @@ test "declining Aunt Ida changes nothing, and neither does a second press" {
 }
 
 test "a key that's held down on her button never agrees" {
-  tab = open_game(:crumble, twos)
+  tab = open_game(Game(:crumble, twos))
   tab.focus("Phone Aunt Ida")
   tab.key_down("enter")
   expect is_asking(tab)
@@ -153,7 +154,7 @@ test "a key that's held down on her button never agrees" {
 }
 
 test "Aunt Ida asks once in a game, even across a reload, and again in the next" {
-  tab = open_game(:crumble, twos)
+  tab = open_game(Game(:crumble, twos))
   phone_and_agree(tab)
   expect bowls(tab) == "1,2,1,1 and 2,1,1,1" and stored(tab).game?.had_advice == true
   tab.click("Bake both")
@@ -171,7 +172,7 @@ test "Aunt Ida asks once in a game, even across a reload, and again in the next"
 }
 
 test "her question closes unanswered when another tab starts a game" {
-  first = open_game(:crumble, twos)
+  first = open_game(Game(:crumble, twos))
   second = open_tab("/")
   first.click("Phone Aunt Ida")
   expect is_asking(first)
@@ -183,7 +184,7 @@ test "her question closes unanswered when another tab starts a game" {
 }
 
 test "her question closes unanswered when another tab makes a move" {
-  first = open_game(:crumble, twos)
+  first = open_game(Game(:crumble, twos))
   open_tab("/").click("Bake both")
   first.click("Phone Aunt Ida")
   expect is_asking(first)
@@ -197,17 +198,13 @@ fn is_asking_about_shop(tab: BrowserTab, left: Str = "3 trips") -> Bool {
   tab.count(css("dialog"), showing: words) == 1
 }
 
-fn open_after_one_tasting() -> BrowserTab {
-  open_saved(saved_text(after_one_tasting(:crumble, twos)))
-}
-
 fn is_unchanged(tab: BrowserTab) -> Bool {
   tab.stored(:local, key) == saved_text(after_one_tasting(:crumble, twos))
 }
 
 test "declining a trip changes nothing, and neither does a second press" {
   set_time_limit(120s)
-  tab = open_after_one_tasting()
+  tab = open_game(after_one_tasting(:crumble, twos))
   (first, second) =
     each(("enter", "click"), ("enter", "escape"), ("enter", "enter"), ("space", "space"))
   tab.press_in("Go to the shop", first)
@@ -218,7 +215,7 @@ test "declining a trip changes nothing, and neither does a second press" {
 }
 
 test "a key that's held down on the shop's button never agrees" {
-  tab = open_after_one_tasting()
+  tab = open_game(after_one_tasting(:crumble, twos))
   tab.focus("Go to the shop")
   tab.key_down("enter")
   expect is_asking_about_shop(tab)
@@ -228,7 +225,7 @@ test "a key that's held down on the shop's button never agrees" {
 }
 
 test "a trip refills the jars, and leaves the bowls, the pencil and the chart" {
-  tab = open_after_one_tasting()
+  tab = open_game(after_one_tasting(:crumble, twos))
   tab.click("Write the card")
   measure(tab, "Card", Recipe(4, 3, 2, 4))
   tab.click("Not yet")
@@ -242,7 +239,7 @@ test "a trip refills the jars, and leaves the bowls, the pencil and the chart" {
 
 test "the shop asks every time, is shut while he tastes, and allows three trips" {
   set_time_limit(120s)
-  tab = open_game(:crumble, twos)
+  tab = open_game(Game(:crumble, twos))
   for (it, left) in [(Ingredient.base, "3 trips"), (:rich, "2 trips"), (:sweet, "1 trip")] {
     expect tab.is_disabled("Go to the shop")
     helpers.bake(tab, about(it))
@@ -268,7 +265,7 @@ test "the shop asks every time, is shut while he tastes, and allows three trips"
 
 test "the shop's question closes unanswered when another tab changes the game" {
   set_time_limit(120s)
-  first = open_after_one_tasting()
+  first = open_game(after_one_tasting(:crumble, twos))
   second = open_tab("/")
   first.click("Go to the shop")
   expect is_asking_about_shop(first)
@@ -284,7 +281,7 @@ test "the shop's question closes unanswered when another tab changes the game" {
 }
 
 test "a yes in a tab that has fallen behind makes no trip in the newer game" {
-  tab = open_after_one_tasting()
+  tab = open_game(after_one_tasting(:crumble, twos))
   tab.click("Go to the shop")
   newest = after_one_tasting(:crumble, uneven)
   tab.store(:local, key, saved_text(newest), is_heard: false)
@@ -294,8 +291,7 @@ test "a yes in a tab that has fallen behind makes no trip in the newer game" {
 }
 
 test "a double click never agrees to a trip, even if the yes opens under the pointer" {
-  tab = open_after_one_tasting()
-  tab.resize(768, 1024)
+  tab = open_game(after_one_tasting(:crumble, twos), screen: with_mouse(768, 1024))
   tab.click("Go to the shop")
   wait(1s)
   yes = tab.bounding_box("Refill the jars")
@@ -321,7 +317,7 @@ fn offered(tab: BrowserTab) -> List<Text> { tab.texts(css(".notebook li:has(butt
 
 test "keeping a tasting changes nothing, and neither does a second press" {
   set_time_limit(120s)
-  tab = open_after_one_tasting()
+  tab = open_game(after_one_tasting(:crumble, twos))
   (first, second) =
     each(("enter", "click"), ("enter", "escape"), ("enter", "enter"), ("space", "space"))
   tab.press_in("Take it back", first)
@@ -332,7 +328,7 @@ test "keeping a tasting changes nothing, and neither does a second press" {
 }
 
 test "a key that's held down on Take it back never agrees" {
-  tab = open_after_one_tasting()
+  tab = open_game(after_one_tasting(:crumble, twos))
   tab.focus("Take it back")
   tab.key_down("enter")
   expect is_asking_to_take_back(tab)
@@ -343,7 +339,7 @@ test "a key that's held down on Take it back never agrees" {
 
 test "the button is on the latest tasting, waits for him, and costs nothing until it's agreed to" {
   set_time_limit(120s)
-  tab = open_game(:crumble, twos)
+  tab = open_game(Game(:crumble, twos))
   helpers.bake(tab, about(:base))
   helpers.bake(tab, about(:rich))
   expect offered(tab) == ["2. He called a tie"]
@@ -365,11 +361,9 @@ test "the button is on the latest tasting, waits for him, and costs nothing unti
 }
 
 test "a double click never takes a tasting back, even if the yes opens under the pointer" {
-  tab = open_after_one_tasting()
-
   // A short window, and a trip below the button, let it be scrolled to where the yes opens.
+  tab = open_game(after_one_tasting(:crumble, twos), screen: with_mouse(390, 480))
   shop_and_agree(tab)
-  tab.resize(390, 480)
   wait(1s)
   tab.click("Take it back")
   wait(1s)
@@ -387,7 +381,7 @@ test "a double click never takes a tasting back, even if the yes opens under the
 }
 
 test "the question about a tasting closes unanswered when another tab bakes" {
-  first = open_game(:crumble, twos)
+  first = open_game(Game(:crumble, twos))
   helpers.bake(first, about(:base))
   first.click("Take it back")
   expect is_asking_to_take_back(first)
@@ -400,7 +394,7 @@ test "the question about a tasting closes unanswered when another tab bakes" {
 }
 
 test "two tabs share the one take-back, and it stops a tasting in the other" {
-  first = open_after_one_tasting()
+  first = open_game(after_one_tasting(:crumble, twos))
   second = open_tab("/")
   second.click("Red bowl: 4 flour")
   second.click(each("Take it back", "Bake both"))
@@ -415,7 +409,7 @@ test "two tabs share the one take-back, and it stops a tasting in the other" {
 }
 
 test "a yes in a tab that has fallen behind takes nothing back in the newer game" {
-  tab = open_after_one_tasting()
+  tab = open_game(after_one_tasting(:crumble, twos))
   tab.click("Take it back")
   var newest = after_one_tasting(:crumble, each(twos, uneven))
   expect newest.taste(about(:base))
@@ -427,9 +421,8 @@ test "a yes in a tab that has fallen behind takes nothing back in the newer game
 
 test "a question has room under its heading, and a toast keeps off the title and the buttons" {
   set_time_limit(120s)
-  (width, height) = each((1280, 800), (768, 1024), (390, 844))
-  tab = open_game(:crumble, twos)
-  tab.resize(width, height)
+  screen = each(laptop, with_mouse(768, 1024), narrow_window)
+  tab = open_game(Game(:crumble, twos), screen: screen)
   tab.click("Phone Aunt Ida")
   wait(1s)
   heading = tab.bounding_box(css("dialog h2"))

@@ -1,11 +1,12 @@
 import test_tabs { css, wait }
+import ./game { Game }
 import ./helpers { bake, bowls, mix, open_game, pantry, recipes_left, shop_and_agree, write_card }
 import ./samples { about, least, pair_of, twos, uneven }
 
 with test_tabs
 
 test "the tastings are ranked, and each can be looked at" {
-  tab = open_game(:crumble, uneven)
+  tab = open_game(Game(:crumble, uneven))
   for pair in [pair_of(1111, 2111), about(:fruit), about(:rich)] { bake(tab, pair) }
   write_card(tab, Recipe(3, 2, 4, 4))
 
@@ -27,14 +28,14 @@ test "the tastings are ranked, and each can be looked at" {
 }
 
 test "with no tastings there's nothing to rank" {
-  tab = open_game(:crumble, Recipe(1, 1, 1, 2))
+  tab = open_game(Game(:crumble, Recipe(1, 1, 1, 2)))
   write_card(tab, least)
   expect tab.has_text(css(".review"), "You wrote the card without a single tasting.")
 }
 
 test "a game that ran out of sugar is finished by a trip, and the review shows the waste" {
   set_time_limit(120s)
-  tab = open_game(:crumble, twos)
+  tab = open_game(Game(:crumble, twos))
   bake(tab, pair_of(1444, 3444))
   bake(tab, pair_of(4144, 4344))
   bake(tab, about(:sweet))
@@ -76,7 +77,7 @@ test "a game that ran out of sugar is finished by a trip, and the review shows t
 }
 
 test "each bar has its own tasting's cost, and an offer goes by the chart of its day" {
-  tab = open_game(:crumble, twos)
+  tab = open_game(Game(:crumble, twos))
   bake(tab, pair_of(1111, 2111))
   bake(tab, about(:base))
   bake(tab, pair_of(1111, 3311))

@@ -1,4 +1,5 @@
 import test_tabs { BrowserTab, css, wait }
+import ./game { Game }
 import ./helpers { bake, open_game }
 import ./samples { about, least }
 
@@ -12,19 +13,19 @@ test "he points to the closer batch, and admits a tie" {
     (2, "shrugging", "“I can’t choose. One’s as near as the other.”"),
     (4, "right", "“The red one. That’s more like hers.”"),
   )
-  tab = open_game(:crumble, Recipe(flour, 3, 3, 3))
+  tab = open_game(Game(:crumble, Recipe(flour, 3, 3, 3)))
   bake(tab, about(:base))
   expect says(tab) == words and tab.count(css(".grandfather.{gesture}")) == 1
 }
 
 test "the blue bowl is on the left, and the red on the right" {
-  tab = open_game(:crumble, least)
+  tab = open_game(Game(:crumble, least))
   lefts = [".bowl.blue", ".head", ".bowl.red"].map(it => tab.bounding_box(css(it)).x)
   expect lefts[0] < lefts[1] < lefts[2]
 }
 
 test "he gives nothing away while he tastes, and stops pointing once a bowl is changed" {
-  tab = open_game(:crumble, Recipe(1, 1, 4, 2))
+  tab = open_game(Game(:crumble, Recipe(1, 1, 4, 2)))
   tab.click("Bake both")
   wait(1s)
   expect says(tab) == "He tries one, and then the other…"

@@ -4,8 +4,8 @@ import test_tabs { BrowserTab, css, wait }
 import ./dish { Dish }
 import ./game { Game }
 import ./helpers {
-  Screen, amounts, drag_red_ring, listed, measure, open_on, open_saved, phone, saved_text,
-  scroll_down, shows_every_button, shows_in_dialog, words_fit,
+  Screen, amounts, drag_red_ring, listed, measure, open_game, phone, scroll_down,
+  shows_every_button, shows_in_dialog, with_mouse, with_touch, words_fit,
 }
 import ./recipe { Ingredient, Recipe, all_within }
 import ./samples { about, played, twos }
@@ -65,7 +65,7 @@ test "changing a bowl never moves the chart, wherever the page is scrolled to" {
   set_time_limit(120s)
   var dice = random.new(each(0..draws))
   game = any_game(edit dice)
-  tab = open_on(any_screen(edit dice), game)
+  tab = open_game(game, screen: any_screen(edit dice))
   for _ in 0..3 {
     board = tab.bounding_box(css(".board"))
     for _ in 0..6 {
@@ -82,7 +82,7 @@ test "a ring lands on the dot that it's taken to, at any width" {
   set_time_limit(120s)
   var dice = random.new(each(0..draws))
   game = any_game(edit dice)
-  tab = open_on(Screen { ..any_screen(edit dice), height: 844 }, game)
+  tab = open_game(game, screen: Screen { ..any_screen(edit dice), height: 844 })
 
   // The whole chart comes into view, which may leave the page at its very end.
   board = tab.bounding_box(css(".board"))
@@ -95,7 +95,7 @@ test "on a phone every button is in view, whatever the kitchen is saying" {
   set_time_limit(120s)
   var dice = random.new(each(0..draws))
   game = any_game(edit dice)
-  tab = open_on(phone, game)
+  tab = open_game(game, screen: phone)
   for _ in 0..6 {
     expect shows_every_button(tab) and words_fit(tab)
     change_bowls(tab, edit dice, game)
@@ -112,18 +112,18 @@ fn opens_at_beginning(tab: BrowserTab, screen: Screen) -> Bool {
 test "every dialog opens with its beginning and its warning in view" {
   set_time_limit(120s)
   screen = each(
-    Screen { width: 568, height: 320 },
-    Screen { width: 667, height: 375 },
-    Screen { width: 915, height: 412 },
-    Screen { width: 320, height: 568 },
-    Screen { width: 390, height: 844 },
-    Screen { width: 1280, height: 800 },
-    Screen { width: 1366, height: 650, is_touch: false },
+    with_touch(568, 320),
+    with_touch(667, 375),
+    with_touch(915, 412),
+    with_touch(320, 568),
+    phone,
+    with_touch(1280, 800),
+    with_mouse(1366, 650),
   )
 
   // Six puddings are left, so the card has its longest shortlist, and every button can be pressed.
   game = played(:pudding, twos, Ingredient.all[..3].map(about))
-  tab = open_on(screen, game)
+  tab = open_game(game, screen: screen)
   tab.click("Red bowl: 3 currants")
 
   // This presses whatever buttons the page has, so a new one's dialog is tried too.
@@ -142,8 +142,8 @@ test "every dialog opens with its beginning and its warning in view" {
 }
 
 test "a warning that comes while the menu is open is brought into view" {
-  screen = Screen { width: 667, height: 375 }
-  tab = open_on(screen, Game(:crumble, twos))
+  screen = with_touch(667, 375)
+  tab = open_game(Game(:crumble, twos), screen: screen)
   tab.click("Bake both")
   tab.click("Another recipe")
   tab.scroll_by(css("dialog"), 0.0, each(0.0, 500.0))
@@ -166,7 +166,7 @@ test "however keys open the card, it has what was penciled, and the keyboard is 
   set_time_limit(120s)
   var dice = random.new(each(0..draws))
   game = any_game(edit dice)
-  tab = open_saved(saved_text(game))
+  tab = open_game(game)
   penciled = pencil_any(tab, edit dice, game)
   for (first, second) in [("space", "space"), ("enter", "space"), ("space", "enter")] {
     tab.press_in("Write the card", first)
@@ -181,7 +181,7 @@ test "a double click or tap leaves the pencil alone, whatever opens under it" {
   set_time_limit(120s)
   var dice = random.new(each(0..draws / 2))
   game = any_game(edit dice)
-  tab = open_on(phone, game)
+  tab = open_game(game, screen: phone)
   penciled = pencil_any(tab, edit dice, game)
 
   // The page is scrolled until the button is level with a heap or the shortlist.
