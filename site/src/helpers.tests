@@ -1,4 +1,4 @@
-import json
+import json { Json }
 import test_tabs { BrowserTab, css, open_blank_tab, wait }
 import ./dish { Dish }
 import ./game { Game }
@@ -19,7 +19,11 @@ pub const phone = with_touch(390, 844)
 // This has a phone's size, but not its touch screen.
 pub const narrow_window = with_mouse(390, 844)
 
-pub fn saved_text(game: Game) -> Text { "\{\"game\": {json.encode(game)}}" }
+// The page writes no spaces, so a test can tell from this text that nothing has been saved since.
+pub fn saved_text<T: Json>(game: T, records: Str = "") -> Text {
+  scores = if records == "" { "" } else { ", \"records\": {records}" }
+  "\{\"game\": {json.encode(game)}{scores}}"
+}
 
 // Opens the page on a game whose secret the test knows.
 pub fn open_game(game: Game, screen: Screen = laptop) -> BrowserTab {

@@ -1,5 +1,4 @@
 import ./samples { about, least, pair_of, played, uneven }
-import ./tasting { Pair }
 
 test "lessons are ranked by the share that they ruled out, and not by the number" {
   pairs = [pair_of(1111, 2111), about(:rich), about(:sweet), about(:fruit)]

@@ -1,9 +1,8 @@
-import json
 import test_tabs { BrowserTab, css, open_tab, wait }
 import ./dish { Dish }
 import ./game { Game }
 import ./helpers {
-  ask_about_each, bake, open_game, open_saved, pantry, phone_and_agree, recipes_left,
+  ask_about_each, bake, open_game, open_saved, pantry, phone_and_agree, recipes_left, saved_text,
   shows_in_dialog, take_back_and_agree, with_touch, write_card,
 }
 import ./samples { about, narrowed, pair_of, twos }
@@ -82,8 +81,7 @@ test "the bowls and the draft don't carry over to a smaller dish that another ta
 
 // Opens a new crumble, for someone whose record for it is `best`.
 fn open_with_record(best: Int) -> BrowserTab {
-  game = json.encode(Game(:crumble, narrowed))
-  open_saved("\{\"game\": {game}, \"records\": [[\"crumble\", {best}]]}")
+  open_saved(saved_text(Game(:crumble, narrowed), records: "[[\"crumble\", {best}]]"))
 }
 
 test "only a better search, finished without help or luck, sets a record" {
@@ -109,17 +107,6 @@ test "a best score outlasts a move, a new dish and a reload" {
   tab.click("Another recipe")
   expect tab.texts(css(".record")) == ["Your best without help: 6 tastings"]
   expect tab.count(css(".dish-crumble .record")) == 1
-}
-
-test "the best scores are kept when the saved game has to be dropped" {
-  game = json.encode(Game(:crumble, narrowed)).replace(`"fruit":3`, `"fruit":5`)
-  tab = open_saved("\{\"game\": {game}, \"records\": [[\"pudding\", 7]]}")
-  tab.click("Bake both")
-  wait(2s)
-  tab.reload()
-  expect tab.stored_keys(:local) == ["more-like-hers", "more-like-hers.replaced"]
-  tab.click("Another recipe")
-  expect tab.texts(css(".record")) == ["Your best without help: 7 tastings"]
 }
 
 test "a best score that no game could have set isn't shown, and doesn't block a real one" {

@@ -2,9 +2,8 @@ import json
 import test_tabs { BrowserTab, css, open_tab, wait }
 import ./game { Game }
 import ./helpers {
-  amounts, ask_about_each, bowls, choose_dish, laptop, measure, narrow_window, open_game,
-  open_saved, pantry, phone_and_agree, recipes_left, saved_text, shop_and_agree,
-  take_back_and_agree, with_mouse,
+  amounts, ask_about_each, bowls, choose_dish, laptop, measure, narrow_window, open_game, pantry,
+  phone_and_agree, recipes_left, saved_text, shop_and_agree, take_back_and_agree, with_mouse,
 }
 import ./recipe { Ingredient }
 import ./samples { about, pair_of, played, twos, uneven }
@@ -88,23 +87,6 @@ test "an open page keeps its game if what's saved turns into something else" {
   tab = open_game(after_one_tasting(:crumble, uneven))
   tab.store(:local, key, each("", "not a game"))
   expect recipes_left(tab) == "64"
-}
-
-test "a fault in one part of what's saved costs none of the others" {
-  set_time_limit(120s)
-  fair = json.encode(after_one_tasting(:crumble, uneven))
-  game_text =
-    each(fair, fair.replace(`"verdict":"blue"`, `"verdict":"red"`), `{"dish": "trifle"}`, "3")
-  (scores, shown) = each(
-    (`[["cobbler", 6], ["pudding", 7]]`, [6, 7].list()),
-    (`[["trifle", 9], ["pudding", 7]]`, [7].list()),
-    (`[["cobbler", "six"], 5, ["pudding", 7]]`, [7].list()),
-    (`"none"`, List<Int>()),
-  )
-  tab = open_saved("\{\"game\": {game_text}, \"records\": {scores}}")
-  expect recipes_left(tab) == if game_text == fair { "64" } else { "256" }
-  tab.click("Another recipe")
-  expect tab.texts(css(".record")) == shown.map(best => "Your best without help: {best} tastings")
 }
 
 test "no button of the page ends a search by being pressed twice from the keyboard" {

@@ -1,6 +1,6 @@
 import json
 import ./recipe { Ingredient }
-import ./samples { about, least, pair_of, twos, uneven }
+import ./samples { about, least, pair_of, played, twos, uneven }
 
 fn narrow_down(edit progress: Progress, first_game: Game) {
   for it in Ingredient.all {
@@ -115,4 +115,15 @@ test "a game and a best score that the first release saved are still read" {
   expect game.revealed() == uneven and game.card == Recipe(1, 1, 1, 2)
   expect game.chart().size == 96 and game.had_advice and progress.records.get(:pudding) == 7
   expect game.trips.is_empty() and game.pantry(:sweet) == 17 and not game.took_back
+}
+
+test "so is a game with a trip, a tasting taken back and no card" {
+  text = `{"game":{"dish":"cobbler","hers":{"base":2,"rich":2,"sweet":2,"fruit":2},"tastings":[`
+    + `{"pair":{"blue":{"base":1,"rich":1,"sweet":1,"fruit":1},`
+    + `"red":{"base":3,"rich":1,"sweet":1,"fruit":1}},"verdict":"tie"}],`
+    + `"card":null,"had_advice":false,"trips":[1,1],"took_back":true},"records":[]}`
+  var expected = played(:cobbler, twos, [about(:base)])
+  expect expected.go_to_shop() and expected.taste(about(:rich))
+  expect expected.go_to_shop() and expected.take_back()
+  expect json.decode_saved<Progress>(text).game == expected
 }

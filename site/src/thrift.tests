@@ -1,5 +1,4 @@
 import random
-import ./recipe { Handfuls }
 import ./samples { pair_of, played, twos }
 
 fn use_less(game: Game, blue: Int, red: Int) -> Pair? {
