@@ -3,6 +3,7 @@ import test_tabs { BrowserTab, css, open_blank_tab, wait }
 import ./dish { Dish }
 import ./game { Game }
 import ./layout { Point }
+import ./progress { Progress }
 import ./recipe { Ingredient, Recipe }
 import ./samples { about }
 import ./tasting { Pair }
@@ -38,6 +39,10 @@ pub fn open_saved(text: Str, screen: Screen = laptop) -> BrowserTab {
   tab.store(:local, "more-like-hers", text)
   tab.visit("/")
   tab
+}
+
+pub fn saved_progress(tab: BrowserTab) -> Progress {
+  json.decode<Progress>(tab.stored(:local, "more-like-hers") else "")
 }
 
 pub fn scroll_down(tab: BrowserTab, pixels: Int) {
