@@ -184,6 +184,15 @@ pub fn recipes_left(tab: BrowserTab) -> Text { tab.texts(css(".chart h2 strong")
 
 pub fn pantry(tab: BrowserTab) -> Text { tab.texts(css(".jar .left")).join(", ") }
 
+pub fn her_words(tab: BrowserTab) -> Text { tab.texts(css(".kitchen .aunt")).join("") }
+
+pub fn warning(tab: BrowserTab) -> Text { tab.texts(css(".caution")).join("") }
+
+// What "Use less" has said.
+pub fn spared(tab: BrowserTab) -> Text { tab.texts(css(".spared")).join("") }
+
+pub const nothing_cheaper = "Nothing cheaper from these jars asks the same question."
+
 pub fn write_card(tab: BrowserTab, recipe: Recipe, dish: Dish = :crumble) {
   tab.click("Write the card")
   measure(tab, "Card", recipe, dish: dish)

@@ -34,3 +34,17 @@ pub fn played(dish: Dish, hers: Recipe, pairs: [Pair]) -> Game {
   for pair in pairs { expect game.taste(pair) }
   game
 }
+
+// Two crumbles are left, which differ in `scarce` alone, and its jar is down to `left` handfuls.
+pub fn down_to(scarce: Ingredient, left: Int) -> Game {
+  var game = Game(:crumble, twos.changed(scarce, 3))
+  for i, other in Ingredient.all.filter(it => it != scarce) {
+    blue = least.changed(scarce, if i == 0 { (8 - left) / 2 } else { 2 })
+    expect game.taste(Pair { blue, red: blue.changed(other, 3) })
+  }
+
+  blue = least.changed(scarce, 1 + left % 2)
+  expect game.taste(Pair { blue, red: least.changed(scarce, 3) })
+  expect game.chart().size == 2 and game.pantry(scarce) == left
+  game
+}
