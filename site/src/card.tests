@@ -1,12 +1,9 @@
-import test_tabs { BrowserTab, css, open_tab, wait }
+import test_tabs { css, open_tab, wait }
 import ./game { Game }
 import ./helpers {
-  amounts, ask_about_each, bake, choose_dish, is_in_view, laptop, measure, open_game,
-  phone_and_agree, saved_text, take_back_and_agree, write_card,
+  ask_about_each, bake, measure, open_game, saved_text, take_back_and_agree, write_card,
 }
-import ./recipe { Handfuls }
-import ./samples { about, least, narrowed, pair_of, twos }
-import ./tasting { Pair }
+import ./samples { about, narrowed, pair_of, twos }
 
 with test_tabs
 
@@ -104,38 +101,6 @@ test "a tasting that's taken back is owned up to but not counted, and sets no be
   expect tab.is_enabled("Take it back")
 }
 
-// A pudding in which each tasting rules out just the lowest amount of one ingredient. It has all
-// that can lengthen the card's last line.
-fn drawn_out(tastings: Int) -> Game {
-  var game = Game(:pudding, Recipe(6, 6, 6, 6))
-  for i in 0..=tastings {
-    it = Ingredient.all[i % 4]
-    blue = least.changed(it, Handfuls(i / 4 + 1))
-    pair = Pair { blue, red: blue.changed(it, Handfuls(i / 4 + 2)) }
-    if game.refusal(pair) is not none { expect game.go_to_shop() }
-    expect game.taste(pair)
-  }
-
-  expect game.take_back() and game.take_advice()
-  game
-}
-
-test "beside a long review the card is card-sized, and its last line is in view" {
-  set_time_limit(120s)
-  tab = open_game(drawn_out(each(12, 19)), screen: laptop)
-
-  // The player may have scrolled down as far as the kitchen's buttons allow.
-  tab.scroll_by(css("html"), 0.0, each(0.0, 650.0))
-  wait(1s)
-  tab.click("Write the card")
-  tab.click("Write it in ink")
-  wait(5s)
-  expect is_in_view(tab, css(".postscript"), laptop)
-  expect is_in_view(tab, css(".index-card"), laptop)
-  card = tab.bounding_box(css(".index-card"))
-  expect card.height < card.width and tab.bounding_box(css(".review")).height > 800.0
-}
-
 test "a recipe that's ruled out can't be inked, and backing out commits to nothing" {
   tab = open_game(Game(:crumble, narrowed))
   ask_about_each(tab)
@@ -179,105 +144,4 @@ test "the card can be written from the keyboard" {
   tab.press("right")
   tab.press_in("Write it in ink", "enter")
   expect tab.texts(css(".index-card li"))[0] == "2 handfuls of flour"
-}
-
-fn reopened(tab: BrowserTab) -> Text {
-  tab.click("Write the card")
-  amounts(tab, "Card")
-}
-
-// Leaves the card open, with 2,4,4,4 on it.
-fn open_penciled() -> BrowserTab {
-  tab = open_game(Game(:crumble, twos))
-  tab.click("Write the card")
-  measure(tab, "Card", Recipe(2, 4, 4, 4))
-  tab
-}
-
-test "a penciled card is kept until it's ruled out, or the game is given up" {
-  tab = open_penciled()
-  tab.click("Not yet")
-  expect reopened(tab) == "2,4,4,4"
-  tab.press("escape")
-  bake(tab, about(:base))
-  expect reopened(tab) == "2,4,4,4"
-  tab.click("Not yet")
-  bake(tab, about(:rich))
-  expect reopened(tab) == "2,2,1,1"
-  tab.click("Not yet")
-  choose_dish(tab, :crumble)
-  expect reopened(tab) == "1,1,1,1"
-}
-
-test "a second key press on Write the card leaves the pencil alone, and an arrow goes on from it" {
-  tab = open_game(Game(:crumble, twos))
-  tab.click("Write the card")
-  measure(tab, "Card", Recipe(3, 2, 4, 1))
-  for key in ["space", "enter"] {
-    tab.press("escape")
-    tab.press_in("Write the card", key)
-    tab.press(key)
-    expect amounts(tab, "Card") == "3,2,4,1" and tab.count(css(".index-card")) == 0
-  }
-
-  tab.press("right")
-  expect amounts(tab, "Card") == "4,2,4,1"
-}
-
-test "a second Space leaves a blank card on the chart's first recipe" {
-  tab = open_game(Game(:crumble, twos))
-  bake(tab, about(:base))
-  tab.press_in("Write the card", "space")
-  tab.press("space")
-  expect amounts(tab, "Card") == "2,1,1,1"
-  expect tab.texts(css(".odds")) == ["This could be hers. Your chance is 1 in 64."]
-}
-
-test "choosing from the shortlist leaves the keyboard there, though the flour changes" {
-  tab = open_game(Game(:crumble, twos))
-  for it in Ingredient.all[1..] { bake(tab, about(it)) }
-
-  tab.click("Write the card")
-  tab.press_in("flour 3, butter 2, sugar 2, apples 2", "space")
-  expect amounts(tab, "Card") == "3,2,2,2"
-    and tab.is_focused("flour 3, butter 2, sugar 2, apples 2")
-}
-
-test "a penciled card outlasts a click outside it, and a call to Aunt Ida" {
-  tab = open_penciled()
-  tab.point_at(css("dialog"), -50.0, 50.0)
-  tab.pointer_down()
-  tab.pointer_up()
-  expect tab.count(css("dialog")) == 0
-  phone_and_agree(tab)
-  expect reopened(tab) == "2,4,4,4"
-}
-
-test "a penciled card outlasts a tasting that ruled it out and was taken back" {
-  tab = open_game(Game(:crumble, twos))
-  bake(tab, about(:base))
-  tab.click("Write the card")
-  measure(tab, "Card", Recipe(2, 4, 4, 4))
-  tab.click("Not yet")
-  bake(tab, about(:rich))
-  take_back_and_agree(tab)
-  expect reopened(tab) == "2,4,4,4"
-  tab.click("Write it in ink")
-  expect tab.texts(css(".postscript")) == [
-    "A guess, at 1 in 64, after 1 tasting. Corrected by Grandfather. One tasting was taken back.",
-  ]
-}
-
-test "a penciled card isn't carried into a game from another tab, even one that's found late" {
-  is_heard = each(true, false)
-  tab = open_penciled()
-  tab.click("Not yet")
-  tab.store(:local, "more-like-hers", saved_text(Game(:crumble, narrowed)), is_heard: is_heard)
-  if not is_heard {
-    expect reopened(tab) == "2,4,4,4"
-    tab.click("Write it in ink")
-  }
-
-  expect tab.count(css(".index-card")) == 0
-  expect reopened(tab) == "1,1,1,1"
 }

@@ -1,11 +1,21 @@
+import random
 import test_tabs { BrowserTab, css, wait }
+import ./dish { Dish }
+import ./drawn { any_game, any_recipe, any_screen, draws }
 import ./game { Game }
 import ./helpers {
-  bake, bowls, dot, dots, drag_red_ring, open_game, phone, scroll_down, with_mouse, with_touch,
+  Screen, amounts, bake, bowls, dots, listed, open_game, phone, scroll_down, with_mouse, with_touch,
 }
 import ./samples { about, pair_of, twos, uneven }
 
 with test_tabs
+
+// The chart's trays, and the dots on each, are in the order of the recipe's four amounts.
+fn dot(recipe: Recipe, dish: Dish = :crumble) -> Text {
+  tray = (recipe.base - 1) * dish.most + recipe.rich
+  spot = (recipe.sweet - 1) * dish.most + recipe.fruit
+  css(".chart .trays > :nth-child({tray}) circle:nth-of-type({spot})")
+}
 
 fn reading(tab: BrowserTab) -> Text { tab.texts(css(".reading")).join("") }
 
@@ -87,6 +97,29 @@ test "either ring can be picked up when they overlap" {
   expect tab.is_checked("{bowl.title}: 6 crumbs")
 }
 
+fn middle_of(tab: BrowserTab, target: Str) -> Point {
+  box = tab.bounding_box(target)
+  Point { x: box.x + box.width / 2.0, y: box.y + box.height / 2.0 }
+}
+
+// Takes the red ring to the place on the screen where the recipe's dot was when the finger came
+// down, and rests there. The chart must hold still, and the bowl must have that recipe throughout.
+fn drag_red_ring(tab: BrowserTab, dish: Dish, to: Recipe) {
+  (board, start) = (css(".board"), tab.bounding_box(css(".board")))
+  (ring, goal) = (tab.bounding_box(css(".pin.red")), middle_of(tab, dot(to, dish: dish)))
+  tab.finger_down(css(".pin.red"), ring.width / 2.0, ring.height / 2.0)
+  for tremble in [0.0, 1.0, -1.0] {
+    tab.finger_move(board, goal.x + tremble - start.x, goal.y - start.y)
+    expect tab.bounding_box(board) == start
+    expect amounts(tab, "Red bowl", dish: dish) == listed(to)
+  }
+
+  tab.finger_up()
+  wait(1s)
+  expect tab.bounding_box(board) == start
+  expect amounts(tab, "Red bowl", dish: dish) == listed(to)
+}
+
 test "on a phone the chart holds still under a finger, and the ring lands where it's taken" {
   set_time_limit(120s)
   tab = open_game(Game(:crumble, twos), screen: phone)
@@ -105,4 +138,17 @@ test "in a pudding the ring lands where it's taken, on four sizes of phone" {
   tab = open_game(Game(:pudding, twos), screen: screen)
   scroll_down(tab, 520)
   drag_red_ring(tab, :pudding, each(Recipe(5, 3, 5, 5), Recipe(4, 5, 2, 3)))
+}
+
+test "a ring lands on the dot that it's taken to, at any width" {
+  set_time_limit(120s)
+  var dice = random.new(each(0..draws))
+  game = any_game(edit dice)
+  tab = open_game(game, screen: Screen { ..any_screen(edit dice), height: 844 })
+
+  // The whole chart comes into view, which may leave the page at its very end.
+  board = tab.bounding_box(css(".board"))
+  spare = (844.0 - board.height).to_int_clamped(1, 844)
+  scroll_down(tab, board.y.to_int_clamped(0, 9999) - dice.below(spare))
+  drag_red_ring(tab, game.dish, any_recipe(edit dice, game.dish))
 }

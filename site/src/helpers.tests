@@ -1,8 +1,8 @@
+// Opening the page, playing on it, and reading it back.
 import json { Json }
 import test_tabs { BrowserTab, css, open_blank_tab, wait }
 import ./dish { Dish }
 import ./game { Game }
-import ./layout { Point }
 import ./progress { Progress }
 import ./recipe { Ingredient, Recipe }
 import ./samples { about }
@@ -91,36 +91,6 @@ pub fn bowls(tab: BrowserTab, dish: Dish = :crumble) -> Text {
   "{amounts(tab, "Blue bowl", dish: dish)} and {amounts(tab, "Red bowl", dish: dish)}"
 }
 
-// The chart's trays, and the dots on each, are in the order of the recipe's four amounts.
-pub fn dot(recipe: Recipe, dish: Dish = :crumble) -> Text {
-  tray = (recipe.base - 1) * dish.most + recipe.rich
-  spot = (recipe.sweet - 1) * dish.most + recipe.fruit
-  css(".chart .trays > :nth-child({tray}) circle:nth-of-type({spot})")
-}
-
-fn middle_of(tab: BrowserTab, target: Str) -> Point {
-  box = tab.bounding_box(target)
-  Point { x: box.x + box.width / 2.0, y: box.y + box.height / 2.0 }
-}
-
-// Takes the red ring to the place on the screen where the recipe's dot was when the finger came
-// down, and rests there. The chart must hold still, and the bowl must have that recipe throughout.
-pub fn drag_red_ring(tab: BrowserTab, dish: Dish, to: Recipe) {
-  (board, start) = (css(".board"), tab.bounding_box(css(".board")))
-  (ring, goal) = (tab.bounding_box(css(".pin.red")), middle_of(tab, dot(to, dish: dish)))
-  tab.finger_down(css(".pin.red"), ring.width / 2.0, ring.height / 2.0)
-  for tremble in [0.0, 1.0, -1.0] {
-    tab.finger_move(board, goal.x + tremble - start.x, goal.y - start.y)
-    expect tab.bounding_box(board) == start
-    expect amounts(tab, "Red bowl", dish: dish) == listed(to)
-  }
-
-  tab.finger_up()
-  wait(1s)
-  expect tab.bounding_box(board) == start
-  expect amounts(tab, "Red bowl", dish: dish) == listed(to)
-}
-
 // Phones Aunt Ida for the first time in a game.
 pub fn phone_and_agree(tab: BrowserTab) {
   tab.click("Phone Aunt Ida")
@@ -151,35 +121,6 @@ pub fn is_in_view(tab: BrowserTab, target: Str, screen: Screen) -> Bool {
     and box.y + box.height <= F64(screen.height)
 }
 
-// Whether the kitchen's five buttons are wholly on a phone's screen, and fit their words and a
-// finger.
-pub fn shows_every_button(tab: BrowserTab) -> Bool {
-  ["Bake both", "Use less", "Phone Aunt Ida", "Go to the shop", "Write the card"].all(
-    it => is_in_view(tab, it, phone)
-      and tab.bounding_box(it).height >= 40.0
-      and not tab.overflows_horizontally(it)
-  )
-}
-
-// Whether all the words that change with the bowls are inside the room that's kept for them.
-pub fn words_fit(tab: BrowserTab) -> Bool {
-  rooms = tab.bounding_boxes(css("[data-longest]:has(> *)"))
-  for i, words in tab.bounding_boxes(css("[data-longest] > *")) {
-    if words.height > rooms[i].height { return false }
-  }
-
-  true
-}
-
-// Whether all of the target is in view within the open dialog, which hides what it has scrolled
-// past.
-pub fn shows_in_dialog(tab: BrowserTab, target: Str, screen: Screen) -> Bool {
-  (frame, box) = (tab.bounding_box(css("dialog")), tab.bounding_box(target))
-  frame.y <= box.y
-    and box.y + box.height <= frame.y + frame.height
-    and is_in_view(tab, target, screen)
-}
-
 pub fn recipes_left(tab: BrowserTab) -> Text { tab.texts(css(".chart h2 strong")).join("") }
 
 pub fn pantry(tab: BrowserTab) -> Text { tab.texts(css(".jar .left")).join(", ") }
@@ -191,6 +132,7 @@ pub fn warning(tab: BrowserTab) -> Text { tab.texts(css(".caution")).join("") }
 // What "Use less" has said.
 pub fn spared(tab: BrowserTab) -> Text { tab.texts(css(".spared")).join("") }
 
+pub const gives_up_the_search = "Choosing a dish gives up the search that you’re on."
 pub const nothing_cheaper = "Nothing cheaper from these jars asks the same question."
 
 pub fn write_card(tab: BrowserTab, recipe: Recipe, dish: Dish = :crumble) {

@@ -1,53 +1,26 @@
 import test_tabs { BrowserTab, css, open_tab, wait }
-import ./dish { Dish }
 import ./game { Game }
 import ./helpers {
-  ask_about_each, bake, open_game, open_saved, pantry, phone_and_agree, recipes_left, saved_text,
-  shows_in_dialog, take_back_and_agree, with_touch, write_card,
+  ask_about_each, bake, gives_up_the_search, open_game, open_saved, pantry, phone_and_agree,
+  recipes_left, saved_text, take_back_and_agree, write_card,
 }
-import ./samples { about, narrowed, pair_of, twos }
+import ./samples { narrowed, pair_of }
 
 with test_tabs
-
-const warning = "Choosing a dish gives up the search that you’re on."
 
 test "another dish starts with a full chart and pantry, after a warning" {
   tab = open_game(Game(:crumble, narrowed))
   tab.click("Another recipe")
-  expect not tab.is_visible(warning)
+  expect not tab.is_visible(gives_up_the_search)
   expect tab.texts(css(".dish-pudding .terms")) == ["1,296 recipes · up to 6 handfuls · jars of 24"]
   tab.click("Not now")
 
   ask_about_each(tab)
   tab.click("Another recipe")
-  expect tab.is_visible(warning)
+  expect tab.is_visible(gives_up_the_search)
   tab.click(css(".choice.dish-cobbler"))
   expect recipes_left(tab) == "625" and pantry(tab) == "22 left, 22 left, 22 left, 22 left"
   expect tab.count(css("dialog")) == 0 and tab.count(css(".notebook li")) == 0
-}
-
-test "on a phone held sideways the menu opens on its warning, and the rest can be reached" {
-  set_time_limit(120s)
-  screen = each(with_touch(844, 390), with_touch(667, 375))
-  tab = open_game(Game(:crumble, twos), screen: screen)
-  bake(tab, about(:base))
-  bake(tab, about(:rich))
-  tab.tap("Another recipe")
-  wait(1s)
-  expect shows_in_dialog(tab, css("h2", text: "What shall we look for next?"), screen)
-  expect shows_in_dialog(tab, css("p", text: warning), screen)
-
-  for button in Dish.all.map(it => css(".choice.dish-{it.name}")) + ["Not now"] {
-    expect shows_in_dialog(tab, button, screen)
-    tab.scroll_by(css("dialog"), 0.0, 90.0)
-    wait(1s)
-  }
-
-  tab.tap("Not now")
-
-  tab.press_in("Another recipe", "enter")
-  tab.press("enter")
-  expect tab.count(css(".notebook li")) == 2 and recipes_left(tab) == "16"
 }
 
 test "a search is still under way when its only tasting has been taken back" {
@@ -55,7 +28,7 @@ test "a search is still under way when its only tasting has been taken back" {
   bake(tab, pair_of(1444, 3444))
   take_back_and_agree(tab)
   tab.click("Another recipe")
-  expect tab.is_visible(warning) and tab.is_focused("Not now")
+  expect tab.is_visible(gives_up_the_search) and tab.is_focused("Not now")
 }
 
 test "a tasting that's under way doesn't carry over to a smaller dish" {

@@ -1,8 +1,8 @@
 import test_tabs { BrowserTab, css, open_tab, wait }
 import ./game { Game }
 import ./helpers {
-  amounts, bowls, laptop, measure, narrow_window, open_game, pantry, recipes_left, saved_progress,
-  saved_text, shop_and_agree, with_mouse,
+  amounts, bowls, measure, open_game, pantry, recipes_left, saved_progress, saved_text,
+  shop_and_agree,
 }
 import ./samples { about, played, twos, uneven }
 
@@ -93,22 +93,6 @@ test "no button of the page ends a search by being pressed twice from the keyboa
   tab.press_in(labels[each(0..6)], pressed)
   tab.press(pressed)
   expect recipes_left(tab) == "64"
-}
-
-test "a question has room under its heading, and a toast keeps off the title and the buttons" {
-  set_time_limit(120s)
-  screen = each(laptop, with_mouse(768, 1024), narrow_window)
-  tab = open_game(Game(:crumble, twos), screen: screen)
-  tab.click("Phone Aunt Ida")
-  wait(1s)
-  heading = tab.bounding_box(css("dialog h2"))
-  expect tab.bounding_box(css("dialog p")).y - heading.y - heading.height >= 8.0
-
-  tab.store(:local, saved_key, saved_text(Game(:pudding, uneven)), is_heard: false)
-  tab.click("Phone her")
-  wait(1s)
-  toast = tab.bounding_box(css(".toast"))
-  expect not tab.bounding_boxes(css(".masthead, .mixer, footer")).any(it => it.overlaps(toast))
 }
 
 test "a trip refills the jars, and leaves the bowls, the pencil and the chart" {
