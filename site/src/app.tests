@@ -22,6 +22,15 @@ test "the help opens and closes" {
   expect tab.count(css("dialog")) == 0
 }
 
+test "a second Enter leaves the help open, and Escape closes it" {
+  tab = open_tab("/")
+  tab.press_in("How to play", "enter")
+  tab.press("enter")
+  expect tab.texts(css("dialog h2")) == ["How to play"]
+  tab.press("escape")
+  expect tab.count(css("dialog")) == 0
+}
+
 test "no run of clicks and reloads breaks the page" {
   set_time_limit(4m)
   open_tab("/").run_random_steps(150)

@@ -1,9 +1,10 @@
 import test_tabs { css, open_tab, wait }
 import ./game { Game }
 import ./helpers {
-  ask_about_each, bake, measure, open_game, saved_text, take_back_and_agree, write_card,
+  ask_about_each, bake, his_words, measure, open_game, pantry, phone_and_agree, saved_text,
+  shop_and_agree, take_back_and_agree, write_card,
 }
-import ./samples { about, narrowed, pair_of, twos }
+import ./samples { about, narrowed, pair_of, two_ties, twos }
 
 with test_tabs
 
@@ -48,6 +49,36 @@ test "a right guess with no tastings is called luck" {
   expect tab.texts(css(".index-card li"))
     == ["1 handful of flour", "2 handfuls of butter", "3 handfuls of sugar", "4 handfuls of apples"]
   expect tab.texts(css(".postscript")) == ["A lucky guess, at 1 in 256, after 0 tastings."]
+}
+
+test "a cobbler has its own forecast, jars and card" {
+  tab = open_game(Game(:cobbler, twos))
+  expect tab.texts(css(".forecast b")) == ["250", "125", "250"]
+  tab.click("Bake both")
+  wait(2s)
+  expect pantry(tab) == "20 left, 20 left, 19 left, 19 left"
+  tab.click("Red bowl: 2 oats")
+  expect his_words(tab) == "“Take your time. She always did.”"
+  write_card(tab, twos, dish: :cobbler)
+  expect his_words(tab) == "“Oh. That’s hers. That’s just how she made it.”"
+  expect tab.texts(css(".index-card h2")) == ["Grandmother’s Plum Cobbler"]
+  expect tab.texts(css(".method"))[0].starts_with("Stone the plums")
+  expect tab.texts(css(".postscript")) == ["A lucky guess, at 1 in 125, after 1 tasting."]
+}
+
+test "a trip, a tasting taken back and Aunt Ida's help all reach the card, across a reload" {
+  tab = open_game(Game(:crumble, twos))
+  for pair in two_ties { bake(tab, pair) }
+  shop_and_agree(tab)
+  take_back_and_agree(tab)
+  phone_and_agree(tab)
+  tab.reload()
+  expect pantry(tab) == "20 left, 20 left, 20 left, 20 left"
+  write_card(tab, twos)
+  expect tab.texts(css(".postscript")) == [
+    "A lucky guess, at 1 in 64, after 1 tasting, with Aunt Ida’s help and 1 trip to the shop. "
+      + "One tasting was taken back.",
+  ]
 }
 
 test "the card counts the trips, after Aunt Ida's help, and so does a guess" {

@@ -125,6 +125,10 @@ pub fn recipes_left(tab: BrowserTab) -> Text { tab.texts(css(".chart h2 strong")
 
 pub fn pantry(tab: BrowserTab) -> Text { tab.texts(css(".jar .left")).join(", ") }
 
+// What Grandfather is saying.
+pub fn his_words(tab: BrowserTab) -> Text { tab.texts(css(".scene [role=status]")).join("") }
+
+// What Aunt Ida is saying.
 pub fn her_words(tab: BrowserTab) -> Text { tab.texts(css(".kitchen .aunt")).join("") }
 
 pub fn warning(tab: BrowserTab) -> Text { tab.texts(css(".caution")).join("") }

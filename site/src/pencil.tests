@@ -8,7 +8,7 @@ import ./helpers {
   scroll_down, take_back_and_agree,
 }
 import ./recipe { Ingredient, Recipe }
-import ./samples { about, narrowed, twos }
+import ./samples { about, narrowed, pair_of, played, two_ties, twos }
 
 with test_tabs
 
@@ -101,6 +101,24 @@ test "a second Space leaves a blank card on the chart's first recipe" {
   tab.press("space")
   expect amounts(tab, "Card") == "2,1,1,1"
   expect tab.texts(css(".odds")) == ["This could be hers. Your chance is 1 in 64."]
+}
+
+test "the card lists six recipes in order" {
+  tab = open_game(played(:crumble, twos, two_ties))
+  bake(tab, pair_of(1111, 1124))
+  tab.click("Write the card")
+  expect tab.texts(css(".shortlist button"))
+    == [(1, 1), (1, 2), (2, 1), (2, 2), (3, 1), (4, 1)].map(
+      ((sugar, apples)) => "flour 2, butter 2, sugar {sugar}, apples {apples}"
+    )
+}
+
+test "the card lists none of seven, and only gives the odds" {
+  tab = open_game(played(:crumble, twos, two_ties))
+  bake(tab, pair_of(1111, 1134))
+  tab.click("Write the card")
+  expect tab.count(css(".shortlist")) == 0
+  expect tab.texts(css(".odds")) == ["This could be hers. Your chance is 1 in 7."]
 }
 
 test "choosing from the shortlist leaves the keyboard there, though the flour changes" {

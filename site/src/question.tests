@@ -8,7 +8,7 @@ import ./helpers {
   saved_text, shop_and_agree, take_back_and_agree, with_mouse, write_card,
 }
 import ./recipe { Ingredient, Recipe }
-import ./samples { about, pair_of, played, twos, uneven }
+import ./samples { about, pair_of, played, two_ties, twos, uneven }
 
 with test_tabs
 
@@ -41,6 +41,25 @@ fn is_still_saved(tab: BrowserTab, game: Game) -> Bool {
 
 // The heading of each tasting that has "Take it back".
 fn offered(tab: BrowserTab) -> List<Text> { tab.texts(css(".notebook li:has(button) h3")) }
+
+test "each question has its own heading, and all three can be declined in one game" {
+  tab = open_game(Game(:crumble, twos))
+  for pair in two_ties { bake(tab, pair) }
+  for (asked, heading) in [
+    (Asked.help, "Phone Aunt Ida about this Apple Crumble?"),
+    (Asked.trip, "Go to the shop for this Apple Crumble?"),
+    (Asked.take_back, "Take back tasting 2?"),
+  ] {
+    tab.click(asked.button)
+    expect tab.texts(css("dialog h2")) == [heading]
+    tab.click(asked.decline)
+  }
+
+  for pair in [about(:sweet), about(:fruit)] { bake(tab, pair) }
+  write_card(tab, twos)
+  tab.click("Another recipe")
+  expect tab.texts(css(".record")) == ["Your best without help: 4 tastings"]
+}
 
 test "declining changes nothing and keeps the best score, and a second press declines" {
   set_time_limit(120s)

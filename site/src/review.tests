@@ -1,6 +1,8 @@
 import test_tabs { css, wait }
 import ./game { Game }
-import ./helpers { bake, bowls, mix, open_game, pantry, recipes_left, shop_and_agree, write_card }
+import ./helpers {
+  bake, bowls, his_words, mix, open_game, pantry, recipes_left, shop_and_agree, write_card,
+}
 import ./samples { about, least, pair_of, twos, uneven }
 
 with test_tabs
@@ -85,4 +87,14 @@ test "each bar has its own tasting's cost, and an offer goes by the chart of its
   expect tab.texts(css(".review li b:first-child")) == ["Tasting 3", "Tasting 2", "Tasting 1"]
   expect tab.texts(css(".cost")) == ["12 handfuls", "10 handfuls", "9 handfuls"]
   expect tab.texts(css(".offer .red")) == ["Red bowl: flour 1, butter 3, sugar 1, apples 1"]
+}
+
+test "a tasting that taught next to nothing has a bar of 1% or 0%" {
+  tab = open_game(Game(:pudding, twos))
+  for pair in [pair_of(1111, 2222), pair_of(1111, 2223)] { bake(tab, pair, dish: :pudding) }
+  write_card(tab, Recipe(6, 6, 6, 6), dish: :pudding)
+  expect his_words(tab) == "“It’s very good, my dear. But it isn’t quite hers.”"
+  expect tab.texts(css(".percent")) == ["1%", "0%"]
+  expect tab.texts(css(".change")) == ["1,296 → 1,281", "1,281 → 1,271"]
+  expect tab.texts(css(".cost")) == ["12 handfuls", "13 handfuls"]
 }

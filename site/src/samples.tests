@@ -48,3 +48,6 @@ pub fn down_to(scarce: Ingredient, left: Int) -> Game {
   expect game.chart().size == 2 and game.pantry(scarce) == left
   game
 }
+
+// If hers is `twos`, these leave 16 crumbles.
+pub const two_ties = [about(:base), about(:rich)]

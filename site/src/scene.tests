@@ -1,11 +1,9 @@
-import test_tabs { BrowserTab, css, wait }
+import test_tabs { css, wait }
 import ./game { Game }
-import ./helpers { bake, open_game }
+import ./helpers { bake, his_words, open_game }
 import ./samples { about, least }
 
 with test_tabs
-
-fn says(tab: BrowserTab) -> Text { tab.texts(css(".scene [role=status]")).join("") }
 
 test "he points to the closer batch, and admits a tie" {
   (flour, gesture, words) = each(
@@ -15,7 +13,7 @@ test "he points to the closer batch, and admits a tie" {
   )
   tab = open_game(Game(:crumble, Recipe(flour, 3, 3, 3)))
   bake(tab, about(:base))
-  expect says(tab) == words and tab.count(css(".grandfather.{gesture}")) == 1
+  expect his_words(tab) == words and tab.count(css(".grandfather.{gesture}")) == 1
 }
 
 test "the blue bowl is on the left, and the red on the right" {
@@ -28,7 +26,7 @@ test "he gives nothing away while he tastes, and stops pointing once a bowl is c
   tab = open_game(Game(:crumble, Recipe(1, 1, 4, 2)))
   tab.click("Bake both")
   wait(1s)
-  expect says(tab) == "He tries one, and then the other…"
+  expect his_words(tab) == "He tries one, and then the other…"
   wait(1s)
   expect tab.count(css(".grandfather.left")) == 1
   expect (tab.count(css(".bowl.blue .morsel")), tab.count(css(".bowl.red .morsel"))) == (1, 2)

@@ -31,7 +31,8 @@ test "a cheaper pair that the jars can't fill is passed over, until they're refi
   expect use_less(game, 4414, 4434) == pair_of(1111, 1131)
 }
 
-// This is written from the ticket's words, and tries every pair on the whole chart.
+// This follows README.md's rule for "Use less", and tries every pair on the whole chart. It shares
+// no search or test of the jars with `cheapest`, so that one slip can't change both.
 fn plain_cheapest(game: Game, pair: Pair) -> Pair? {
   chart = game.chart()
   batches = all_within(game.dish.most)

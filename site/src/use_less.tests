@@ -5,7 +5,7 @@ import ./helpers {
   bake, bowls, choose_dish, mix, nothing_cheaper, open_game, saved_text, shop_and_agree, spared,
   write_card,
 }
-import ./samples { about, down_to, pair_of, twos }
+import ./samples { about, down_to, pair_of, played, two_ties, twos }
 
 with test_tabs
 
@@ -41,6 +41,16 @@ test "Use less asks the same for fewer handfuls, or says that nothing does, and 
   tab.click("Use less")
   expect bowls(tab) == "2,1,1,1 and 3,1,1,1" and spared(tab) == nothing_cheaper
   expect tab.stored(:local, "more-like-hers") == saved_text(Game(:crumble, twos))
+}
+
+test "Use less can spare a single handful, of something that's already settled" {
+  tab = open_game(played(:crumble, twos, two_ties))
+  mix(tab, pair_of(1111, 1214))
+  forecast: List<Text> = ["Blue leaves 8", "A tie can’t happen", "Red leaves 8"]
+  expect tab.texts(css(".forecast li")) == forecast
+  tab.click("Use less")
+  expect bowls(tab) == "1,1,1,1 and 1,1,1,4" and tab.texts(css(".forecast li")) == forecast
+  expect spared(tab) == "That saves 1 handful, and asks the same question."
 }
 
 test "Use less waits for him, needs a verdict in doubt, and doesn't cost the best score" {
