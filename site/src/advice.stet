@@ -3,7 +3,8 @@
 must not panic
 
 import ./game { Game }
-import ./recipe { Handfuls, Ingredient, Recipe, all_within }
+import ./pantry { Pantry }
+import ./recipe { Handfuls, Ingredient, Recipe, all_within, smallest }
 import ./tasting { Pair }
 
 // Suggests a pair that teaches a lot for what it takes from the pantry. There are over a million
@@ -16,20 +17,16 @@ pub fn suggest(game: Game) -> Pair? {
     every pair: Pair { game.refusal(pair) is not none }
   }
 
-  kitchen = Kitchen {
-    chart: game.chart(),
-    pantry: Ingredient.all.map(it => game.pantry(it)),
-    most: game.dish.most,
-  }
-
-  best = first_thoughts().map(pair => kitchen.improve(pair)).max_by(pair => kitchen.worth(pair))
+  search = Search { chart: game.chart(), pantry: game.pantry(), most: game.dish.most }
+  best = first_thoughts().map(pair => search.improve(pair)).max_by(pair => search.worth(pair))
   if best is some(pair) and game.refusal(pair) is none { return pair }
 
   // When the jars are low, it can take two changes at once to learn anything.
   first_bakeable(game)
 }
 
-// Whether there's nothing left to do but write the card. This names no pair, so it isn't advice.
+// Whether no pair can be baked as things stand, though a trip to the shop or taking a tasting back
+// may change that. This names no pair, so it isn't advice.
 pub fn is_tasting_over(game: Game) -> Bool {
   claim result == every pair: Pair { game.refusal(pair) is not none }
 
@@ -47,9 +44,8 @@ fn first_bakeable(game: Game) -> Pair? {
   if game.card is not none or chart.size == 1 { return none }
 
   // A batch has to leave a handful of everything for the other bowl.
-  pantry = Ingredient.all.map(it => game.pantry(it))
-  batches = all_within(game.dish.most)
-    .filter(batch => Ingredient.all.all(it => batch.amount(it) < pantry[Int(it)]))
+  pantry = game.pantry()
+  batches = all_within(game.dish.most).filter(blue => pantry.can_fill(Pair { blue, red: smallest }))
   prove every pair: Pair {
     if game.refusal(pair) is none { batches.has(pair.blue) and batches.has(pair.red) }
   }
@@ -63,24 +59,22 @@ fn first_bakeable(game: Game) -> Pair? {
       invariant every tried in batches[..j] { game.refusal(Pair { blue, red: tried }) is not none }
 
       pair = Pair { blue, red }
-      is_affordable = Ingredient.all.all(it => pair.needs(it) <= pantry[Int(it)])
-      if is_affordable and pair.divides(chart) { return pair }
+      if pantry.can_fill(pair) and pair.divides(chart) { return pair }
     }
   }
 
   none
 }
 
-type Kitchen { chart: List<Recipe>, pantry: List<Int>, most: Handfuls }
-  where pantry.size == Ingredient.all.size
+// All that she goes by as she looks for a pair.
+type Search { chart: List<Recipe>, pantry: Pantry, most: Handfuls }
 
 // Each of these weighs one ingredient against another, or against nothing, as cheaply as it can.
 fn first_thoughts() -> List<Pair> {
-  least = Recipe(1, 1, 1, 1)
-  var pairs = [Pair { blue: least, red: least }].list()
+  var pairs = [Pair { blue: smallest, red: smallest }].list()
   for i, one in Ingredient.all {
     for other in Ingredient.all[..i] {
-      pairs.push(Pair { blue: least.changed(one, 2), red: least.changed(other, 2) })
+      pairs.push(Pair { blue: smallest.changed(one, 2), red: smallest.changed(other, 2) })
     }
   }
 
@@ -88,7 +82,7 @@ fn first_thoughts() -> List<Pair> {
 }
 
 // Changes one ingredient at a time, for as long as that helps.
-fn Kitchen.improve(self, start: Pair) -> Pair {
+fn Search.improve(self, start: Pair) -> Pair {
   var best = start
   loop {
     next = @variations(best).max_by(pair => @worth(pair)) else return best
@@ -97,7 +91,7 @@ fn Kitchen.improve(self, start: Pair) -> Pair {
   }
 }
 
-fn Kitchen.variations(self, pair: Pair) -> List<Pair> {
+fn Search.variations(self, pair: Pair) -> List<Pair> {
   var pairs = List<Pair>()
   for ingredient in Ingredient.all {
     for blue in 1..=@most {
@@ -114,19 +108,16 @@ fn Kitchen.variations(self, pair: Pair) -> List<Pair> {
 }
 
 // What the pair can be expected to teach, for the share of the pantry that it takes.
-fn Kitchen.worth(self, pair: Pair) -> F64 {
+fn Search.worth(self, pair: Pair) -> F64 {
+  if not @pantry.can_fill(pair) { return 0.0 }
   var strain = 0.0
-  for ingredient in Ingredient.all {
-    (needs, stock) = (pair.needs(ingredient), @pantry[Int(ingredient)])
-    if needs > stock { return 0.0 }
-    strain += F64(needs) / F64(stock)
-  }
+  for it in Ingredient.all { strain += F64(pair.needs(it)) / F64(@pantry.left(it)) }
 
   // The 1 stands for the bother of any tasting, so that she doesn't ask for many tiny ones.
   @expected_halvings(pair) / (1.0 + strain)
 }
 
-fn Kitchen.expected_halvings(self, pair: Pair) -> F64 {
+fn Search.expected_halvings(self, pair: Pair) -> F64 {
   forecast = pair.forecast(@chart)
   shares = [forecast.blue, forecast.tie, forecast.red].map(left => F64(left) / F64(@chart.size))
   shares.filter(share => share > 0.0).sum(share => -share * share.log2())

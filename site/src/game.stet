@@ -1,7 +1,8 @@
 // One search for one recipe, from a full pantry to the written card.
 import json { Json }
 import ./dish { Dish }
-import ./recipe { Ingredient, Recipe, all_within }
+import ./pantry { Pantry }
+import ./recipe { Ingredient, Recipe, all_within, smallest }
 import ./tasting { Pair, Tasting, forecast_comes_true }
 
 pub type Refusal = card_is_written | too_large | short_of(Ingredient) | nothing_to_learn
@@ -130,24 +131,31 @@ pub fn Game.new(dish: Dish, hers: Recipe) -> Game {
   claim result.dish == dish and result.hers == hers
   claim result.tastings.is_empty() and result.card is none and not result.had_advice
   claim result.trips.is_empty() and not result.took_back
-  claim every ingredient: Ingredient { result.pantry(ingredient) == dish.stock }
+  claim every ingredient: Ingredient { result.pantry().left(ingredient) == dish.stock }
 
   Game { dish, hers }
 }
 
-// The handfuls of an ingredient that were in the pantry after the first `count` tastings, and any
-// trip that came before the next.
-pub fn Game.pantry_after(self, count: Int, ingredient: Ingredient) -> Int {
+// What was in the jars after the first `count` tastings, and any trip that came before the next.
+pub fn Game.pantry_after(self, count: Int) -> Pantry {
   require 0 <= count <= @tastings.size
-  claim 0 <= result <= @dish.stock
-  claim if count == 0 or @trips.has(count) { result == @dish.stock }
+  claim every it: Ingredient { 0 <= result.left(it) <= @dish.stock }
+  claim if count == 0 or @trips.has(count) {
+    every it: Ingredient { result.left(it) == @dish.stock }
+  }
 
   filled = last_filled(@trips, count)
 
   // Unless a trip has just been made, these are the jars that the latest tasting was checked by.
   prove if filled < count { filled == last_filled(@trips, count - 1) }
 
-  @dish.stock - used(@tastings[filled..count], ingredient)
+  since = @tastings[filled..count]
+  Pantry {
+    base: @dish.stock - used(since, :base),
+    rich: @dish.stock - used(since, :rich),
+    sweet: @dish.stock - used(since, :sweet),
+    fruit: @dish.stock - used(since, :fruit),
+  }
 }
 
 // Looking back, each tasting took just what its bowls held, unless a trip then refilled the jars.
@@ -155,27 +163,30 @@ pub proof fn draws_on_the_jars(game: Game, index: Int, ingredient: Ingredient) {
   require 0 <= index < game.tastings.size and not game.trips.has(index + 1)
 
   pair = game.tastings[index].pair
-  claim game.pantry_after(index + 1, ingredient)
-    == game.pantry_after(index, ingredient)
+  claim game.pantry_after(index + 1).left(ingredient)
+    == game.pantry_after(index).left(ingredient)
       - pair.blue.amount(ingredient)
       - pair.red.amount(ingredient)
 
   prove last_filled(game.trips, index + 1) == last_filled(game.trips, index)
 }
 
-// The handfuls of an ingredient that are still in the pantry.
-pub fn Game.pantry(self, ingredient: Ingredient) -> Int {
+// What's in the jars now.
+pub fn Game.pantry(self) -> Pantry {
   spec since_trip = @tastings[(@trips.last() else 0)..]
-  claim 0 <= result <= @dish.stock
-  claim result
-    == @dish.stock
-      - since_trip.sum(it => it.pair.blue.amount(ingredient) + it.pair.red.amount(ingredient))
+  claim every it: Ingredient { 0 <= result.left(it) <= @dish.stock }
+  claim every jar: Ingredient {
+    result.left(jar)
+      == @dish.stock - since_trip.sum(it => it.pair.blue.amount(jar) + it.pair.red.amount(jar))
+  }
 
-  @pantry_after(@tastings.size, ingredient)
+  @pantry_after(@tastings.size)
 }
 
 spec fn Game.can_afford(self, pair: Pair) -> Bool {
-  every it: Ingredient { pair.blue.amount(it) + pair.red.amount(it) <= @pantry(it) }
+  every it: Ingredient {
+    pair.blue.amount(it) + pair.red.amount(it) <= @pantry().left(it)
+  }
 }
 
 // Whether the pantry can't fill even the two smallest bowls.
@@ -186,9 +197,7 @@ pub fn Game.is_pantry_bare(self) -> Bool {
   }
 
   // If any pair can be afforded, the smallest can.
-  spec least = Recipe(1, 1, 1, 1)
-  prove @can_afford(Pair { blue: least, red: least }) == every it: Ingredient { @pantry(it) >= 2 }
-  Ingredient.all.any(ingredient => @pantry(ingredient) < 2)
+  not @pantry().can_fill(Pair { blue: smallest, red: smallest })
 }
 
 // The recipes that were still possible after the first `count` tastings.
@@ -271,17 +280,14 @@ pub fn Game.refusal(self, pair: Pair) -> Refusal? {
     some(:card_is_written) => not is_open
     some(:too_large) => is_open and not suits_dish
     some(:short_of(it)) =>
-      is_open and suits_dish and pair.blue.amount(it) + pair.red.amount(it) > @pantry(it)
+      is_open and suits_dish and pair.blue.amount(it) + pair.red.amount(it) > @pantry().left(it)
     some(:nothing_to_learn) => is_open and suits_dish and @can_afford(pair) and not is_in_doubt
     none => is_open and suits_dish and @can_afford(pair) and is_in_doubt
   }
 
   if @card is not none { return :card_is_written }
   if not (pair.blue.is_within(@dish.most) and pair.red.is_within(@dish.most)) { return :too_large }
-  if Ingredient.all.first_where(it => pair.needs(it) > @pantry(it)) is some(ingredient) {
-    return :short_of(ingredient)
-  }
-
+  if @pantry().short_of(pair) is some(ingredient) { return :short_of(ingredient) }
   if not pair.divides(@chart()) { return :nothing_to_learn }
   none
 }
@@ -290,7 +296,7 @@ pub fn Game.refusal(self, pair: Pair) -> Refusal? {
 pub fn Game.taste(edit self, pair: Pair) -> Bool {
   spec most = (old @dish).most
   spec is_allowed = (old @card) is none and pair.blue.is_within(most) and pair.red.is_within(most)
-  spec is_affordable = every it: Ingredient { pair.needs(it) <= (old self).pantry(it) }
+  spec is_affordable = every it: Ingredient { pair.needs(it) <= (old self).pantry().left(it) }
   claim result == (is_allowed and is_affordable and pair.divides((old self).chart()))
   claim @hers == old @hers and @dish == old @dish and @card == old @card
   claim @had_advice == old @had_advice and @trips == old @trips and @took_back == old @took_back
@@ -301,12 +307,16 @@ pub fn Game.taste(edit self, pair: Pair) -> Bool {
 
   claim if result {
     every it: Ingredient {
-      @pantry(it) == (old self).pantry(it) - pair.blue.amount(it) - pair.red.amount(it)
+      @pantry().left(it)
+        == (old self).pantry().left(it) - pair.blue.amount(it) - pair.red.amount(it)
     }
   }
 
   if @refusal(pair) is not none { return false }
-  @tastings.push(Tasting { pair, verdict: pair.verdict(@hers) })
+  tasting = Tasting { pair, verdict: pair.verdict(@hers) }
+  prove any recipe in @chart() { not tasting.allows(recipe) }
+  prove taught_something(@dish, @tastings, tasting)
+  @tastings.push(tasting)
   true
 }
 
@@ -328,13 +338,14 @@ pub fn Game.can_shop(self) -> Bool {
     == (@card is none
       and @trips.size < 3
       and (any recipe in @chart() { recipe != @hers })
-      and (any it: Ingredient { @pantry(it) != @dish.stock }))
+      and (any it: Ingredient { @pantry().left(it) != @dish.stock }))
 
   prove if @chart().size > 1 { @chart()[0] != @chart()[1] }
+  pantry = @pantry()
   @card is none
     and @trips_left() > 0
     and @chart().size > 1
-    and Ingredient.all.any(it => @pantry(it) < @dish.stock)
+    and Ingredient.all.any(it => pantry.left(it) < @dish.stock)
 }
 
 // Refills every jar. Returns false if no trip is available.
@@ -343,7 +354,7 @@ pub fn Game.go_to_shop(edit self) -> Bool {
   claim if not result { identical(self, old self) }
   claim if result { @trips == old @trips + [@tastings.size] }
   claim if result {
-    every it: Ingredient { @pantry(it) == @dish.stock }
+    every it: Ingredient { @pantry().left(it) == @dish.stock }
   }
 
   // A trip never changes her recipe, the verdicts or the chart.
@@ -375,8 +386,12 @@ pub fn Game.take_back(edit self) -> Bool {
   claim if result and was.tastings.last() is some(latest) {
     every it: Ingredient {
       returned = latest.pair.blue.amount(it) + latest.pair.red.amount(it)
-      @pantry(it)
-        == if was.trips.has(was.tastings.size) { @dish.stock } else { was.pantry(it) + returned }
+      @pantry().left(it)
+        == if was.trips.has(was.tastings.size) {
+          @dish.stock
+        } else {
+          was.pantry().left(it) + returned
+        }
     }
   }
 
@@ -445,19 +460,13 @@ pub proof fn takes_some_tastings(game: Game) {
 // Until the card is written, only his verdicts give her recipe away. If he said the same in two
 // games with the same trips, then all else that a player can ask is the same too, down to the
 // chart's order.
-pub proof fn keeps_her_secret(
-  one: Game,
-  other: Game,
-  pair: Pair,
-  recipe: Recipe,
-  ingredient: Ingredient,
-) {
+pub proof fn keeps_her_secret(one: Game, other: Game, pair: Pair, recipe: Recipe) {
   require one.dish == other.dish and one.tastings == other.tastings and one.trips == other.trips
   require one.card is none and other.card is none
   claim one.chart() == other.chart()
   claim every count in 0..=one.tastings.size { one.chart_after(count) == other.chart_after(count) }
   claim one.refusal(pair) == other.refusal(pair)
   claim one.ruled_out_by(recipe) == other.ruled_out_by(recipe)
-  claim one.pantry(ingredient) == other.pantry(ingredient)
+  claim one.pantry() == other.pantry()
   claim one.can_shop() == other.can_shop()
 }

@@ -7,7 +7,7 @@ test "a tasting cuts the chart and draws on the pantry" {
   expect game.tastings.map(it => it.verdict) == [:red]
   expect game.chart().size == 128 and game.chart().all(recipe => recipe.base >= 3)
   expect game.chart_after(0).size == 256
-  expect Ingredient.all.map(it => Dish.crumble.stock - game.pantry(it)) == [4, 2, 2, 2]
+  expect Ingredient.all.map(it => Dish.crumble.stock - game.pantry().left(it)) == [4, 2, 2, 2]
 }
 
 test "a tie leaves only the recipes that are as far from both" {
@@ -28,10 +28,10 @@ test "the last handful can be used, but no more" {
   var game = Game(:crumble, uneven)
   expect game.taste(pair_of(1141, 3141))
   expect game.taste(pair_of(3141, 4141))
-  expect game.pantry(:sweet) == 4
+  expect game.pantry().left(:sweet) == 4
   expect game.refusal(pair_of(1121, 1331)) == :short_of(:sweet)
   expect game.taste(pair_of(1121, 1321))
-  expect game.pantry(:sweet) == 0
+  expect game.pantry().left(:sweet) == 0
 }
 
 test "the pantry is bare once a jar is down to one handful, but not at two" {
@@ -72,11 +72,11 @@ test "every tasting shrinks the chart, and leaves her recipe on it" (hers: Recip
   for pair in pairs {
     before = game.chart().size
     if game.taste(pair) { expect game.chart().size < before }
-    expect game.chart().has(hers) and Ingredient.all.all(it => game.pantry(it) >= 0)
+    expect game.chart().has(hers) and Ingredient.all.all(it => game.pantry().left(it) >= 0)
   }
 }
 
-fn jars(game: Game) -> List<Int> { Ingredient.all.map(it => game.pantry(it)) }
+fn jars(game: Game) -> List<Int> { Ingredient.all.map(it => game.pantry().left(it)) }
 
 test "a trip refills the jars, but not when they're full, and not a fourth time" {
   var game = Game(:crumble, twos)
@@ -162,6 +162,6 @@ test "the pantry agrees with four plain jars, now and looking back" (
   }
 
   for count, then in before_each {
-    expect Ingredient.all.map(it => game.pantry_after(count, it)) == then
+    expect Ingredient.all.map(it => game.pantry_after(count).left(it)) == then
   }
 }

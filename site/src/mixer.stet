@@ -38,7 +38,7 @@ view Amount(bowl: Bowl, ingredient: Ingredient) {
 
 // The pale band at the top of a jar is what the next tasting would take.
 view Jar(ingredient: Ingredient) {
-  live left = play.game.pantry(ingredient)
+  live left = play.game.pantry().left(ingredient)
   live needs = if play.verdict is none { play.pair.needs(ingredient) } else { 0 }
 
   <div class="jar food-{ingredient.name}" class.short={@needs > @left}>

@@ -114,7 +114,7 @@ test "a game and a best score that the first release saved are still read" {
   game = progress.in_hand(Game(:pudding, least))
   expect game.revealed() == uneven and game.card == Recipe(1, 1, 1, 2)
   expect game.chart().size == 96 and game.had_advice and progress.records.get(:pudding) == 7
-  expect game.trips.is_empty() and game.pantry(:sweet) == 17 and not game.took_back
+  expect game.trips.is_empty() and game.pantry().left(:sweet) == 17 and not game.took_back
 }
 
 test "so is a game with a trip, a tasting taken back and no card" {

@@ -14,6 +14,8 @@ pub fn Recipe.new(base: Handfuls, rich: Handfuls, sweet: Handfuls, fruit: Handfu
   Recipe { base, rich, sweet, fruit }
 }
 
+pub const smallest = Recipe { base: 1, rich: 1, sweet: 1, fruit: 1 }
+
 pub fn Recipe.amount(self, ingredient: Ingredient) -> Handfuls {
   claim result == [@base, @rich, @sweet, @fruit][Int(ingredient)]
 

@@ -45,7 +45,7 @@ pub fn down_to(scarce: Ingredient, left: Int) -> Game {
 
   blue = least.changed(scarce, 1 + left % 2)
   expect game.taste(Pair { blue, red: least.changed(scarce, 3) })
-  expect game.chart().size == 2 and game.pantry(scarce) == left
+  expect game.chart().size == 2 and game.pantry().left(scarce) == left
   game
 }
 

@@ -3,6 +3,7 @@
 must not panic
 
 import ./game { Game }
+import ./pantry { Pantry }
 import ./recipe { Ingredient, Recipe, all_within }
 import ./tasting { Pair, Verdict }
 
@@ -12,7 +13,7 @@ spec fn saves(game: Game, count: Int, pair: Pair, other: Pair) -> Bool {
   other.cost() < pair.cost()
     and other.blue.is_within(game.dish.most)
     and other.red.is_within(game.dish.most)
-    and (every it: Ingredient { other.needs(it) <= game.pantry_after(count, it) })
+    and (every it: Ingredient { other.needs(it) <= game.pantry_after(count).left(it) })
     and every recipe in game.chart_after(count) { other.verdict(recipe) == pair.verdict(recipe) }
 }
 
@@ -38,7 +39,7 @@ pub fn cheapest(game: Game, count: Int, pair: Pair) -> Pair? {
   }
 
   chart = game.chart_after(count)
-  jars = Ingredient.all.map(it => game.pantry_after(count, it))
+  pantry = game.pantry_after(count)
   batches = all_within(game.dish.most)
   var best: Pair? = none
 
@@ -66,7 +67,7 @@ pub fn cheapest(game: Game, count: Int, pair: Pair) -> Pair? {
       if other.cost() >= pair.cost() { continue }
       if best is some(rival) and rank(rival) <= rank(other) { continue }
       if telltales.any(it => other.verdict(it) != pair.verdict(it)) { continue }
-      if Ingredient.all.any(it => other.needs(it) > jars[Int(it)]) { continue }
+      if not pantry.can_fill(other) { continue }
       match chart.first_where(it => other.verdict(it) != pair.verdict(it)) {
         some(telltale) => telltales.push(telltale)
         none => best = other
@@ -90,19 +91,22 @@ fn digits(batch: Recipe) -> Int {
   batch.base * 1000 + batch.rich * 100 + batch.sweet * 10 + batch.fruit
 }
 
-fn left_after(game: Game, pair: Pair, jar: Ingredient) -> Int { game.pantry(jar) - pair.needs(jar) }
+fn left_after(pantry: Pantry, pair: Pair, jar: Ingredient) -> Int {
+  pantry.left(jar) - pair.needs(jar)
+}
 
 // The jar that would be emptiest after baking this pair, or the first of several.
 pub fn emptiest(game: Game, pair: Pair) -> Ingredient {
-  spec least = game.pantry(result) - pair.needs(result)
-  claim every it: Ingredient { least <= game.pantry(it) - pair.needs(it) }
+  spec least = game.pantry().left(result) - pair.needs(result)
+  claim every it: Ingredient { least <= game.pantry().left(it) - pair.needs(it) }
   claim every it: Ingredient {
-    if Int(it) < Int(result) { least < game.pantry(it) - pair.needs(it) }
+    if Int(it) < Int(result) { least < game.pantry().left(it) - pair.needs(it) }
   }
 
+  pantry = game.pantry()
   var lowest = Ingredient.base
   for jar in Ingredient.all {
-    if left_after(game, pair, jar) < left_after(game, pair, lowest) { lowest = jar }
+    if left_after(pantry, pair, jar) < left_after(pantry, pair, lowest) { lowest = jar }
   }
 
   lowest
@@ -114,11 +118,12 @@ pub fn may_not_last(game: Game, pair: Pair) -> Bool {
   spec jar = emptiest(game, pair)
   claim result
     == (game.refusal(pair) is none and any verdict: Verdict {
-      pair.forecast(game.chart()).after(verdict) > 3.power((game.pantry(jar) - pair.needs(jar)) / 2)
+      pair.forecast(game.chart()).after(verdict)
+        > 3.power((game.pantry().left(jar) - pair.needs(jar)) / 2)
     })
 
   if game.refusal(pair) is not none { return false }
-  tastings_left = left_after(game, pair, emptiest(game, pair)) / 2
+  tastings_left = left_after(game.pantry(), pair, emptiest(game, pair)) / 2
   forecast = pair.forecast(game.chart())
   largest = max(forecast.blue, max(forecast.tie, forecast.red))
   3.checked_pow(tastings_left) is some(told_apart) and largest > told_apart

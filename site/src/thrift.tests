@@ -26,7 +26,7 @@ test "only the recipes that are still on the chart have to get the same verdict"
 
 test "a cheaper pair that the jars can't fill is passed over, until they're refilled" {
   var game = played(:crumble, twos, [pair_of(1141, 3141), pair_of(1141, 1341), pair_of(1111, 1112)])
-  expect game.pantry(:sweet) == 2 and use_less(game, 4414, 4434) is none
+  expect game.pantry().left(:sweet) == 2 and use_less(game, 4414, 4434) is none
   expect game.go_to_shop()
   expect use_less(game, 4414, 4434) == pair_of(1111, 1131)
 }
@@ -42,7 +42,7 @@ fn plain_cheapest(game: Game, pair: Pair) -> Pair? {
       .filter(other => chart.all(it => other.verdict(it) == pair.verdict(it)))
   )
   lowest = try found
-    .filter(other => Ingredient.all.all(it => other.needs(it) <= game.pantry(it)))
+    .filter(other => Ingredient.all.all(it => other.needs(it) <= game.pantry().left(it)))
     .min_by(other => (handfuls(other).sum(), handfuls(other)))
   if handfuls(lowest).sum() < handfuls(pair).sum() { lowest } else { none }
 }
@@ -87,7 +87,8 @@ test "the warning needs a forecast of more than 3 to the power of the tastings t
 test "there's no warning if the last tasting settles it, or if the pair can't be baked" {
   pairs = [pair_of(1444, 3444), pair_of(1111, 1311), pair_of(1111, 1131), pair_of(1112, 1113)]
   game = played(:crumble, twos, pairs)
-  expect Ingredient.all.map(it => game.pantry(it)) == [10, 4, 4, 3] and game.chart().size == 2
+  expect Ingredient.all.map(it => game.pantry().left(it)) == [10, 4, 4, 3]
+    and game.chart().size == 2
   expect game.refusal(pair_of(1111, 1112)) is none and not may_not_last(game, pair_of(1111, 1112))
   expect not may_not_last(game, pair_of(1111, 1114))
   expect not may_not_last(game, pair_of(1111, 2111))
