@@ -16,9 +16,16 @@ pub fn Pantry.left(self, ingredient: Ingredient) -> Size {
   }
 }
 
-// The first jar that has too little for both bowls, if any has.
+// The first jar that has too little for both bowls, if any has. A search may ask this of a million
+// pairs, so it has no loop.
 pub fn Pantry.short_of(self, pair: Pair) -> Ingredient? {
-  Ingredient.all.first_where(it => pair.needs(it) > @left(it))
+  claim result == Ingredient.all.first_where(it => pair.needs(it) > @left(it))
+
+  if pair.blue.base + pair.red.base > @base { return :base }
+  if pair.blue.rich + pair.red.rich > @rich { return :rich }
+  if pair.blue.sweet + pair.red.sweet > @sweet { return :sweet }
+  if pair.blue.fruit + pair.red.fruit > @fruit { return :fruit }
+  none
 }
 
 pub fn Pantry.can_fill(self, pair: Pair) -> Bool {
