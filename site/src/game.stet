@@ -29,25 +29,27 @@ pub type Game {
   claim every tasting in @tastings { tasting.verdict == tasting.pair.verdict(@hers) }
   claim @trips.size <= most_trips
   claim every trip in @trips { 0 <= trip <= @tastings.size }
-  // Nobody went to the shop with full jars, so each trip came after a tasting of its own. For one
-  // trip at most, that tasting may have been taken back since.
+  // The trips are in the order that they were made.
   // allow(slow-guard): there are at most 3 trips.
-  claim every i in 0..@trips.size {
-    filled_before(@trips, i) < @trips[i]
-      or (@took_back
-        and filled_before(@trips, i) == @trips[i]
-        and every earlier in 0..i { filled_before(@trips, earlier) < @trips[earlier] })
-  }
+  claim every i in 1..@trips.size { @trips[i - 1] <= @trips[i] }
+  // Nobody goes to the shop with full jars, so each trip comes straight after a tasting of its own.
+  // Taking that tasting back is the only way to leave a trip without one.
+  // allow(slow-guard): there are at most 3 trips.
+  claim trips_without_a_tasting(@trips) <= if @took_back { 1 } else { 0 }
   // No tasting took more than the pantry had at the time. This goes over a list, and not over the
   // type, so that it can also be tested when a saved game is read.
-  // allow(slow-guard): this fails by the 13th tasting since a trip, so it stops by the 49th.
+  //
+  // That also keeps a forged save from being slow to read. A jar holds at most 24 handfuls, and a
+  // tasting takes at least 2, so full jars last for at most 12 tastings. With 3 trips, they're full
+  // 4 times, so no game gets past this claim with more than 4 × 12 = 48 tastings.
+  // allow(slow-guard): in a longer list, this fails by the 49th tasting.
   claim every i in 0..@tastings.size {
     every ingredient in Ingredient.all {
-      used(@tastings[last_filled(@trips, i)..i + 1], ingredient) <= @dish.stock
+      used(@tastings[tastings_before_refill(@trips, i)..i + 1], ingredient) <= @dish.stock
     }
   }
   // No tasting was wasted: each one ruled out a recipe that had been possible until then.
-  // allow(slow-guard): the pantry's claim is tested first, and leaves at most 48 tastings.
+  // allow(slow-guard): the claim above is tested first, and lets through at most 48 tastings.
   claim every i in 0..@tastings.size { taught_something(@dish, @tastings[..i], @tastings[i]) }
   // Nobody went to the shop with just one recipe left.
   // allow(slow-guard): there are at most 3 trips.
@@ -93,15 +95,20 @@ fn used(tastings: [Tasting], ingredient: Ingredient) -> Int {
   tastings.sum(tasting => tasting.pair.needs(ingredient))
 }
 
-// How many tastings there had been at the trip before this one, or at the start of the game.
-fn filled_before(trips: [Int], index: Int) -> Int {
-  require 0 <= index < trips.size
+// Counts the trips that came first in the game, or straight after another trip.
+fn trips_without_a_tasting(trips: [Int]) -> Int {
+  var count = 0, previous = 0
+  for trip in trips {
+    if trip == previous { count += 1 }
+    previous = trip
+  }
 
-  if index == 0 { 0 } else { trips[index - 1] }
+  count
 }
 
-// How many tastings there had been when the jars were last full, once there had been `count`.
-fn last_filled(trips: [Int], count: Int) -> Int {
+// The first `count` tastings have been baked. This says how many of them came before the jars were
+// last refilled, which is 0 if they never were. The rest have drawn on those jars.
+fn tastings_before_refill(trips: [Int], count: Int) -> Int {
   require count >= 0
   claim 0 <= result <= count
   claim result == 0 or trips.has(result)
@@ -144,10 +151,10 @@ pub fn Game.pantry_after(self, count: Int) -> Pantry {
     every it: Ingredient { result.left(it) == @dish.stock }
   }
 
-  filled = last_filled(@trips, count)
+  filled = tastings_before_refill(@trips, count)
 
   // Unless a trip has just been made, these are the jars that the latest tasting was checked by.
-  prove if filled < count { filled == last_filled(@trips, count - 1) }
+  prove if filled < count { filled == tastings_before_refill(@trips, count - 1) }
 
   since = @tastings[filled..count]
   Pantry {
@@ -168,7 +175,7 @@ pub proof fn draws_on_the_jars(game: Game, index: Int, ingredient: Ingredient) {
       - pair.blue.amount(ingredient)
       - pair.red.amount(ingredient)
 
-  prove last_filled(game.trips, index + 1) == last_filled(game.trips, index)
+  prove tastings_before_refill(game.trips, index + 1) == tastings_before_refill(game.trips, index)
 }
 
 // What's in the jars now.
@@ -362,6 +369,9 @@ pub fn Game.go_to_shop(edit self) -> Bool {
   claim @chart() == (old self).chart()
 
   if not @can_shop() { return false }
+
+  // Some jar isn't full, so this trip has a tasting of its own.
+  prove (@trips.last() else 0) < @tastings.size
   @trips.push(@tastings.size)
   true
 }
@@ -401,7 +411,10 @@ pub fn Game.take_back(edit self) -> Bool {
   // A trip that moves up had more than one recipe left, and now has more still.
   proof cuts_as_forecast(self, kept)
   @tastings.truncate(kept)
-  @trips = @trips.map(trip => min(trip, kept))
+
+  // A trip is noted by the tastings before it. One that was made after the tasting that has gone is
+  // still spent, so it moves up to follow those that are kept. The others stay where they are.
+  @trips = @trips.map(trip => if trip > kept { kept } else { trip })
   @took_back = true
   true
 }
