@@ -457,6 +457,14 @@ pub fn Game.is_worked_out(self) -> Bool {
   @is_won() and @chart().size == 1
 }
 
+// Whether the game can still set a best score, which any kind of help rules out.
+pub fn Game.can_score(self) -> Bool { not @had_advice and @trips.is_empty() and not @took_back }
+
+// Whether the player has a search to lose. One whose only tasting was taken back still counts.
+pub fn Game.is_under_way(self) -> Bool {
+  @card is none and (not @tastings.is_empty() or @took_back)
+}
+
 // Working out a recipe takes at least one tasting, and no more than one pantry can supply.
 pub proof fn takes_some_tastings(game: Game) {
   require game.is_worked_out() and game.trips.is_empty()

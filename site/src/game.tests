@@ -1,4 +1,4 @@
-import ./samples { about, least, pair_of, twos, uneven }
+import ./samples { about, least, pair_of, played, two_ties, twos, uneven }
 
 test "a tasting cuts the chart and draws on the pantry" {
   var game = Game(:crumble, uneven)
@@ -127,6 +127,20 @@ test "a trip that came after the tasting stays, and the jars don't overflow" {
   expect game.take_back() and game.trips == trips
   expect jars(game) == [20, 20, 20, 20] and not game.can_shop()
   expect game.taste(about(:rich)) and jars(game) == [18, 16, 18, 18] and game.go_to_shop()
+}
+
+test "a game can score until it has help, a trip or a tasting taken back" {
+  var game = played(:crumble, twos, two_ties)
+  expect game.can_score()
+  expect each(game.take_advice(), game.go_to_shop(), game.take_back()) and not game.can_score()
+}
+
+test "a search is under way from its first tasting to its card, even if that's taken back" {
+  var game = Game(:crumble, twos)
+  expect game.take_advice() and not game.is_under_way()
+  expect game.taste(about(:base)) and game.is_under_way()
+  if each(false, true) { expect game.take_back() and game.is_under_way() }
+  expect game.write_card(twos) and not game.is_under_way()
 }
 
 test "the pantry agrees with four plain jars, now and looking back" (

@@ -5,8 +5,7 @@ import ./play
 import ./recipe { all_within }
 
 pub view Menu(on.close) {
-  live has_tasted = not play.game.tastings.is_empty() or play.game.took_back
-  live is_under_way = play.game.card is none and @has_tasted
+  live is_under_way = play.game.is_under_way()
 
   // In a short window, giving "Not now" the focus scrolls the warning out of sight.
   task show_the_warning {

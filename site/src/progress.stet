@@ -39,7 +39,7 @@ pub fn Progress.from_parts(take game: Game?, scores: [(Dish, Int)]) -> Progress 
 pub fn Progress.in_hand(self, first_game: Game) -> Game { @game else first_game }
 
 // Whether this move writes the card of a recipe that was narrowed down to one, without Aunt Ida,
-// a trip to the shop or a tasting taken back.
+// a trip to the shop or a tasting taken back. It doesn't call `can_score`, which it checks.
 spec fn earns_a_score(game: Game, move: Move) -> Bool {
   move is :write_card(guess)
     and game.card is none
@@ -117,7 +117,7 @@ pub fn Progress.play(edit self, seen: Game, move: Move) -> Bool {
   }
 
   if not is_made { return false }
-  if game.is_worked_out() and not game.had_advice and game.trips.is_empty() and not game.took_back {
+  if game.is_worked_out() and game.can_score() {
     proof takes_some_tastings(game)
     tastings = game.tastings.size
     @records[game.dish] = min(tastings, @records.get(game.dish) else tastings)
