@@ -12,6 +12,7 @@ import ./menu { Menu }
 import ./notebook { Notebook }
 import ./play
 import ./progress
+import ./question
 import ./review { Review }
 import ./secret
 
@@ -41,17 +42,19 @@ claim never uses advice.suggest except [play.take_advice]
 
 // A game only gets her help if it has had it already, or the player has just agreed in that game.
 claim before play.make(seen, move) {
-  if move is :take_advice { seen.had_advice or play.agrees_to_help(seen) returned true }
+  if move is :take_advice {
+    seen.had_advice or question.agrees(seen, :help) returned true
+  }
 }
 
 // Every trip needs a yes of its own, in the game that it's made in.
 claim before play.make(seen, move) {
-  if move is :go_to_shop { play.agrees_to_trip(seen) returned true }
+  if move is :go_to_shop { question.agrees(seen, :trip) returned true }
 }
 
 // So does taking a tasting back.
 claim before play.make(seen, move) {
-  if move is :take_back { play.agrees_to_take_back(seen) returned true }
+  if move is :take_back { question.agrees(seen, :take_back) returned true }
 }
 
 view Page() {

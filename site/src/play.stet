@@ -1,11 +1,11 @@
 // The game in hand, and what's in the two bowls.
 import storage
-import widgets/dialog
 import widgets/toasts
 import ./advice
 import ./dish { Dish }
 import ./game { Game }
 import ./progress { Move, Progress }
+import ./question { agrees }
 import ./recipe { Recipe }
 import ./saving { had_a_game, read_progress }
 import ./secret
@@ -118,22 +118,9 @@ pub action phone_aunt() {
 fn take_advice(seen: Game) -> Pair? {
   claim if result is not none { make(seen, :take_advice) returned true }
 
-  if not seen.had_advice and not await agrees_to_help(seen) { return none }
+  if not seen.had_advice and not await agrees(seen, :help) { return none }
   suggested = try advice.suggest(seen)
   if make(seen, :take_advice) { suggested } else { none }
-}
-
-fn agrees_to_help(seen: Game) -> Bool {
-  claim if result { dialog.confirm returned true }
-
-  // A destructive question starts with the focus on declining, so a second press doesn't agree.
-  await dialog.confirm(
-    "Phone Aunt Ida about this {seen.dish.title}?",
-    detail: "She’ll fill both bowls for you, but a game with her help sets no best score.",
-    accept: "Phone her",
-    decline: "Don’t phone",
-    is_destructive: true,
-  )
 }
 
 // Refills the jars, unless the player thinks better of it.
@@ -141,21 +128,7 @@ pub action go_to_shop() {
   skip if running
 
   seen = copy @game
-  if @can_shop and await agrees_to_trip(seen) and make(seen, :go_to_shop) { @spared = none }
-}
-
-// This asks in the same way as Aunt Ida, so here too a second press doesn't agree.
-fn agrees_to_trip(seen: Game) -> Bool {
-  claim if result { dialog.confirm returned true }
-
-  left = seen.trips_left().with_noun("trip", "trips")
-  await dialog.confirm(
-    "Go to the shop for this {seen.dish.title}?",
-    detail: "You have {left} left. A trip refills every jar, but a game with a trip sets no best score.",
-    accept: "Refill the jars",
-    decline: "Stay home",
-    is_destructive: true,
-  )
+  if @can_shop and await agrees(seen, :trip) and make(seen, :go_to_shop) { @spared = none }
 }
 
 // Puts the latest tasting's pair back in the bowls, unbaked, unless the player thinks better of it.
@@ -164,20 +137,7 @@ pub action take_back() {
 
   seen = copy @game
   latest = seen.tastings.last() else return
-  if await agrees_to_take_back(seen) and make(seen, :take_back) { mix(latest.pair) }
-}
-
-// This asks in the same way as Aunt Ida, too.
-fn agrees_to_take_back(seen: Game) -> Bool {
-  claim if result { dialog.confirm returned true }
-
-  await dialog.confirm(
-    "Take back tasting {seen.tastings.size}?",
-    detail: "You can take back only one tasting in a game, and the game will then set no best score.",
-    accept: "Yes, take it back",
-    decline: "Keep it",
-    is_destructive: true,
-  )
+  if await agrees(seen, :take_back) and make(seen, :take_back) { mix(latest.pair) }
 }
 
 pub fn open_card() {

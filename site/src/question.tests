@@ -2,7 +2,6 @@
 // common, and then where each one differs.
 import test_tabs { BrowserTab, css, open_tab, wait }
 import ./dish { Dish }
-import ./game { Game }
 import ./helpers {
   bake, bowls, choose_dish, mix, open_game, pantry, phone_and_agree, recipes_left, saved_progress,
   saved_text, shop_and_agree, take_back_and_agree, with_mouse, write_card,
@@ -12,6 +11,7 @@ import ./samples { about, pair_of, played, two_ties, twos, uneven }
 
 with test_tabs
 
+// This repeats the words in Question, so that a slip there is noticed.
 // `ties` is how many tastings a game needs before the button can be pressed.
 table Asked | button: Str      | accept: Str         | decline: Str  | ties: Size {
   help      | "Phone Aunt Ida" | "Phone her"         | "Don’t phone" | 0
