@@ -4,17 +4,18 @@ import widgets/toasts
 import ./advice
 import ./card { RecipeCard }
 import ./chart { Chart }
-import ./cut { Cut }
 import ./draft { Draft }
 import ./help { Help }
 import ./kitchen { Kitchen }
 import ./menu { Menu }
 import ./notebook { Notebook }
+import ./pencil
 import ./play
 import ./progress
 import ./question
 import ./review { Review }
 import ./secret
+import ./sheet { TastingSheet }
 
 // These cover every handler, action and task, including any that's added later. What's saved is
 // only changed by a move, or by choosing a dish.
@@ -28,10 +29,10 @@ claim never uses progress.Progress.from_parts except [play.saved]
 
 // There's one card to a game, so only its own button may write it.
 claim never uses play.write_card except [draft.Ink]
-claim never uses play.recipe_to_ink except [play.write_card]
+claim never uses pencil.recipe_to_ink except [play.write_card]
 
 claim before play.make(_, move) {
-  if move is :write_card(guess) { play.recipe_to_ink returned some(guess) }
+  if move is :write_card(guess) { pencil.recipe_to_ink returned some(guess) }
 }
 
 // No control can change the secret of a game that hasn't been saved yet.
@@ -92,8 +93,8 @@ view Page() {
         <Notebook/>
       }
     </main>
-    if play.is_watching { <Cut/> }
-    if play.draft is some(draft) { <Draft recipe={draft}/> }
+    if sheet.is_open { <TastingSheet/> }
+    if pencil.draft is some(draft) { <Draft recipe={draft}/> }
     if @is_choosing { <Menu on.close={@is_choosing = false}/> }
     if @is_reading_help { <Help on.close={@is_reading_help = false}/> }
     <dialog.ConfirmDialog/>

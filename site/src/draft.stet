@@ -1,5 +1,6 @@
 // The last look at a recipe before the player commits to it.
 import widgets/dialog
+import ./pencil
 import ./play
 import ./recipe { Ingredient, Recipe }
 import ./scoops { Scoops }
@@ -10,7 +11,7 @@ const longest_shortlist = 6
 pub view Draft(recipe: Recipe) {
   live is_possible = play.chart.has(recipe)
 
-  <dialog.Dialog aria-label="Your card" on.close={play.close_card()}>
+  <dialog.Dialog aria-label="Your card" on.close={pencil.close_card()}>
     // This isn't a form, or Enter on any heap would ink the card.
     <div class="stack">
       <hgroup>
@@ -26,7 +27,7 @@ pub view Draft(recipe: Recipe) {
             ingredient={ingredient}
             amount={recipe.amount(ingredient)}
             autofocus={ingredient == :base}
-            on.choose={play.pencil_in(recipe.changed(ingredient, value))}
+            on.choose={pencil.write(recipe.changed(ingredient, value))}
           />
         }
       </div>
@@ -35,7 +36,7 @@ pub view Draft(recipe: Recipe) {
         if @is_possible { {odds(play.chart.size)} } else { {standing(play.game, recipe)} }
       </p>
       <footer>
-        <button on.click={play.close_card()}>"Not yet"</button>
+        <button on.click={pencil.close_card()}>"Not yet"</button>
         <Ink disabled={not @is_possible}/>
       </footer>
     </div>
@@ -50,7 +51,7 @@ view Ink(...button) {
 view Shortlist(chosen: Recipe) {
   <div class="shortlist" role="group" aria-label="The recipes that are left">
     for i, recipe in play.chart key i {
-      <button class="small" aria-pressed={recipe == chosen} on.click={play.pencil_in(recipe)}>
+      <button class="small" aria-pressed={recipe == chosen} on.click={pencil.write(recipe)}>
         {describe(play.dish, recipe)}
       </button>
     }

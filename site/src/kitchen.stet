@@ -2,6 +2,7 @@
 import icons { Icon }
 import ./game { Refusal }
 import ./mixer { Mixer }
+import ./pencil
 import ./play
 import ./scene { Scene }
 import ./tasting { Verdict }
@@ -55,7 +56,7 @@ pub view Kitchen() {
       <button
         class.primary={play.is_tasting_over}
         disabled={play.bake.running}
-        on.click={play.open_card()}
+        on.click={pencil.open_card()}
       >
         <Icon name={icons.pen_line} class="wide-only"/>
         "Write the card"

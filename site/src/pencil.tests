@@ -146,11 +146,11 @@ test "however keys open the card, it has what was penciled, and the keyboard is 
   var dice = random.new(each(0..draws))
   game = any_game(edit dice)
   tab = open_game(game)
-  penciled = pencil_any(tab, edit dice, game)
+  chosen = pencil_any(tab, edit dice, game)
   for (first, second) in [("space", "space"), ("enter", "space"), ("space", "enter")] {
     tab.press_in("Write the card", first)
     for _ in 0..2 { tab.press(second) }
-    expect amounts(tab, "Card", dish: game.dish) == penciled
+    expect amounts(tab, "Card", dish: game.dish) == chosen
     expect tab.count(css("dialog input:checked:focus")) == 1
     tab.press("escape")
   }
@@ -161,7 +161,7 @@ test "a double click or tap leaves the pencil alone, whatever opens under it" {
   var dice = random.new(each(0..draws / 2))
   game = any_game(edit dice)
   tab = open_game(game, screen: phone)
-  penciled = pencil_any(tab, edit dice, game)
+  chosen = pencil_any(tab, edit dice, game)
 
   // The page is scrolled until the button is level with a heap or the shortlist.
   tab.click("Write the card")
@@ -177,7 +177,7 @@ test "a double click or tap leaves the pencil alone, whatever opens under it" {
   tab.point_at("Write the card", x, y)
   tab.double_click("Write the card")
   wait(1s)
-  expect amounts(tab, "Card", dish: game.dish) == penciled
+  expect amounts(tab, "Card", dish: game.dish) == chosen
   tab.press("escape")
   wait(1s)
 
@@ -188,5 +188,5 @@ test "a double click or tap leaves the pencil alone, whatever opens under it" {
   tab.finger_down(css("dialog"), button.x + x - frame.x, button.y + y - frame.y)
   tab.finger_up()
   wait(1s)
-  expect amounts(tab, "Card", dish: game.dish) == penciled
+  expect amounts(tab, "Card", dish: game.dish) == chosen
 }

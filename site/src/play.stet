@@ -4,11 +4,13 @@ import widgets/toasts
 import ./advice
 import ./dish { Dish }
 import ./game { Game }
+import ./pencil
 import ./progress { Move, Progress }
 import ./question { agrees }
 import ./recipe { Recipe }
 import ./saving { had_a_game, read_progress }
 import ./secret
+import ./sheet
 import ./tasting { Bowl, Pair }
 import ./thrift
 
@@ -18,9 +20,6 @@ const opening = Pair { blue: Recipe(1, 1, 2, 1), red: Recipe(1, 1, 1, 2) }
 
 const tasting_time = 1800ms
 const saved_key = "more-like-hers"
-
-// At this width, style.css puts the chart below the kitchen.
-const upright_phone = "(max-width: 56rem) and (orientation: portrait)"
 
 live saved =
   storage.slot(saved_key, Progress(), from_text: read_progress, on.outside_change: catch_up())
@@ -38,27 +37,18 @@ var advised: Pair? = none
 // The handfuls that "Use less" has just saved, which may be 0, until the bowls or the jars change.
 pub var spared: Int? = none
 
-// What's penciled on the card stays there while the card is closed.
-var pencil: Recipe? = none
-var is_card_open = false
-
-// Whether the sheet that shows a tasting and its cut is open.
-pub var is_watching = false
-
 pub live game = @saved.value.in_hand(secret.first_game)
 pub live records = @saved.value.records
 pub live dish = @game.dish
 pub live chart = @game.chart()
 pub live pair = @mixed else @game.tastings.last()?.pair else opening
-pub live draft = if @is_card_open { @pencil } else { none }
 pub live refusal = @game.refusal(@pair)
 pub live is_tasting_over = advice.is_tasting_over(@game)
 pub live can_use_less = @pair.divides(@chart) and not bake.running
 pub live can_shop = @game.can_shop() and not bake.running
 
-// What's in the bowls and on the card suits the dish, even when that has just changed.
+// What's in the bowls suits the dish, even when that has just changed.
 tested claim @pair.blue.is_within(@dish.most) and @pair.red.is_within(@dish.most)
-tested claim if @pencil is some(recipe) { recipe.is_within(@dish.most) }
 
 // His latest verdict, for as long as the bowls hold what he tasted.
 pub live verdict = if @mixed is none { @game.tastings.last()?.verdict } else { none }
@@ -93,17 +83,13 @@ pub action bake() {
   skip if running
 
   if @refusal is not none { return }
-  watch()
+  sheet.open_on_a_phone()
   await sleep(tasting_time)
 
   // The sheet may have been closed meanwhile, as it is by a double tap on "Bake both".
-  if make(copy @game, :taste(@pair)) { watch() }
+  if make(copy @game, :taste(@pair)) { sheet.open_on_a_phone() }
   empty_bowls()
 }
-
-fn watch() { @is_watching = Window.matches_media(upright_phone) }
-
-pub fn stop_watching() { @is_watching = false }
 
 // Fills the bowls as Aunt Ida suggests, unless the player thinks better of it.
 pub action phone_aunt() {
@@ -140,20 +126,8 @@ pub action take_back() {
   if await agrees(seen, :take_back) and make(seen, :take_back) { mix(latest.pair) }
 }
 
-pub fn open_card() {
-  @pencil = @chart.first_where(recipe => @pencil == recipe) else @chart.first()
-  @is_card_open = true
-}
-
-pub fn close_card() { @is_card_open = false }
-
-pub fn pencil_in(recipe: Recipe) { @pencil = recipe }
-
-// No recipe is inked unless it came from here, by a claim in app.stet.
-fn recipe_to_ink() -> Recipe? { @draft }
-
 pub fn write_card() {
-  guess = recipe_to_ink() else return
+  guess = pencil.recipe_to_ink() else return
   if make(copy @game, :write_card(guess)) { start_afresh() }
 }
 
@@ -188,13 +162,12 @@ fn catch_up() {
 // Forgets whatever was under way, since it was meant for another game.
 fn start_afresh() {
   bake.stop()
-  stop_watching()
+  sheet.close()
   phone_aunt.stop()
   go_to_shop.stop()
   take_back.stop()
   dismiss_dropped_game()
-  close_card()
-  @pencil = none
+  pencil.forget()
   empty_bowls()
 }
 

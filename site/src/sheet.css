@@ -1,5 +1,5 @@
 /* In a short window, it's the chart that shrinks. */
-.watched {
+.tasting-sheet {
   display: grid;
   grid-template: max-content max-content minmax(0, 1fr) max-content / minmax(0, 1fr);
   gap: 0.5rem;
@@ -8,6 +8,6 @@
   margin-inline: auto;
 }
 
-.watched h2 { font-size: 1.1rem; text-align: center; }
+.tasting-sheet h2 { font-size: 1.1rem; text-align: center; }
 .copy { width: 100%; height: 100%; }
 button { min-height: 2.6rem; }

@@ -6,11 +6,20 @@ import ./scene { Scene }
 import ./trays { Axes, Trays }
 import ./words { report }
 
-pub view Cut() {
+// At this width, style.css puts the chart below the kitchen.
+const upright_phone = "(max-width: 56rem) and (orientation: portrait)"
+
+pub var is_open = false
+
+pub fn open_on_a_phone() { @is_open = Window.matches_media(upright_phone) }
+
+pub fn close() { @is_open = false }
+
+pub view TastingSheet() {
   live left = play.chart.size.with_noun("recipe", "recipes")
 
-  <dialog.Sheet side={:bottom} aria-label="The tasting" on.close={play.stop_watching()}>
-    <div class="watched">
+  <dialog.Sheet side={:bottom} aria-label="The tasting" on.close={close()}>
+    <div class="tasting-sheet">
       <Scene/>
       <h2>
         if play.verdict is some(verdict) {
@@ -23,7 +32,7 @@ pub view Cut() {
         <Axes dish={play.dish}/>
         <Trays grid={Grid { most: play.dish.most }} chart={play.chart} pair={play.pair}/>
       </svg>
-      <button class="primary" on.click={play.stop_watching()}>"Back to the bowls"</button>
+      <button class="primary" on.click={close()}>"Back to the bowls"</button>
     </div>
   </dialog.Sheet>
 }
