@@ -8,6 +8,7 @@ import ./draft { Draft }
 import ./help { Help }
 import ./kitchen { Kitchen }
 import ./menu { Menu }
+import ./moves
 import ./notebook { Notebook }
 import ./pencil
 import ./play
@@ -20,6 +21,15 @@ import ./sheet { TastingSheet }
 // These cover every handler, action and task, including any that's added later. What's saved is
 // only changed by a move, or by choosing a dish.
 claim never uses Storage.set except [play.make, play.start]
+
+claim never uses play.make except [
+  moves.bake,
+  moves.take_advice,
+  moves.go_to_shop,
+  moves.take_back,
+  moves.write_card,
+]
+
 claim never uses play.start except [menu.Choice]
 claim never uses progress.Progress.start except [play.start]
 
@@ -28,8 +38,8 @@ claim never uses progress.Progress.new except [play.saved]
 claim never uses progress.Progress.from_parts except [play.saved]
 
 // There's one card to a game, so only its own button may write it.
-claim never uses play.write_card except [draft.Ink]
-claim never uses pencil.recipe_to_ink except [play.write_card]
+claim never uses moves.write_card except [draft.Ink]
+claim never uses pencil.recipe_to_ink except [moves.write_card]
 
 claim before play.make(_, move) {
   if move is :write_card(guess) { pencil.recipe_to_ink returned some(guess) }
@@ -39,7 +49,7 @@ claim before play.make(_, move) {
 claim never uses secret.renew_first_game except [play.catch_up]
 
 // Aunt Ida is only heard through the function that notes her help.
-claim never uses advice.suggest except [play.take_advice]
+claim never uses advice.suggest except [moves.take_advice]
 
 // A game only gets her help if it has had it already, or the player has just agreed in that game.
 claim before play.make(seen, move) {

@@ -1,4 +1,5 @@
 // The chart of possible recipes, with a ring for each bowl that can be dragged about on it.
+import ./bowls
 import ./layout { Grid, Point, side }
 import ./play
 import ./recipe { Recipe }
@@ -25,7 +26,7 @@ pub view Chart() {
   fn follow(event: PointerEvent) {
     point = point_of(event)
     @pointer = point
-    if @held is some(bowl) { play.fill(bowl, @grid.nearest(point)) }
+    if @held is some(bowl) { bowls.fill(bowl, @grid.nearest(point)) }
   }
 
   <section class="chart panel" aria-label="The chart">
@@ -47,15 +48,15 @@ pub view Chart() {
     >
       <svg viewBox="0 0 {side} {side}" role="img" aria-label="A dot for each possible recipe">
         <Axes dish={play.dish}/>
-        <Trays grid={@grid} chart={play.chart} pair={play.pair}/>
+        <Trays grid={@grid} chart={play.chart} pair={bowls.pair}/>
       </svg>
       if @pointed_at is some(recipe) { <Ring class="probe" recipe={recipe}/> }
       for bowl in Bowl.all {
         <Ring
           class="pin {bowl.name}"
           class.held={@held == some(bowl)}
-          class.under={play.pair.blue == play.pair.red}
-          recipe={play.pair.batch(bowl)}
+          class.under={bowls.pair.blue == bowls.pair.red}
+          recipe={bowls.pair.batch(bowl)}
         />
       }
     </div>
@@ -83,7 +84,7 @@ fn ring_near(point: Point) -> Bowl? {
 }
 
 fn distance_to_ring(point: Point, bowl: Bowl) -> F64 {
-  ring = @grid.place(play.pair.batch(bowl))
+  ring = @grid.place(bowls.pair.batch(bowl))
   (ring.x - point.x).hypot(ring.y - point.y)
 }
 

@@ -1,5 +1,6 @@
 // The last look at a recipe before the player commits to it.
 import widgets/dialog
+import ./moves
 import ./pencil
 import ./play
 import ./recipe { Ingredient, Recipe }
@@ -45,7 +46,7 @@ pub view Draft(recipe: Recipe) {
 
 // Only this button may write the card, by a claim in app.stet.
 view Ink(...button) {
-  <button class="primary" on.click={play.write_card()} ...>"Write it in ink"</button>
+  <button class="primary" on.click={moves.write_card()} ...>"Write it in ink"</button>
 }
 
 view Shortlist(chosen: Recipe) {

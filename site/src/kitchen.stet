@@ -1,7 +1,9 @@
 // The side of the page where the player mixes and bakes.
 import icons { Icon }
+import ./bowls
 import ./game { Refusal }
 import ./mixer { Mixer }
+import ./moves
 import ./pencil
 import ./play
 import ./scene { Scene }
@@ -13,16 +15,16 @@ pub view Kitchen() {
     <Scene/>
     <Mixer/>
     <div class="aunt" role="status" data-longest="Aunt Ida: {go_easy_on("currants")}">
-      if play.holds_her_pair { <p><b>"Aunt Ida: "</b> {go_easy_on(scarcest())}</p> }
+      if bowls.hold_her_pair { <p><b>"Aunt Ida: "</b> {go_easy_on(scarcest())}</p> }
     </div>
     <div class="outlook" data-longest="{too_low} {way_out(true)}">
-      if play.refusal is some(refusal) {
+      if bowls.refusal is some(refusal) {
         <p class="notice">{explain(refusal)}</p>
       } else {
         <div class="prospects">
           <Forecast/>
           <p class="caution" role="status">
-            if thrift.may_not_last(play.game, play.pair) {
+            if thrift.may_not_last(play.game, bowls.pair) {
               "The pantry may not last. Go easy on the {scarcest()}."
             }
           </p>
@@ -30,32 +32,32 @@ pub view Kitchen() {
       }
     </div>
     <div class="spared" role="status" data-longest={report_saving(0)}>
-      if play.spared is some(handfuls) { <p>{report_saving(handfuls)}</p> }
+      if bowls.spared is some(handfuls) { <p>{report_saving(handfuls)}</p> }
     </div>
     <footer>
       <button
         class.primary={not play.is_tasting_over}
-        disabled={play.refusal is not none or play.bake.running}
-        on.click={play.bake()}
+        disabled={bowls.refusal is not none or moves.bake.running}
+        on.click={moves.bake()}
       >
         <Icon name={icons.flame}/>
         "Bake both"
       </button>
-      <button disabled={not play.can_use_less} on.click={play.use_less()}>
+      <button disabled={not bowls.can_use_less} on.click={bowls.use_less()}>
         <Icon name={icons.scale}/>
         "Use less"
       </button>
-      <button disabled={play.is_tasting_over or play.bake.running} on.click={play.phone_aunt()}>
+      <button disabled={play.is_tasting_over or moves.bake.running} on.click={moves.phone_aunt()}>
         <Icon name={icons.phone} class="wide-only"/>
         "Phone Aunt Ida"
       </button>
-      <button disabled={not play.can_shop} on.click={play.go_to_shop()}>
+      <button disabled={not moves.can_shop} on.click={moves.go_to_shop()}>
         <Icon name={icons.shopping_basket} class="wide-only"/>
         "Go to the shop"
       </button>
       <button
         class.primary={play.is_tasting_over}
-        disabled={play.bake.running}
+        disabled={moves.bake.running}
         on.click={pencil.open_card()}
       >
         <Icon name={icons.pen_line} class="wide-only"/>
@@ -75,11 +77,11 @@ fn report_saving(handfuls: Int) -> Text {
   "That saves {handfuls.with_noun("handful", "handfuls")}, and asks the same question."
 }
 
-fn scarcest() -> Str { play.dish.word_for(thrift.emptiest(play.game, play.pair)) }
+fn scarcest() -> Str { play.dish.word_for(thrift.emptiest(play.game, bowls.pair)) }
 
 // This is also the key to the chart's colors.
 view Forecast() {
-  live forecast = play.pair.forecast(play.chart)
+  live forecast = bowls.pair.forecast(play.chart)
 
   <div class="shares" aria-hidden="true">
     for verdict in Verdict.all {
@@ -118,17 +120,17 @@ fn explain(refusal: Refusal) -> Text {
     return "Only one recipe is left. It’s time to write the card."
   }
 
-  next = way_out(play.can_shop)
+  next = way_out(moves.can_shop)
   if play.game.is_pantry_bare() { return "The pantry can’t fill two more bowls. {next}" }
   if play.is_tasting_over { return "{too_low} {next}" }
 
-  if play.verdict is not none {
+  if bowls.verdict is not none {
     return "That leaves {play.chart.size.with_commas()} recipes. Change a bowl to ask him something new."
   }
 
   match refusal {
     :short_of(ingredient) => {
-      remedy = if play.can_shop { " You could go to the shop." } else { "" }
+      remedy = if moves.can_shop { " You could go to the shop." } else { "" }
       "That takes more {play.dish.word_for(ingredient)} than the pantry has.{remedy}"
     }
     :nothing_to_learn => "You already know what he’d say to these two. Change a bowl."

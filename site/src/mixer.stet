@@ -1,4 +1,6 @@
 // The two bowls' amounts, with the pantry between them.
+import ./bowls
+import ./moves
 import ./play
 import ./recipe { Ingredient }
 import ./scoops { Scoops }
@@ -6,7 +8,7 @@ import ./tasting { Bowl }
 import ./words { capitalized }
 
 pub view Mixer() {
-  <fieldset class="mixer" aria-label="Handfuls in each bowl" disabled={play.bake.running}>
+  <fieldset class="mixer" aria-label="Handfuls in each bowl" disabled={moves.bake.running}>
     <div class="shelf">
       <h2 class="blue">{Bowl.blue.title}</h2>
       <h2 class="pantry">"Pantry"</h2>
@@ -23,7 +25,7 @@ pub view Mixer() {
 }
 
 view Amount(bowl: Bowl, ingredient: Ingredient) {
-  live batch = play.pair.batch(bowl)
+  live batch = bowls.pair.batch(bowl)
 
   <div class={bowl.name}>
     <Scoops
@@ -31,7 +33,7 @@ view Amount(bowl: Bowl, ingredient: Ingredient) {
       dish={play.dish}
       ingredient={ingredient}
       amount={@batch.amount(ingredient)}
-      on.choose={play.fill(bowl, @batch.changed(ingredient, value))}
+      on.choose={bowls.fill(bowl, @batch.changed(ingredient, value))}
     />
   </div>
 }
@@ -39,7 +41,7 @@ view Amount(bowl: Bowl, ingredient: Ingredient) {
 // The pale band at the top of a jar is what the next tasting would take.
 view Jar(ingredient: Ingredient) {
   live left = play.game.pantry().left(ingredient)
-  live needs = if play.verdict is none { play.pair.needs(ingredient) } else { 0 }
+  live needs = if bowls.verdict is none { bowls.pair.needs(ingredient) } else { 0 }
 
   <div class="jar food-{ingredient.name}" class.short={@needs > @left}>
     <div class="glass" aria-hidden="true">

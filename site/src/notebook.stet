@@ -3,6 +3,7 @@ import icons { Icon }
 import ./batch { Batch }
 import ./layout { Grid, margin, side }
 import ./lesson { Lesson, lessons }
+import ./moves
 import ./play
 import ./tasting { Bowl }
 import ./trays { Trays }
@@ -55,7 +56,7 @@ view Entry(lesson: Lesson) {
         "{lesson.before.with_commas()} recipes down to {lesson.after.with_commas()}"
       </p>
       if lesson.number == play.game.tastings.size and play.game.can_take_back() {
-        <button class="small" disabled={play.bake.running} on.click={play.take_back()}>
+        <button class="small" disabled={moves.bake.running} on.click={moves.take_back()}>
           <Icon name={icons.undo_2}/>
           "Take it back"
         </button>

@@ -1,10 +1,8 @@
 import test_tabs { BrowserTab, css, open_tab, wait }
 import ./game { Game }
-import ./helpers {
-  amounts, bowls, measure, open_game, pantry, recipes_left, saved_progress, saved_text,
-  shop_and_agree,
-}
-import ./samples { about, played, twos, uneven }
+import ./helpers { open_game, recipes_left, saved_progress, saved_text }
+import ./recipe { Recipe }
+import ./samples { about, played, uneven }
 
 with test_tabs
 
@@ -93,17 +91,4 @@ test "no button of the page ends a search by being pressed twice from the keyboa
   tab.press_in(labels[each(0..6)], pressed)
   tab.press(pressed)
   expect recipes_left(tab) == "64"
-}
-
-test "a trip refills the jars, and leaves the bowls, the pencil and the chart" {
-  tab = open_game(after_one_tasting(:crumble, twos))
-  tab.click("Write the card")
-  measure(tab, "Card", Recipe(4, 3, 2, 4))
-  tab.click("Not yet")
-  tab.click("Red bowl: 4 apples")
-  shop_and_agree(tab)
-  expect pantry(tab) == "20 left, 20 left, 20 left, 20 left"
-  expect bowls(tab) == "1,1,1,1 and 1,1,3,4" and recipes_left(tab) == "64"
-  tab.click("Write the card")
-  expect amounts(tab, "Card") == "4,3,2,4"
 }

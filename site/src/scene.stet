@@ -1,5 +1,7 @@
 // The kitchen table, where Grandfather tastes and points.
+import ./bowls
 import ./grandfather { Grandfather, Pose }
+import ./moves
 import ./play
 import ./recipe { Ingredient, Recipe }
 import ./tasting { Bowl, Verdict }
@@ -12,7 +14,7 @@ live pose = current_pose()
 fn current_pose() -> Pose {
   if play.game.is_won() { return :moved }
   if play.game.card is not none { return :wistful }
-  if play.bake.running { :tasting } else { pose_for(play.verdict) }
+  if moves.bake.running { :tasting } else { pose_for(bowls.verdict) }
 }
 
 table pose_for(verdict: Verdict?) -> Pose {
@@ -78,7 +80,7 @@ view Portrait() {
 }
 
 view MixingBowl(bowl: Bowl, is_baked: Bool) {
-  live batch = play.game.card else play.pair.batch(bowl)
+  live batch = play.game.card else bowls.pair.batch(bowl)
 
   <g class="bowl {bowl.name}">
     <ellipse class="shadow" rx="46" ry="5"/>

@@ -1,5 +1,6 @@
 // On a phone the chart is below the screen, so this sheet shows a tasting beside the cut it makes.
 import widgets/dialog
+import ./bowls
 import ./layout { Grid, side }
 import ./play
 import ./scene { Scene }
@@ -22,7 +23,7 @@ pub view TastingSheet() {
     <div class="tasting-sheet">
       <Scene/>
       <h2>
-        if play.verdict is some(verdict) {
+        if bowls.verdict is some(verdict) {
           "{report(verdict)}, leaving {@left}"
         } else {
           "{@left} could be hers"
@@ -30,7 +31,7 @@ pub view TastingSheet() {
       </h2>
       <svg class="copy" viewBox="0 0 {side} {side}" role="img" aria-label="A copy of the chart">
         <Axes dish={play.dish}/>
-        <Trays grid={Grid { most: play.dish.most }} chart={play.chart} pair={play.pair}/>
+        <Trays grid={Grid { most: play.dish.most }} chart={play.chart} pair={bowls.pair}/>
       </svg>
       <button class="primary" on.click={close()}>"Back to the bowls"</button>
     </div>
