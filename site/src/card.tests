@@ -2,7 +2,7 @@ import test_tabs { css, open_tab, wait }
 import ./game { Game }
 import ./helpers {
   ask_about_each, bake, his_words, measure, open_game, pantry, phone_and_agree, saved_text,
-  shop_and_agree, take_back_and_agree, write_card,
+  shop_and_agree, storage_key, take_back_and_agree, write_card,
 }
 import ./samples { about, narrowed, pair_of, two_ties, twos }
 
@@ -156,7 +156,7 @@ test "a card isn't written in a game that another tab started while this one was
   ask_about_each(tab)
   tab.click("Write the card")
   pudding = saved_text(Game(:pudding, Recipe(6, 5, 4, 3)))
-  tab.store(:local, "more-like-hers", pudding, is_heard: false)
+  tab.store(:local, storage_key, pudding, is_heard: false)
   tab.click("Write it in ink")
   expect tab.count(css(".index-card")) == 0
   expect tab.texts(css(".chart h2")) == ["1,296 recipes could be hers"]

@@ -8,7 +8,7 @@ import ./game { Game }
 import ./helpers {
   Screen, bake, choose_dish, gives_up_the_search, her_words, is_in_view, laptop, narrow_window,
   nothing_cheaper, open_game, open_saved, phone, phone_and_agree, recipes_left, saved_text,
-  scroll_down, spared, warning, with_mouse, with_touch,
+  scroll_down, spared, storage_key, warning, with_mouse, with_touch,
 }
 import ./recipe { Handfuls, Ingredient, Recipe }
 import ./samples { about, down_to, least, pair_of, played, twos, uneven }
@@ -133,7 +133,7 @@ test "the kitchen and its buttons fit and hold still, whatever it's saying" {
   expect tab.has_text(css(".notice"), "the shop") and spared(tab) != ""
   expect fits(tab, screen) and tab.bounding_box(css(".kitchen footer")) == buttons
 
-  tab.store(:local, "more-like-hers", saved_text(down_to(:fruit, 2)))
+  tab.store(:local, storage_key, saved_text(down_to(:fruit, 2)))
   expect tab.has_text(css(".notice"), "too low to learn any more") and fits(tab, screen)
 
   // On a phone, his first words take two lines.
@@ -141,7 +141,7 @@ test "the kitchen and its buttons fit and hold still, whatever it's saying" {
   expect fits(tab, screen)
 }
 
-test "on a phone's touch screen the buttons are in view, with a long forecast, help and a saving" {
+test "on a phone's touch screen the buttons are in view, with a long forecast, help and Use less" {
   set_time_limit(120s)
   tab = open_game(Game(:pudding, twos), screen: phone)
   expect shows_every_button(tab)
@@ -378,7 +378,7 @@ test "a question has room under its heading, and a toast keeps off the title and
   heading = tab.bounding_box(css("dialog h2"))
   expect tab.bounding_box(css("dialog p")).y - heading.y - heading.height >= 8.0
 
-  tab.store(:local, "more-like-hers", saved_text(Game(:pudding, uneven)), is_heard: false)
+  tab.store(:local, storage_key, saved_text(Game(:pudding, uneven)), is_heard: false)
   tab.click("Phone her")
   wait(1s)
   toast = tab.bounding_box(css(".toast"))

@@ -20,6 +20,8 @@ pub const phone = with_touch(390, 844)
 // This has a phone's size, but not its touch screen.
 pub const narrow_window = with_mouse(390, 844)
 
+pub const storage_key = "more-like-hers"
+
 // The page writes no spaces, so a test can tell from this text that nothing has been saved since.
 pub fn saved_text<T: Json>(game: T, records: Str = "") -> Text {
   scores = if records == "" { "" } else { ", \"records\": {records}" }
@@ -36,13 +38,13 @@ pub fn open_saved(text: Str, screen: Screen = laptop) -> BrowserTab {
   tab = open_blank_tab()
   if screen.is_touch { tab.add_touch_screen() }
   tab.resize(screen.width, screen.height)
-  tab.store(:local, "more-like-hers", text)
+  tab.store(:local, storage_key, text)
   tab.visit("/")
   tab
 }
 
 pub fn saved_progress(tab: BrowserTab) -> Progress {
-  json.decode<Progress>(tab.stored(:local, "more-like-hers") else "")
+  json.decode<Progress>(tab.stored(:local, storage_key) else "")
 }
 
 pub fn scroll_down(tab: BrowserTab, pixels: Int) {

@@ -31,8 +31,8 @@ pub view Kitchen() {
         </div>
       }
     </div>
-    <div class="spared" role="status" data-longest={report_saving(0)}>
-      if bowls.spared is some(handfuls) { <p>{report_saving(handfuls)}</p> }
+    <div class="spared" role="status" data-longest={report_spared(0)}>
+      if bowls.spared is some(handfuls) { <p>{report_spared(handfuls)}</p> }
     </div>
     <footer>
       <button
@@ -69,7 +69,7 @@ pub view Kitchen() {
 
 fn go_easy_on(jar: Str) -> Text { "“I’d try these two, love. Go easy on the {jar}.”" }
 
-fn report_saving(handfuls: Int) -> Text {
+fn report_spared(handfuls: Int) -> Text {
   if handfuls == 0 {
     return "Nothing cheaper from these jars asks the same question."
   }

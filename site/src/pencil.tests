@@ -5,7 +5,7 @@ import ./drawn { any_game, draws }
 import ./game { Game }
 import ./helpers {
   amounts, bake, choose_dish, listed, measure, open_game, phone, phone_and_agree, saved_text,
-  scroll_down, take_back_and_agree,
+  scroll_down, storage_key, take_back_and_agree,
 }
 import ./recipe { Ingredient, Recipe }
 import ./samples { about, narrowed, pair_of, played, two_ties, twos }
@@ -69,7 +69,7 @@ test "a penciled card isn't carried into a game from another tab, even one that'
   is_heard = each(true, false)
   tab = open_penciled()
   tab.click("Not yet")
-  tab.store(:local, "more-like-hers", saved_text(Game(:crumble, narrowed)), is_heard: is_heard)
+  tab.store(:local, storage_key, saved_text(Game(:crumble, narrowed)), is_heard: is_heard)
   if not is_heard {
     expect reopened(tab) == "2,4,4,4"
     tab.click("Write it in ink")

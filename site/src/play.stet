@@ -8,7 +8,7 @@ import ./game { Game }
 import ./moves
 import ./pencil
 import ./progress { Move, Progress }
-import ./saving { had_a_game, read_progress }
+import ./read_save { had_a_game, read_progress }
 import ./secret
 import ./sheet
 

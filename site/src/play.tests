@@ -1,6 +1,6 @@
 import test_tabs { BrowserTab, css, open_tab, wait }
 import ./game { Game }
-import ./helpers { open_game, recipes_left, saved_progress, saved_text }
+import ./helpers { open_game, recipes_left, saved_progress, saved_text, storage_key }
 import ./recipe { Recipe }
 import ./samples { about, played, uneven }
 
@@ -34,7 +34,7 @@ test "a tab changes only the game that it shows, and catches up if it has fallen
   (first_click, last_click) = clicks(each(Deed.bake, :phone_aunt, :write, :give_up))
   tab = open_game(Game(:pudding, uneven))
   tab.click(first_click)
-  tab.store(:local, saved_key, saved_text(newest), is_heard: false)
+  tab.store(:local, storage_key, saved_text(newest), is_heard: false)
   tab.click(last_click)
   wait(2s)
 
@@ -57,7 +57,7 @@ fn give_away(tab: BrowserTab) -> Recipe {
 test "the first game's secret isn't used again when the saved game is erased" {
   tab = open_tab("/")
   first = give_away(tab)
-  tab.store(:local, saved_key, none)
+  tab.store(:local, storage_key, none)
   expect give_away(tab) != first
 }
 
@@ -68,7 +68,7 @@ test "however the saved game is lost, and however often, the next has a secret o
   var secrets = Set<Recipe>()
   for _ in 0..4 {
     secrets.add(give_away(tab))
-    tab.store(:local, saved_key, text)
+    tab.store(:local, storage_key, text)
   }
 
   // Two of the four may be the same by chance.
@@ -77,7 +77,7 @@ test "however the saved game is lost, and however often, the next has a secret o
 
 test "an open page keeps its game if what's saved turns into something else" {
   tab = open_game(after_one_tasting(:crumble, uneven))
-  tab.store(:local, saved_key, each("", "not a game"))
+  tab.store(:local, storage_key, each("", "not a game"))
   expect recipes_left(tab) == "64"
 }
 

@@ -4,7 +4,7 @@ import test_tabs { BrowserTab, css, open_tab, wait }
 import ./dish { Dish }
 import ./helpers {
   bake, bowls, choose_dish, mix, open_game, pantry, phone_and_agree, recipes_left, saved_progress,
-  saved_text, shop_and_agree, take_back_and_agree, with_mouse, write_card,
+  saved_text, shop_and_agree, storage_key, take_back_and_agree, with_mouse, write_card,
 }
 import ./recipe { Ingredient, Recipe }
 import ./samples { about, pair_of, played, two_ties, twos, uneven }
@@ -36,7 +36,7 @@ fn is_asking(tab: BrowserTab, asked: Asked) -> Bool {
 }
 
 fn is_still_saved(tab: BrowserTab, game: Game) -> Bool {
-  tab.stored(:local, "more-like-hers") == saved_text(game)
+  tab.stored(:local, storage_key) == saved_text(game)
 }
 
 // The heading of each tasting that has "Take it back".
@@ -156,7 +156,7 @@ test "a yes in a tab that has fallen behind does nothing in the newer game" {
   )
   tab = open_game(after_ties(1))
   tab.click(asked.button)
-  tab.store(:local, "more-like-hers", saved_text(newest), is_heard: false)
+  tab.store(:local, storage_key, saved_text(newest), is_heard: false)
   tab.click(asked.accept)
   expect saved_progress(tab).game == newest and bowls(tab) == its_bowls
   expect tab.count(css(".toast"), showing: "moved on in another tab") == 1

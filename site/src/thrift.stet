@@ -9,7 +9,7 @@ import ./tasting { Pair, Verdict }
 
 // Whether `other` could have been put in the bowls in place of `pair` after `count` tastings, and
 // would have asked the same question for less.
-spec fn saves(game: Game, count: Int, pair: Pair, other: Pair) -> Bool {
+spec fn spares(game: Game, count: Int, pair: Pair, other: Pair) -> Bool {
   other.cost() < pair.cost()
     and other.blue.is_within(game.dish.most)
     and other.red.is_within(game.dish.most)
@@ -32,10 +32,10 @@ spec fn order(pair: Pair) -> (Int, (Int, Int, Int, Int), (Int, Int, Int, Int)) {
 pub fn cheapest(game: Game, count: Int, pair: Pair) -> Pair? {
   require 0 <= count <= game.tastings.size
   claim match result {
-    some(best) => saves(game, count, pair, best) and every other: Pair {
-      if saves(game, count, pair, other) { order(best) <= order(other) }
+    some(best) => spares(game, count, pair, best) and every other: Pair {
+      if spares(game, count, pair, other) { order(best) <= order(other) }
     }
-    none => every other: Pair { not saves(game, count, pair, other) }
+    none => every other: Pair { not spares(game, count, pair, other) }
   }
 
   chart = game.chart_after(count)
@@ -47,20 +47,20 @@ pub fn cheapest(game: Game, count: Int, pair: Pair) -> Pair? {
   // failed on. So those few recipes are tried before the whole chart is.
   var telltales = List<Recipe>()
   for i, blue in batches {
-    invariant if best is some(found) { saves(game, count, pair, found) }
+    invariant if best is some(found) { spares(game, count, pair, found) }
     invariant every tried: Pair {
-      if batches[..i].has(tried.blue) and saves(game, count, pair, tried) {
+      if batches[..i].has(tried.blue) and spares(game, count, pair, tried) {
         is_no_worse(best, tried)
       }
     }
 
     for j, red in batches {
       invariant every it in telltales { chart.has(it) }
-      invariant if best is some(found) { saves(game, count, pair, found) }
+      invariant if best is some(found) { spares(game, count, pair, found) }
       invariant every tried: Pair {
         is_done =
           batches[..i].has(tried.blue) or (tried.blue == blue and batches[..j].has(tried.red))
-        if is_done and saves(game, count, pair, tried) { is_no_worse(best, tried) }
+        if is_done and spares(game, count, pair, tried) { is_no_worse(best, tried) }
       }
 
       other = Pair { blue, red }

@@ -3,7 +3,7 @@ import test_tabs { BrowserTab, css, open_tab, wait }
 import ./game { Game }
 import ./helpers {
   bake, bowls, choose_dish, mix, nothing_cheaper, open_game, saved_text, shop_and_agree, spared,
-  write_card,
+  storage_key, write_card,
 }
 import ./samples { about, down_to, pair_of, played, two_ties, twos }
 
@@ -22,7 +22,7 @@ fn colors(tab: BrowserTab) -> List<Text?> {
   )
 }
 
-test "Use less asks the same for fewer handfuls, or says that nothing does, and saves nothing" {
+test "Use less asks the same for fewer handfuls, or says that nothing does, and stores nothing" {
   tab = open_game(Game(:crumble, twos))
   mix(tab, pair_of(4443, 4434))
   (forecast, before) = (tab.texts(css(".forecast b")), colors(tab))
@@ -40,7 +40,7 @@ test "Use less asks the same for fewer handfuls, or says that nothing does, and 
   mix(tab, pair_of(2111, 3111))
   tab.click("Use less")
   expect bowls(tab) == "2,1,1,1 and 3,1,1,1" and spared(tab) == nothing_cheaper
-  expect tab.stored(:local, "more-like-hers") == saved_text(Game(:crumble, twos))
+  expect tab.stored(:local, storage_key) == saved_text(Game(:crumble, twos))
 }
 
 test "Use less can spare a single handful, of something that's already settled" {
