@@ -2,36 +2,43 @@
 import icons { Icon }
 import ./bowls
 import ./game { Refusal }
+import ./kitchen_words {
+  Notice, go_easy_on, longest_advice, longest_notice, longest_report, report_spared,
+}
 import ./mixer { Mixer }
 import ./moves
 import ./pencil
 import ./play
+import ./recipe { Ingredient }
 import ./scene { Scene }
 import ./tasting { Verdict }
 import ./thrift
 
+// Each `data-longest` keeps room for words that change, as kitchen_words.stet explains.
 pub view Kitchen() {
   <section class="kitchen panel" aria-label="The kitchen">
     <Scene/>
     <Mixer/>
-    <div class="aunt" role="status" data-longest="Aunt Ida: {go_easy_on("currants")}">
-      if bowls.hold_her_pair { <p><b>"Aunt Ida: "</b> {go_easy_on(scarcest())}</p> }
+    <div class="aunt" role="status" data-longest="Aunt Ida: {longest_advice}">
+      if bowls.hold_her_pair {
+        <p><b>"Aunt Ida: "</b> {go_easy_on(play.dish, scarcest())}</p>
+      }
     </div>
-    <div class="outlook" data-longest="{too_low} {way_out(true)}">
+    <div class="outlook" data-longest={longest_notice}>
       if bowls.refusal is some(refusal) {
-        <p class="notice">{explain(refusal)}</p>
+        <p class="notice">{notice_for(refusal).words(play.dish, moves.can_shop)}</p>
       } else {
         <div class="prospects">
           <Forecast/>
           <p class="caution" role="status">
             if thrift.may_not_last(play.game, bowls.pair) {
-              "The pantry may not last. Go easy on the {scarcest()}."
+              "The pantry may not last. Go easy on the {play.dish.word_for(scarcest())}."
             }
           </p>
         </div>
       }
     </div>
-    <div class="spared" role="status" data-longest={report_spared(0)}>
+    <div class="spared" role="status" data-longest={longest_report}>
       if bowls.spared is some(handfuls) { <p>{report_spared(handfuls)}</p> }
     </div>
     <footer>
@@ -67,17 +74,7 @@ pub view Kitchen() {
   </section>
 }
 
-fn go_easy_on(jar: Str) -> Text { "“I’d try these two, love. Go easy on the {jar}.”" }
-
-fn report_spared(handfuls: Int) -> Text {
-  if handfuls == 0 {
-    return "Nothing cheaper from these jars asks the same question."
-  }
-
-  "That saves {handfuls.with_noun("handful", "handfuls")}, and asks the same question."
-}
-
-fn scarcest() -> Str { play.dish.word_for(thrift.emptiest(play.game, bowls.pair)) }
+fn scarcest() -> Ingredient { thrift.emptiest(play.game, bowls.pair) }
 
 // This is also the key to the chart's colors.
 view Forecast() {
@@ -108,33 +105,12 @@ table outcome(verdict: Verdict) -> Str {
   :red  => "Red"
 }
 
-const too_low = "The pantry is too low to learn any more."
-
-fn way_out(can_shop: Bool) -> Text {
-  or_shop = if can_shop { ", or go to the shop" } else { "" }
-  "Write the card with your best guess{or_shop}."
-}
-
-fn explain(refusal: Refusal) -> Text {
-  if play.chart.size == 1 {
-    return "Only one recipe is left. It’s time to write the card."
-  }
-
-  next = way_out(moves.can_shop)
-  if play.game.is_pantry_bare() { return "The pantry can’t fill two more bowls. {next}" }
-  if play.is_tasting_over { return "{too_low} {next}" }
-
-  if bowls.verdict is not none {
-    return "That leaves {play.chart.size.with_commas()} recipes. Change a bowl to ask him something new."
-  }
-
-  match refusal {
-    :short_of(ingredient) => {
-      remedy = if moves.can_shop { " You could go to the shop." } else { "" }
-      "That takes more {play.dish.word_for(ingredient)} than the pantry has.{remedy}"
-    }
-    :nothing_to_learn => "You already know what he’d say to these two. Change a bowl."
-    :too_large => "She never used that much."
-    :card_is_written => "The card is written."
-  }
+// Why this pair was refused is said last. It matters less than that no other pair would do either,
+// or that it's the one that he has just tasted.
+fn notice_for(refusal: Refusal) -> Notice {
+  if play.chart.size == 1 { return :one_recipe_left }
+  if play.game.is_pantry_bare() { return :pantry_bare }
+  if play.is_tasting_over { return :pantry_too_low }
+  if bowls.verdict is not none { return :just_tasted(play.chart.size) }
+  :refused(refusal)
 }
