@@ -9,6 +9,12 @@
   --cloth: #f1e4cb;
   --rule: #e0cfb0;
   --tin: #3a3330;
+  --button-face: #f4e7cb;
+
+  /* A remark has one of the first two behind it, and good news is written in the third. */
+  --note: #f7ecd4;
+  --warning-note: #fbe1d9;
+  --good-news: #3f6b2a;
 
   /* Each verdict has one color for paper, and a lighter one for the dark trays. */
   --blue: #2563a0;
@@ -109,7 +115,7 @@ main {
 [data-longest]::before { content: attr(data-longest); display: block; visibility: hidden; }
 [data-longest] > * { position: absolute; inset: 0; height: fit-content; margin-block: auto; }
 
-button:not(.primary, .plain) { background: #f4e7cb; color: var(--ink); }
+button:not(.primary, .plain) { background: var(--button-face); color: var(--ink); }
 button:not(.primary, .plain):enabled:hover { background: #ecdab3; }
 .masthead button:not(.primary, .plain) { background: var(--paper); }
 

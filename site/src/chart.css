@@ -1,11 +1,3 @@
-header {
-  display: flex;
-  flex-wrap: wrap;
-  align-items: baseline;
-  justify-content: space-between;
-  gap: 0.25rem 1rem;
-}
-
 h2 strong {
   font-size: 1.5em;
   font-variant-numeric: lining-nums;

@@ -30,12 +30,10 @@ pub view Chart() {
   }
 
   <section class="chart panel" aria-label="The chart">
-    <header>
-      <h2>
-        <strong>{@left.with_commas()}</strong>
-        if @left == 1 { " recipe could be hers" } else { " recipes could be hers" }
-      </h2>
-    </header>
+    <h2>
+      <strong>{@left.with_commas()}</strong>
+      if @left == 1 { " recipe could be hers" } else { " recipes could be hers" }
+    </h2>
     <div
       class="board"
       role="presentation"

@@ -12,11 +12,11 @@
 .odds {
   padding: 0.55rem 0.75rem;
   border-radius: var(--radius);
-  background: #f7ecd4;
+  background: var(--note);
   text-align: center;
 }
 
-.odds.impossible { background: #fbe1d9; color: var(--red); }
+.odds.impossible { background: var(--warning-note); color: var(--red); }
 
 footer {
   display: flex;

@@ -11,9 +11,9 @@ section.kitchen { gap: 0.45rem; padding-block: 0.7rem; overflow-anchor: none; }
 
 .aunt, .spared { margin-block: -0.3rem; }
 .aunt { font-family: var(--font-heading); font-size: 1rem; font-style: italic; }
-.spared { color: #3f6b2a; }
+.spared { color: var(--good-news); }
 .aunt:has(b) { background: #e6ebd0; }
-.caution:not(:empty) { background: #fbe1d9; color: #8f2c18; }
+.caution:not(:empty) { background: var(--warning-note); color: #8f2c18; }
 
 /* Her name is bold, and so a little wider than its unseen copy. */
 .aunt::before { padding-inline: 0.25rem; }
@@ -26,7 +26,7 @@ section.kitchen { gap: 0.45rem; padding-block: 0.7rem; overflow-anchor: none; }
 .notice {
   padding: 0.5rem 0.75rem;
   border-radius: var(--radius);
-  background: #f7ecd4;
+  background: var(--note);
   text-align: center;
 }
 

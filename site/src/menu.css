@@ -14,4 +14,4 @@
 
 b { font: 700 1.2rem var(--font-heading); }
 .terms { color: var(--faded-ink); }
-.record { color: #3f6b2a; font-weight: 700; }
+.record { color: var(--good-news); font-weight: 700; }

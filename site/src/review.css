@@ -12,7 +12,7 @@ li button {
   cursor: pointer;
 }
 
-li button:hover, li [aria-pressed="true"] { background: #f4e7cb; }
+li button:hover, li [aria-pressed="true"] { background: var(--button-face); }
 
 .track { height: 0.9rem; border-radius: 1rem; background: #3827191a; }
 
@@ -52,7 +52,7 @@ h3 { font-size: 1.2rem; }
   gap: 0.25rem;
   padding: 0.55rem 0.75rem;
   border-radius: var(--radius);
-  background: #f7ecd4;
+  background: var(--note);
   font-size: 0.85rem;
 }
 
