@@ -1,27 +1,60 @@
 # Which Is More Like Hers
 
-Grandmother measured everything in handfuls and wrote nothing down. Recover her recipe by baking two
-batches at a time, and hearing only which one Grandfather finds closer.
+This is a puzzle that's played in a web page. Grandmother measured everything in handfuls and wrote
+nothing down. You recover her recipe by baking two batches at a time, and hearing only which one
+Grandfather finds closer to hers. Every batch comes out of a pantry that can run low.
 
-1. **Mix** a blue bowl and a red bowl, by picking handfuls or by dragging their rings on the chart.
-2. **Look at the chart.** Each dot is a recipe, colored by what he'd say if it were hers.
-3. **Bake both.** His verdict cuts away the other colors, and the pantry runs lower.
-4. **Write the card** when you're ready. The page writes it out, corrects it if need be, and ranks
-   your tastings by how much they taught.
+## Starting it
 
-There are three dishes, with 256, 625 and 1,296 possible recipes. If you're stuck, Aunt Ida will
-suggest a pair, if the jars run low you can go to the shop, and once a game you can take back your
-latest tasting, though a game with any of those sets no best score. "Use less" costs nothing: it
-finds the smallest batches that ask what yours do. The game and your best scores are kept in the
-browser.
+The page is written in Stet, whose pages are experimental, and it has only been tried in Chromium.
+You need Stet, and Node 22.15 or later. Run the first of these commands in this folder, and open
+http://127.0.0.1:8080.
 
-It's written in Stet, whose pages are experimental, and it has only been tried in Chromium. Running
-it needs Node 22.15 or later.
-
-    stet run --watch                    # serves it at http://127.0.0.1:8080
+    stet run --watch                    # serves the page
     stet prove --thorough               # proves the claims
     stet test --thorough --scripts      # runs the tests, some of them in Chromium
     stet release                        # writes the site to site/dist
+
+## How to play
+
+1. **Mix** a blue bowl and a red bowl, by picking handfuls or by dragging their rings on the chart.
+2. **Look at the chart.** Each dot is a recipe that could be hers, colored by what he'd say if it
+   were. The forecast under the bowls counts the dots of each color.
+3. **Bake both.** This is a *tasting*. His verdict cuts away the dots of the other colors, and both
+   batches come out of the pantry's four jars.
+4. **Write the card** when one dot is left, or sooner if you feel lucky. You pencil in a recipe, and
+   then ink it. The page corrects it if need be, and ranks your tastings by how much they taught.
+
+Your best score for a dish is the fewest tastings in which you've narrowed it down to one recipe.
+"Use less" helps the pantry last, by finding the smallest batches that ask what yours do, and it
+never costs you a score. Three other kinds of help do cost that game's score. Aunt Ida will suggest
+a pair, a trip to the shop refills the jars, and "Take it back" undoes your latest tasting.
+
+You begin with the crumble, and "Another recipe" starts a new game of any dish. The game and your
+best scores are kept in the browser.
+
+| Dish | Most handfuls of one thing | Possible recipes | Handfuls in a full jar |
+|-|-|-|-|
+| Apple Crumble | 4 | 256 | 20 |
+| Plum Cobbler | 5 | 625 | 22 |
+| Midwinter Pudding | 6 | 1,296 | 24 |
+
+### A first tasting
+
+Her recipe is chosen at random, but this works whichever it is. If you've played before, first press
+"Another recipe" and choose the Apple Crumble.
+
+1. Give the blue bowl 1 handful of everything. Give the red bowl 3 of flour, and 1 of everything
+   else. The bowls differ only in their flour, so that's all that this tasting asks about.
+2. The forecast now reads "Blue leaves 64", "A tie leaves 64" and "Red leaves 128".
+3. Press "Bake both". The flour goes down to 16 handfuls and each other jar to 18, and he gives one
+   of these three verdicts.
+
+| If she used | He says | Recipes left on the chart |
+|-|-|-|
+| 1 handful of flour | "The blue one. That’s more like hers." | 64 |
+| 2 handfuls | "I can’t choose. One’s as near as the other." | 64 |
+| 3 or 4 handfuls | "The red one. That’s more like hers." | 128 |
 
 ## The rules
 
@@ -157,22 +190,22 @@ These come from the brief and from the owner, and they outrank the rest.
 The proofs are about the rules, and not about what's drawn. "Where the proofs stop", below, has the
 gaps that they all share.
 
-In every game, whether it was played or read from the browser's storage:
+These hold in every game, whether it was played or read from the browser's storage:
 
-- **Recipes.** Every amount is a whole number from 1 to 6, and no batch that was baked has more than
-  the dish allows.
+- **Every amount** is a whole number from 1 to 6, and no batch that was baked has more than the dish
+  allows.
 - **The pantry** starts full, and a tasting takes just what the two bowls hold. No jar is ever below
   zero or above its starting amount. It counts as bare just when it can't fill any two bowls.
-- **Baking.** A pair is baked exactly when the card is unwritten, both batches suit the dish, the
-  pantry has enough and the verdict is in doubt. A pair that's refused changes nothing, and the
-  reason is the first of those four that fails.
+- **A pair is baked** exactly when the card is unwritten, both batches suit the dish, the pantry has
+  enough and the verdict is in doubt. A pair that's refused changes nothing, and the reason is the
+  first of those four that fails.
 - **Grandfather** picks the batch that's closer to her recipe, calls a tie just when they're equally
   close, and favors neither bowl.
 - **The chart** has exactly the dish's recipes that fit every verdict so far, once each. Hers is
   always one of them, so if just one is left, it's hers. A recipe that's gone is put down to the
   first tasting that ruled it out.
-- **The dots.** Each of the dish's recipes has one. It's marked as ruled out if it's off the chart,
-  and otherwise with what he'd say if it were hers.
+- **Each of the dish's recipes has one dot.** It's marked as ruled out if it's off the chart, and
+  otherwise with what he'd say if it were hers.
 - **The forecast** counts the recipes that each verdict would leave. Every tasting makes the chart
   smaller, and leaves as many as were forecast.
 - **"Use less"** finds the cheapest pair that suits the dish, that the jars can fill, and that gives
@@ -195,11 +228,11 @@ In every game, whether it was played or read from the browser's storage:
 - **The review** ranks each tasting once, with the chart's size before and after it. One that ruled
   out a larger share always comes first, and equal shares keep their order. Its percentage is that
   share, rounded down.
-- **Her secret.** Until the card is written, only his verdicts give it away. The chart and its
-  order, the pantry, the refusals, Aunt Ida, "Use less", the warning and the shop add nothing.
+- **Only his verdicts give her secret away** until the card is written. The chart and its order, the
+  pantry, the refusals, Aunt Ida, "Use less", the warning and the shop add nothing.
 
 A *move* is baking a pair, taking Aunt Ida's help, going to the shop, taking a tasting back or
-writing the card. For every move:
+writing the card. These hold for every move:
 
 - It's refused if the saved game is a different one from the game that it was meant for, as when
   another tab has played on. So is choosing a dish.
@@ -212,7 +245,7 @@ writing the card. For every move:
 - A best score is at least 1, and no more tastings than that dish's pantry could supply.
 - Neither a move nor reading a saved game can crash.
 
-For every control on the page:
+These hold for every control on the page:
 
 - Only a move or a new game changes what's saved. Only a dish's button in the menu starts a new
   game, and only "Write it in ink" writes the card.
@@ -224,68 +257,93 @@ For every control on the page:
 
 ### Where the proofs stop
 
-- **At the screen.** Nothing is proved about what's drawn or said, or whether it's in view. It's
-  only tested that each control asks for the right move, that a question says what it will cost, and
-  that the rules' answers reach the bowls, the chart and the review.
-- **At saving.** It's only tested that the page hands the rules the saved game and the one on the
-  screen, and saves just what they give back (`play.make` and `play.start`). Stet's storage, its
-  yes-or-no dialog and its model of a page are assumed.
-- **At what was saved.** The rules know only the saved game. If a save is lost, or an older build
-  rewrites it, then her help, a trip or a tasting taken back can be forgotten, and that game can set
-  a best score. If the saved game is erased or dropped, the page goes back to a new crumble.
-- **At the player's own browser.** Her recipe is stored there, so anyone who wants to peek can. A
-  game or a best score that's written there by hand is believed if it keeps the rules above.
-- **At running forever.** The review's ranking, the dots, Aunt Ida, "Use less" and the warning are
-  proved not to crash, but that they finish is only tested.
+- **They stop at the screen.** Nothing is proved about what's drawn or said, or whether it's in
+  view. It's only tested that each control asks for the right move, that a question says what it
+  will cost, and that the rules' answers reach the bowls, the chart and the review.
+- **They stop at saving.** It's only tested that the page hands the rules the saved game and the one
+  on the screen, and saves just what they give back (`play.make` and `play.start`). Stet's storage,
+  its yes-or-no dialog and its model of a page are assumed.
+- **They know only the saved game.** If a save is lost, or an older build rewrites it, then her
+  help, a trip or a tasting taken back can be forgotten, and that game can set a best score. If the
+  saved game is erased or dropped, the page goes back to a new crumble.
+- **They trust the player's own browser.** Her recipe is stored there, so anyone who wants to peek
+  can. A game or a best score that's written there by hand is believed if it keeps the rules above.
+- **They don't rule out running forever.** The review's ranking, the dots, Aunt Ida, "Use less" and
+  the warning are proved not to crash, but that they finish is only tested.
 
 ## What's only tested
 
-- That the pantry is enough for a player who follows Aunt Ida from the start. A test follows her
-  down every verdict, and she finds all 2,177 recipes, in at most 6, 7 or 8 tastings by the dish. A
+These are tested in the rules:
+
+- The pantry is enough for a player who follows Aunt Ida from the start. A test follows her down
+  every verdict, and she finds all 2,177 recipes, in at most 6, 7 or 8 tastings by the dish. A
   careless player can still run out.
-- That any recipe of a dish can be chosen as hers, and that it's chosen afresh if the saved game
-  goes.
-- All that the page draws and says, and all that its controls do: where the dots and cuts go, the
-  jars, notebook, card, distances and dragging. The page tests also check after every event that
-  the bowls and the pencil suit the dish, and that Aunt Ida's words only show in a game that has her
-  help noted.
-- What her question and the shop's say, that a second key press declines them, and that another tab
-  closes them. A double click never agrees to a trip, and a trip leaves the bowls and the pencil.
-- The same of the question before a tasting is taken back. Which tasting has the button, that it's
-  disabled while he tastes, and that a yes puts the pair in the bowls and leaves the pencil.
-- When "Use less" and the shop are disabled, what "Use less" says it saved, and which notices point
-  to the shop. Its search is also compared with a plain one, and the pantry with four plain jars.
-- Keeping the pencil, and that it's never carried into another game, whether that's started here or
-  in another tab.
-- When a dropped game is owned up to.
-- That no key, double click or double tap changes the pencil as the card opens.
-- That changing a bowl leaves the chart still, and that a ring lands where it's taken, in random
-  games at widths from 360 to 1400.
-- What's in view: the kitchen at 390 by 844 with a mouse or a touch screen, and at 1280 by 800 with
-  a mouse, and each dialog's beginning and warning on screens from 568 by 320 up. Touch is emulated,
-  and no real phone has been tried. With wider fonts, the kitchen may need more height.
-- Saving. A fair game is read back as it was, and one is dropped if it has a false verdict, a wasted
-  tasting, too large a batch, a jar that was ever overdrawn, a forbidden trip or a ruled-out card.
-  The game and each best score are kept even if another of them can't be read. Two tabs share one
-  game, and one that has fallen behind says so and catches up. But a browser can lose one of two
-  saves that are made within a few milliseconds.
+- Any recipe of a dish can be chosen as hers.
+- A search counts as under way just when its rule says so.
+- The search behind "Use less" agrees with a plain one, and the pantry agrees with four plain jars.
+  Both are proved as well.
+
+All that the page draws and says is only tested, and so is all that its controls do:
+
+- The dots, cuts, jars, notebook, card and distances show what the rules say, and so does the first
+  tasting above. Each notice is given when it should be, and only the right ones point to the shop.
+- After every event in every page test, the bowls and the pencil suit the dish, and Aunt Ida's words
+  only show in a game that has her help noted.
+- Each of the three questions says what it will cost. A second key press declines it, and a change
+  in another tab closes it. A double click never agrees to a trip or to taking a tasting back.
+- "Use less", the shop and "Take it back" are disabled when they should be, and "Use less" says how
+  many handfuls it spared. Only the latest tasting can be taken back, and its pair goes back in the
+  bowls. A trip leaves the bowls alone.
+- The pencil is kept, and is never carried into another game, whether that's started here or in
+  another tab. No key, double click or double tap changes it as the card opens.
+- Changing a bowl leaves the chart still, and a ring lands where it's taken, in random games at
+  widths from 360 to 1400. Nothing that's said under the bowls is longer than the room kept for it.
+- The kitchen is in view at 390 by 844 with a mouse or a touch screen, and at 1280 by 800 with a
+  mouse. Each dialog's beginning and warning are in view on screens from 568 by 320 up. The phone's
+  sheet is measured only with a mouse. Touch is emulated, and no real phone has been tried. With
+  wider fonts, the kitchen may need more height.
+
+Saving is only tested too:
+
+- A fair game is read back as it was. One is dropped, and owned up to, if it has a false verdict, a
+  wasted tasting, too large a batch, a jar that was ever overdrawn, a forbidden trip or a ruled-out
+  card.
+- The game and each best score are kept even if another of them can't be read. Her recipe is chosen
+  afresh if the saved game goes.
+- Two tabs share one game, and one that has fallen behind says so and catches up.
 
 The animations have no tests. Nor has the speed of "Use less", which was timed by hand in Chromium:
 the slowest of 52 pudding pairs took 0.2 seconds.
 
 ## The code
 
-| In site/src | What it has |
+It's all in site/src. A view's styles are in the .css file of the same name, and the shared colors
+are in site/style.css.
+
+| Files | What they have |
 |-|-|
-| `recipe`, `tasting`, `dish`, `game`, `thrift`, `lesson`, `progress` | The rules, with no vars or views |
-| `advice`, `layout`, `words` | Aunt Ida's search, the chart's geometry, and shared phrases |
-| `play`, `saving`, `secret` | The page's state, reading it back, and choosing her recipe |
-| `kitchen`, `scene`, `grandfather`, `mixer`, `scoops` | Mixing and tasting |
-| `chart`, `trays`, `cut`, `notebook`, `batch` | The chart, its copy on a phone, and the tastings and trips so far |
-| `draft`, `card`, `review` | Committing, and the last screen |
+| `recipe`, `tasting`, `dish`, `pantry`, `game`, `lesson`, `progress` | The rules, with no vars or views |
+| `advice`, `thrift` | Aunt Ida's search, and "Use less" with the pantry's warning |
+| `layout`, `words`, `kitchen_words` | The chart's geometry, shared phrases, and what's said under the bowls |
+| `play`, `read_save`, `secret` | The game in hand, reading it back from storage, and choosing her recipe |
+| `moves`, `question` | What each move does on the page, and the three questions that come first |
+| `bowls`, `pencil` | What's in the bowls and on the card, which isn't saved |
+| `kitchen`, `scene`, `grandfather`, `mixer`, `scoops` | The views for mixing and tasting |
+| `chart`, `trays`, `sheet`, `notebook`, `batch` | The chart, the phone's sheet, and the tastings and trips so far |
+| `draft`, `card`, `review` | The card in pencil and in ink, and the ranking of the tastings |
 | `app`, `menu`, `help` | The frame, its dialogs, and the claims on every handler |
 
-It uses Stet's look, icons, dialogs, sheet and toasts, and leaves these parts:
+Most tests are in the .tests file that's named for what they test. These have no .stet file:
+
+| Files | What they have |
+|-|-|
+| `samples`, `drawn` | The recipes, pairs and games that tests start from, and random ones |
+| `helpers` | `open_game`, the screens, and the steps that play on the page and read it back |
+| `aunt`, `use_less`, `notices` | Tests of those three parts of the kitchen |
+| `saves` | Tests of old, forged and damaged saves |
+| `fit` | Tests of whether things fit, are in view and hold still |
+
+The page uses Stet's look, icons, dialogs, sheet and toasts, and leaves these parts:
 
 - extra/data_table, since the notebook is a row of pictures and the review a bar chart. Each has one
   fixed order, and nothing to sort or filter.
